@@ -1,0 +1,1 @@
+# files: legacy/ticket_scorer.py
