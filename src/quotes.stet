@@ -1,0 +1,146 @@
+// Tells the lines that a ticket's author wrote from the earlier mail that they quoted.
+import unicode
+import ./lines { Line }
+
+type Kind =
+  | blank
+  | marked       // > The printer is down
+  | divider      // -----Original Message-----
+  | sender       // From: Ann Lee
+  | header       // Sent: Monday
+  | attribution  // On 4 Jan 2027, Ann Lee wrote:
+  | dateline     // On 4 Jan 2027 at 09:30, Ann
+  | byline       // Lee <ann@example.com> wrote:
+  | prose
+
+const decoration = ascii_set("-* ")
+const dividers: List<Text> = ["original message", "forwarded message", "begin forwarded message:"]
+const headers: List<Text> = ["sent:", "date:", "to:", "cc:", "subject:"]
+
+fn kind_of(line: Str) -> Kind {
+  claim (result is :marked) == unicode.trim(line).starts_with(">")
+
+  text = unicode.trim(line)
+  if text.starts_with(">") { return :marked }
+  if text.is_empty() { return :blank }
+
+  bare = text.trim_chars(decoration).lower_ascii()
+  if dividers.has(bare) { return :divider }
+  if bare.starts_with("from:") { return :sender }
+  if headers.any(header => bare.starts_with(header)) { return :header }
+
+  is_dated = bare.starts_with("on ") and text.bytes.any(byte => byte.is_digit())
+  if text.strip_suffix("wrote:") is some(author) {
+    if is_dated { return :attribution }
+    if is_name_or_address(author) { return :byline }
+  }
+
+  if is_dated and has_time_of_day(text) { :dateline } else { :prose }
+}
+
+fn has_time_of_day(text: [u8]) -> Bool {
+  for at in 1..text.size - 1 {
+    if text[at - 1].is_digit() and text[at] == ':' and text[at + 1].is_digit() { return true }
+  }
+
+  false
+}
+
+// This keeps a sentence such as "The server is down, as Ann wrote:" for its author.
+fn is_name_or_address(text: Str) -> Bool {
+  text.words().all(word => word.has('@') or word[0] is not 'a'..='z')
+}
+
+type Role =
+  | own
+  | quoted
+  | starts_history  // This line and all below it are quoted.
+
+// `next` is the kind of the next line that isn't blank, or :blank if there's none.
+table role(kind: Kind, next: Kind) -> Role {
+  :marked                 | _                             => :quoted
+  :divider                | _                             => :starts_history
+  :sender                 | :header                       => :starts_history
+  :attribution or :byline | :blank or :marked or :divider => :quoted
+  :attribution or :byline | _                             => :starts_history
+  :dateline               | :byline                       => :quoted
+  _                       | _                             => :own
+}
+
+fn next_kind(below: [Line]) -> Kind {
+  claim result == first_kind(below)
+
+  for at, line in below {
+    invariant first_kind(below[at..]) == first_kind(below)
+
+    kind = kind_of(line.text)
+    if kind != :blank { return kind }
+  }
+
+  :blank
+}
+
+pub fn own_lines(all: [Line]) -> List<Line> {
+  claim result == own_part(all)
+  claim every line in result {
+    all.has(line) and not unicode.trim(line.text).starts_with(">")
+  }
+
+  var own = List<Line>()
+  for at, line in all {
+    invariant own + own_part(all[at..]) == own_part(all)
+
+    kind = kind_of(line.text)
+
+    // Looking ahead from each of many blank lines would take quadratic time.
+    next = if kind == :blank { Kind.blank } else { next_kind(all[at + 1..]) }
+    match role(kind, next) {
+      :own => own.push(line)
+      :quoted => {}
+      :starts_history => break
+    }
+  }
+
+  own
+}
+
+spec fn first_kind(all: [Line]) -> Kind {
+  line = all.first() else return :blank
+  if kind_of(line.text) == :blank { first_kind(all[1..]) } else { kind_of(line.text) }
+}
+
+spec fn own_part(all: [Line]) -> [Line] {
+  line = all.first() else return []
+  match role(kind_of(line.text), first_kind(all[1..])) {
+    :own => [line] + own_part(all[1..])
+    :quoted => own_part(all[1..])
+    :starts_history => []
+  }
+}
+
+// Either every line begins with ">", or the first is a divider and the rest are anything at all.
+spec fn is_quote(quote: [Line]) -> Bool {
+  quote.size > 0 and kind_of(quote[0].text) == :divider
+    or every line in quote { kind_of(line.text) == :marked }
+}
+
+// Quoting a message below a ticket leaves the lines that are scored exactly as they were.
+pub proof fn quoting_adds_nothing(ticket: [Line], quote: [Line]) {
+  require is_quote(quote)
+  claim own_part(ticket + quote) == own_part(ticket)
+
+  if ticket.size > 0 {
+    quoting_adds_nothing(ticket[1..], quote)
+    next_kind_with_quote(ticket[1..], quote)
+  } else if quote.size > 0 and kind_of(quote[0].text) == :marked {
+    quoting_adds_nothing(ticket, quote[1..])
+  }
+}
+
+proof fn next_kind_with_quote(ticket: [Line], quote: [Line]) {
+  require is_quote(quote)
+  claim first_kind(ticket + quote) == first_kind(ticket)
+    or (first_kind(ticket) == :blank and first_kind(ticket + quote) is :marked | :divider)
+
+  if ticket.size > 0 { next_kind_with_quote(ticket[1..], quote) }
+}
