@@ -1,0 +1,97 @@
+// Splits lines into clauses of whole words. No phrase or negation reaches from one clause into the
+// next.
+import unicode
+import ./lines { Line }
+
+// The word is at start..end in the ticket, in bytes. `key` is its spelling for comparisons.
+pub data Word { start: Size, end: Size, key: Text }
+
+pub data Clause { words: List<Word> }
+
+pub fn key_of(spelling: Str) -> Text { spelling.replace("’", "'").lower_ascii() }
+
+pub spec fn Word.is_on(self, line: Line) -> Bool {
+  line.start <= @start < @end <= line.start + line.text.size
+    and line.text.slice(@start - line.start, @end - line.start) is some(spelling)
+    and key_of(spelling) == @key
+}
+
+pub spec fn all_on(words: [Word], own: [Line]) -> Bool {
+  every word in words {
+    any line in own { word.is_on(line) }
+  }
+}
+
+pub fn split(own: [Line]) -> List<Clause> {
+  claim every clause in result { all_on(clause.words, own) }
+
+  var clauses = List<Clause>(), words = List<Word>()
+  for line in own {
+    invariant all_on(words, own) and every clause in clauses { all_on(clause.words, own) }
+
+    if not is_wrapped(line.text) { end_clause(edit clauses, edit words) }
+
+    var at = 0
+    while line.text.bytes.decode_char(at) is some((char, size)) {
+      invariant all_on(words, own) and every clause in clauses { all_on(clause.words, own) }
+
+      if is_word_char(char) {
+        end = word_end(line.text, at + size)
+        key = key_of(line.text[at..end])
+        word = Word { start: line.start + at, end: line.start + end, key }
+        prove word.is_on(line)
+        words.push(word)
+        at = if is_hyphen_between_words(line.text, end) { end + 1 } else { end }
+      } else {
+        if not is_spacing(char) { end_clause(edit clauses, edit words) }
+        at += size
+      }
+    }
+  }
+
+  end_clause(edit clauses, edit words)
+  clauses
+}
+
+fn end_clause(edit clauses: List<Clause>, edit words: List<Word>) {
+  if not words.is_empty() { clauses.push(Clause { words: replace(edit words, []) }) }
+}
+
+// Mail programs break long sentences anywhere, while people often end one with just a new line.
+// A small letter at the start is the best sign of which this is.
+fn is_wrapped(line: Str) -> Bool {
+  line.trim_start().bytes.decode_char(0) is some((first, _)) and unicode.is_lower(first)
+}
+
+// Returns the end of the word that has been read as far as `from`.
+fn word_end(text: [u8], from: Int) -> Int {
+  var end = from
+  while text.decode_char(end) is some((char, size)) {
+    if not (is_word_char(char) or (is_joiner(char) and has_word_char(text, end + size))) { break }
+    end += size
+  }
+
+  end
+}
+
+fn is_hyphen_between_words(text: [u8], word_end: Int) -> Bool {
+  text.get(word_end) == '-' and has_word_char(text, word_end + 1)
+}
+
+fn has_word_char(text: [u8], at: Int) -> Bool {
+  text.decode_char(at) is some((char, _)) and is_word_char(char)
+}
+
+fn is_word_char(char: Char) -> Bool {
+  unicode.is_letter(char) or unicode.is_digit(char) or unicode.category(char) is :nonspacing_mark
+}
+
+// These belong to a word only in its middle, as in "isn't", "error_log" or with a soft hyphen.
+fn is_joiner(char: Char) -> Bool { char is '\'' | '’' | '_' | '\u{ad}' }
+
+// These separate words without ending the clause, as in `not "urgent"` and `not urgent/critical`.
+fn is_spacing(char: Char) -> Bool {
+  char.is_space()
+    or char is '\'' | '"' | '‘' | '’' | '“' | '”' | '*' | '_' | '/' | '%'
+    or unicode.is_default_ignorable(char)
+}
