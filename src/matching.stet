@@ -52,3 +52,5 @@ pub fn Longest.of(matches: [Match], word_count: Size) -> Longest {
 pub fn Longest.has(self, found: Match) -> Bool {
   @by_word[found.first..found.end].all(longest => longest == found)
 }
+
+pub fn Longest.words_in_phrases(self) -> List<Bool> { @by_word.map(longest => longest is not none) }

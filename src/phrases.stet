@@ -60,6 +60,13 @@ pub table Phrase       | text: Str              | topic: Topic | points: Points 
   deleted_items        | "deleted items"        | :harmless    | 0
   anti_virus           | "anti virus"           | :harmless    | 0
   phishing_training    | "phishing training"    | :harmless    | 0
+
+  // A negation inside a phrase has no scope, and most of these don't deny what follows them.
+  not_only             | "not only"             | :harmless    | 0
+  not_just             | "not just"             | :harmless    | 0
+  not_sure             | "not sure"             | :harmless    | 0
+  no_idea              | "no idea"              | :harmless    | 0
+  not_so_urgent        | "not so urgent"        | :harmless    | 0
 }
 
 type Keys = List<Text> where it.size > 0

@@ -1,0 +1,44 @@
+// Finds each place where a ticket's author says a phrase, and whether they mean it.
+import ./clauses { Clause, Word }
+import ./matching { Longest }
+import ./negation { Effect }
+import ./phrases { Phrase }
+
+pub type Standing =
+  | affirmed
+  | overlapped  // A longer phrase has one of its words.
+  | negated
+
+pub data Mention { phrase: Phrase, words: List<Word>, standing: Standing }
+
+pub fn in_clause(clause: Clause, known: [Phrase]) -> List<Mention> {
+  claim every mention in result {
+    matching.says(mention.words, mention.phrase)
+      and every word in mention.words { clause.words.has(word) }
+  }
+
+  words = clause.words
+  matches = matching.find(words, known)
+  longest = Longest.of(matches, words.size)
+
+  // The "not" of "not working" belongs to its phrase, and denies nothing after it.
+  is_in_phrase = longest.words_in_phrases()
+  is_in_scope = negation.scopes(List.filled_by(words.size, at => {
+    if is_in_phrase[at] { Effect.neither } else { negation.effect_of(words[at].key) }
+  }))
+
+  matches.map(found => Mention {
+    phrase: found.phrase,
+    words: copy words[found.first..found.end],
+    standing: standing(
+      longest.has(found),
+      is_in_scope[found.first] and negation.applies_to(found.phrase),
+    ),
+  })
+}
+
+table standing(is_longest: Bool, is_denied: Bool) -> Standing {
+  false | _     => :overlapped
+  true  | true  => :negated
+  true  | false => :affirmed
+}

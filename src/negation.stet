@@ -1,0 +1,56 @@
+// Finds the words of a clause that a negation applies to.
+//
+// A scope runs until the clause ends or turns, and a second negation doesn't cancel the first. If
+// it were a fixed number of words, or could be canceled, repeating a phrase would get it out of
+// scope.
+import ./phrases { Phrase }
+
+pub type Effect = opens_scope | closes_scope | neither
+
+// "Can't" and "won't" aren't here, since "I can't fix the outage" doesn't deny the outage.
+pub table effect_of(key: Str) -> Effect {
+  "no" or "not" or "never" or "neither" or "nor" or "without" => :opens_scope
+  "none" or "nothing" or "nobody"          => :opens_scope
+  "isn't" or "aren't" or "wasn't" or "weren't" or "ain't" => :opens_scope
+  "isnt" or "arent" or "wasnt" or "werent" => :opens_scope
+  "don't" or "doesn't" or "didn't" or "hasn't" or "haven't" or "hadn't" => :opens_scope
+  "dont" or "doesnt" or "didnt" or "hasnt" or "havent" or "hadnt" => :opens_scope
+  "and" or "but" or "however" or "although" or "though" or "except" => :closes_scope
+  "because" or "since" or "so" or "why" or "when" or "while" => :closes_scope
+  "until" or "after" or "then"             => :closes_scope
+  else                                     => :neither
+}
+
+// Says of each word whether it's in a negation's scope.
+pub fn scopes(effects: [Effect]) -> List<Bool> {
+  claim result.size == effects.size
+  claim every at, is_in_scope in result { is_in_scope == is_open_after(effects, at + 1) }
+
+  var in_scope = List<Bool>(), is_open = false
+  for at, effect in effects {
+    invariant in_scope.size == at and is_open == is_open_after(effects, at)
+    invariant every done, was_open in in_scope { was_open == is_open_after(effects, done + 1) }
+
+    match effect {
+      :opens_scope => is_open = true
+      :closes_scope => is_open = false
+      :neither => {}
+    }
+
+    in_scope.push(is_open)
+  }
+
+  in_scope
+}
+
+// One of the first `count` words opens a scope, and none after it closes that.
+spec fn is_open_after(effects: [Effect], count: Int) -> Bool {
+  any cue in 0..count {
+    effects.get(cue) == :opens_scope and every at in cue..count { effects.get(at) != :closes_scope }
+  }
+}
+
+// A phrase that's negative already stands, as in "without the VPN I can't work".
+pub fn applies_to(phrase: Phrase) -> Bool {
+  not ["not ", "can't ", "cannot "].any(negative => phrase.text.starts_with(negative))
+}
