@@ -109,7 +109,7 @@ spec fn first_kind(all: [Line]) -> Kind {
   if kind_of(line.text) == :blank { first_kind(all[1..]) } else { kind_of(line.text) }
 }
 
-spec fn own_part(all: [Line]) -> [Line] {
+pub spec fn own_part(all: [Line]) -> [Line] {
   line = all.first() else return []
   match role(kind_of(line.text), first_kind(all[1..])) {
     :own => [line] + own_part(all[1..])
@@ -119,7 +119,7 @@ spec fn own_part(all: [Line]) -> [Line] {
 }
 
 // Either every line begins with ">", or the first is a divider and the rest are anything at all.
-spec fn is_quote(quote: [Line]) -> Bool {
+pub spec fn is_quote(quote: [Line]) -> Bool {
   quote.size > 0 and kind_of(quote[0].text) == :divider
     or every line in quote { kind_of(line.text) == :marked }
 }

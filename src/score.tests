@@ -1,0 +1,91 @@
+fn points(ticket: Str) -> Int { Score.of(ticket).points() }
+
+test "the spec's examples" {
+  expect points("The download failed") == 0 and points("The VPN is down") == 3
+  expect points("This is not urgent") == 0 and points("This is urgent") == 3
+  expect points("Thanks!\n> The server is down") == 0 and points("The server is down") == 6
+}
+
+test "a topic scores once, for its strongest phrase" {
+  expect points("urgent urgent, URGENT! asap") == 3
+  expect points("Server down. Down, down, down") == 6
+  expect points("Urgent: server down and data loss") == 3 + 6 + 6
+  expect points("") == 0
+}
+
+test "an award has the spans of the first mention that earns it" {
+  [award] = Score.of("> down\nÉ, not down. It's Down, down").awards else panic("one award")
+  expect award.words == [Word { start: 26, end: 30, key: "down" }]
+}
+
+// Generated text seldom has a phrase in it, so tickets are built from these.
+table Filler | text: Str {
+  server     | "server"
+  copula     | "is"
+  down       | "Down"
+  download   | "download"
+  accented   | "café"
+  working    | "working"
+  negation   | "not"
+  contracted | "isn’t"
+  turn       | "but"
+  comma      | ","
+  stop       | "."
+  line_end   | "\n"
+  paragraph  | "\r\n\r\n"
+  mark       | "\n>"
+}
+
+type Piece = phrase(Phrase) | filler(Filler)
+
+fn text_of(pieces: [Piece]) -> Text {
+  texts = pieces.map(piece => match piece {
+    :phrase(phrase) => phrase.text
+    :filler(filler) => filler.text
+  })
+
+  texts.join(" ")
+}
+
+test "saying a phrase again on the spot adds nothing" (pieces: List<Piece>, times: u8) {
+  ticket = text_of(pieces)
+  for mention in Score.of(ticket).mentions.filter(mention => mention.standing != :overlapped) {
+    end = mention.words[mention.words.size - 1].end
+    again = " {mention.phrase.text}".repeat(Int(times))
+    expect points("{ticket[..end]}{again}{ticket[end..]}") <= points(ticket)
+  }
+}
+
+test "saying an affirmed phrase again in a sentence of its own adds nothing" (pieces: List<Piece>) {
+  ticket = text_of(pieces)
+  for mention in Score.of(ticket).mentions.filter(mention => mention.standing == :affirmed) {
+    expect points("{ticket}\n\n{mention.phrase.text}!") == points(ticket)
+    expect points("{mention.phrase.text}!\n{ticket}") == points(ticket)
+  }
+}
+
+test "pasting a whole ticket twice adds nothing" (pieces: List<Piece>) {
+  ticket = text_of(pieces)
+  expect points("{ticket}\n\n{ticket}") == points(ticket)
+}
+
+fn marked(message: Str) -> Text { message.split('\n').map(line => "> {line}").join("\n") }
+
+test "a marked quote adds nothing, between any two lines" (own: List<Piece>, earlier: List<Piece>) {
+  ticket = text_of(own)
+  quote = each("", "On 4 Jan 2027, the emergency desk wrote:\n") + marked(text_of(earlier))
+  expect points("{ticket}\n{quote}") == points(ticket)
+  for line in lines.split(ticket) {
+    expect points("{ticket[..line.start]}{quote}\n{ticket[line.start..]}") == points(ticket)
+  }
+}
+
+test "an unmarked message below a ticket adds nothing" (own: List<Piece>, earlier: List<Piece>) {
+  heading = each(
+    "-----Original Message-----",
+    "From: Emergency Desk\nSubject: Urgent",
+    "On 4 Jan 2027, Emergency Desk wrote:\nHello,",
+  )
+
+  expect points("{text_of(own)}\n\n{heading}\n{text_of(earlier)}") == points(text_of(own))
+}
