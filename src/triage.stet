@@ -1,0 +1,78 @@
+// Takes a ticket from its old priority to its new one, a correction at a time.
+import ./lines
+import ./old_scorer { Count, OldScorer }
+import ./priority { Priority }
+import ./quotes
+import ./score { Score }
+import ./tickets { Ticket }
+
+// In the order in which they're applied. Each keeps all of those before it.
+pub table Correction | label: Str {
+  quotes             | "quoted mail"
+  boundaries         | "word boundaries"
+  longest            | "longest phrase"
+  negation           | "negation"
+  repeats            | "repeats"
+}
+
+pub data Rating { points: Count, priority: Priority }
+pub data Step { correction: Correction, before: Rating, after: Rating }
+
+pub fn Step.is_change(self) -> Bool { @before.priority != @after.priority }
+
+pub data Triage { ticket: read Ticket, score: Score, was: Rating, steps: List<Step>, now: Rating }
+
+pub fn Triage.of(ticket: Ticket) -> Triage {
+  // A priority that was set by hand is preserved, whatever the text or the Python says.
+  claim if ticket.manual_priority is some(manual) {
+    result.was.priority == manual
+      and result.now.priority == manual
+      and every step in result.steps { not step.is_change() }
+  }
+
+  // A priority never changes without a correction to name.
+  claim if result.was.priority != result.now.priority {
+    any step in result.steps { step.is_change() }
+  }
+
+  // The new priority is rated on the awarded points, and no others.
+  claim result.score == Score.of(ticket.text) and result.now.points == result.score.points()
+
+  score = Score.of(ticket.text)
+  was = rate(ticket, OldScorer.score_text(ticket.text))
+
+  var steps = List<Step>(), now = was
+  for correction in Correction.all {
+    after = rate(ticket, points_after(correction, ticket.text, score))
+    steps.push(Step { correction, before: now, after })
+    now = after
+  }
+
+  Triage { ticket, score, was, steps, now }
+}
+
+// Every priority comes from here.
+pub fn rate(ticket: Ticket, points: Count) -> Rating {
+  claim result.points == points
+  claim if ticket.manual_priority is some(manual) { result.priority == manual }
+
+  priority = ticket.manual_priority else OldScorer.combine(points, ticket.people_affected)
+  Rating { points, priority }
+}
+
+fn points_after(correction: Correction, text: Str, score: Score) -> Count {
+  found = score.mentions
+  match correction {
+    :quotes => OldScorer.score_text(without_quotes(text))
+    :boundaries => found.sum(mention => mention.phrase.points)
+    :longest =>
+      found.sum(mention => if mention.standing == :overlapped { 0 } else { mention.phrase.points })
+    :negation =>
+      found.sum(mention => if mention.standing == :affirmed { mention.phrase.points } else { 0 })
+    :repeats => score.points()
+  }
+}
+
+fn without_quotes(text: Str) -> Text {
+  quotes.own_lines(lines.split(text)).map(line => line.text).join("\n")
+}

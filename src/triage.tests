@@ -1,0 +1,57 @@
+fn ticket_of(text: Str, people_affected: Count = 1) -> Ticket {
+  Ticket { id: "a", text, people_affected }
+}
+
+fn changes(text: Str, people_affected: Count = 1) -> Text {
+  Triage.of(ticket_of(text, people_affected)).steps
+    .filter(step => step.is_change())
+    .map(step => "{step.before.priority} to {step.after.priority} by {step.correction}")
+    .join(", ")
+}
+
+test "each correction is named for the change that it makes" {
+  expect changes("Thanks\n> urgent") == "normal to low by quotes"
+  expect changes("a download") == "normal to low by boundaries"
+  expect changes("scroll down") == "normal to low by longest"
+  expect changes("not urgent") == "normal to low by negation"
+  expect changes("urgent urgent") == "high to normal by repeats"
+}
+
+test "word boundaries can also find a phrase that the old scorer missed" {
+  expect changes("I can’t log\nin") == "low to normal by boundaries"
+}
+
+test "several corrections can each change one ticket" {
+  expect changes("The download is not urgent")
+    == "high to normal by boundaries, normal to low by negation"
+}
+
+test "a correction that only changes the points isn't named" {
+  expect changes("server down") == ""
+  expect changes("server down", 50) == ""
+}
+
+test "each step has the points that are left after it" {
+  ticket = ticket_of("Server down, down! Download not urgent.\n> outage")
+  triage = Triage.of(ticket)
+  expect triage.was.points == 24
+  expect triage.steps.map(step => step.after.points) == [18, 15, 12, 9, 6]
+}
+
+test "the new priority comes from Python's table" {
+  ticket = ticket_of("hello", 7)
+  OldScorer.combine.answer_next(:critical)
+  expect rate(ticket, 2).priority == :critical
+  expect OldScorer.combine.calls[0].args.people_affected == 7
+  expect Triage.of(ticket_of("server down", 50)).now == Rating { points: 6, priority: :critical }
+}
+
+test "a priority set by hand is preserved" {
+  manual = each(Priority.all)
+  ticket = Ticket {
+    ..ticket_of(each("", "not urgent", "ransomware outage"), 99),
+    manual_priority: manual,
+  }
+
+  expect Triage.of(ticket).now.priority == manual
+}
