@@ -9,6 +9,8 @@ import ./tickets { Ticket }
 // Works out help desk tickets' priorities from their words.
 type Command =
   | triage(file: cli.FileOrDash)  // list old and new priorities, and the corrections between them
+  // show each step for one ticket, and the span of each point
+  | explain(file: cli.FileOrDash, id: Text)
 
 Command is cli.Cli
 
@@ -20,6 +22,12 @@ fn read_tickets(file: cli.FileOrDash) -> List<Ticket> {
 fn run(command: Command) -> Text {
   match command {
     :triage(file) => report.priorities(read_tickets(file))
+    :explain(file, id) => {
+      all = read_tickets(file)
+      ticket =
+        all.first_where(other => other.id == id) else fail error.other("no ticket has the id {id}")
+      report.explanation(ticket)
+    }
   }
 }
 

@@ -35,6 +35,39 @@ test "triage names the corrections that changed each priority" with scenarios {
   })
 }
 
+test "explain shows each step, and the span of each point" with scenarios {
+  text = "Café Server\n> outage\ndown, DOWN. Not urgent: scroll down to see the data  loss"
+  stdout = """
+    critical for 2 people: unchanged
+
+    step             points  priority
+    old scorer           18  critical
+    quoted mail          12  critical
+    word boundaries      24  critical
+    longest phrase       18  critical
+    negation             15  critical
+    repeats              12  critical
+
+    bytes         text         points  why
+    6..12 22..26  Server down       6  outage
+    22..26        down              0  a longer phrase wins
+    28..32        DOWN              0  its topic scores once
+    38..44        urgent            0  negated
+    46..57        scroll down       0  harmless
+    53..57        down              0  a longer phrase wins
+    69..79        data  loss        6  lost data
+
+    """
+
+  with_tool(() => {
+    expect run_command("explain - a", input: "{header}a,2,,,\"{text}\"") == CommandResult { stdout }
+    expect run_command("explain in c").stdout.starts_with("high for 1 person: set by hand\n")
+    expect run_command("explain in c").stdout
+      .ends_with("No phrase was found outside quoted mail.\n")
+    expect run_command("explain in z") == refusal("no ticket has the id z")
+  })
+}
+
 fn refusal(message: Str) -> CommandResult {
   CommandResult { exit_code: 2, stderr: "ticket-priority: {message}\n" }
 }

@@ -11,6 +11,24 @@ pub type Standing =
 
 pub data Mention { phrase: Phrase, words: List<Word>, standing: Standing }
 
+pub data Span { start: Size, end: Size }
+
+// A phrase that's wrapped has a span on each of its lines, since a quote may lie between them.
+pub fn Mention.spans(self, ticket: Str) -> List<Span> {
+  var spans = List<Span>()
+  for word in @words {
+    if edit spans.last() is some(span) and not has_line_end(ticket[span.end..word.start]) {
+      span.end = word.end
+    } else {
+      spans.push(Span { start: word.start, end: word.end })
+    }
+  }
+
+  spans
+}
+
+fn has_line_end(text: Str) -> Bool { text.has('\n') or text.has('\r') }
+
 pub fn in_clause(clause: Clause, known: [Phrase]) -> List<Mention> {
   claim every mention in result {
     matching.says(mention.words, mention.phrase)

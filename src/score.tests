@@ -47,6 +47,14 @@ fn text_of(pieces: [Piece]) -> Text {
   texts.join(" ")
 }
 
+test "the spans of each award spell its phrase" (pieces: List<Piece>) {
+  ticket = text_of(pieces)
+  for award in Score.of(ticket).awards {
+    spelled = award.spans(ticket).map(span => ticket[span.start..span.end]).join(" ")
+    expect spelled.lower_ascii() == award.phrase.text
+  }
+}
+
 test "saying a phrase again on the spot adds nothing" (pieces: List<Piece>, times: u8) {
   ticket = text_of(pieces)
   for mention in Score.of(ticket).mentions.filter(mention => mention.standing != :overlapped) {
