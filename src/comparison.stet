@@ -1,0 +1,87 @@
+// Measures both scorers, each correction and each phrase against staff judgments.
+import ./phrases { Phrase }
+import ./priority { Priority }
+import ./score { Score }
+import ./tickets { Id, Ticket }
+import ./triage { Correction, Triage }
+
+pub data Agreement { same: Int = 0, too_high: Int = 0, too_low: Int = 0, levels_off: Int = 0 }
+
+fn Agreement.add(edit self, given: Priority, staff: Priority) {
+  if given == staff {
+    @same += 1
+  } else if Int(given) > Int(staff) {
+    @too_high += 1
+  } else {
+    @too_low += 1
+  }
+
+  @levels_off += distance(given, staff)
+}
+
+fn distance(a: Priority, b: Priority) -> Int { (Int(a) - Int(b)).abs() }
+
+// What a correction or a phrase did. It helped a ticket if it brought its priority closer to the
+// staff's, and `net` is how many levels closer it brought them all.
+pub data Impact { helped: Int = 0, harmed: List<Id> = [], net: Int = 0 }
+
+fn Impact.add(edit self, id: Id, without: Priority, with_it: Priority, staff: Priority) {
+  gain = distance(without, staff) - distance(with_it, staff)
+  if gain > 0 { @helped += 1 }
+  if gain < 0 { @harmed.push(id) }
+  @net += gain
+}
+
+pub data Miss { id: Id, given: Priority, staff: Priority }
+
+pub data Comparison {
+  compared: Int = 0,
+  set_by_hand: Int = 0,
+  unjudged: Int = 0,
+  old_scorer: Agreement = Agreement {},
+  new_scorer: Agreement = Agreement {},
+  corrections: Map<Correction, Impact> = Map(),
+  phrases: Map<Phrase, Impact> = Map(),
+  misses: List<Miss> = [],
+}
+
+pub fn Comparison.of(all: [Ticket]) -> Comparison {
+  var comparison = Comparison {}
+  for ticket in all {
+    // Neither scorer decides a priority that was set by hand, so it says nothing about them.
+    if ticket.manual_priority is not none {
+      comparison.set_by_hand += 1
+    } else if ticket.staff_priority is some(staff) {
+      comparison.add(ticket, staff)
+    } else {
+      comparison.unjudged += 1
+    }
+  }
+
+  comparison
+}
+
+fn Comparison.add(edit self, ticket: Ticket, staff: Priority) {
+  triaged = Triage.of(ticket)
+  given = triaged.now.priority
+  @compared += 1
+  @old_scorer.add(triaged.was.priority, staff)
+  @new_scorer.add(given, staff)
+  if given != staff { @misses.push(Miss { id: ticket.id, given, staff }) }
+
+  for step in triaged.steps {
+    edit impact = @corrections.get_or_insert(step.correction, Impact {})
+    impact.add(ticket.id, step.before.priority, step.after.priority, staff)
+  }
+
+  for phrase in Set.of(triaged.score.mentions.map(mention => mention.phrase)) {
+    edit impact = @phrases.get_or_insert(phrase, Impact {})
+    impact.add(ticket.id, priority_without(phrase, ticket), given, staff)
+  }
+}
+
+// The ticket is read again, since leaving out "scroll down" lets "down" score.
+fn priority_without(phrase: Phrase, ticket: Ticket) -> Priority {
+  others = Phrase.all.filter(other => other != phrase)
+  triage.rate(ticket, Score.of(ticket.text, others).points()).priority
+}
