@@ -3,6 +3,7 @@ import cli
 import error
 import io
 import system
+import ./comparison { Comparison }
 import ./report
 import ./tickets { Ticket }
 
@@ -11,6 +12,7 @@ type Command =
   | triage(file: cli.FileOrDash)  // list old and new priorities, and the corrections between them
   // show each step for one ticket, and the span of each point
   | explain(file: cli.FileOrDash, id: Text)
+  | compare(file: cli.FileOrDash)  // show what helps or harms, going by staff judgments
 
 Command is cli.Cli
 
@@ -27,6 +29,16 @@ fn run(command: Command) -> Text {
       ticket =
         all.first_where(other => other.id == id) else fail error.other("no ticket has the id {id}")
       report.explanation(ticket)
+    }
+    :compare(file) => {
+      results = Comparison.of(read_tickets(file))
+      if results.compared == 0 {
+        fail error.other(
+          "no ticket has a staff_priority and no manual_priority, so there's nothing to compare"
+        )
+      }
+
+      report.findings(results)
     }
   }
 }

@@ -68,6 +68,42 @@ test "explain shows each step, and the span of each point" with scenarios {
   })
 }
 
+test "compare reports which corrections and phrases help or harm" with scenarios {
+  more = "f,1,,low,Critical path\ng,1,,,Hello\nh,1,,high,No end to the outage\n"
+  stdout = """
+    Compared 6 tickets with staff judgments. Left out: 1 set by hand, 1 not judged.
+
+    scorer  agrees  too high  too low  levels off
+    old          3         2        1           4
+    new          3         1        2           4
+
+    correction       helped  harmed  net levels  verdict
+    quoted mail           0       0           0  no effect
+    word boundaries       2       0           2  helps
+    longest phrase        0       0           0  no effect
+    negation              1       1          -1  mixed: harms h
+    repeats               0       1          -1  harms d
+
+    phrase       helped  harmed  net levels  verdict
+    critical          0       1          -1  harms f
+    crashed           1       0           1  helps
+    server down       1       0           1  helps
+
+    still differs  new     staff
+    d              low     normal
+    f              normal  low
+    h              low     high
+
+    """
+
+  with_tool(() => {
+    expect run_command("compare -", input: export + more) == CommandResult { stdout }
+    expect run_command("compare -", input: "{header}a,1,,,Hello") == refusal(
+      "no ticket has a staff_priority and no manual_priority, so there's nothing to compare"
+    )
+  })
+}
+
 fn refusal(message: Str) -> CommandResult {
   CommandResult { exit_code: 2, stderr: "ticket-priority: {message}\n" }
 }

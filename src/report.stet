@@ -1,5 +1,6 @@
 // The text that each command prints.
 import unicode
+import ./comparison { Agreement, Comparison, Impact, Miss }
 import ./mentions { Mention }
 import ./score { Score }
 import ./tickets { Ticket }
@@ -74,4 +75,67 @@ fn why_not_awarded(mention: Mention) -> Str {
     :affirmed if mention.phrase.topic == :harmless => "harmless"
     :affirmed => "its topic scores once"
   }
+}
+
+// How well each scorer agrees with staff, and which corrections and phrases help or harm.
+pub fn findings(results: Comparison) -> Text {
+  compared = results.compared.with_noun("ticket", "tickets")
+  left_out = "{results.set_by_hand} set by hand, {results.unjudged} not judged"
+  corrections = results.corrections.map((correction, impact) => (correction.label, impact))
+
+  // The most harmful come first, as they're the ones to act on.
+  phrases = results.phrases
+    .map((phrase, impact) => (phrase.text, impact))
+    .filter(((_, impact)) => impact.helped > 0 or not impact.harmed.is_empty())
+    .sorted_by(((text, impact)) => (impact.net, text))
+
+  var sections: List<Text> = [
+    "Compared {compared} with staff judgments. Left out: {left_out}.\n",
+    agreement_table(results.old_scorer, results.new_scorer),
+    impact_table("correction", corrections),
+  ]
+
+  if not phrases.is_empty() { sections.push(impact_table("phrase", phrases)) }
+  if not results.misses.is_empty() { sections.push(miss_table(results.misses)) }
+  sections.join("\n")
+}
+
+fn agreement_table(old_scorer: Agreement, new_scorer: Agreement) -> Text {
+  var rows: List<List<Text>> = [["scorer", "agrees", "too high", "too low", "levels off"]]
+  for (name, counts) in [("old", old_scorer), ("new", new_scorer)] {
+    rows.push([
+      name,
+      "{counts.same}",
+      "{counts.too_high}",
+      "{counts.too_low}",
+      "{counts.levels_off}",
+    ])
+  }
+
+  unicode.format_table(rows, [:left, :right, :right, :right, :right])
+}
+
+fn impact_table(heading: Str, impacts: [(Str, Impact)]) -> Text {
+  var rows: List<List<Text>> = [[heading, "helped", "harmed", "net levels", "verdict"]]
+  for (name, impact) in impacts {
+    rows.push([name, "{impact.helped}", "{impact.harmed.size}", "{impact.net}", verdict(impact)])
+  }
+
+  unicode.format_table(rows, [:left, :right, :right, :right])
+}
+
+fn verdict(impact: Impact) -> Text {
+  harmed = impact.harmed.join(", ")
+  match (impact.helped > 0, not impact.harmed.is_empty()) {
+    (false, false) => "no effect"
+    (true, false) => "helps"
+    (false, true) => "harms {harmed}"
+    (true, true) => "mixed: harms {harmed}"
+  }
+}
+
+fn miss_table(misses: [Miss]) -> Text {
+  var rows: List<List<Text>> = [["still differs", "new", "staff"]]
+  for miss in misses { rows.push([miss.id, miss.given.name, miss.staff.name]) }
+  unicode.format_table(rows, [])
 }
