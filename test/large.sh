@@ -1,0 +1,34 @@
+#!/bin/sh
+# Runs the built program on many tickets, and on single tickets that would show up quadratic work.
+set -eu
+header=id,people_affected,manual_priority,staff_priority,text
+
+awk -v header="$header" 'BEGIN {
+  print header
+  for (n = 0; n < 30000; n++) print n ",1,,low,The download is not urgent"
+}' > many.csv
+
+test "$("$PROGRAM" triage many.csv | grep -c 'negation (normal to low)')" = 30000
+"$PROGRAM" compare many.csv > out
+grep -q '^new  *30000  *0  *0  *0$' out
+
+awk -v header="$header" 'BEGIN {
+  print header
+  printf "repeated,1,,low,not"
+  for (n = 0; n < 300000; n++) printf " urgent"
+  printf "\nquoted,1,,normal,\"down"
+  for (n = 0; n < 300000; n++) printf "\n"
+  for (n = 0; n < 300000; n++) print "> outage"
+  print "\""
+}' > long.csv
+
+"$PROGRAM" triage long.csv > out
+diff - out <<'END'
+ticket    old   new     why
+repeated  high  low     negation (high to low)
+quoted    high  normal  quoted mail (high to normal)
+END
+
+test "$("$PROGRAM" explain long.csv repeated | grep -c negated)" = 300000
+"$PROGRAM" compare long.csv > out
+grep -q '^new  *2  *0  *0  *0$' out
