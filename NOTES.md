@@ -16,3 +16,24 @@
 5. "Download" isn't "down", and "not urgent" isn't "urgent".
 6. A score and a number of people give the same priority as they always did.
 7. When a ticket's priority changes, I'm told which correction changed it.
+
+## Other rules
+- A new line ends a clause unless it begins with a small letter, which is taken for wrapped mail. A
+  blank line always ends one, and so does punctuation, so a negation doesn't reach past a comma.
+- Quoted lines are skipped as if they weren't there, so a clause can carry on across one.
+- A line that begins with `>` is always a quote, even ">50 people are offline".
+- After an "On … wrote:" line, text without `>` is the earlier message, to the end of the ticket. If
+  the next line has a `>`, the unmarked lines further down are the author's answers.
+- A quote with no mark, divider or English heading can't be recognized, and scores as the author's.
+- A ticket's text is the message's body. If it begins with a "From:" header block, it's all a quote.
+- A hyphen between words reads as a space, and a curly apostrophe as a straight one.
+- A phrase's length is counted in characters, and on a tie the earlier phrase wins.
+- A second negation doesn't cancel the first. One inside a phrase, as in "not working" or "not
+  only", denies nothing, and a phrase that's negative already, such as "can't work", isn't denied.
+- The new scorer keeps the old keywords' points. It adds only their common endings, such as
+  "crashed", and harmless phrases that are worth nothing.
+- A ticket set by hand shows that priority as its old one too, and `compare` leaves it out.
+- `compare` lists only the phrases that helped or harmed some ticket. If either of two phrases would
+  give a ticket its priority alone, neither gets the credit. It refuses a file with nothing to compare.
+- A file is refused whole if a row is bad, two tickets share an id, or the `manual_priority` column
+  is missing. Other columns are ignored, and a ticket may affect 0 people.
