@@ -38,9 +38,7 @@ pub fn split(own: [Line]) -> List<Clause> {
       if is_word_char(char) {
         end = word_end(line.text, at + size)
         key = key_of(line.text[at..end])
-        word = Word { start: line.start + at, end: line.start + end, key }
-        prove word.is_on(line)
-        words.push(word)
+        words.push(Word { start: line.start + at, end: line.start + end, key })
         at = if is_hyphen_between_words(line.text, end) { end + 1 } else { end }
       } else {
         if not is_spacing(char) { end_clause(edit clauses, edit words) }

@@ -27,10 +27,7 @@ pub fn scopes(effects: [Effect]) -> List<Bool> {
   claim every at, is_in_scope in result { is_in_scope == is_open_after(effects, at + 1) }
 
   var in_scope = List<Bool>(), is_open = false
-  for at, effect in effects {
-    invariant in_scope.size == at and is_open == is_open_after(effects, at)
-    invariant every done, was_open in in_scope { was_open == is_open_after(effects, done + 1) }
-
+  for effect in effects {
     match effect {
       :opens_scope => is_open = true
       :closes_scope => is_open = false

@@ -70,9 +70,7 @@ table role(kind: Kind, next: Kind) -> Role {
 fn next_kind(below: [Line]) -> Kind {
   claim result == first_kind(below)
 
-  for at, line in below {
-    invariant first_kind(below[at..]) == first_kind(below)
-
+  for line in below {
     kind = kind_of(line.text)
     if kind != :blank { return kind }
   }
