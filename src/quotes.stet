@@ -15,7 +15,7 @@ type Kind =
 
 const decoration = ascii_set("-* ")
 const dividers: List<Text> = ["original message", "forwarded message", "begin forwarded message:"]
-const headers: List<Text> = ["sent:", "date:", "to:", "cc:", "subject:"]
+const headers: List<Text> = ["sent:", "date:", "to:", "reply-to:", "cc:", "subject:"]
 
 fn kind_of(line: Str) -> Kind {
   claim (result is :marked) == unicode.trim(line).starts_with(">")
@@ -35,7 +35,14 @@ fn kind_of(line: Str) -> Kind {
     if is_name_or_address(author) { return :byline }
   }
 
-  if is_dated and has_time_of_day(text) { :dateline } else { :prose }
+  if not (is_dated and has_time_of_day(text)) { return :prose }
+
+  // If it's wrapped just before the address's ">", its second line passes for a marked one.
+  if text.cut('<').1 is some(address) and address.has('@') and not address.has('>') {
+    return :attribution
+  }
+
+  :dateline
 }
 
 fn has_time_of_day(text: [u8]) -> Bool {

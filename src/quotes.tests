@@ -14,6 +14,7 @@ test "an attribution is removed with its quote" {
     "On Mon, 4 Jan 2027 at 09:30, the emergency desk wrote:",
     "On Mon, 4 Jan 2027 at 09:30, Emergency Desk <\nhelp@example.com> wrote:",
     "On Mon, 4 Jan 2027 at 09:30, Emergency Desk <help@example.com>\nwrote:",
+    "On Mon, 4 Jan 2027 at 09:30, Emergency Desk <help@example.com\n> wrote:",
     "Emergency Desk wrote:",
     "emergency@example.com wrote:",
   )
@@ -27,6 +28,7 @@ test "everything below the start of an unmarked message is removed" {
     "---------- Forwarded message ---------",
     "Begin forwarded message:",
     "From: Ann Lee\nSent: Monday",
+    "From: Ann Lee\nReply-To: ann@example.com",
     "*From:* Ann Lee\r\n*To:* Help desk",
     "On 4 Jan 2027, Ann Lee wrote:",
   )
