@@ -35,6 +35,35 @@ test "triage names the corrections that changed each priority" with scenarios {
   })
 }
 
+// What triage prints for one ticket, after its id.
+fn triaged(text: Str, people_affected: Int = 1) -> Text {
+  run = run_command("triage -", input: "{header}a,{people_affected},,,\"{text}\"")
+  expect run.exit_code == 0
+  run.stdout.lines()[1].words().list()[1..].join(" ")
+}
+
+test "a problem that's given as the cause keeps its priority" with scenarios {
+  with_tool(() => {
+    expect triaged("Nobody can get in due to the outage", 80) == "critical critical unchanged"
+    expect triaged("We have no internet due to an outage") == "high high unchanged"
+    expect triaged("No phones OWING TO the outage") == "high high unchanged"
+    expect triaged("We haven't fixed the mess caused by the ransomware", 2)
+      == "critical critical unchanged"
+    expect triaged("Nobody can print during the outage") == "high high unchanged"
+    expect triaged("We have no internet due\nto an outage") == "high high unchanged"
+    expect triaged("Not urgent due to the outage") == "high high unchanged"
+  })
+}
+
+test "a cause that's denied doesn't score" with scenarios {
+  with_tool(() => {
+    expect triaged("It is not due to an outage") == "high low negation (high to low)"
+    expect triaged("It wasn't caused by a virus") == "normal low negation (normal to low)"
+    expect triaged("We were not hit by the outage") == "high low negation (high to low)"
+    expect triaged("No calls during the night with no outage") == "high low negation (high to low)"
+  })
+}
+
 test "explain shows each step, and the span of each point" with scenarios {
   text = "Café Server\n> outage\ndown, DOWN. Not urgent: scroll down to see the data  loss"
   stdout = """
