@@ -35,6 +35,11 @@ pub fn in_clause(clause: Clause, known: [Phrase]) -> List<Mention> {
       and every word in mention.words { clause.words.has(word) }
   }
 
+  // A problem that's given as a cause isn't denied by a negation earlier in the clause.
+  claim every at, found in matching.find(clause.words, known) {
+    if negation.is_given_as_cause(clause.words, found.first) { result[at].standing != :negated }
+  }
+
   words = clause.words
   matches = matching.find(words, known)
   longest = Longest.of(matches, words.size)

@@ -44,3 +44,36 @@ test "some negative words deny nothing" {
   expect affirmed("a notable outage") == "outage"
   expect affirmed("non-technical staff are locked out") == "locked out"
 }
+
+table Cause | text: Str {
+  due_to    | "due to"
+  owing_to  | "owing to"
+  caused_by | "caused by"
+  during    | "during"
+}
+
+table Trouble | text: Str {
+  no          | "we have no internet"
+  nobody      | "nobody can get in"
+  contracted  | "the phones don’t ring"
+  without     | "we're without mail"
+  twice       | "neither Ann nor Bo can print"
+}
+
+test "a problem that's given as the cause is affirmed" (trouble: Trouble, problem: Phrase) {
+  cause = each(Cause.all).text
+  spelling = each(copy cause, cause.upper_ascii(), "\n" + cause.replace(" ", "\r\n"))
+  expect affirmed("{trouble.text} {spelling} the {problem.text}") == affirmed(problem.text)
+}
+
+test "a cause straight after the negating word is denied" (trouble: Trouble, cause: Cause) {
+  negating = each("not", "wasn’t", "never\n")
+  expect affirmed("{negating} {cause.text} an outage") == ""
+  expect affirmed("{trouble.text} {negating} {cause.text} an outage") == ""
+}
+
+test "only the whole words that give a cause end a negation" (trouble: Trouble) {
+  words =
+    each("due", "owing", "to", "caused", "by", "due by", "overdue to", "due today", "enduring")
+  expect affirmed("{trouble.text} {words} the outage") == ""
+}

@@ -20,6 +20,9 @@ table Token   | text: Str {
   only        | "only"
   so          | "so"
   but         | "but"
+  due         | "due"
+  to          | "to"
+  during      | "during"
   comma       | ","
   wrap        | "\n"
   quote       | "\n> not urgent, server down\n"
@@ -70,6 +73,9 @@ fn is_denied(hit: Hit, hits: [Hit], words: [Str]) -> Bool {
     if hits.any(other => other.first <= at < other.end) { continue }
     if words[at] is "not" | "isn't" { return true }
     if words[at] is "but" | "so" { return false }
+
+    gives_cause = words[at] == "during" or (words[at] == "due" and words[at + 1] == "to")
+    if gives_cause and at > 0 and words[at - 1] is not "not" | "isn't" { return false }
   }
 
   false

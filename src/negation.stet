@@ -3,6 +3,7 @@
 // A scope runs until the clause ends or turns, and a second negation doesn't cancel the first. If
 // it were a fixed number of words, or could be canceled, repeating a phrase would get it out of
 // scope.
+import ./clauses { Word }
 import ./phrases { Phrase }
 
 pub type Effect = opens_scope | closes_scope | neither
@@ -45,6 +46,24 @@ spec fn is_open_after(effects: [Effect], count: Int) -> Bool {
   any cue in 0..count {
     effects.get(cue) == :opens_scope and every at in cue..count { effects.get(at) != :closes_scope }
   }
+}
+
+// The word at `problem` comes after the words that give a cause, with no negating word between
+// them or straight before.
+pub spec fn is_given_as_cause(words: [Word], problem: Int) -> Bool {
+  any cause in 0..=problem {
+    gives_cause(words, cause) and every at, word in words {
+      if cause - 1 <= at <= problem { effect_of(word.key) != :opens_scope }
+    }
+  }
+}
+
+spec fn gives_cause(words: [Word], at: Int) -> Bool {
+  first = words.get(at) else return false
+  if first.key == "during" { return true }
+  second = words.get(at + 1) else return false
+  ((first.key == "due" or first.key == "owing") and second.key == "to")
+    or (first.key == "caused" and second.key == "by")
 }
 
 // A phrase that's negative already stands, as in "without the VPN I can't work".
