@@ -16,6 +16,9 @@
 5. "Download" isn't "down", and "not urgent" isn't "urgent".
 6. A score and a number of people give the same priority as they always did.
 7. When a ticket's priority changes, I'm told which correction changed it.
+8. A problem that I give as the cause of my trouble, with "due to", "owing to", "caused by" or
+   "during", isn't denied by a negation earlier in my sentence, unless those words come straight
+   after the negating word.
 
 ## Other rules
 - A new line ends a clause unless it begins with a small letter, which is taken for wrapped mail. A

@@ -35,8 +35,13 @@ They're applied in this order, and each is named if the priority moves at its st
 3. **Longest phrase.** A phrase doesn't score if it overlaps a longer one, as "down" does in
    "server down" or in the harmless "scroll down".
 4. **Negation.** "Not", "no", "isn't" and the like deny the rest of their clause, up to a word such
-   as "but" or "because".
+   as "but" or "because". "Due to", "owing to", "caused by" and "during" end a negation too, except
+   straight after the negating word, as in "not due to an outage".
 5. **Repeats.** Each topic, such as urgency or an outage, scores once, for its strongest phrase.
+
+No rule reads every sentence rightly. A negation can still reach too far, as in "no end in sight to
+the outage", which scores nothing, or stop too soon, as in "I don't think it's due to an outage",
+which scores for the outage.
 
 The phrases, with their topics and points, are in src/phrases.stet.
 
@@ -50,13 +55,16 @@ are made up, mostly to show the old scorer's faults, so they don't predict a rea
 - The new score is the sum of its awards, and the ticket spells each word of an awarded phrase at
   the span recorded for it, on a line that wasn't removed as a quote.
 - A ticket that affirms only phrases that another does, however often, has no more points than it.
+- A phrase that follows "due to", "owing to", "caused by" or "during" in its clause isn't denied,
+  unless a negating word comes straight before those words, or between them and the phrase.
 - No line that begins with `>` is scored. Adding such lines below a ticket, or a divider followed by
   anything at all, leaves its points exactly as they were.
 - If the old and new priorities differ, at least one correction's step changes the priority.
 
 ## What's only tested
-- Finding the phrases, and deciding which are affirmed. So it's tests that show that repeating a
-  phrase affirms nothing new. They use examples, generated tickets and a separate plain model.
+- Splitting clauses, finding the phrases, and the rest of deciding which are affirmed. So it's tests
+  that show that "not due to an outage" is denied, and that repeating a phrase affirms nothing new.
+  They use examples, generated tickets and a separate plain model.
 - Recognizing dividers and mail headers, and that a quote above or inside a ticket adds nothing.
 - All of the Python, including that fewer points never give a higher priority. Its answers are
   checked at run time to be a priority, or a score that isn't negative.

@@ -29,7 +29,7 @@ pub fn find(words: [Word], known: [Phrase]) -> List<Match> {
   matches
 }
 
-fn starts_with(words: [Word], keys: [Text]) -> Bool {
+pub fn starts_with(words: [Word], keys: [Text]) -> Bool {
   words.size >= keys.size and every at, key in keys { words[at].key == key }
 }
 

@@ -1,7 +1,7 @@
 // Finds each place where a ticket's author says a phrase, and whether they mean it.
 import ./clauses { Clause, Word }
 import ./matching { Longest }
-import ./negation { Effect }
+import ./negation
 import ./phrases { Phrase }
 
 pub type Standing =
@@ -44,10 +44,9 @@ pub fn in_clause(clause: Clause, known: [Phrase]) -> List<Mention> {
   matches = matching.find(words, known)
   longest = Longest.of(matches, words.size)
 
-  // The "not" of "not working" belongs to its phrase, and denies nothing after it.
   is_in_phrase = longest.words_in_phrases()
   is_in_scope = negation.scopes(List.filled_by(words.size, at => {
-    if is_in_phrase[at] { Effect.neither } else { negation.effect_of(words[at].key) }
+    negation.effect_at(words, at, is_in_phrase[at])
   }))
 
   matches.map(found => Mention {

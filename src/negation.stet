@@ -1,15 +1,16 @@
 // Finds the words of a clause that a negation applies to.
 //
-// A scope runs until the clause ends or turns, and a second negation doesn't cancel the first. If
-// it were a fixed number of words, or could be canceled, repeating a phrase would get it out of
-// scope.
+// A scope runs until the clause ends, turns or gives a cause, and a second negation doesn't cancel
+// the first. If it were a fixed number of words, or could be canceled, repeating a phrase would get
+// it out of scope.
 import ./clauses { Word }
+import ./matching
 import ./phrases { Phrase }
 
 pub type Effect = opens_scope | closes_scope | neither
 
 // "Can't" and "won't" aren't here, since "I can't fix the outage" doesn't deny the outage.
-pub table effect_of(key: Str) -> Effect {
+table effect_of(key: Str) -> Effect {
   "no" or "not" or "never" or "neither" or "nor" or "without" => :opens_scope
   "none" or "nothing" or "nobody"          => :opens_scope
   "isn't" or "aren't" or "wasn't" or "weren't" or "ain't" => :opens_scope
@@ -20,6 +21,19 @@ pub table effect_of(key: Str) -> Effect {
   "because" or "since" or "so" or "why" or "when" or "while" => :closes_scope
   "until" or "after" or "then"             => :closes_scope
   else                                     => :neither
+}
+
+const causes: List<List<Text>> = [["due", "to"], ["owing", "to"], ["caused", "by"], ["during"]]
+
+pub fn effect_at(words: [Word], at: Size, is_in_phrase: Bool) -> Effect {
+  if causes.any(cause => matching.starts_with(words[at..], cause)) {
+    // In "not due to an outage", it's the cause that is denied.
+    is_denied = at > 0 and effect_of(words[at - 1].key) == :opens_scope
+    return if is_denied { :neither } else { :closes_scope }
+  }
+
+  // The "not" of "not working" belongs to its phrase, and denies nothing after it.
+  if is_in_phrase { :neither } else { effect_of(words[at].key) }
 }
 
 // Says of each word whether it's in a negation's scope.
