@@ -64,6 +64,31 @@ test "a cause that's denied doesn't score" with scenarios {
   })
 }
 
+test "mail quoted under headers in any order doesn't score" with scenarios {
+  headers = "Date: Mon, 4 Jan 2027\nSubject: URGENT outage\nFrom: Ann Lee\nTo: Help desk"
+  with_tool(() => {
+    expect triaged("Thanks, all fixed.\n\n{headers}\n\nThe server is down.")
+      == "high low quoted mail (high to low)"
+    expect triaged("Thanks, all fixed.\n\nSubject: Hello\nFrom: Ann Lee\n\nThe server is down.")
+      == "high low quoted mail (high to low)"
+    expect triaged("Subject: outage\nDate: today\n\nPlease call me.") == "high high unchanged"
+    expect triaged("Subject: urgent\n\nFrom: Ann Lee\nSent: Monday\n\nThe server is down.")
+      == "high normal quoted mail (high to normal)"
+  })
+}
+
+test "mail quoted under an attribution between hyphens doesn't score" with scenarios {
+  dated = "---- On Mon, 04 Jan 2027 09:12:00 Ann <ann@example.com> wrote ----"
+  undated = "-- on Monday the emergency desk wrote: --"
+  with_tool(() => {
+    expect triaged("Thanks, all fixed.\n\n{dated}\nThe server is down.")
+      == "high low quoted mail (high to low)"
+    expect triaged("Thanks.\n{undated}\n> Any news?\nThe server is down.")
+      == "high low quoted mail (high to low)"
+    expect triaged("---- On the second floor ----\nThere is an outage.") == "high high unchanged"
+  })
+}
+
 test "explain shows each step, and the span of each point" with scenarios {
   text = "Café Server\n> outage\ndown, DOWN. Not urgent: scroll down to see the data  loss"
   stdout = """
