@@ -149,3 +149,22 @@ proof fn next_kind_with_quote(ticket: [Line], quote: [Line]) {
 
   if ticket.size > 0 { next_kind_with_quote(ticket[1..], quote) }
 }
+
+pub spec fn is_header_block(block: [Line]) -> Bool {
+  (every line in block { kind_of(line.text) is :sender | :header })
+    and (any line in block { kind_of(line.text) == :sender })
+    and (any line in block { kind_of(line.text) == :header })
+}
+
+// A message quoted under headers, in any order, adds nothing to the lines that are scored. It may
+// take the last of them away, as when the ticket itself ends with a header.
+pub proof fn headed_message_adds_nothing(ticket: [Line], block: [Line], body: [Line]) {
+  require is_header_block(block)
+  claim is_start_of(own_part(ticket + block + body), own_part(ticket))
+
+  if ticket.size > 0 { headed_message_adds_nothing(ticket[1..], block, body) }
+}
+
+spec fn is_start_of(start: [Line], all: [Line]) -> Bool {
+  start.size <= all.size and start == all[..start.size]
+}

@@ -55,3 +55,60 @@ test "a whole attribution doesn't take the line above it" {
   expect own("On floor 3: an outage\nAnn wrote:\n> b") == "On floor 3: an outage"
   expect own("On 4 Jan at 9:30, an outage\nOn 4 Jan, Ann wrote:") == "On 4 Jan at 9:30, an outage"
 }
+
+table Sample | text: Str {
+  sender     | "From: Ann Lee"
+  subject    | "Subject: outage"
+  date       | "*DATE:* Monday"
+  blank      | ""
+  marked     | "> b"
+  prose      | "Problem: a"
+}
+
+// A plain model of where headers start a quote.
+fn starts_quote(samples: [Sample]) -> Bool {
+  for end in 1..=samples.size {
+    run = samples[..end]
+    others = run.count(sample => sample is :subject | :date)
+    senders = run.count(sample => sample == :sender)
+    if senders > 0 and others > 0 and senders + others == run.size { return true }
+  }
+
+  samples[0] == :sender
+    and samples[1..].first_where(sample => sample != :blank) is some(:subject | :date)
+}
+
+test "headers quote just the lines that the model says" (samples: List<Sample>) {
+  var expected: List<Str> = ["a"]
+  for at, sample in samples {
+    if starts_quote(samples[at..]) { break }
+    if sample != :marked { expected.push(sample.text) }
+  }
+
+  expect own("a" + samples.map(sample => "\n{sample.text}").join("")) == expected.join("|")
+}
+
+type Hyphens = Int where 2 <= it <= 12
+
+test "any \"On … wrote\" between hyphens is a divider" (left: Hyphens, right: Hyphens, who: Text) {
+  (on, wrote) = each(("On ", " wrote"), ("on\t", " wrote:"), ("ON\u{a0}", "\u{a0}WROTE:"))
+  gap = each("", " ")
+  words = on + who.replace("\n", " ").replace("\r", " ") + wrote
+  divider = "-".repeat(left) + gap + words + gap + "-".repeat(right)
+  expect own("a\n{gap}{divider}\r\n> b\nc") == "a"
+}
+
+test "a line that only resembles such a divider is the author's" {
+  line = each(
+    "---- On the second floor ----",
+    "- On Monday Ann wrote --",
+    "-- On Monday Ann wrote -",
+    "-- Online support wrote --",
+    "-- On Monday Ann rewrote --",
+    "-- On Monday Ann wrote this --",
+    "-- On --",
+    "--",
+  )
+
+  expect own("{line}\nb") == "{line}|b"
+}

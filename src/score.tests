@@ -97,3 +97,33 @@ test "an unmarked message below a ticket adds nothing" (own: List<Piece>, earlie
 
   expect points("{text_of(own)}\n\n{heading}\n{text_of(earlier)}") == points(text_of(own))
 }
+
+table Header | text: Str {
+  sent       | "Sent:"
+  date       | "Date:"
+  to         | "To:"
+  reply_to   | "Reply-To:"
+  cc         | "cc:"
+  subject    | "Subject:"
+}
+
+// The earlier message's words, on one line.
+fn title_of(earlier: [Piece]) -> Text { text_of(earlier).words().list().join(" ") }
+
+test "a message under headers in any order adds nothing" (
+  own: List<Piece>,
+  earlier: List<Piece>,
+  first: Header,
+  others: List<Header>,
+  position: Size,
+) {
+  var headers = ([first] + others).map(header => "{header.text} {title_of(earlier)}")
+  headers.insert(position % (headers.size + 1), "From: Emergency Desk")
+  quote = headers.join("\n") + "\n" + text_of(earlier)
+  expect points("{text_of(own)}\n{quote}") == points(text_of(own))
+}
+
+test "a message under \"-- On … wrote --\" adds nothing" (own: List<Piece>, earlier: List<Piece>) {
+  quote = "-- On {title_of(earlier)} wrote --\n{text_of(earlier)}"
+  expect points("{text_of(own)}\n{quote}") == points(text_of(own))
+}
