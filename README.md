@@ -30,7 +30,7 @@ and leave out their end. Bad input exits with 2, and output that couldn't be wri
 They're applied in this order, and each is named if the priority moves at its step.
 
 1. **Quoted mail** is removed: lines that begin with `>`, "On … wrote:" lines, and everything below
-   an "Original Message" divider or a "From:" header block.
+   a divider, such as "Original Message" or "---- On … wrote ----", or a "From:" header block.
 2. **Word boundaries.** A phrase has to be whole words within one clause.
 3. **Longest phrase.** A phrase doesn't score if it overlaps a longer one, as "down" does in
    "server down" or in the harmless "scroll down".

@@ -5,7 +5,7 @@ import ./lines { Line }
 type Kind =
   | blank
   | marked       // > The printer is down
-  | divider      // -----Original Message-----
+  | divider      // -----Original Message-----, or ---- On Monday, Ann Lee wrote ----
   | sender       // From: Ann Lee
   | header       // Sent: Monday
   | attribution  // On 4 Jan 2027, Ann Lee wrote:
@@ -25,7 +25,7 @@ fn kind_of(line: Str) -> Kind {
   if text.is_empty() { return :blank }
 
   bare = text.trim_chars(decoration).lower_ascii()
-  if dividers.has(bare) { return :divider }
+  if dividers.has(bare) or (is_between_hyphens(text) and says_who_wrote(bare)) { return :divider }
   if bare.starts_with("from:") { return :sender }
   if headers.any(header => bare.starts_with(header)) { return :header }
 
@@ -43,6 +43,13 @@ fn kind_of(line: Str) -> Kind {
   }
 
   :dateline
+}
+
+fn is_between_hyphens(text: Str) -> Bool { text.starts_with("--") and text.ends_with("--") }
+
+fn says_who_wrote(bare: Str) -> Bool {
+  words = unicode.words(bare)
+  words.first() is some("on") and words.last() is some("wrote" | "wrote:")
 }
 
 fn has_time_of_day(text: [u8]) -> Bool {
