@@ -10,7 +10,7 @@
 
 ## Rules that must always hold
 1. Repeating a phrase never raises my ticket's new priority.
-2. Quoting an earlier message never raises my ticket's new priority.
+2. Quoting an earlier message never raises my ticket's new priority, whatever its subject or body says.
 3. Every point is tied to an exact span of the ticket, and that span says the phrase.
 4. A priority that someone set by hand is always preserved.
 5. "Download" isn't "down", and "not urgent" isn't "urgent".
@@ -28,7 +28,11 @@
 - After an "On … wrote:" line, text without `>` is the earlier message, to the end of the ticket. If
   the next line has a `>`, the unmarked lines further down are the author's answers.
 - A quote with no mark, divider or English heading can't be recognized, and scores as the author's.
-- A ticket's text is the message's body. If it begins with a "From:" header block, it's all a quote.
+- A "From:" line also starts a quote if only blank lines come between it and a different header below.
+  Any other header line outside a block, such as a lone "Subject:", is the author's, and scores.
+- A line with two or more hyphens at each end is a divider if the words between them begin with "On"
+  and end with "wrote" or "wrote:", in either case. Unmarked answers below it don't score.
+- A ticket's text is the message's body. If it begins with a header block, it's all a quote.
 - A hyphen between words reads as a space, and a curly apostrophe as a straight one.
 - A phrase's length is counted in characters, and on a tie the earlier phrase wins.
 - A second negation doesn't cancel the first. One inside a phrase, as in "not working" or "not

@@ -29,8 +29,10 @@ and leave out their end. Bad input exits with 2, and output that couldn't be wri
 ## The corrections
 They're applied in this order, and each is named if the priority moves at its step.
 
-1. **Quoted mail** is removed: lines that begin with `>`, "On … wrote:" lines, and everything below
-   a divider, such as "Original Message" or "---- On … wrote ----", or a "From:" header block.
+1. **Quoted mail** is removed: lines that begin with `>`, "On … wrote:" lines, and everything from
+   a divider or a header block to the ticket's end. A divider is a line such as "Original Message"
+   or "---- On … wrote ----". A header block is header lines that directly follow each other, in
+   any order: "From:", and at least one of "Sent:", "Date:", "To:", "Reply-To:", "Cc:" or "Subject:".
 2. **Word boundaries.** A phrase has to be whole words within one clause.
 3. **Longest phrase.** A phrase doesn't score if it overlaps a longer one, as "down" does in
    "server down" or in the harmless "scroll down".
@@ -59,6 +61,8 @@ are made up, mostly to show the old scorer's faults, so they don't predict a rea
   unless a negating word comes straight before those words, or between them and the phrase.
 - No line that begins with `>` is scored. Adding such lines below a ticket, or a divider followed by
   anything at all, leaves its points exactly as they were.
+- Adding a header block below a ticket, in any order and followed by anything at all, adds no line
+  to those that are scored.
 - If the old and new priorities differ, at least one correction's step changes the priority.
 
 ## What's only tested
@@ -66,6 +70,7 @@ are made up, mostly to show the old scorer's faults, so they don't predict a rea
   that show that "not due to an outage" is denied, and that repeating a phrase affirms nothing new.
   They use examples, generated tickets and a separate plain model.
 - Recognizing dividers and mail headers, and that a quote above or inside a ticket adds nothing.
+- That a header block leaves the author's lines above it, and their points, as they were.
 - All of the Python, including that fewer points never give a higher priority. Its answers are
   checked at run time to be a priority, or a score that isn't negative.
 - Reading the CSV, the comparison with staff, and what's printed.

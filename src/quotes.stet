@@ -92,17 +92,44 @@ fn next_kind(below: [Line]) -> Kind {
   :blank
 }
 
+// A header block is a run of header lines, in any order, that has a "From:" and one other.
+fn starts_with_header_block(all: [Line]) -> Bool {
+  claim result == (run_has(all, :sender) and run_has(all, :header))
+
+  var has_sender = false, has_other = false
+  for at, line in all {
+    invariant run_has(all, :sender) == (has_sender or run_has(all[at..], :sender))
+    invariant run_has(all, :header) == (has_other or run_has(all[at..], :header))
+
+    match kind_of(line.text) {
+      :sender => has_sender = true
+      :header => has_other = true
+      else => break
+    }
+  }
+
+  has_sender and has_other
+}
+
 pub fn own_lines(all: [Line]) -> List<Line> {
   claim result == own_part(all)
   claim every line in result {
     all.has(line) and not unicode.trim(line.text).starts_with(">")
   }
 
-  var own = List<Line>()
+  var own = List<Line>(), follows_header = false
   for at, line in all {
     invariant own + own_part(all[at..]) == own_part(all)
+    invariant if follows_header {
+      not (run_has(all[at..], :sender) and run_has(all[at..], :header))
+    }
 
     kind = kind_of(line.text)
+
+    // Each run of headers is tried just once, from its first line.
+    is_header = kind is :sender | :header
+    if is_header and not follows_header and starts_with_header_block(all[at..]) { break }
+    follows_header = is_header
 
     // Looking ahead from each of many blank lines would take quadratic time.
     next = if kind == :blank { Kind.blank } else { next_kind(all[at + 1..]) }
@@ -121,8 +148,17 @@ spec fn first_kind(all: [Line]) -> Kind {
   if kind_of(line.text) == :blank { first_kind(all[1..]) } else { kind_of(line.text) }
 }
 
+// The lines begin with a run of headers, and one of those is of this kind.
+spec fn run_has(all: [Line], wanted: Kind) -> Bool {
+  line = all.first() else return false
+  kind = kind_of(line.text)
+  kind is :sender | :header and (kind == wanted or run_has(all[1..], wanted))
+}
+
 pub spec fn own_part(all: [Line]) -> [Line] {
   line = all.first() else return []
+  if run_has(all, :sender) and run_has(all, :header) { return [] }
+
   match role(kind_of(line.text), first_kind(all[1..])) {
     :own => [line] + own_part(all[1..])
     :quoted => own_part(all[1..])
@@ -141,20 +177,14 @@ pub proof fn quoting_adds_nothing(ticket: [Line], quote: [Line]) {
   require is_quote(quote)
   claim own_part(ticket + quote) == own_part(ticket)
 
+  run_with_more(ticket, quote, :sender)
+  run_with_more(ticket, quote, :header)
   if ticket.size > 0 {
     quoting_adds_nothing(ticket[1..], quote)
-    next_kind_with_quote(ticket[1..], quote)
+    next_kind_with_more(ticket[1..], quote)
   } else if quote.size > 0 and kind_of(quote[0].text) == :marked {
     quoting_adds_nothing(ticket, quote[1..])
   }
-}
-
-proof fn next_kind_with_quote(ticket: [Line], quote: [Line]) {
-  require is_quote(quote)
-  claim first_kind(ticket + quote) == first_kind(ticket)
-    or (first_kind(ticket) == :blank and first_kind(ticket + quote) is :marked | :divider)
-
-  if ticket.size > 0 { next_kind_with_quote(ticket[1..], quote) }
 }
 
 pub spec fn is_header_block(block: [Line]) -> Bool {
@@ -169,9 +199,39 @@ pub proof fn headed_message_adds_nothing(ticket: [Line], block: [Line], body: [L
   require is_header_block(block)
   claim is_start_of(own_part(ticket + block + body), own_part(ticket))
 
-  if ticket.size > 0 { headed_message_adds_nothing(ticket[1..], block, body) }
+  if ticket.size > 0 {
+    headed_message_adds_nothing(ticket[1..], block, body)
+    next_kind_with_more(ticket[1..], block + body)
+    run_with_more(ticket, block + body, :sender)
+    run_with_more(ticket, block + body, :header)
+  } else {
+    run_of_headers(block, body, :sender)
+    run_of_headers(block, body, :header)
+  }
 }
 
 spec fn is_start_of(start: [Line], all: [Line]) -> Bool {
   start.size <= all.size and start == all[..start.size]
+}
+
+proof fn next_kind_with_more(ticket: [Line], more: [Line]) {
+  claim first_kind(ticket + more)
+    == if first_kind(ticket) == :blank { first_kind(more) } else { first_kind(ticket) }
+
+  if ticket.size > 0 { next_kind_with_more(ticket[1..], more) }
+}
+
+proof fn run_with_more(ticket: [Line], more: [Line], wanted: Kind) {
+  claim if run_has(ticket, wanted) { run_has(ticket + more, wanted) }
+  claim if run_has(ticket + more, wanted) { run_has(ticket, wanted) or run_has(more, wanted) }
+
+  if ticket.size > 0 { run_with_more(ticket[1..], more, wanted) }
+}
+
+proof fn run_of_headers(run: [Line], body: [Line], wanted: Kind) {
+  require every line in run { kind_of(line.text) is :sender | :header }
+  require any line in run { kind_of(line.text) == wanted }
+  claim run_has(run + body, wanted)
+
+  if kind_of(run[0].text) != wanted { run_of_headers(run[1..], body, wanted) }
 }

@@ -19,6 +19,8 @@ awk -v header="$header" 'BEGIN {
   printf "\nquoted,1,,normal,\"down"
   for (n = 0; n < 300000; n++) printf "\n"
   for (n = 0; n < 300000; n++) print "> outage"
+  printf "\"\nheaders,1,,high,\""
+  for (n = 0; n < 300000; n++) print "Subject: outage"
   print "\""
 }' > long.csv
 
@@ -27,8 +29,9 @@ diff - out <<'END'
 ticket    old   new     why
 repeated  high  low     negation (high to low)
 quoted    high  normal  quoted mail (high to normal)
+headers   high  high    unchanged
 END
 
 test "$("$PROGRAM" explain long.csv repeated | grep -c negated)" = 300000
 "$PROGRAM" compare long.csv > out
-grep -q '^new  *2  *0  *0  *0$' out
+grep -q '^new  *3  *0  *0  *0$' out
