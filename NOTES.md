@@ -1,12 +1,11 @@
 # Notes
 
 ## Open questions
-- **Is "urgent" after "not urgent" a repeat?** It's taken as a new statement, so "Mail isn't down, but
-  the VPN is down" scores for the VPN. The same goes for "down" after "scroll down". Reading these as
-  repeats would hide real outages. Saying "not urgent" or "scroll down" again adds nothing.
-- **Is forwarded mail a quote?** It's taken as one, so a ticket that only forwards an alert scores 0.
-- **Which correction gets the credit when two would each have changed a priority?** They're applied
-  in a fixed order, and the credit goes to the one at which the priority moves.
+- **Should "We can do nothing due to the outage" score?** It gives a cause, but "due to" is straight
+  after the negating word, so it ends nothing and the outage is denied. "None" and "nobody" do the same.
+- **May anything come between a block's headers?** Only known headers count, so a "Message-ID:" line,
+  a subject's wrapped second line or a `>` line splits the block, and a "Subject:" above the split
+  can score. Allowing any "Word:" line would also take an author's "Problem: server down".
 
 ## Rules that must always hold
 1. Repeating a phrase never raises my ticket's new priority.
@@ -21,6 +20,13 @@
    after the negating word.
 
 ## Other rules
+- "Urgent" affirmed after "not urgent" is a new statement, not a repeat, and so is "down" after
+  "scroll down". Saying "not urgent" or "scroll down" again adds nothing.
+- Forwarded mail is a quote, so a ticket that only forwards an alert scores 0.
+- When two corrections would each have changed a priority, their fixed order decides which gets the
+  credit.
+- The words that give a cause are read as phrases are, but earn no points, and no report lists them.
+  "Due", "to", "caused" or "by" alone ends no negation.
 - A new line ends a clause unless it begins with a small letter, which is taken for wrapped mail. A
   blank line always ends one, and so does punctuation, so a negation doesn't reach past a comma.
 - Quoted lines are skipped as if they weren't there, so a clause can carry on across one.
