@@ -27,8 +27,6 @@ pub fn split(own: [Line]) -> List<Clause> {
 
   var clauses = List<Clause>(), words = List<Word>()
   for line in own {
-    invariant all_on(words, own) and every clause in clauses { all_on(clause.words, own) }
-
     if not is_wrapped(line.text) { end_clause(edit clauses, edit words) }
 
     var at = 0

@@ -205,8 +205,8 @@ pub proof fn headed_message_adds_nothing(ticket: [Line], block: [Line], body: [L
     run_with_more(ticket, block + body, :sender)
     run_with_more(ticket, block + body, :header)
   } else {
-    run_of_headers(block, body, :sender)
-    run_of_headers(block, body, :header)
+    run_of_headers(block, body, :sender)  // Whatever the body is, the run has a "From:".
+    run_of_headers(block, body, :header)  // It has another header too, so the quote starts here.
   }
 }
 
