@@ -3,6 +3,9 @@
 ## Open questions
 - **Should "We can do nothing due to the outage" score?** It gives a cause, but "due to" is straight
   after the negating word, so it ends nothing and the outage is denied. "None" and "nobody" do the same.
+- **Is a second "due to" a repeat?** It's taken as a new statement, as "urgent" is after "not urgent".
+  So "not due to a virus or due to an outage" scores for the outage, and so does "not due to an outage
+  due to an outage". Saying "outage", or the whole "not due to an outage", again adds nothing.
 - **May anything come between a block's headers?** Only known headers count, so a "Message-ID:" line,
   a subject's wrapped second line or a `>` line splits the block, and a "Subject:" above the split
   can score. Allowing any "Word:" line would also take an author's "Problem: server down".
