@@ -1,14 +1,18 @@
 # Notes
 
 ## Open questions
+- **May a `>` line change how the "On … wrote:" above it is read?** It does, so taken to the letter,
+  rule 2 fails there. "On 4 Jan, Ann wrote:" and "The server is down" score 0, but 6 with "> hi"
+  between them, since that's just how an answer below a quote looks. A quote between the halves of a
+  wrapped attribution also leaves the first half to score, as "On 4 Jan at 9:30, an outage" should.
 - **Should "We can do nothing due to the outage" score?** It gives a cause, but "due to" is straight
   after the negating word, so it ends nothing and the outage is denied. "None" and "nobody" do the same.
 - **Is a second "due to" a repeat?** It's taken as a new statement, as "urgent" is after "not urgent".
   So "not due to a virus or due to an outage" scores for the outage, and so does "not due to an outage
   due to an outage". Saying "outage", or the whole "not due to an outage", again adds nothing.
-- **May anything come between a block's headers?** Only known headers count, so a "Message-ID:" line,
-  a subject's wrapped second line or a `>` line splits the block, and a "Subject:" above the split
-  can score. Allowing any "Word:" line would also take an author's "Problem: server down".
+- **May anything come between a block's headers?** Only known headers and marked quotes may, so a
+  "Message-ID:" line or a subject's wrapped second line splits the block, and a "Subject:" above the
+  split can score. Allowing any "Word:" line would also take an author's "Problem: server down".
 
 ## Rules that must always hold
 1. Repeating a phrase never raises my ticket's new priority.
@@ -32,7 +36,8 @@
   "Due", "to", "caused" or "by" alone ends no negation.
 - A new line ends a clause unless it begins with a small letter, which is taken for wrapped mail. A
   blank line always ends one, and so does punctuation, so a negation doesn't reach past a comma.
-- Quoted lines are skipped as if they weren't there, so a clause can carry on across one.
+- Quoted lines are skipped as if they weren't there, so a clause or a header block can carry on across
+  one. So answers that begin "From:" and "Date:", with only a quote between them, start a quote too.
 - A line that begins with `>` is always a quote, even ">50 people are offline".
 - After an "On … wrote:" line, text without `>` is the earlier message, to the end of the ticket. If
   the next line has a `>`, the unmarked lines further down are the author's answers.

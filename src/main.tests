@@ -77,6 +77,13 @@ test "mail quoted under headers in any order doesn't score" with scenarios {
   })
 }
 
+test "a marked line among the headers doesn't make their message score" with scenarios {
+  with_tool(() => {
+    expect triaged("Thanks\nFrom: Ann{each("", "\n> hi")}\nSent: Monday\nThe server is down")
+      == "high low quoted mail (high to low)"
+  })
+}
+
 test "mail quoted under an attribution between hyphens doesn't score" with scenarios {
   dated = "---- On Mon, 04 Jan 2027 09:12:00 Ann <ann@example.com> wrote ----"
   undated = "-- on Monday the emergency desk wrote: --"

@@ -2,6 +2,8 @@
 import unicode
 import ./lines { Line }
 
+part proofs/quotes
+
 type Kind =
   | blank
   | marked       // > The printer is down
@@ -74,7 +76,6 @@ type Role =
 table role(kind: Kind, next: Kind) -> Role {
   :marked                 | _                             => :quoted
   :divider                | _                             => :starts_history
-  :sender                 | :header                       => :starts_history
   :attribution or :byline | :blank or :marked or :divider => :quoted
   :attribution or :byline | _                             => :starts_history
   :dateline               | :byline                       => :quoted
@@ -117,30 +118,55 @@ pub fn own_lines(all: [Line]) -> List<Line> {
     all.has(line) and not unicode.trim(line.text).starts_with(">")
   }
 
-  var own = List<Line>(), follows_header = false
+  // Headers are looked for last, so that a marked quote between two of them can't hide their block.
+  var own = unmarked_lines(all)
+  own.truncate(count_above_headers(own))
+  own
+}
+
+// The lines that no ">", divider or "On … wrote:" marks as a quote.
+fn unmarked_lines(all: [Line]) -> List<Line> {
+  claim result == unmarked_part(all)
+  claim every line in result { all.has(line) and kind_of(line.text) != :marked }
+
+  var kept = List<Line>()
   for at, line in all {
-    invariant own + own_part(all[at..]) == own_part(all)
-    invariant if follows_header {
-      not (run_has(all[at..], :sender) and run_has(all[at..], :header))
-    }
+    invariant kept + unmarked_part(all[at..]) == unmarked_part(all)
 
+    // Only these depend on what follows. Looking ahead from each of many blank lines would take
+    // quadratic time.
     kind = kind_of(line.text)
-
-    // Each run of headers is tried just once, from its first line.
-    is_header = kind is :sender | :header
-    if is_header and not follows_header and starts_with_header_block(all[at..]) { break }
-    follows_header = is_header
-
-    // Looking ahead from each of many blank lines would take quadratic time.
-    next = if kind == :blank { Kind.blank } else { next_kind(all[at + 1..]) }
-    match role(kind, next) {
-      :own => own.push(line)
+    looks_ahead = kind is :attribution | :byline | :dateline
+    match role(kind, if looks_ahead { next_kind(all[at + 1..]) } else { :blank }) {
+      :own => kept.push(line)
       :quoted => {}
       :starts_history => break
     }
   }
 
-  own
+  kept
+}
+
+fn count_above_headers(all: [Line]) -> Size {
+  claim result <= all.size and all[..result] == above_headers(all)
+
+  var follows_header = false
+  for at, line in all {
+    invariant all[..at] + above_headers(all[at..]) == above_headers(all)
+    invariant if follows_header {
+      not (run_has(all[at..], :sender) and run_has(all[at..], :header))
+    }
+
+    kind = kind_of(line.text)
+    if kind == :sender and next_kind(all[at + 1..]) == :header { return at }
+
+    // Each run of headers is tried just once, from its first line.
+    is_header = kind is :sender | :header
+    if is_header and not follows_header and starts_with_header_block(all[at..]) { return at }
+    follows_header = is_header
+  }
+
+  all.size
 }
 
 spec fn first_kind(all: [Line]) -> Kind {
@@ -155,83 +181,20 @@ spec fn run_has(all: [Line], wanted: Kind) -> Bool {
   kind is :sender | :header and (kind == wanted or run_has(all[1..], wanted))
 }
 
-pub spec fn own_part(all: [Line]) -> [Line] {
-  line = all.first() else return []
-  if run_has(all, :sender) and run_has(all, :header) { return [] }
+pub spec fn own_part(all: [Line]) -> [Line] { above_headers(unmarked_part(all)) }
 
+spec fn unmarked_part(all: [Line]) -> [Line] {
+  line = all.first() else return []
   match role(kind_of(line.text), first_kind(all[1..])) {
-    :own => [line] + own_part(all[1..])
-    :quoted => own_part(all[1..])
+    :own => [line] + unmarked_part(all[1..])
+    :quoted => unmarked_part(all[1..])
     :starts_history => []
   }
 }
 
-// Either every line begins with ">", or the first is a divider and the rest are anything at all.
-pub spec fn is_quote(quote: [Line]) -> Bool {
-  quote.size > 0 and kind_of(quote[0].text) == :divider
-    or every line in quote { kind_of(line.text) == :marked }
-}
-
-// Quoting a message below a ticket leaves the lines that are scored exactly as they were.
-pub proof fn quoting_adds_nothing(ticket: [Line], quote: [Line]) {
-  require is_quote(quote)
-  claim own_part(ticket + quote) == own_part(ticket)
-
-  run_with_more(ticket, quote, :sender)
-  run_with_more(ticket, quote, :header)
-  if ticket.size > 0 {
-    quoting_adds_nothing(ticket[1..], quote)
-    next_kind_with_more(ticket[1..], quote)
-  } else if quote.size > 0 and kind_of(quote[0].text) == :marked {
-    quoting_adds_nothing(ticket, quote[1..])
-  }
-}
-
-pub spec fn is_header_block(block: [Line]) -> Bool {
-  (every line in block { kind_of(line.text) is :sender | :header })
-    and (any line in block { kind_of(line.text) == :sender })
-    and (any line in block { kind_of(line.text) == :header })
-}
-
-// A message quoted under headers, in any order, adds nothing to the lines that are scored. It may
-// take the last of them away, as when the ticket itself ends with a header.
-pub proof fn headed_message_adds_nothing(ticket: [Line], block: [Line], body: [Line]) {
-  require is_header_block(block)
-  claim is_start_of(own_part(ticket + block + body), own_part(ticket))
-
-  if ticket.size > 0 {
-    headed_message_adds_nothing(ticket[1..], block, body)
-    next_kind_with_more(ticket[1..], block + body)
-    run_with_more(ticket, block + body, :sender)
-    run_with_more(ticket, block + body, :header)
-  } else {
-    run_of_headers(block, body, :sender)  // Whatever the body is, the run has a "From:".
-    run_of_headers(block, body, :header)  // It has another header too, so the quote starts here.
-  }
-}
-
-spec fn is_start_of(start: [Line], all: [Line]) -> Bool {
-  start.size <= all.size and start == all[..start.size]
-}
-
-proof fn next_kind_with_more(ticket: [Line], more: [Line]) {
-  claim first_kind(ticket + more)
-    == if first_kind(ticket) == :blank { first_kind(more) } else { first_kind(ticket) }
-
-  if ticket.size > 0 { next_kind_with_more(ticket[1..], more) }
-}
-
-proof fn run_with_more(ticket: [Line], more: [Line], wanted: Kind) {
-  claim if run_has(ticket, wanted) { run_has(ticket + more, wanted) }
-  claim if run_has(ticket + more, wanted) { run_has(ticket, wanted) or run_has(more, wanted) }
-
-  if ticket.size > 0 { run_with_more(ticket[1..], more, wanted) }
-}
-
-proof fn run_of_headers(run: [Line], body: [Line], wanted: Kind) {
-  require every line in run { kind_of(line.text) is :sender | :header }
-  require any line in run { kind_of(line.text) == wanted }
-  claim run_has(run + body, wanted)
-
-  if kind_of(run[0].text) != wanted { run_of_headers(run[1..], body, wanted) }
+spec fn above_headers(all: [Line]) -> [Line] {
+  line = all.first() else return []
+  if run_has(all, :sender) and run_has(all, :header) { return [] }
+  if kind_of(line.text) == :sender and first_kind(all[1..]) == :header { return [] }
+  [line] + above_headers(all[1..])
 }

@@ -56,6 +56,17 @@ test "a whole attribution doesn't take the line above it" {
   expect own("On 4 Jan at 9:30, an outage\nOn 4 Jan, Ann wrote:") == "On 4 Jan at 9:30, an outage"
 }
 
+test "a marked quote doesn't split a header block" {
+  quote = each("> hi", "On 4 Jan 2027, Bo wrote:\n> hi", "Bo wrote:\n> hi\n> there")
+  expect own("a\nFrom: Ann\n{quote}\nSent: Monday\nb") == "a"
+  expect own("a\nFrom: Ann\n\n{quote}\n\nSent: Monday\nb") == "a"
+  expect own("a\nSubject: outage\n{quote}\nFrom: Ann\nb") == "a"
+}
+
+test "nor does an address that's wrapped just before its end" {
+  expect own("a\nFrom: Ann <ann@example.com\n>\nSubject: outage\nb") == "a"
+}
+
 table Sample | text: Str {
   sender     | "From: Ann Lee"
   subject    | "Subject: outage"
@@ -79,10 +90,11 @@ fn starts_quote(samples: [Sample]) -> Bool {
 }
 
 test "headers quote just the lines that the model says" (samples: List<Sample>) {
+  unmarked = samples.filter(sample => sample != :marked)
   var expected: List<Str> = ["a"]
-  for at, sample in samples {
-    if starts_quote(samples[at..]) { break }
-    if sample != :marked { expected.push(sample.text) }
+  for at, sample in unmarked {
+    if starts_quote(unmarked[at..]) { break }
+    expected.push(sample.text)
   }
 
   expect own("a" + samples.map(sample => "\n{sample.text}").join("")) == expected.join("|")

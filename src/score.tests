@@ -88,6 +88,88 @@ test "a marked quote adds nothing, between any two lines" (own: List<Piece>, ear
   }
 }
 
+// Lines of mail that a drawn ticket may have of its own, each with a phrase to score.
+table MailLine | text: Str {
+  sender       | "From: Emergency Desk"
+  subject      | "Subject: outage"
+  small_header | "to: whoever fixes a virus"
+  blank        | ""
+  marked       | "> data loss"
+  divider      | "-- On Monday the breach desk wrote --"
+  attribution  | "On 4 Jan 2027, the phishing desk wrote:"
+  dateline     | "on 4 Jan 2027 at 09:30, Ransomware Desk <"
+  byline       | "deadline@example.com> wrote:"
+}
+
+type Row = mail(MailLine) | phrase(Phrase) | filler(Filler)
+
+fn lines_of(rows: [Row]) -> List<Str> {
+  rows.map(row => match row {
+    :mail(line) => line.text
+    :phrase(phrase) => phrase.text
+    :filler(filler) => filler.text.trim()
+  })
+}
+
+// The lines end with all or half of an "On … wrote:" line, and perhaps blank ones.
+fn ends_with_attribution(above: [Str]) -> Bool {
+  last = above.last_where(line => line != "") else return false
+  [MailLine.attribution, :dateline, :byline].any(line => line.text == last)
+}
+
+fn expect_marked_quotes_to_add_nothing(ticket: [Str]) {
+  alone = points(ticket.join("\n"))
+  headings: List<List<MailLine>> = [[], [:attribution], [:byline], [:dateline, :byline]]
+  for heading in headings {
+    quote = heading.map(line => line.text) + ["> urgent", ">", "> locked out"]
+    for at in 0..=ticket.size {
+      // There it would be a part of the quote above, as a later test shows.
+      if ends_with_attribution(ticket[..at]) { continue }
+
+      reply = (ticket[..at] + quote + ticket[at..]).join("\n")
+      expect (reply, points(reply)) == (reply, alone)
+    }
+  }
+}
+
+test "a marked quote adds nothing to a ticket that has mail in it already" (rows: List<Row>) {
+  expect_marked_quotes_to_add_nothing(lines_of(rows))
+}
+
+test "nor to any ticket of three such lines and a problem" {
+  rows = [each(MailLine.all), each(MailLine.all), each(MailLine.all)].map(line => Row.mail(line))
+  expect_marked_quotes_to_add_nothing(lines_of(rows + [:phrase(:locked_out)]))
+}
+
+// See the open questions in NOTES.md.
+test "a marked line inside an attribution, or straight below it, changes how it's read" {
+  expect points("On 4 Jan, Ann wrote:\nThe server is down") == 0
+  expect points("On 4 Jan, Ann wrote:\n> Any news?\nThe server is down") == 6
+  expect points("On 4 Jan at 9:30, an outage\nAnn wrote:\n> Hello") == 0
+  expect points("On 4 Jan at 9:30, an outage\n> Any news?\nAnn wrote:\n> Hello") == 6
+}
+
+test "no quote below a ticket raises its points, whatever mail is in either" (
+  own: List<Row>,
+  earlier: List<Row>,
+) {
+  ticket = lines_of(own).join("\n")
+  message = lines_of(earlier).join("\n")
+  attribution = each("On 4 Jan, the virus desk wrote:", "On 4 Jan at 9:30, Virus\nDesk wrote:")
+  replies = [
+    marked(message),
+    "{attribution}\n{marked(message)}",
+    "{attribution}\n\n{marked(message)}",
+    "{attribution}\nOutage\n{message}",
+    "Virus Desk wrote:\n{marked(message)}",
+    "subject: urgent\nfrom: Ann\n{message}",
+    "From: Virus Desk\n\nSent: Monday\n{message}",
+    "Begin forwarded message:\n{message}",
+  ]
+
+  for quote in replies { expect points("{ticket}\n{quote}") <= points(ticket) }
+}
+
 test "an unmarked message below a ticket adds nothing" (own: List<Piece>, earlier: List<Piece>) {
   heading = each(
     "-----Original Message-----",

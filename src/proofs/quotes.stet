@@ -1,0 +1,141 @@
+// What adding a quote to a ticket does to the lines that are scored.
+part of quotes
+
+// Either every line begins with ">", or the first is a divider and the rest are anything at all.
+pub spec fn is_quote(quote: [Line]) -> Bool {
+  quote.size > 0 and kind_of(quote[0].text) == :divider
+    or every line in quote { kind_of(line.text) == :marked }
+}
+
+// Quoting a message below a ticket leaves the lines that are scored exactly as they were.
+pub proof fn quoting_adds_nothing(ticket: [Line], quote: [Line]) {
+  require is_quote(quote)
+  claim own_part(ticket + quote) == own_part(ticket)
+  claim unmarked_part(ticket + quote) == unmarked_part(ticket)
+
+  if ticket.size > 0 {
+    quoting_adds_nothing(ticket[1..], quote)
+    next_kind_with_more(ticket[1..], quote)
+  } else if quote.size > 0 and kind_of(quote[0].text) == :marked {
+    quoting_adds_nothing(ticket, quote[1..])
+  }
+}
+
+pub spec fn is_header_block(block: [Line]) -> Bool {
+  (every line in block { kind_of(line.text) is :sender | :header })
+    and (any line in block { kind_of(line.text) == :sender })
+    and (any line in block { kind_of(line.text) == :header })
+}
+
+// A message quoted under headers, in any order, adds nothing to the lines that are scored. It may
+// take the last of them away, as when the ticket itself ends with a header.
+pub proof fn headed_message_adds_nothing(ticket: [Line], block: [Line], body: [Line]) {
+  require is_header_block(block)
+  claim is_start_of(own_part(ticket + block + body), own_part(ticket))
+
+  kept = unmarked_part(ticket)
+  headers_are_kept(block, body)
+  unmarked_with_header(ticket, block + body)
+  if unmarked_part(ticket + block + body) == kept + block + unmarked_part(body) {
+    block_cuts(kept, block, unmarked_part(body))
+  } else {
+    blanks_add_no_header(
+      unmarked_part(ticket + block + body),
+      kept[unmarked_part(ticket + block + body).size..],
+    )
+  }
+}
+
+spec fn are_blank(all: [Line]) -> Bool {
+  every line in all { kind_of(line.text) == :blank }
+}
+
+proof fn headers_are_kept(block: [Line], body: [Line]) {
+  require every line in block { kind_of(line.text) is :sender | :header }
+  claim unmarked_part(block + body) == block + unmarked_part(body)
+
+  if block.size > 0 { headers_are_kept(block[1..], body) }
+}
+
+// Either the lines below are reached, or the ticket's last quote takes them, and some blank lines.
+proof fn unmarked_with_header(ticket: [Line], below: [Line]) {
+  require first_kind(below) is :sender | :header
+
+  spec alone = unmarked_part(ticket)
+  spec both = unmarked_part(ticket + below)
+  claim both == alone + unmarked_part(below)
+    or (is_start_of(both, alone) and are_blank(alone[both.size..]))
+
+  if ticket.size > 0 {
+    unmarked_with_header(ticket[1..], below)
+    next_kind_with_more(ticket[1..], below)
+    blanks_are_kept(ticket[1..])
+  }
+}
+
+proof fn blanks_are_kept(all: [Line]) {
+  claim if first_kind(all) is :blank | :divider { are_blank(unmarked_part(all)) }
+
+  if all.size > 0 { blanks_are_kept(all[1..]) }
+}
+
+proof fn blanks_add_no_header(ticket: [Line], blanks: [Line]) {
+  require are_blank(blanks)
+  claim is_start_of(above_headers(ticket), above_headers(ticket + blanks))
+
+  if ticket.size > 0 {
+    blanks_add_no_header(ticket[1..], blanks)
+    next_kind_with_more(ticket[1..], blanks)
+    run_with_more(ticket, blanks, :sender)
+    run_with_more(ticket, blanks, :header)
+    first_of_blanks(blanks)
+  }
+}
+
+proof fn first_of_blanks(blanks: [Line]) {
+  require are_blank(blanks)
+  claim first_kind(blanks) == :blank
+
+  if blanks.size > 0 { first_of_blanks(blanks[1..]) }
+}
+
+proof fn block_cuts(ticket: [Line], block: [Line], body: [Line]) {
+  require is_header_block(block)
+  claim is_start_of(above_headers(ticket + block + body), above_headers(ticket))
+
+  if ticket.size > 0 {
+    block_cuts(ticket[1..], block, body)
+    next_kind_with_more(ticket[1..], block + body)
+    run_with_more(ticket, block + body, :sender)
+    run_with_more(ticket, block + body, :header)
+  } else {
+    run_of_headers(block, body, :sender)  // Whatever the body is, the run has a "From:".
+    run_of_headers(block, body, :header)  // It has another header too, so the quote starts here.
+  }
+}
+
+spec fn is_start_of(start: [Line], all: [Line]) -> Bool {
+  start.size <= all.size and start == all[..start.size]
+}
+
+proof fn next_kind_with_more(ticket: [Line], more: [Line]) {
+  claim first_kind(ticket + more)
+    == if first_kind(ticket) == :blank { first_kind(more) } else { first_kind(ticket) }
+
+  if ticket.size > 0 { next_kind_with_more(ticket[1..], more) }
+}
+
+proof fn run_with_more(ticket: [Line], more: [Line], wanted: Kind) {
+  claim if run_has(ticket, wanted) { run_has(ticket + more, wanted) }
+  claim if run_has(ticket + more, wanted) { run_has(ticket, wanted) or run_has(more, wanted) }
+
+  if ticket.size > 0 { run_with_more(ticket[1..], more, wanted) }
+}
+
+proof fn run_of_headers(run: [Line], body: [Line], wanted: Kind) {
+  require every line in run { kind_of(line.text) is :sender | :header }
+  require any line in run { kind_of(line.text) == wanted }
+  claim run_has(run + body, wanted)
+
+  if kind_of(run[0].text) != wanted { run_of_headers(run[1..], body, wanted) }
+}
