@@ -10,6 +10,8 @@ pub data Clause { words: List<Word> }
 
 pub fn key_of(spelling: Str) -> Text { spelling.replace("’", "'").lower_ascii() }
 
+pub spec fn keys_of(words: [Word]) -> [Text] { words.map(word => word.key) }
+
 pub spec fn Word.is_on(self, line: Line) -> Bool {
   line.start <= @start < @end <= line.start + line.text.size
     and line.text.slice(@start - line.start, @end - line.start) is some(spelling)

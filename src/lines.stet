@@ -7,12 +7,36 @@ pub spec fn Line.is_in(self, ticket: Str) -> Bool {
   @start + @text.size <= ticket.size and ticket.bytes[@start..@start + @text.size] == @text.bytes
 }
 
+pub spec fn Line.end(self) -> Int { @start + @text.size }
+
 // A line ends at LF or at a lone CR. The CR of a CR LF stays in its line, where it's only a space.
+pub spec fn ends_line(ticket: [u8], at: Int) -> Bool {
+  ticket.get(at) == '\n' or (ticket.get(at) == '\r' and ticket.get(at + 1) != '\n')
+}
+
 pub fn split(ticket: Str) -> List<Line> {
   claim every line in result { line.is_in(ticket) }
 
+  // Nothing is lost: the lines run from the ticket's start to its end, with one line end between
+  // each and the next, and none inside them.
+  claim result.size > 0 and result[0].start == 0 and result[result.size - 1].end() == ticket.size
+  claim every next in 1..result.size {
+    ends_line(ticket, result[next - 1].end()) and result[next].start == result[next - 1].end() + 1
+  }
+
+  claim every line in result {
+    every at in line.start..line.end() { not ends_line(ticket, at) }
+  }
+
   var lines = List<Line>(), start = 0
   for at, byte in ticket.bytes {
+    invariant start == if lines.last() is some(last) { last.end() + 1 } else { 0 }
+    invariant if lines.last() is some(last) {
+      lines[0].start == 0 and ends_line(ticket, last.end())
+    }
+
+    invariant every inside in start..at { not ends_line(ticket, inside) }
+
     if byte == '\n' or (byte == '\r' and ticket.get(at + 1) != '\n') {
       lines.push(Line { start, text: ticket[start..at] })
       start = at + 1

@@ -1,5 +1,5 @@
 // Finds the phrases in a clause, and which of them lose to a longer one.
-import ./clauses { Word }
+import ./clauses { Word, keys_of }
 import ./phrases { Phrase }
 
 // The phrase is said by the clause's words first..end.
@@ -11,10 +11,26 @@ pub spec fn says(words: [Word], phrase: Phrase) -> Bool {
     and every at, word in words { word.key == phrase.keys()[at] }
 }
 
+pub spec fn is_match(keys: [Text], known: [Phrase], phrase: Phrase, first: Int) -> Bool {
+  known.has(phrase)
+    and 0 <= first <= keys.size - phrase.keys().size
+    and every at, key in phrase.keys() { keys[first + at] == key }
+}
+
 // Returns every match, including those that overlap, in the order in which they start.
 pub fn find(words: [Word], known: [Phrase]) -> List<Match> {
   claim every found in result {
     found.first < found.end <= words.size and says(words[found.first..found.end], found.phrase)
+  }
+
+  // It finds each known phrase wherever it's said, and nothing else.
+  claim every found in result { is_match(keys_of(words), known, found.phrase, found.first) }
+  claim every first in 0..words.size {
+    every phrase in known {
+      if is_match(keys_of(words), known, phrase, first) {
+        any found in result { found.phrase == phrase and found.first == first }
+      }
+    }
   }
 
   var matches = List<Match>()
