@@ -2,6 +2,8 @@
 import ./clauses { Word, keys_of }
 import ./phrases { Phrase }
 
+part proofs/matching
+
 // The phrase is said by the clause's words first..end.
 pub data Match { phrase: Phrase, first: Size, end: Size }
 
@@ -24,18 +26,20 @@ pub fn find(words: [Word], known: [Phrase]) -> List<Match> {
   }
 
   // It finds each known phrase wherever it's said, and nothing else.
-  claim every found in result { is_match(keys_of(words), known, found.phrase, found.first) }
-  claim every first in 0..words.size {
-    every phrase in known {
-      if is_match(keys_of(words), known, phrase, first) {
-        any found in result { found.phrase == phrase and found.first == first }
-      }
-    }
-  }
+  claim are_all_matches(result, keys_of(words), known)
 
   var matches = List<Match>()
   for first in 0..words.size {
-    for phrase in known {
+    invariant has_matches_before(matches, keys_of(words), known, first)
+
+    for tried, phrase in known {
+      invariant has_matches_before(matches, keys_of(words), known, first)
+      invariant every other in known[..tried] {
+        if is_match(keys_of(words), known, other, first) { has_match(matches, other, first) }
+      }
+
+      prove starts_with(words[first..], phrase.keys())
+        == is_match(keys_of(words), known, phrase, first)
       if starts_with(words[first..], phrase.keys()) {
         matches.push(Match { phrase, first, end: first + phrase.keys().size })
       }
@@ -49,16 +53,46 @@ pub fn starts_with(words: [Word], keys: [Text]) -> Bool {
   words.size >= keys.size and every at, key in keys { words[at].key == key }
 }
 
+// Length is counted in characters. On a tie, the match that starts first wins.
+fn Match.beats(self, rival: Match) -> Bool {
+  (size, rival_size) = (@phrase.text.size, rival.phrase.text.size)
+  size > rival_size or (size == rival_size and @first < rival.first)
+}
+
 // For each of a clause's words, the longest match that includes it.
 pub type Longest { by_word: List<Match?> }
 
-// Length is counted in characters. On a tie, the match that starts first is kept.
+pub spec fn Longest.is_of(self, matches: [Match]) -> Bool {
+  every at, longest in @by_word { is_longest_at(longest, matches, at) }
+}
+
+spec fn is_longest_at(longest: Match?, matches: [Match], at: Int) -> Bool {
+  (if longest is some(best) { matches.has(best) and best.first <= at < best.end })
+    and every found in matches {
+      if found.first <= at < found.end { longest is some(best) and not found.beats(best) }
+    }
+}
+
 pub fn Longest.of(matches: [Match], word_count: Size) -> Longest {
+  claim result.by_word.size == word_count and result.is_of(matches)
+
   var by_word = List.filled<Match?>(word_count, none)
-  for found in matches {
-    for edit longest in by_word[found.first..found.end] {
-      if longest is some(rival) and rival.phrase.text.size >= found.phrase.text.size { continue }
-      longest = found
+  for done, found in matches {
+    invariant by_word.size == word_count
+    invariant every at, longest in by_word { is_longest_at(longest, matches[..done], at) }
+
+    for word in found.first..found.end {
+      invariant by_word.size == word_count
+      invariant every at, longest in by_word {
+        is_longest_at(
+          longest,
+          matches[..if found.first <= at < word { done + 1 } else { done }],
+          at,
+        )
+      }
+
+      if by_word[word] is some(rival) and not found.beats(rival) { continue }
+      by_word[word] = found
     }
   }
 
@@ -66,7 +100,46 @@ pub fn Longest.of(matches: [Match], word_count: Size) -> Longest {
 }
 
 pub fn Longest.has(self, found: Match) -> Bool {
-  @by_word[found.first..found.end].all(longest => longest == found)
+  @by_word[found.first..found.end].all(longest => longest is some(best) and not best.beats(found))
 }
 
 pub fn Longest.words_in_phrases(self) -> List<Bool> { @by_word.map(longest => longest is not none) }
+
+// The word at `at` is a part of some phrase.
+pub spec fn is_in_phrase(keys: [Text], known: [Phrase], at: Int) -> Bool {
+  any phrase in known {
+    any first in 0..=at {
+      is_match(keys, known, phrase, first) and at < first + phrase.keys().size
+    }
+  }
+}
+
+// The phrase shares a word with a longer one, or with one that's as long and starts earlier.
+pub spec fn is_overlapped(keys: [Text], known: [Phrase], phrase: Phrase, first: Int) -> Bool {
+  any rival in known {
+    any start in 0..first + phrase.keys().size {
+      is_match(keys, known, rival, start)
+        and first < start + rival.keys().size
+        and (rival.text.size, -start) > (phrase.text.size, -first)
+    }
+  }
+}
+
+pub spec fn are_all_matches(matches: [Match], keys: [Text], known: [Phrase]) -> Bool {
+  (every found in matches {
+    is_match(keys, known, found.phrase, found.first)
+      and found.end == found.first + found.phrase.keys().size
+  }) and has_matches_before(matches, keys, known, keys.size)
+}
+
+spec fn has_matches_before(matches: [Match], keys: [Text], known: [Phrase], end: Int) -> Bool {
+  every first in 0..end {
+    every phrase in known {
+      if is_match(keys, known, phrase, first) { has_match(matches, phrase, first) }
+    }
+  }
+}
+
+spec fn has_match(matches: [Match], phrase: Phrase, first: Int) -> Bool {
+  any found in matches { found.phrase == phrase and found.first == first }
+}

@@ -1,0 +1,32 @@
+// What `Longest` answers, given all of a clause's matches, is what the rules say.
+part of matching
+
+pub proof fn longest_follows_rule(
+  longest: Longest,
+  matches: [Match],
+  keys: [Text],
+  known: [Phrase],
+  found: Match,
+) {
+  require are_all_matches(matches, keys, known) and matches.has(found)
+  require longest.by_word.size == keys.size and longest.is_of(matches)
+  claim longest.has(found) == not is_overlapped(keys, known, found.phrase, found.first)
+
+  prove every rival in matches {
+    if rival.first < found.end and found.first < rival.end and rival.beats(found) {
+      longest.by_word[max(rival.first, found.first)] is some(best) and best.beats(found)
+    }
+  }
+}
+
+pub proof fn phrase_words_follow_rule(
+  longest: Longest,
+  matches: [Match],
+  keys: [Text],
+  known: [Phrase],
+  at: Int,
+) {
+  require are_all_matches(matches, keys, known) and 0 <= at < keys.size
+  require longest.by_word.size == keys.size and longest.is_of(matches)
+  claim (longest.by_word[at] is not none) == is_in_phrase(keys, known, at)
+}
