@@ -1,5 +1,5 @@
 // Finds each place where a ticket's author says a phrase, and whether they mean it.
-import ./clauses { Clause, Word }
+import ./clauses { Clause, Word, keys_of }
 import ./matching { Longest }
 import ./negation
 import ./phrases { Phrase }
@@ -35,21 +35,42 @@ pub fn in_clause(clause: Clause, known: [Phrase]) -> List<Mention> {
       and every word in mention.words { clause.words.has(word) }
   }
 
+  // Its affirmed phrases are just those that the rules say, which go by the words alone.
+  claim every phrase: Phrase {
+    has_affirmed(result, phrase) == affirms(keys_of(clause.words), known, phrase)
+  }
+
   // A problem that's given as a cause isn't denied by a negation earlier in the clause.
   claim every at, found in matching.find(clause.words, known) {
-    if negation.is_given_as_cause(clause.words, found.first) { result[at].standing != :negated }
+    if negation.is_given_as_cause(keys_of(clause.words), found.first) {
+      result[at].standing != :negated
+    }
   }
 
   words = clause.words
   matches = matching.find(words, known)
   longest = Longest.of(matches, words.size)
 
+  spec keys = keys_of(words)
   is_in_phrase = longest.words_in_phrases()
-  is_in_scope = negation.scopes(List.filled_by(words.size, at => {
-    negation.effect_at(words, at, is_in_phrase[at])
-  }))
+  prove every at in 0..words.size {
+    is_in_phrase[at] == matching.is_in_phrase(keys, known, at)
+  } by {
+    matching.phrase_words_follow_rule(longest, matches, keys, known, at)
+  }
 
-  matches.map(found => Mention {
+  effects = List.filled_by(words.size, at => negation.effect_at(words, at, is_in_phrase[at]))
+  prove every at in 0..words.size { effects[at] == negation.effect_by_rule(keys, known, at) }
+  is_in_scope = negation.scopes(effects)
+  prove every at in 0..words.size { is_in_scope[at] == negation.is_denied(keys, known, at) }
+
+  prove every found in matches {
+    longest.has(found) == not matching.is_overlapped(keys, known, found.phrase, found.first)
+  } by {
+    matching.longest_follows_rule(longest, matches, keys, known, found)
+  }
+
+  all = matches.map(found => Mention {
     phrase: found.phrase,
     words: copy words[found.first..found.end],
     standing: standing(
@@ -57,6 +78,54 @@ pub fn in_clause(clause: Clause, known: [Phrase]) -> List<Mention> {
       is_in_scope[found.first] and negation.applies_to(found.phrase),
     ),
   })
+
+  prove every at, found in matches {
+    all[at].phrase == found.phrase
+      and (all[at].standing == :affirmed) == affirms_at(keys, known, found.phrase, found.first)
+  }
+
+  prove every at, found in matches {
+    if negation.is_given_as_cause(keys, found.first) { all[at].standing != :negated }
+  } by {
+    negation.cause_is_not_denied(keys, known, found.first)
+  }
+
+  all
+}
+
+pub spec fn has_affirmed(found: [Mention], phrase: Phrase) -> Bool {
+  any mention in found { mention.standing == :affirmed and mention.phrase == phrase }
+}
+
+// Somewhere, a clause of these words says the phrase, and it's neither overlapped nor denied.
+pub spec fn affirms(keys: [Text], known: [Phrase], phrase: Phrase) -> Bool {
+  any first in 0..keys.size { affirms_at(keys, known, phrase, first) }
+}
+
+pub spec fn affirms_at(keys: [Text], known: [Phrase], phrase: Phrase, first: Int) -> Bool {
+  matching.is_match(keys, known, phrase, first)
+    and not matching.is_overlapped(keys, known, phrase, first)
+    and not (negation.is_denied(keys, known, first) and negation.applies_to(phrase))
+}
+
+// "Not urgent" isn't "urgent", unless that "not" belongs to a phrase, as in "not so urgent".
+pub proof fn not_denies_next_phrase(keys: [Text], known: [Phrase], phrase: Phrase, first: Int) {
+  require keys.get(first - 1) == "not" and not matching.is_in_phrase(keys, known, first - 1)
+  require negation.applies_to(phrase)
+  claim not affirms_at(keys, known, phrase, first)
+
+  prove negation.effect_by_rule(keys, known, first - 1) == :opens_scope
+}
+
+// A problem isn't denied unless a negating word comes before it in its clause.
+pub proof fn only_a_negation_denies(keys: [Text], known: [Phrase], phrase: Phrase, first: Int) {
+  require matching.is_match(keys, known, phrase, first)
+  require not matching.is_overlapped(keys, known, phrase, first)
+  require every at in 0..first { not negation.is_negating(keys, at) }
+  claim affirms(keys, known, phrase)
+
+  prove matching.is_in_phrase(keys, known, first)
+  prove affirms_at(keys, known, phrase, first)
 }
 
 table standing(is_longest: Bool, is_denied: Bool) -> Standing {

@@ -35,6 +35,26 @@ test "a scope ends where the sentence turns" {
   expect affirmed("urgent not broken") == "urgent"
 }
 
+// The claims take these two lists from the code, so only this test pins them.
+test "each negating word opens a scope, and each turning word closes it" {
+  plain = "no not never neither nor without none nothing nobody ain't"
+  contracted = "isn't aren't wasn't weren't don't doesn't didn't hasn't haven't hadn't"
+  turning =
+    "and but however although though except because since so why when while until after then"
+  for negating in "{plain} {contracted} {contracted.replace("'", "")}".words() {
+    expect (negating, affirmed("{negating} an outage")) == (negating, "")
+    for turn in turning.words() {
+      expect (turn, affirmed("{negating} today {turn} an outage")) == (turn, "outage")
+    }
+  }
+}
+
+test "only a phrase that's negative already stands after a negation" {
+  phrase = each(Phrase.all)
+  is_negative = phrase is :not_working | :cant_log_in | :cannot_log_in | :cant_work | :cannot_work
+  expect affirmed("never {phrase.text}") == if is_negative { phrase.text } else { "" }
+}
+
 test "some negative words deny nothing" {
   expect affirmed("not working since the outage") == "not working, outage"
   expect affirmed("mail is not working the server is down") == "not working, server is down"

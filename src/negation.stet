@@ -3,7 +3,7 @@
 // A scope runs until the clause ends, turns or gives a cause, and a second negation doesn't cancel
 // the first. If it were a fixed number of words, or could be canceled, repeating a phrase would get
 // it out of scope.
-import ./clauses { Word }
+import ./clauses { Word, keys_of }
 import ./matching
 import ./phrases { Phrase }
 
@@ -26,6 +26,8 @@ table effect_of(key: Str) -> Effect {
 const causes: List<List<Text>> = [["due", "to"], ["owing", "to"], ["caused", "by"], ["during"]]
 
 pub fn effect_at(words: [Word], at: Size, is_in_phrase: Bool) -> Effect {
+  claim if at < words.size { result == effect_in(keys_of(words), at, is_in_phrase) }
+
   if causes.any(cause => matching.starts_with(words[at..], cause)) {
     // In "not due to an outage", it's the cause that is denied.
     is_denied = at > 0 and effect_of(words[at - 1].key) == :opens_scope
@@ -62,22 +64,50 @@ spec fn is_open_after(effects: [Effect], count: Int) -> Bool {
   }
 }
 
-// The word at `problem` comes after the words that give a cause, with no negating word between
-// them or straight before.
-pub spec fn is_given_as_cause(words: [Word], problem: Int) -> Bool {
-  any cause in 0..=problem {
-    gives_cause(words, cause) and every at, word in words {
-      if cause - 1 <= at <= problem { effect_of(word.key) != :opens_scope }
-    }
+// A negating word comes before the one at `at`, and nothing up to that one ends its scope.
+pub spec fn is_denied(keys: [Text], known: [Phrase], at: Int) -> Bool {
+  any cue in 0..=at {
+    effect_by_rule(keys, known, cue) == :opens_scope
+      and every later in cue..=at { effect_by_rule(keys, known, later) != :closes_scope }
   }
 }
 
-spec fn gives_cause(words: [Word], at: Int) -> Bool {
-  first = words.get(at) else return false
-  if first.key == "during" { return true }
-  second = words.get(at + 1) else return false
-  ((first.key == "due" or first.key == "owing") and second.key == "to")
-    or (first.key == "caused" and second.key == "by")
+pub spec fn effect_by_rule(keys: [Text], known: [Phrase], at: Int) -> Effect {
+  effect_in(keys, at, matching.is_in_phrase(keys, known, at))
+}
+
+spec fn effect_in(keys: [Text], at: Int, is_in_phrase: Bool) -> Effect {
+  key = keys.get(at) else return :neither
+  if gives_cause(keys, at) {
+    return if is_negating(keys, at - 1) { :neither } else { :closes_scope }
+  }
+
+  if is_in_phrase { :neither } else { effect_of(key) }
+}
+
+pub spec fn is_negating(keys: [Text], at: Int) -> Bool {
+  keys.get(at) is some(key) and effect_of(key) == :opens_scope
+}
+
+// The word at `problem` comes after the words that give a cause, with no negating word between
+// them or straight before.
+pub spec fn is_given_as_cause(keys: [Text], problem: Int) -> Bool {
+  any cause in 0..=problem {
+    gives_cause(keys, cause) and every at in cause - 1..=problem { not is_negating(keys, at) }
+  }
+}
+
+pub proof fn cause_is_not_denied(keys: [Text], known: [Phrase], problem: Int) {
+  require is_given_as_cause(keys, problem)
+  claim not is_denied(keys, known, problem)
+}
+
+spec fn gives_cause(keys: [Text], at: Int) -> Bool {
+  first = keys.get(at) else return false
+  if first == "during" { return true }
+  second = keys.get(at + 1) else return false
+  ((first == "due" or first == "owing") and second == "to")
+    or (first == "caused" and second == "by")
 }
 
 // A phrase that's negative already stands, as in "without the VPN I can't work".
