@@ -3,6 +3,8 @@
 import unicode
 import ./lines { Line }
 
+part proofs/clauses
+
 // The word is at start..end in the ticket, in bytes. `key` is its spelling for comparisons.
 pub data Word { start: Size, end: Size, key: Text }
 
@@ -27,13 +29,22 @@ pub spec fn all_on(words: [Word], own: [Line]) -> Bool {
 pub fn split(own: [Line]) -> List<Clause> {
   claim every clause in result { all_on(clause.words, own) }
 
+  // No word is lost or added, and it makes no difference where in the ticket a line is.
+  claim result.map(clause => keys_of(clause.words)) == clauses_of(lines.texts(own))
+
   var clauses = List<Clause>(), words = List<Word>()
-  for line in own {
+  spec texts = lines.texts(own)
+  for number, line in own {
+    invariant finished(clauses, words, tokens_of(texts[number..])) == clauses_of(texts)
+
+    spec below = tokens_of(texts[number + 1..])
+    prove tokens_of(texts[number..]) == line_start(line.text) + (tokens_from(line.text, 0) + below)
     if not is_wrapped(line.text) { end_clause(edit clauses, edit words) }
 
     var at = 0
     while line.text.bytes.decode_char(at) is some((char, size)) {
       invariant all_on(words, own) and every clause in clauses { all_on(clause.words, own) }
+      invariant finished(clauses, words, tokens_from(line.text, at) + below) == clauses_of(texts)
 
       if is_word_char(char) {
         end = word_end(line.text, at + size)
@@ -63,8 +74,12 @@ fn is_wrapped(line: Str) -> Bool {
 
 // Returns the end of the word that has been read as far as `from`.
 fn word_end(text: [u8], from: Int) -> Int {
+  claim result == end_of_word(text, from)
+
   var end = from
   while text.decode_char(end) is some((char, size)) {
+    invariant end_of_word(text, end) == end_of_word(text, from)
+
     if not (is_word_char(char) or (is_joiner(char) and has_word_char(text, end + size))) { break }
     end += size
   }
@@ -92,4 +107,59 @@ fn is_spacing(char: Char) -> Bool {
   char.is_space()
     or char is '\'' | '"' | '‘' | '’' | '“' | '”' | '*' | '_' | '/' | '%'
     or unicode.is_default_ignorable(char)
+}
+
+// The clauses of some lines, each as the keys of its words.
+pub spec fn clauses_of(texts: [Str]) -> [[Text]] { grouped([], tokens_of(texts)) }
+
+spec type Token = word(Text) | stop
+
+spec fn tokens_of(texts: [Str]) -> [Token] {
+  text = texts.first() else return []
+  line_start(text) + tokens_from(text, 0) + tokens_of(texts[1..])
+}
+
+spec fn line_start(text: Str) -> [Token] {
+  if is_wrapped(text) { [] } else { [Token.stop] }
+}
+
+spec fn tokens_from(text: Str, at: Int) -> [Token] {
+  decreases text.size - at
+
+  if not (0 <= at < text.size) { return [] }
+  (char, size) = text.bytes.decode_char(at) else return []
+  if not is_word_char(char) {
+    rest = tokens_from(text, at + size)
+    return if is_spacing(char) { rest } else { [Token.stop] + rest }
+  }
+
+  end = end_of_word(text, at + size)
+  spelling = text.slice(at, end) else return []
+  next = if is_hyphen_between_words(text, end) { end + 1 } else { end }
+  [Token.word(key_of(spelling))] + tokens_from(text, next)
+}
+
+spec fn end_of_word(text: [u8], from: Int) -> Int {
+  claim result >= from and (result <= text.size or result == from)
+  decreases text.size - from
+
+  if not (0 <= from < text.size) { return from }
+  (char, size) = text.decode_char(from) else return from
+  is_inside = is_word_char(char) or (is_joiner(char) and has_word_char(text, from + size))
+  if is_inside { end_of_word(text, from + size) } else { from }
+}
+
+// `open` is the start of the first clause.
+spec fn grouped(open: [Text], tokens: [Token]) -> [[Text]] {
+  decreases tokens.size
+
+  token = tokens.first() else return closed(open)
+  match token {
+    :word(key) => grouped(open + [key], tokens[1..])
+    :stop => closed(open) + grouped([], tokens[1..])
+  }
+}
+
+spec fn closed(keys: [Text]) -> [[Text]] {
+  if keys.size == 0 { [] } else { [keys] }
 }

@@ -9,6 +9,8 @@ pub spec fn Line.is_in(self, ticket: Str) -> Bool {
 
 pub spec fn Line.end(self) -> Int { @start + @text.size }
 
+pub spec fn texts(lines: [Line]) -> [Str] { lines.map(line => line.text) }
+
 // A line ends at LF or at a lone CR. The CR of a CR LF stays in its line, where it's only a space.
 pub spec fn ends_line(ticket: [u8], at: Int) -> Bool {
   ticket.get(at) == '\n' or (ticket.get(at) == '\r' and ticket.get(at + 1) != '\n')

@@ -82,11 +82,16 @@ spec fn effect_in(keys: [Text], at: Int, is_in_phrase: Bool) -> Effect {
     return if is_negating(keys, at - 1) { :neither } else { :closes_scope }
   }
 
-  if is_in_phrase { :neither } else { effect_of(key) }
+  if is_in_phrase { :neither } else { effect_of_any(key) }
+}
+
+// In a proof, a word may be longer than any that code could hold.
+spec fn effect_of_any(key: Text) -> Effect {
+  if key.size <= Size.max_items() { effect_of(key) } else { :neither }
 }
 
 pub spec fn is_negating(keys: [Text], at: Int) -> Bool {
-  keys.get(at) is some(key) and effect_of(key) == :opens_scope
+  keys.get(at) is some(key) and effect_of_any(key) == :opens_scope
 }
 
 // The word at `problem` comes after the words that give a cause, with no negating word between

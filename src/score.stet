@@ -2,9 +2,11 @@
 import ./clauses { Word }
 import ./lines { Line }
 import ./matching
-import ./mentions { Mention }
+import ./mentions { Mention, has_affirmed }
 import ./phrases { Phrase, Topic }
 import ./quotes
+
+part proofs/score
 
 // `mentions` has every phrase in the author's own lines, in order. `awards` has those that score.
 pub type Score { pub readonly mentions: List<Mention>, pub readonly awards: List<Mention> }
@@ -21,10 +23,41 @@ pub fn Score.of(ticket: Str, known: [Phrase] = Phrase.all) -> Score {
 
   claim result.points() == worth(result.mentions)
 
+  // The points are exactly those that the rules give the text.
+  claim result.points() == points_of(own_clauses(ticket), known)
+
   own = quotes.own_lines(lines.split(ticket))
   prove every line in own { line.is_in(ticket) }
   found = mentions_in(own, known)
+  prove clauses.clauses_of(lines.texts(own)) == own_clauses(ticket)
+  proof worth_follows_rules(found, own_clauses(ticket), known)
   Score { awards: awards_for(found), mentions: found }
+}
+
+// The clauses outside any quote, each as the keys of its words.
+pub spec fn own_clauses(ticket: Str) -> [[Text]] {
+  clauses.clauses_of(lines.texts(quotes.own_part(lines.split(ticket))))
+}
+
+pub spec fn affirms(said: [[Text]], known: [Phrase], phrase: Phrase) -> Bool {
+  any keys in said { mentions.affirms(keys, known, phrase) }
+}
+
+// Each topic is worth as much as the strongest of its phrases that's affirmed.
+pub spec fn points_of(said: [[Text]], known: [Phrase]) -> Int {
+  Topic.all.sum(topic => topic_points(said, known, topic, known))
+}
+
+spec fn topic_points(said: [[Text]], known: [Phrase], topic: Topic, among: [Phrase]) -> Int {
+  claim result >= 0 and every phrase in among { earns(said, known, topic, phrase) <= result }
+  claim result == 0 or any phrase in among { earns(said, known, topic, phrase) == result }
+
+  phrase = among.first() else return 0
+  max(earns(said, known, topic, phrase), topic_points(said, known, topic, among[1..]))
+}
+
+spec fn earns(said: [[Text]], known: [Phrase], topic: Topic, phrase: Phrase) -> Int {
+  if phrase.topic == topic and affirms(said, known, phrase) { phrase.points } else { 0 }
 }
 
 spec fn is_authors_word(ticket: Str, word: Word) -> Bool {
@@ -36,7 +69,26 @@ fn mentions_in(own: [Line], known: [Phrase]) -> List<Mention> {
     matching.says(mention.words, mention.phrase) and clauses.all_on(mention.words, own)
   }
 
-  clauses.split(own).flat_map(clause => mentions.in_clause(clause, known))
+  claim every phrase: Phrase {
+    has_affirmed(result, phrase) == affirms(clauses.clauses_of(lines.texts(own)), known, phrase)
+  }
+
+  all = clauses.split(own)
+  spec said = clauses.clauses_of(lines.texts(own))
+  var found = List<Mention>()
+  for at, clause in all {
+    invariant every phrase: Phrase {
+      has_affirmed(found, phrase) == affirms(said[..at], known, phrase)
+    }
+
+    prove said[at] == clauses.keys_of(clause.words)
+    more = mentions.in_clause(clause, known)
+    proof affirmed_in_either(found, more)
+    proof affirms_with_more(said[..at], [said[at]], known)
+    found.append(more)
+  }
+
+  found
 }
 
 fn awards_for(found: [Mention]) -> List<Mention> {
@@ -88,23 +140,3 @@ spec fn best(found: [Mention], topic: Topic) -> Int {
 }
 
 spec fn worth(found: [Mention]) -> Int { Topic.all.sum(topic => best(found, topic)) }
-
-spec fn affirms(found: [Mention], phrase: Phrase) -> Bool {
-  any mention in found { mention.standing == :affirmed and mention.phrase == phrase }
-}
-
-// A ticket that affirms only phrases that another does, however often, is worth no more than it.
-pub proof fn repeating_adds_nothing(once: [Mention], repeated: [Mention]) {
-  require every again in repeated { again.standing != :affirmed or affirms(once, again.phrase) }
-  claim worth(repeated) <= worth(once)
-}
-
-// A ticket scores exactly the same with a quote below it.
-pub proof fn quoting_adds_nothing(ticket: Str, reply: Str, quote: [Line], known: [Phrase]) {
-  require quotes.is_quote(quote) and lines.split(reply) == lines.split(ticket) + quote
-  claim if Score.of(ticket, known) returns alone and Score.of(reply, known) returns with_quote {
-    with_quote.points() == alone.points()
-  }
-
-  quotes.quoting_adds_nothing(lines.split(ticket), quote)
-}

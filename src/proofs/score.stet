@@ -1,0 +1,63 @@
+// Lemmas about points.
+part of score
+
+proof fn worth_follows_rules(found: [Mention], said: [[Text]], known: [Phrase]) {
+  require every phrase: Phrase { has_affirmed(found, phrase) == affirms(said, known, phrase) }
+  claim worth(found) == points_of(said, known)
+
+  prove every topic in Topic.all {
+    best(found, topic) == topic_points(said, known, topic, known)
+  } by {
+    best_follows_rules(found, said, known, topic)
+  }
+}
+
+proof fn best_follows_rules(found: [Mention], said: [[Text]], known: [Phrase], topic: Topic) {
+  require every phrase: Phrase { has_affirmed(found, phrase) == affirms(said, known, phrase) }
+  claim best(found, topic) == topic_points(said, known, topic, known)
+
+  prove every mention in found {
+    offers(mention, topic) <= topic_points(said, known, topic, known)
+  } by {
+    prove if mention.standing == :affirmed {
+      has_affirmed(found, mention.phrase) and known.has(mention.phrase)
+    }
+
+    prove offers(mention, topic) <= earns(said, known, topic, mention.phrase)
+  }
+
+  prove every phrase in known { earns(said, known, topic, phrase) <= best(found, topic) }
+}
+
+proof fn affirmed_in_either(found: [Mention], more: [Mention]) {
+  claim every phrase: Phrase {
+    has_affirmed(found + more, phrase)
+      == (has_affirmed(found, phrase) or has_affirmed(more, phrase))
+  }
+}
+
+proof fn affirms_with_more(said: [[Text]], more: [[Text]], known: [Phrase]) {
+  claim every phrase: Phrase {
+    affirms(said + more, known, phrase)
+      == (affirms(said, known, phrase) or affirms(more, known, phrase))
+  }
+}
+
+// A ticket that affirms only phrases that another does, however often, is worth no more than it.
+pub proof fn repeating_adds_nothing(once: [Mention], repeated: [Mention]) {
+  require every again in repeated {
+    again.standing != :affirmed or has_affirmed(once, again.phrase)
+  }
+
+  claim worth(repeated) <= worth(once)
+}
+
+// A ticket scores exactly the same with a quote below it.
+pub proof fn quoting_adds_nothing(ticket: Str, reply: Str, quote: [Line], known: [Phrase]) {
+  require quotes.is_quote(quote) and lines.split(reply) == lines.split(ticket) + quote
+  claim if Score.of(ticket, known) returns alone and Score.of(reply, known) returns with_quote {
+    with_quote.points() == alone.points()
+  }
+
+  quotes.quoting_adds_nothing(lines.split(ticket), quote)
+}
