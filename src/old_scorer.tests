@@ -24,7 +24,15 @@ test "the combining table, at both edges of every cell" {
   expect columns.map(people => OldScorer.combine(score, people).name).join(" ") == expected
 }
 
-// The new scorer's rules are about points. They only hold of priorities because of this.
+// Otherwise some ticket would stop the program.
+test "the Python agrees with the table that it's checked against" {
+  for score in 0..=100 {
+    for people in 0..=100 {
+      expect OldScorer.combine(score, people) == expected_priority(score, people)
+    }
+  }
+}
+
 test "fewer points never give a higher priority" (a: Count, b: Count, people: Count) {
   expect Int(OldScorer.combine(min(a, b), people)) <= Int(OldScorer.combine(max(a, b), people))
 }

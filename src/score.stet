@@ -45,11 +45,13 @@ pub spec fn affirms(said: [[Text]], known: [Phrase], phrase: Phrase) -> Bool {
 
 // Each topic is worth as much as the strongest of its phrases that's affirmed.
 pub spec fn points_of(said: [[Text]], known: [Phrase]) -> Int {
+  claim 0 <= result <= 10 * Topic.all.size
+
   Topic.all.sum(topic => topic_points(said, known, topic, known))
 }
 
 spec fn topic_points(said: [[Text]], known: [Phrase], topic: Topic, among: [Phrase]) -> Int {
-  claim result >= 0 and every phrase in among { earns(said, known, topic, phrase) <= result }
+  claim 0 <= result <= 10 and every phrase in among { earns(said, known, topic, phrase) <= result }
   claim result == 0 or any phrase in among { earns(said, known, topic, phrase) == result }
 
   phrase = among.first() else return 0

@@ -1,6 +1,7 @@
 // Takes a ticket from its old priority to its new one, a correction at a time.
 import ./lines
-import ./old_scorer { Count, OldScorer }
+import ./old_scorer { Count, OldScorer, expected_priority }
+import ./phrases { Phrase }
 import ./priority { Priority }
 import ./quotes
 import ./score { Score }
@@ -37,6 +38,7 @@ pub fn Triage.of(ticket: Ticket) -> Triage {
 
   // The new priority is rated on the awarded points, and no others.
   claim result.score == Score.of(ticket.text) and result.now.points == result.score.points()
+  claim result.now.priority == new_priority(ticket, ticket.text)
 
   score = Score.of(ticket.text)
   was = rate(ticket, OldScorer.score_text(ticket.text))
@@ -51,10 +53,19 @@ pub fn Triage.of(ticket: Ticket) -> Triage {
   Triage { ticket, score, was, steps, now }
 }
 
+// The new priority that the ticket would have with this text.
+pub spec fn new_priority(ticket: Ticket, text: Str) -> Priority {
+  points = score.points_of(score.own_clauses(text), Phrase.all)
+  ticket.manual_priority else expected_priority(points, ticket.people_affected)
+}
+
 // Every priority comes from here.
 pub fn rate(ticket: Ticket, points: Count) -> Rating {
   claim result.points == points
   claim if ticket.manual_priority is some(manual) { result.priority == manual }
+  claim if ticket.manual_priority is none {
+    result.priority == expected_priority(points, ticket.people_affected)
+  }
 
   priority = ticket.manual_priority else OldScorer.combine(points, ticket.people_affected)
   Rating { points, priority }

@@ -1,3 +1,6 @@
+import sim
+import tasks
+
 fn ticket_of(text: Str, people_affected: Count = 1) -> Ticket {
   Ticket { id: "a", text, people_affected }
 }
@@ -40,10 +43,17 @@ test "each step has the points that are left after it" {
 
 test "the new priority comes from Python's table" {
   ticket = ticket_of("hello", 7)
-  OldScorer.combine.answer_next(:critical)
-  expect rate(ticket, 2).priority == :critical
+  expect rate(ticket, 3).priority == :normal
+  expect OldScorer.combine.calls.size == 1 and OldScorer.combine.calls[0].args.score == 3
   expect OldScorer.combine.calls[0].args.people_affected == 7
   expect Triage.of(ticket_of("server down", 50)).now == Rating { points: 6, priority: :critical }
+}
+
+test "an answer that the table has never given is refused" {
+  ticket = ticket_of("hello", 7)
+  sim.allow_panics(1)
+  OldScorer.combine.answer_next(:critical)
+  expect tasks.isolated(() => rate(ticket, 2)) fails tasks.StopReport { .. }
 }
 
 test "a priority set by hand is preserved" {
