@@ -35,9 +35,9 @@ pub fn Score.of(ticket: Str, known: [Phrase] = Phrase.all) -> Score {
 }
 
 // The clauses outside any quote, each as the keys of its words.
-pub spec fn own_clauses(ticket: Str) -> [[Text]] {
-  clauses.clauses_of(lines.texts(quotes.own_part(lines.split(ticket))))
-}
+pub spec fn own_clauses(ticket: Str) -> [[Text]] { clauses.clauses_of(own_texts(ticket)) }
+
+pub spec fn own_texts(ticket: Str) -> [Str] { lines.texts(quotes.own_part(lines.split(ticket))) }
 
 pub spec fn affirms(said: [[Text]], known: [Phrase], phrase: Phrase) -> Bool {
   any keys in said { mentions.affirms(keys, known, phrase) }

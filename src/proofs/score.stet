@@ -36,10 +36,22 @@ proof fn affirmed_in_either(found: [Mention], more: [Mention]) {
   }
 }
 
-proof fn affirms_with_more(said: [[Text]], more: [[Text]], known: [Phrase]) {
+pub proof fn affirms_with_more(said: [[Text]], more: [[Text]], known: [Phrase]) {
   claim every phrase: Phrase {
     affirms(said + more, known, phrase)
       == (affirms(said, known, phrase) or affirms(more, known, phrase))
+  }
+}
+
+pub proof fn same_phrases_add_nothing(once: [[Text]], again: [[Text]], known: [Phrase]) {
+  require every phrase: Phrase {
+    if affirms(again, known, phrase) { affirms(once, known, phrase) }
+  }
+
+  claim points_of(again, known) <= points_of(once, known)
+
+  prove every topic in Topic.all {
+    topic_points(again, known, topic, known) <= topic_points(once, known, topic, known)
   }
 }
 
