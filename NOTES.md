@@ -1,6 +1,11 @@
 # Notes
 
 ## Open questions
+- **Is it a repeat if it changes what the words beside it say?** It's taken as a new statement, so
+  taken to the letter, rule 1 fails there. "Down server" is `normal` for one person, and "down server
+  down" is `high`, since it now says "server down". Refusing that would also hold "Printer down. Server
+  down." at `normal`. A repeat can also split a phrase, as in "urgent: scroll urgent down", or part a
+  negating word from its cause, as in "urgent, not urgent due to an outage". Both then score more.
 - **May a `>` line change how the "On … wrote:" above it is read?** It does, so taken to the letter,
   rule 2 fails there. "On 4 Jan, Ann wrote:" and "The server is down" score 0, but 6 with "> hi"
   between them, since that's just how an answer below a quote looks. A quote between the halves of a

@@ -64,6 +64,14 @@ test "a cause that's denied doesn't score" with scenarios {
   })
 }
 
+test "a repeat raises the priority only by making a new phrase" with scenarios {
+  with_tool(() => {
+    expect triaged("down server") == "normal normal unchanged"
+    expect triaged("down down server") == "high normal repeats (high to normal)"
+    expect triaged("down server down") == "high high unchanged"
+  })
+}
+
 test "mail quoted under headers in any order doesn't score" with scenarios {
   headers = "Date: Mon, 4 Jan 2027\nSubject: URGENT outage\nFrom: Ann Lee\nTo: Help desk"
   with_tool(() => {
