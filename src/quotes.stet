@@ -2,7 +2,7 @@
 import unicode
 import ./lines { Line }
 
-part proofs/quotes
+part proofs/moved_lines, proofs/quotes
 
 type Kind =
   | blank

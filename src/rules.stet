@@ -1,9 +1,11 @@
 // The rules on repeats and quotes, stated of a ticket's text and its new priority. `Triage.of` is
 // proved to give `new_priority`. Nothing here is run.
 import ./clauses { clauses_of, starts_clause }
+import ./lines { Line, texts }
 import ./old_scorer
 import ./phrases { Phrase }
 import ./proofs/repeats
+import ./quotes
 import ./score { affirms, own_clauses, own_texts, points_of }
 import ./tickets { Ticket }
 import ./triage { new_priority }
@@ -11,6 +13,10 @@ import ./triage { new_priority }
 // With this text in place of its own, the ticket's new priority would be no higher.
 spec fn is_no_higher(ticket: Ticket, text: Str) -> Bool {
   Int(new_priority(ticket, text)) <= Int(new_priority(ticket, ticket.text))
+}
+
+spec fn is_unchanged(ticket: Ticket, text: Str) -> Bool {
+  new_priority(ticket, text) == new_priority(ticket, ticket.text)
 }
 
 // A text that affirms only phrases that the ticket does, however often, has no higher priority.
@@ -83,4 +89,51 @@ pub proof fn saying_again_never_raises(
   score.affirms_with_more(clauses_of(above), clauses_of(more), Phrase.all)
   score.affirms_with_more(clauses_of(above + more), clauses_of(below), Phrase.all)
   same_phrases_never_raise(ticket, text)
+}
+
+// A ">" quote above, inside or below a ticket, with or without its "On … wrote:", changes nothing.
+// Blank lines count as the ticket's own. This leaves out a quote straight below another
+// attribution.
+pub proof fn marked_quote_changes_nothing(
+  ticket: Ticket,
+  reply: Str,
+  above: [Line],
+  heading: [Line],
+  gap: [Line],
+  marked: [Line],
+  below: [Line],
+) {
+  require quotes.is_marked_quote(heading, gap, marked) and not quotes.ends_with_attribution(above)
+  require lines.split(reply) == above + heading + gap + marked + below
+  require texts(lines.split(ticket.text)) == texts(above + gap + below)
+  claim is_unchanged(ticket, reply)
+
+  quotes.marked_quote_is_skipped(above, heading, gap, marked, below)
+  quotes.offsets_are_ignored(lines.split(ticket.text), above + gap + below)
+  prove own_texts(reply) == own_texts(ticket.text)
+}
+
+// Nor do ">" lines below any ticket, or a divider and anything at all after it.
+pub proof fn quote_below_changes_nothing(ticket: Ticket, reply: Str, quote: [Line]) {
+  require quotes.is_quote(quote) and lines.split(reply) == lines.split(ticket.text) + quote
+  claim is_unchanged(ticket, reply)
+
+  quotes.quoting_adds_nothing(lines.split(ticket.text), quote)
+}
+
+// Nor does an unmarked message under "On … wrote:", unless the ticket ends with an attribution.
+pub proof fn attributed_message_changes_nothing(
+  ticket: Ticket,
+  reply: Str,
+  heading: [Line],
+  body: [Line],
+) {
+  spec own = lines.split(ticket.text)
+
+  require quotes.is_attribution(heading) and quotes.is_unmarked_message(body)
+  require lines.split(reply) == own + heading + body and not quotes.ends_with_attribution(own)
+
+  claim is_unchanged(ticket, reply)
+
+  quotes.attributed_message_is_skipped(own, heading, body)
 }

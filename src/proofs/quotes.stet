@@ -139,3 +139,97 @@ proof fn run_of_headers(run: [Line], body: [Line], wanted: Kind) {
 
   if kind_of(run[0].text) != wanted { run_of_headers(run[1..], body, wanted) }
 }
+
+// The last line that isn't blank is all or half of an "On … wrote:" line. What follows decides how
+// that line is read, so a quote that's put there becomes a part of the same one.
+pub spec fn ends_with_attribution(all: [Line]) -> Bool {
+  line = all.first() else return false
+  (kind_of(line.text) is :attribution | :byline | :dateline and first_kind(all[1..]) == :blank)
+    or ends_with_attribution(all[1..])
+}
+
+// "On … wrote:" on one line or wrapped over two, or just "Ann wrote:".
+pub spec fn is_attribution(heading: [Line]) -> Bool {
+  (heading.size == 1 and kind_of(heading[0].text) is :attribution | :byline)
+    or (heading.size == 2
+      and kind_of(heading[0].text) == :dateline
+      and kind_of(heading[1].text) == :byline)
+}
+
+// Lines that begin with ">", perhaps under an attribution and some blank lines.
+pub spec fn is_marked_quote(heading: [Line], gap: [Line], marked: [Line]) -> Bool {
+  (heading.size == 0 or is_attribution(heading))
+    and are_blank(gap)
+    and marked.size > 0
+    and every line in marked { unicode.trim(line.text).starts_with(">") }
+}
+
+// Only the quote's blank lines are left, wherever it's put.
+pub proof fn marked_quote_is_skipped(
+  above: [Line],
+  heading: [Line],
+  gap: [Line],
+  marked: [Line],
+  below: [Line],
+) {
+  require is_marked_quote(heading, gap, marked) and not ends_with_attribution(above)
+  claim own_part(above + heading + gap + marked + below) == own_part(above + gap + below)
+
+  spec rest = gap + (marked + below)
+  marks_are_skipped(marked, below)
+  blanks_are_passed(gap, marked + below)
+  blanks_are_passed(gap, below)
+  prove first_kind(rest) == :marked
+  attribution_goes_with_quote(heading, rest)
+  same_below(above, heading + rest, gap + below)
+}
+
+// The message isn't empty, and doesn't begin with a quote of its own.
+pub spec fn is_unmarked_message(body: [Line]) -> Bool {
+  first_kind(body) is not :blank | :marked | :divider
+}
+
+pub proof fn attributed_message_is_skipped(ticket: [Line], heading: [Line], body: [Line]) {
+  require is_attribution(heading)
+    and is_unmarked_message(body)
+    and not ends_with_attribution(ticket)
+  claim own_part(ticket + heading + body) == own_part(ticket)
+
+  prove unmarked_part(heading[heading.size - 1..] + body) == []
+  prove unmarked_part(heading + body) == []
+
+  same_below(ticket, heading + body, [])
+}
+
+proof fn marks_are_skipped(marked: [Line], below: [Line]) {
+  require every line in marked { kind_of(line.text) == :marked }
+  claim unmarked_part(marked + below) == unmarked_part(below)
+
+  if marked.size > 0 { marks_are_skipped(marked[1..], below) }
+}
+
+proof fn blanks_are_passed(gap: [Line], below: [Line]) {
+  require are_blank(gap)
+  claim unmarked_part(gap + below) == gap + unmarked_part(below)
+  claim first_kind(gap + below) == first_kind(below)
+
+  if gap.size > 0 { blanks_are_passed(gap[1..], below) }
+}
+
+proof fn attribution_goes_with_quote(heading: [Line], rest: [Line]) {
+  require (heading.size == 0 or is_attribution(heading)) and first_kind(rest) == :marked
+  claim unmarked_part(heading + rest) == unmarked_part(rest)
+
+  if heading.size > 0 { attribution_goes_with_quote(heading[1..], rest) }
+}
+
+proof fn same_below(above: [Line], one: [Line], other: [Line]) {
+  require not ends_with_attribution(above) and unmarked_part(one) == unmarked_part(other)
+  claim unmarked_part(above + one) == unmarked_part(above + other)
+
+  if above.size > 0 {
+    same_below(above[1..], one, other)
+    next_kind_with_more(above[1..], one)
+    next_kind_with_more(above[1..], other)
+  }
+}

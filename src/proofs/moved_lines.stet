@@ -1,0 +1,50 @@
+// Which lines are quoted depends on what they say, and not on their offsets.
+part of quotes
+
+pub proof fn offsets_are_ignored(one: [Line], other: [Line]) {
+  require lines.texts(one) == lines.texts(other)
+  claim lines.texts(own_part(one)) == lines.texts(own_part(other))
+
+  prove say_the_same(one, other) by {
+    prove every at in 0..one.size {
+      lines.texts(one)[at] == one[at].text and lines.texts(other)[at] == other[at].text
+    }
+  }
+
+  same_unmarked_part(one, other)
+  same_above_headers(unmarked_part(one), unmarked_part(other))
+}
+
+spec fn say_the_same(one: [Line], other: [Line]) -> Bool {
+  one.size == other.size and every at in 0..one.size { one[at].text == other[at].text }
+}
+
+proof fn same_unmarked_part(one: [Line], other: [Line]) {
+  require say_the_same(one, other)
+  claim say_the_same(unmarked_part(one), unmarked_part(other))
+
+  if one.size > 0 {
+    same_unmarked_part(one[1..], other[1..])
+    same_kinds(one[1..], other[1..])
+  }
+}
+
+proof fn same_above_headers(one: [Line], other: [Line]) {
+  require say_the_same(one, other)
+  claim say_the_same(above_headers(one), above_headers(other))
+
+  if one.size > 0 {
+    same_above_headers(one[1..], other[1..])
+    same_kinds(one, other)
+    same_kinds(one[1..], other[1..])
+  }
+}
+
+proof fn same_kinds(one: [Line], other: [Line]) {
+  require say_the_same(one, other)
+  claim first_kind(one) == first_kind(other)
+  claim run_has(one, :sender) == run_has(other, :sender)
+  claim run_has(one, :header) == run_has(other, :header)
+
+  if one.size > 0 { same_kinds(one[1..], other[1..]) }
+}
