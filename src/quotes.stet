@@ -184,6 +184,8 @@ spec fn run_has(all: [Line], wanted: Kind) -> Bool {
 pub spec fn own_part(all: [Line]) -> [Line] { above_headers(unmarked_part(all)) }
 
 spec fn unmarked_part(all: [Line]) -> [Line] {
+  claim every line in result { all.has(line) }
+
   line = all.first() else return []
   match role(kind_of(line.text), first_kind(all[1..])) {
     :own => [line] + unmarked_part(all[1..])
@@ -193,6 +195,8 @@ spec fn unmarked_part(all: [Line]) -> [Line] {
 }
 
 spec fn above_headers(all: [Line]) -> [Line] {
+  claim result.is_prefix_of(all)
+
   line = all.first() else return []
   if run_has(all, :sender) and run_has(all, :header) { return [] }
   if kind_of(line.text) == :sender and first_kind(all[1..]) == :header { return [] }

@@ -137,3 +137,36 @@ pub proof fn attributed_message_changes_nothing(
 
   quotes.attributed_message_is_skipped(own, heading, body)
 }
+
+// A message under a header block never raises the priority. A ticket's own last headers join the
+// block and no longer score, so this leaves out a ticket that has one that begins with a small
+// letter, and so carries on a clause. It also leaves out one that ends with an attribution.
+pub proof fn headed_message_never_raises(ticket: Ticket, reply: Str, block: [Line], body: [Line]) {
+  spec own = lines.split(ticket.text)
+
+  require quotes.is_header_block(block) and lines.split(reply) == own + block + body
+  require not quotes.ends_with_attribution(own)
+  require every header in quotes.headers_of(own) { starts_clause([header.text]) }
+
+  claim is_no_higher(ticket, reply)
+  claim if quotes.headers_of(own).size == 0 { is_unchanged(ticket, reply) }
+
+  quotes.headed_message_cuts_at_header(own, block, body)
+  spec all = quotes.own_part(own)
+  spec kept = quotes.own_part(own + block + body)
+  spec lost = all[kept.size..]
+  prove all == kept + lost and own_texts(reply) == texts(kept)
+  prove own_texts(ticket.text) == texts(kept) + texts(lost)
+  if lost.size > 0 {
+    prove own.has(lost[0])
+    quotes.header_is_listed(own, lost[0])
+    prove starts_clause([lost[0].text])
+    prove texts(lost)[0] == lost[0].text
+  } else {
+    prove own_texts(reply) == own_texts(ticket.text)
+  }
+
+  clauses.clauses_join(texts(kept), texts(lost))
+  score.affirms_with_more(clauses_of(texts(kept)), clauses_of(texts(lost)), Phrase.all)
+  same_phrases_never_raise(ticket, reply)
+}

@@ -46,6 +46,45 @@ pub proof fn headed_message_adds_nothing(ticket: [Line], block: [Line], body: [L
   }
 }
 
+spec fn is_header(line: Line) -> Bool { first_kind([line]) is :sender | :header }
+
+pub spec fn headers_of(all: [Line]) -> [Line] {
+  line = all.first() else return []
+  if is_header(line) { [line] + headers_of(all[1..]) } else { headers_of(all[1..]) }
+}
+
+pub proof fn header_is_listed(all: [Line], line: Line) {
+  require all.has(line) and is_header(line)
+  claim headers_of(all).has(line)
+
+  if all[0] != line { header_is_listed(all[1..], line) }
+}
+
+// If a header block takes any of the ticket's lines away, the first of them is a header too.
+pub proof fn headed_message_cuts_at_header(ticket: [Line], block: [Line], body: [Line]) {
+  require is_header_block(block) and not ends_with_attribution(ticket)
+  claim is_cut_at_header(own_part(ticket + block + body), own_part(ticket))
+
+  headers_are_kept(block, body)
+  lines_above_stay(ticket, block + body)
+  block_cuts(unmarked_part(ticket), block, unmarked_part(body))
+}
+
+pub spec fn is_cut_at_header(start: [Line], all: [Line]) -> Bool {
+  is_start_of(start, all) and (start.size == all.size or is_header(all[start.size]))
+}
+
+proof fn lines_above_stay(ticket: [Line], below: [Line]) {
+  require not ends_with_attribution(ticket)
+  claim unmarked_part(ticket + below) == unmarked_part(ticket) + unmarked_part(below)
+    or unmarked_part(ticket + below) == unmarked_part(ticket)
+
+  if ticket.size > 0 {
+    lines_above_stay(ticket[1..], below)
+    next_kind_with_more(ticket[1..], below)
+  }
+}
+
 spec fn are_blank(all: [Line]) -> Bool {
   every line in all { kind_of(line.text) == :blank }
 }
@@ -101,7 +140,7 @@ proof fn first_of_blanks(blanks: [Line]) {
 
 proof fn block_cuts(ticket: [Line], block: [Line], body: [Line]) {
   require is_header_block(block)
-  claim is_start_of(above_headers(ticket + block + body), above_headers(ticket))
+  claim is_cut_at_header(above_headers(ticket + block + body), above_headers(ticket))
 
   if ticket.size > 0 {
     block_cuts(ticket[1..], block, body)
