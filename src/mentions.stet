@@ -1,5 +1,6 @@
 // Finds each place where a ticket's author says a phrase, and whether they mean it.
 import ./clauses { Clause, Word, keys_of }
+import ./lines
 import ./matching { Longest }
 import ./negation
 import ./phrases { Phrase }
@@ -15,8 +16,29 @@ pub data Span { start: Size, end: Size }
 
 // A phrase that's wrapped has a span on each of its lines, since a quote may lie between them.
 pub fn Mention.spans(self, ticket: Str) -> List<Span> {
+  // Each span runs from the start of one of its words to the end of one, and every word is in a
+  // span.
+  claim every span in result { is_bounded_by(span, @words) }
+  claim if are_forward(@words) {
+    every word in @words { is_covered(word, result) }
+  }
+
+  // No span crosses a line end between the words, so none takes in a quote.
+  claim every span in result { stays_on_line(span, @words, ticket) }
+
   var spans = List<Span>()
-  for word in @words {
+  for done, word in @words {
+    invariant (spans.size == 0) == (done == 0)
+    invariant if done > 0 { spans[spans.size - 1].end == @words[done - 1].end }
+    invariant every span in spans {
+      is_bounded_by(span, @words) and stays_on_line(span, @words, ticket)
+    }
+
+    invariant if are_forward(@words) {
+      (every span in spans { span.start <= span.end })
+        and every earlier in @words[..done] { is_covered(earlier, spans) }
+    }
+
     if edit spans.last() is some(span) and not has_line_end(ticket[span.end..word.start]) {
       span.end = word.end
     } else {
@@ -25,6 +47,26 @@ pub fn Mention.spans(self, ticket: Str) -> List<Span> {
   }
 
   spans
+}
+
+spec fn are_forward(words: [Word]) -> Bool {
+  every word in words { word.start <= word.end }
+}
+
+pub spec fn is_bounded_by(span: Span, words: [Word]) -> Bool {
+  (any word in words { word.start == span.start }) and any word in words { word.end == span.end }
+}
+
+pub spec fn is_covered(word: Word, spans: [Span]) -> Bool {
+  any span in spans { span.start <= word.start and word.end <= span.end }
+}
+
+pub spec fn stays_on_line(span: Span, words: [Word], ticket: [u8]) -> Bool {
+  every at in span.start..span.end {
+    if lines.ends_line(ticket, at) {
+      any word in words { word.start <= at < word.end }
+    }
+  }
 }
 
 fn has_line_end(text: Str) -> Bool { text.has('\n') or text.has('\r') }

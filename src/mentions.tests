@@ -1,4 +1,4 @@
-import ./lines
+import ./quotes
 
 fn affirmed(ticket: Str) -> Text {
   clauses.split(lines.split(ticket))
@@ -96,4 +96,36 @@ test "only the whole words that give a cause end a negation" (trouble: Trouble) 
   words =
     each("due", "owing", "to", "caused", "by", "due by", "overdue to", "due today", "enduring")
   expect affirmed("{trouble.text} {words} the outage") == ""
+}
+
+// What may come between two words of a phrase.
+table Gap  | text: Str        | is_line_end: Bool {
+  space    | " "              | false
+  wide     | " \t\u{a0}"      | false
+  hyphen   | "-"              | false
+  emphasis | "* “"            | false
+  wrap     | "\n"             | true
+  windows  | " \r\n  "        | true
+  lone_cr  | "\r"             | true
+  quote    | "\n> é outage\n" | true
+}
+
+test "the spans are a phrase's words, and what's between them on a line" (
+  before: Text,
+  gaps: [Gap; 2],
+) {
+  for phrase in Phrase.all {
+    var ticket = "a{before.replace("\n", "").replace("\r", "")}. ", expected = List<Span>()
+    for at, word in phrase.text.words().list() {
+      if at > 0 { ticket.add(gaps[at - 1].text) }
+      if at == 0 or gaps[at - 1].is_line_end { expected.push(Span { start: ticket.size, end: 0 }) }
+      ticket.add(word)
+      expected[expected.size - 1].end = ticket.size
+    }
+
+    ticket.add(" today")
+    own = quotes.own_lines(lines.split(ticket))
+    found = clauses.split(own).flat_map(clause => in_clause(clause, [phrase]))
+    expect found.last()?.spans(ticket) == expected
+  }
 }

@@ -62,7 +62,7 @@ spec fn earns(said: [[Text]], known: [Phrase], topic: Topic, phrase: Phrase) -> 
   if phrase.topic == topic and affirms(said, known, phrase) { phrase.points } else { 0 }
 }
 
-spec fn is_authors_word(ticket: Str, word: Word) -> Bool {
+pub spec fn is_authors_word(ticket: Str, word: Word) -> Bool {
   any line in quotes.own_part(lines.split(ticket)) { line.is_in(ticket) and word.is_on(line) }
 }
 

@@ -1,4 +1,4 @@
-// Lemmas about points.
+// Lemmas about points, and the spans that earn them.
 part of score
 
 proof fn worth_follows_rules(found: [Mention], said: [[Text]], known: [Phrase]) {
@@ -72,4 +72,47 @@ pub proof fn quoting_adds_nothing(ticket: Str, reply: Str, quote: [Line], known:
   }
 
   quotes.quoting_adds_nothing(lines.split(ticket), quote)
+}
+
+// The spans of an award hold all of its words. Each begins and ends with one of them, and lies
+// within one line of the author's.
+pub proof fn spans_are_exact(ticket: Str, known: [Phrase], award: Mention) {
+  require Score.of(ticket, known).awards.has(award)
+
+  claim if award.spans(ticket) returns spans {
+    (every word in award.words { mentions.is_covered(word, spans) }) and every span in spans {
+      mentions.is_bounded_by(span, award.words) and is_on_authors_line(ticket, span)
+    }
+  }
+
+  if award.spans(ticket) returns spans {
+    prove every word in award.words { is_authors_word(ticket, word) and word.start < word.end }
+    prove every span in spans { is_on_authors_line(ticket, span) } by {
+      span_is_on_a_line(ticket, award.words, span)
+    }
+  }
+}
+
+spec fn is_on_authors_line(ticket: Str, span: mentions.Span) -> Bool {
+  any line in quotes.own_part(lines.split(ticket)) {
+    line.start <= span.start and span.end <= line.end()
+  }
+}
+
+proof fn span_is_on_a_line(ticket: Str, words: [Word], span: mentions.Span) {
+  require every word in words { is_authors_word(ticket, word) }
+  require mentions.is_bounded_by(span, words) and mentions.stays_on_line(span, words, ticket)
+  claim is_on_authors_line(ticket, span)
+
+  spec all = lines.split(ticket)
+  prove every line in quotes.own_part(all) { all.has(line) }
+  prove every word in words {
+    word.end <= ticket.size and every at in word.start..word.end { not lines.ends_line(ticket, at) }
+  }
+
+  prove every at, line in all {
+    line.end() == ticket.size or lines.ends_line(ticket, line.end())
+  } by {
+    prove if at + 1 < all.size { all[at + 1].start == line.end() + 1 }
+  }
 }
