@@ -18,6 +18,15 @@ pub spec fn Word.is_on(self, line: Line) -> Bool {
   line.start <= @start < @end <= line.start + line.text.size
     and line.text.slice(@start - line.start, @end - line.start) is some(spelling)
     and key_of(spelling) == @key
+    and not follows_word_char(line.text, @start - line.start)
+    and not has_word_char(line.text, @end - line.start)
+}
+
+// "Down" isn't a word of "countdown", since a letter ends just where it starts.
+spec fn follows_word_char(text: [u8], at: Int) -> Bool {
+  any size in 1..=4 {
+    text.decode_char(at - size) is some((char, width)) and width == size and is_word_char(char)
+  }
 }
 
 pub spec fn all_on(words: [Word], own: [Line]) -> Bool {
@@ -44,6 +53,7 @@ pub fn split(own: [Line]) -> List<Clause> {
     var at = 0
     while line.text.bytes.decode_char(at) is some((char, size)) {
       invariant all_on(words, own) and every clause in clauses { all_on(clause.words, own) }
+      invariant not (follows_word_char(line.text, at) and has_word_char(line.text, at))
       invariant finished(clauses, words, tokens_from(line.text, at) + below) == clauses_of(texts)
 
       if is_word_char(char) {
@@ -74,7 +84,7 @@ fn is_wrapped(line: Str) -> Bool {
 
 // Returns the end of the word that has been read as far as `from`.
 fn word_end(text: [u8], from: Int) -> Int {
-  claim result == end_of_word(text, from)
+  claim result == end_of_word(text, from) and not has_word_char(text, result)
 
   var end = from
   while text.decode_char(end) is some((char, size)) {

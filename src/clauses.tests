@@ -8,6 +8,16 @@ test "a word is a whole run of letters and digits, in any script" {
   expect shown("") == ""
 }
 
+// The claim about whole words takes these from the code.
+test "of ASCII, just the letters and digits lengthen a word" {
+  for byte in u8(0)..128 {
+    is_in_word = byte.is_letter() or byte.is_digit()
+    for ticket in ["down{Char(byte)}", "{Char(byte)}down"] {
+      expect (ticket, shown(ticket) == "down") == (ticket, not is_in_word)
+    }
+  }
+}
+
 test "an apostrophe or an underscore counts only inside a word" {
   expect shown("Isn’t isn't error_log") == "isn't isn't error_log"
   expect shown("not 'urgent' _urgent_ *urgent* “urgent”") == "not urgent urgent urgent urgent"
