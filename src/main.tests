@@ -1,5 +1,6 @@
 // These tests run the real main, and the real Python, on a simulated machine.
 import server/scenarios { CommandResult, run_command, write_file }
+import ./priority { Priority }
 
 const header = "id,people_affected,manual_priority,staff_priority,text\n"
 
@@ -101,6 +102,43 @@ test "mail quoted under an attribution between hyphens doesn't score" with scena
     expect triaged("Thanks.\n{undated}\n> Any news?\nThe server is down.")
       == "high low quoted mail (high to low)"
     expect triaged("---- On the second floor ----\nThere is an outage.") == "high high unchanged"
+  })
+}
+
+table Sentence | text: Str {
+  quoted       | "> outage"
+  partial      | "Download"
+  wrapped      | "I can’t\nwork"
+  nested       | "Scroll down"
+  denied       | "No virus"
+  plain        | "Urgent"
+}
+
+// The claims stop short of what's printed.
+test "triage prints a priority set by hand, or else each change from the old to the new" (
+  sentences: List<Sentence>,
+  people: u8,
+  manual: Priority?,
+) with scenarios {
+  text = sentences.map(sentence => sentence.text).join("\n")
+  input = "{header}a,{people},{manual?.name else ""},,\"{text}\""
+  with_tool(() => {
+    row = run_command("triage -", input).stdout.lines()[1].words().list()
+    (was, now, why) = (row[1], row[2], row[3..].join(" "))
+    if manual is some(priority) {
+      expect was == priority.name and now == priority.name and why == "set by hand"
+      return
+    }
+
+    var reached = copy was
+    changes = if why == "unchanged" { List<Str>() } else { why.split_text(", ") }
+    for change in changes {
+      (from, some(to)) = change.cut_text(" to ") else panic("a change has two priorities")
+      expect from.ends_with(" ({reached}") and to != "{reached})"
+      reached = to.trim_suffix(")")
+    }
+
+    expect reached == now
   })
 }
 

@@ -36,6 +36,13 @@ pub fn Triage.of(ticket: Ticket) -> Triage {
     any step in result.steps { step.is_change() }
   }
 
+  // The steps lead from the old rating to the new, one for each correction, with no gap.
+  claim result.steps.size == Correction.all.size and result.steps.last()?.after == result.now
+  claim every at, step in result.steps {
+    step.correction == Correction.all[at]
+      and step.before == if at == 0 { result.was } else { result.steps[at - 1].after }
+  }
+
   // The new priority is rated on the awarded points, and no others.
   claim result.score == Score.of(ticket.text) and result.now.points == result.score.points()
   claim result.now.priority == new_priority(ticket, ticket.text)

@@ -19,3 +19,10 @@ code=0
 "$PROGRAM" triage missing.csv 2> err || code=$?
 test "$code" = 2
 grep -q 'no such file or folder' err
+
+if [ -w /dev/full ]; then
+  code=0
+  "$PROGRAM" triage tickets.csv > /dev/full 2> err || code=$?
+  test "$code" = 3
+  grep -q 'the output is incomplete' err
+fi
