@@ -88,8 +88,6 @@ fn word_end(text: [u8], from: Int) -> Int {
 
   var end = from
   while text.decode_char(end) is some((char, size)) {
-    invariant end_of_word(text, end) == end_of_word(text, from)
-
     if not (is_word_char(char) or (is_joiner(char) and has_word_char(text, end + size))) { break }
     end += size
   }

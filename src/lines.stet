@@ -32,13 +32,6 @@ pub fn split(ticket: Str) -> List<Line> {
 
   var lines = List<Line>(), start = 0
   for at, byte in ticket.bytes {
-    invariant start == if lines.last() is some(last) { last.end() + 1 } else { 0 }
-    invariant if lines.last() is some(last) {
-      lines[0].start == 0 and ends_line(ticket, last.end())
-    }
-
-    invariant every inside in start..at { not ends_line(ticket, inside) }
-
     if byte == '\n' or (byte == '\r' and ticket.get(at + 1) != '\n') {
       lines.push(Line { start, text: ticket[start..at] })
       start = at + 1

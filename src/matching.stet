@@ -32,14 +32,7 @@ pub fn find(words: [Word], known: [Phrase]) -> List<Match> {
   for first in 0..words.size {
     invariant has_matches_before(matches, keys_of(words), known, first)
 
-    for tried, phrase in known {
-      invariant has_matches_before(matches, keys_of(words), known, first)
-      invariant every other in known[..tried] {
-        if is_match(keys_of(words), known, other, first) { has_match(matches, other, first) }
-      }
-
-      prove starts_with(words[first..], phrase.keys())
-        == is_match(keys_of(words), known, phrase, first)
+    for phrase in known {
       if starts_with(words[first..], phrase.keys()) {
         matches.push(Match { phrase, first, end: first + phrase.keys().size })
       }
@@ -77,20 +70,8 @@ pub fn Longest.of(matches: [Match], word_count: Size) -> Longest {
   claim result.by_word.size == word_count and result.is_of(matches)
 
   var by_word = List.filled<Match?>(word_count, none)
-  for done, found in matches {
-    invariant by_word.size == word_count
-    invariant every at, longest in by_word { is_longest_at(longest, matches[..done], at) }
-
+  for found in matches {
     for word in found.first..found.end {
-      invariant by_word.size == word_count
-      invariant every at, longest in by_word {
-        is_longest_at(
-          longest,
-          matches[..if found.first <= at < word { done + 1 } else { done }],
-          at,
-        )
-      }
-
       if by_word[word] is some(rival) and not found.beats(rival) { continue }
       by_word[word] = found
     }

@@ -16,8 +16,7 @@ pub data Span { start: Size, end: Size }
 
 // A phrase that's wrapped has a span on each of its lines, since a quote may lie between them.
 pub fn Mention.spans(self, ticket: Str) -> List<Span> {
-  // Each span runs from the start of one of its words to the end of one, and every word is in a
-  // span.
+  // Each span begins and ends with one of the words, and every word is in a span.
   claim every span in result { is_bounded_by(span, @words) }
   claim if are_forward(@words) {
     every word in @words { is_covered(word, result) }
@@ -28,12 +27,6 @@ pub fn Mention.spans(self, ticket: Str) -> List<Span> {
 
   var spans = List<Span>()
   for done, word in @words {
-    invariant (spans.size == 0) == (done == 0)
-    invariant if done > 0 { spans[spans.size - 1].end == @words[done - 1].end }
-    invariant every span in spans {
-      is_bounded_by(span, @words) and stays_on_line(span, @words, ticket)
-    }
-
     invariant if are_forward(@words) {
       (every span in spans { span.start <= span.end })
         and every earlier in @words[..done] { is_covered(earlier, spans) }
@@ -165,9 +158,6 @@ pub proof fn only_a_negation_denies(keys: [Text], known: [Phrase], phrase: Phras
   require not matching.is_overlapped(keys, known, phrase, first)
   require every at in 0..first { not negation.is_negating(keys, at) }
   claim affirms(keys, known, phrase)
-
-  prove matching.is_in_phrase(keys, known, first)
-  prove affirms_at(keys, known, phrase, first)
 }
 
 table standing(is_longest: Bool, is_denied: Bool) -> Standing {

@@ -12,6 +12,7 @@ import ./triage { new_priority }
 
 // With this text in place of its own, the ticket's new priority would be no higher.
 spec fn is_no_higher(ticket: Ticket, text: Str) -> Bool {
+  opaque
   Int(new_priority(ticket, text)) <= Int(new_priority(ticket, ticket.text))
 }
 
@@ -30,6 +31,8 @@ pub proof fn same_phrases_never_raise(ticket: Ticket, text: Str) {
   claim is_no_higher(ticket, text)
 
   score.same_phrases_add_nothing(once, again, Phrase.all)
+
+  // This carries the rule from points to priorities.
   old_scorer.table_never_falls(
     points_of(again, Phrase.all),
     points_of(once, Phrase.all),
@@ -82,18 +85,24 @@ pub proof fn saying_again_never_raises(
 
   claim is_no_higher(ticket, text)
 
-  clauses.clauses_join(above, below)
-  clauses.clauses_join(above, more)
-  clauses.clauses_join(above + more, below)
-  score.affirms_with_more(clauses_of(above), clauses_of(below), Phrase.all)
-  score.affirms_with_more(clauses_of(above), clauses_of(more), Phrase.all)
-  score.affirms_with_more(clauses_of(above + more), clauses_of(below), Phrase.all)
+  prove every phrase: Phrase {
+    if affirms(own_clauses(text), Phrase.all, phrase) {
+      affirms(own_clauses(ticket.text), Phrase.all, phrase)
+    }
+  } by {
+    clauses.clauses_join(above, below)
+    clauses.clauses_join(above, more)
+    clauses.clauses_join(above + more, below)
+    score.affirms_with_more(clauses_of(above), clauses_of(below), Phrase.all)
+    score.affirms_with_more(clauses_of(above), clauses_of(more), Phrase.all)
+    score.affirms_with_more(clauses_of(above + more), clauses_of(below), Phrase.all)
+  }
+
   same_phrases_never_raise(ticket, text)
 }
 
-// A ">" quote above, inside or below a ticket, with or without its "On … wrote:", changes nothing.
-// Blank lines count as the ticket's own. This leaves out a quote straight below another
-// attribution.
+// A ">" quote anywhere in a ticket, with or without its "On … wrote:", changes nothing. Its blank
+// lines count as the ticket's own. This leaves out a quote straight below another attribution.
 pub proof fn marked_quote_changes_nothing(
   ticket: Ticket,
   reply: Str,
@@ -110,7 +119,6 @@ pub proof fn marked_quote_changes_nothing(
 
   quotes.marked_quote_is_skipped(above, heading, gap, marked, below)
   quotes.offsets_are_ignored(lines.split(ticket.text), above + gap + below)
-  prove own_texts(reply) == own_texts(ticket.text)
 }
 
 // Nor do ">" lines below any ticket, or a divider and anything at all after it.
@@ -160,13 +168,8 @@ pub proof fn headed_message_never_raises(ticket: Ticket, reply: Str, block: [Lin
   if lost.size > 0 {
     prove own.has(lost[0])
     quotes.header_is_listed(own, lost[0])
-    prove starts_clause([lost[0].text])
-    prove texts(lost)[0] == lost[0].text
-  } else {
-    prove own_texts(reply) == own_texts(ticket.text)
   }
 
   clauses.clauses_join(texts(kept), texts(lost))
-  score.affirms_with_more(clauses_of(texts(kept)), clauses_of(texts(lost)), Phrase.all)
   same_phrases_never_raise(ticket, reply)
 }

@@ -29,7 +29,6 @@ pub fn Score.of(ticket: Str, known: [Phrase] = Phrase.all) -> Score {
   own = quotes.own_lines(lines.split(ticket))
   prove every line in own { line.is_in(ticket) }
   found = mentions_in(own, known)
-  prove clauses.clauses_of(lines.texts(own)) == own_clauses(ticket)
   proof worth_follows_rules(found, own_clauses(ticket), known)
   Score { awards: awards_for(found), mentions: found }
 }
@@ -83,10 +82,8 @@ fn mentions_in(own: [Line], known: [Phrase]) -> List<Mention> {
       has_affirmed(found, phrase) == affirms(said[..at], known, phrase)
     }
 
-    prove said[at] == clauses.keys_of(clause.words)
     more = mentions.in_clause(clause, known)
     proof affirmed_in_either(found, more)
-    proof affirms_with_more(said[..at], [said[at]], known)
     found.append(more)
   }
 

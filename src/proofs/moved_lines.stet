@@ -5,12 +5,6 @@ pub proof fn offsets_are_ignored(one: [Line], other: [Line]) {
   require lines.texts(one) == lines.texts(other)
   claim lines.texts(own_part(one)) == lines.texts(own_part(other))
 
-  prove say_the_same(one, other) by {
-    prove every at in 0..one.size {
-      lines.texts(one)[at] == one[at].text and lines.texts(other)[at] == other[at].text
-    }
-  }
-
   same_unmarked_part(one, other)
   same_above_headers(unmarked_part(one), unmarked_part(other))
 }
@@ -35,7 +29,6 @@ proof fn same_above_headers(one: [Line], other: [Line]) {
 
   if one.size > 0 {
     same_above_headers(one[1..], other[1..])
-    same_kinds(one, other)
     same_kinds(one[1..], other[1..])
   }
 }

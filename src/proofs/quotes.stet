@@ -145,7 +145,6 @@ proof fn block_cuts(ticket: [Line], block: [Line], body: [Line]) {
   if ticket.size > 0 {
     block_cuts(ticket[1..], block, body)
     next_kind_with_more(ticket[1..], block + body)
-    run_with_more(ticket, block + body, :sender)
     run_with_more(ticket, block + body, :header)
   } else {
     run_of_headers(block, body, :sender)  // Whatever the body is, the run has a "From:".
@@ -218,7 +217,6 @@ pub proof fn marked_quote_is_skipped(
   marks_are_skipped(marked, below)
   blanks_are_passed(gap, marked + below)
   blanks_are_passed(gap, below)
-  prove first_kind(rest) == :marked
   attribution_goes_with_quote(heading, rest)
   same_below(above, heading + rest, gap + below)
 }
@@ -233,9 +231,6 @@ pub proof fn attributed_message_is_skipped(ticket: [Line], heading: [Line], body
     and is_unmarked_message(body)
     and not ends_with_attribution(ticket)
   claim own_part(ticket + heading + body) == own_part(ticket)
-
-  prove unmarked_part(heading[heading.size - 1..] + body) == []
-  prove unmarked_part(heading + body) == []
 
   same_below(ticket, heading + body, [])
 }

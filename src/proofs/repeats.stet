@@ -56,12 +56,6 @@ proof fn match_in_twice(
     }
 
   never_joins_itself(phrase, other)
-  prove twice[first + size - 1] == phrase.keys()[size - 1]
-    and twice[first + size] == phrase.keys()[0]
-  prove if at < first + size < at + other.keys().size and is_match(twice, Phrase.all, other, at) {
-    other.keys()[first + size - at - 1] == twice[first + size - 1]
-      and other.keys()[first + size - at] == twice[first + size]
-  }
 }
 
 // No match reaches past both ends of a phrase that stands.
@@ -140,7 +134,6 @@ proof fn denial_stays(once: [Text], twice: [Text], phrase: Phrase, first: Int, a
   } by {
     spec moved = if cue < first { cue } else { cue + size }
     prove effect_by_rule(twice, Phrase.all, moved) == :opens_scope
-    prove every later in moved..=at { effect_by_rule(twice, Phrase.all, later) != :closes_scope }
   }
 }
 
@@ -154,7 +147,6 @@ proof fn effect_stays(once: [Text], twice: [Text], phrase: Phrase, first: Int, a
   if first <= was < first + size {
     phrase_has_no_effect(once, phrase, first, was)
     match_in_twice(once, twice, phrase, first, phrase, first + at - was)
-    phrase_has_no_effect(twice, phrase, first + at - was, at)
   } else {
     prove every other in Phrase.all {
       every start in 0..=at {
@@ -176,11 +168,6 @@ proof fn effect_stays(once: [Text], twice: [Text], phrase: Phrase, first: Int, a
       nothing_surrounds(once, phrase, first, other, start)
       match_in_twice(once, twice, phrase, first, other, start + at - was)
     }
-
-    prove is_in_phrase(twice, Phrase.all, at) == is_in_phrase(once, Phrase.all, was)
-    prove twice.get(at - 1) == once.get(was - 1)
-      and twice.get(at) == once.get(was)
-      and twice.get(at + 1) == once.get(was + 1)
   }
 }
 
@@ -188,7 +175,7 @@ proof fn phrase_has_no_effect(keys: [Text], phrase: Phrase, first: Int, at: Int)
   require is_match(keys, Phrase.all, phrase, first) and first <= at < first + phrase.keys().size
   claim effect_by_rule(keys, Phrase.all, at) == :neither
 
-  gives_no_cause(phrase)
+  gives_no_cause(phrase)  // Only a cause ends a negation from inside a phrase.
   prove keys[at] == phrase.keys()[at - first] and is_in_phrase(keys, Phrase.all, at)
 }
 
