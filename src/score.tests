@@ -239,6 +239,12 @@ test "no quote below a ticket raises its points, whatever mail is in either" (
   for quote in replies { expect points("{ticket}\n{quote}") <= points(ticket) }
 }
 
+// The proofs compare lines byte for byte, and a CR LF above a quote leaves its CR in the ticket.
+test "a ticket scores the same whichever line ends it has" (rows: List<Row>) {
+  ticket = lines_of(rows)
+  expect points(ticket.join(each("\r\n", "\r"))) == points(ticket.join("\n"))
+}
+
 test "an unmarked message below a ticket adds nothing" (own: List<Piece>, earlier: List<Piece>) {
   heading = each(
     "-----Original Message-----",
