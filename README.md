@@ -54,24 +54,65 @@ old scorer agrees with staff on 13 of 34 tickets, and the new one on 24. Those t
 are made up, mostly to show the old scorer's faults, so they don't predict a real desk's results.
 
 ## What's proved
+The rules on repeats and quotes are stated in src/rules.stet, from a ticket's text to its priority.
+
+**Points and priorities**
 - A priority set by hand is the ticket's new priority, whatever its text or the Python says.
-- The new score is the sum of its awards, and the ticket spells each word of an awarded phrase at
-  the span recorded for it, on a line that wasn't removed as a quote.
-- A ticket that affirms only phrases that another does, however often, has no more points than it.
+- Any other ticket's is the table's, for exactly the points that the corrections above give its text.
+  No line, word or match is lost on the way, and more points never give a lower priority.
+- A phrase straight after "not" is denied, unless it's negative already, as "can't work" is, or that
+  "not" belongs to a phrase. A phrase with no negating word before it in its clause is affirmed,
+  unless a longer one overlaps it.
 - A phrase that follows "due to", "owing to", "caused by" or "during" in its clause isn't denied,
   unless a negating word comes straight before those words, or between them and the phrase.
-- No line that begins with `>` is scored. Adding such lines below a ticket, or a divider followed by
-  anything at all, leaves its points exactly as they were.
-- Adding a header block below a ticket, in any order and followed by anything at all, adds no line
-  to those that are scored.
-- If the old and new priorities differ, at least one correction's step changes the priority.
+- The corrections' steps lead from the old priority to the new, so if those differ, a step changed it.
+
+**Spans**
+- The new score is the sum of its awards. The ticket spells each word of an awarded phrase at the
+  place recorded for it, with no letter or digit touching it, so "download" is never "down".
+- An award's spans hold all of its words. Each begins and ends with one of them, and lies within one
+  line that wasn't removed as a quote.
+
+**Repeats** don't raise the priority in these cases:
+- A phrase, affirmed or denied, is said again straight after itself in its clause, and no longer
+  phrase overlapped it.
+- Lines that affirm only what the ticket does are added to it. The first of them, and the line after
+  them, mustn't begin with a small letter, and the same lines as before have to be quotes.
+- The text is changed in any other way that affirms no new phrase.
+
+**Quotes.** No line that begins with `>` is scored, and these leave the priority exactly as it was:
+- `>` lines below any ticket, or a divider followed by anything at all.
+- `>` lines above, inside or below a ticket, with or without an "On … wrote:" over them. A blank line
+  that comes with them counts as the ticket's own, and so ends a clause.
+- "On … wrote:" and an unmarked message below a ticket.
+- A header block, in any order and followed by anything at all, below a ticket that has no header
+  line of its own. If it has some, and none begins with a small letter, the priority doesn't rise.
+
+The last three leave out a quote that's put straight below all or half of another "On … wrote:" line.
+A header block adds no line to those that are scored even there.
+
+## Where the rules stop
+A repeat can raise the priority if it changes what the words beside it say, as in "down server down".
+So can a quote that's put inside another's "On … wrote:", or between that and its unmarked message.
+Tests pin these cases, and NOTES.md has them as open questions.
+
+## What's checked at run time
+Each priority from the Python has to match the copy of its table in src/old_scorer.stet, which is what
+the proofs are about. Each old score mustn't be negative. Otherwise the program stops with 101 and
+prints no report, so to change the table, change both.
 
 ## What's only tested
-- Splitting clauses, finding the phrases, and the rest of deciding which are affirmed. So it's tests
-  that show that "not due to an outage" is denied, and that repeating a phrase affirms nothing new.
-  They use examples, generated tickets and a separate plain model.
-- Recognizing dividers and mail headers, and that a quote above or inside a ticket adds nothing.
-- That a header block leaves the author's lines above it, and their points, as they were.
-- All of the Python, including that fewer points never give a higher priority. Its answers are
-  checked at run time to be a priority, or a score that isn't negative.
+The tests use examples, generated tickets and a separate plain model.
+- What the proofs take from the code: which lines are blank, dividers, headers, attributions or
+  wrapped; how much an attribution quotes; which characters make a word, join two or end a clause;
+  how case is ignored; which words negate or turn a sentence; which phrases are negative already; and
+  the phrases and their points.
+- That a repeat of an affirmed phrase between any two words adds nothing, outside the cases above.
+- That a quote below a ticket doesn't raise its points in the cases that the proofs leave out, such as
+  a "From:" with blank lines before its next header.
+- That CR LF scores as LF does. The proofs compare lines byte for byte, so they leave out the CR that
+  a ticket's last line gains when a quote is added after a CR LF.
+- That a span has only spacing or a hyphen between its words, and the spans of phrases that don't score.
+- The old scorer, that the Python always matches the copy of its table, and the points after each of
+  the first four corrections, which decide which of them is named.
 - Reading the CSV, the comparison with staff, and what's printed.
