@@ -105,6 +105,22 @@ test "mail quoted under an attribution between hyphens doesn't score" with scena
   })
 }
 
+test "mail quoted under any spelling of \"On … wrote:\" doesn't score" with scenarios {
+  attribution = each(
+    "On Monday, Ann van Dyke wrote:",
+    "*On 4 Jan 2027, Ann wrote:*",
+    "ON 4 JAN 2027, ANN WROTE:",
+    "ann lee <ann@example.com> wrote:",
+  )
+
+  with_tool(() => {
+    expect triaged("Thanks\n\n{attribution}\nThe server is down")
+      == "high low quoted mail (high to low)"
+    expect triaged("Thanks\n\nOn Monday, the emergency desk wrote:\n> Any news?")
+      == "normal low quoted mail (normal to low)"
+  })
+}
+
 table Sentence | text: Str {
   quoted       | "> outage"
   partial      | "Download"
