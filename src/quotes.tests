@@ -39,6 +39,8 @@ test "everything below the start of an unmarked message is removed" {
 test "an author's own words are kept when they only resemble a quote" {
   line = each(
     "The server is down, as Ann wrote:",
+    "The server is down. On 4 Jan, Ann <ann@example.com> wrote:",
+    "on the page about the outage where Ann wrote:",
     "From: 9 until noon, the server was down",
     "On floor 3: the server is down",
     "The original message was lost",
@@ -105,7 +107,7 @@ type Hyphens = Int where 2 <= it <= 12
 test "any \"On … wrote\" between hyphens is a divider" (left: Hyphens, right: Hyphens, who: Text) {
   (on, wrote) = each(("On ", " wrote"), ("on\t", " wrote:"), ("ON\u{a0}", "\u{a0}WROTE:"))
   gap = each("", " ")
-  words = on + who.replace("\n", " ").replace("\r", " ") + wrote
+  words = on + on_one_line(who) + wrote
   divider = "-".repeat(left) + gap + words + gap + "-".repeat(right)
   expect own("a\n{gap}{divider}\r\n> b\nc") == "a"
 }
@@ -123,4 +125,33 @@ test "a line that only resembles such a divider is the author's" {
   )
 
   expect own("{line}\nb") == "{line}|b"
+}
+
+// An attribution goes with its quote, and takes an unmarked message but not the answers to a marked
+// one.
+fn expect_attribution(heading: Str) {
+  expect (heading, own("a\n{heading}\n> b\nc")) == (heading, "a|c")
+  expect (heading, own("a\n{heading}\nb\nc")) == (heading, "a")
+}
+
+fn on_one_line(text: Str) -> Text { text.replace("\n", " ").replace("\r", " ") }
+
+test "any \"On … wrote:\" line is an attribution" (who: Text) {
+  (on, wrote) = each(("On", "wrote:"), ("ON", "WROTE:"), ("on 4 Jan,", "Wrote:"))
+  emphasis = each("", "*", "**")
+  expect_attribution("{emphasis}{on} {on_one_line(who)} {wrote}{emphasis}")
+}
+
+table NamePart | text: Str {
+  capital      | "Emergency"
+  small        | "van"
+  accented     | "émile"
+  joined       | "o'brien-lee"
+  aside        | "(support)"
+}
+
+fn name_of(parts: [NamePart]) -> Text { parts.map(part => part.text).join(" ") }
+
+test "so is any name with its address and \"wrote:\"" (name: List<NamePart>) {
+  expect_attribution("{name_of(name)} <ann@example.com> wrote:")
 }
