@@ -16,6 +16,7 @@ type Kind =
   | prose
 
 const decoration = ascii_set("-* ")
+const punctuation = ascii_set(".,:;!?")
 const dividers: List<Text> = ["original message", "forwarded message", "begin forwarded message:"]
 const headers: List<Text> = ["sent:", "date:", "to:", "reply-to:", "cc:", "subject:"]
 
@@ -26,15 +27,18 @@ fn kind_of(line: Str) -> Kind {
   if text.starts_with(">") { return :marked }
   if text.is_empty() { return :blank }
 
-  bare = text.trim_chars(decoration).lower_ascii()
+  undecorated = text.trim_chars(decoration)
+  bare = undecorated.lower_ascii()
   if dividers.has(bare) or (is_between_hyphens(text) and says_who_wrote(bare)) { return :divider }
   if bare.starts_with("from:") { return :sender }
   if headers.any(header => bare.starts_with(header)) { return :header }
 
+  // With no date, a small "on" is more likely to be the middle of a wrapped sentence.
   is_dated = bare.starts_with("on ") and text.bytes.any(byte => byte.is_digit())
-  if text.strip_suffix("wrote:") is some(author) {
-    if is_dated { return :attribution }
-    if is_name_or_address(author) { return :byline }
+  is_opening = is_dated or (bare.starts_with("on ") and undecorated.starts_with("O"))
+  if is_opening and bare.ends_with("wrote:") { return :attribution }
+  if undecorated.strip_suffix("wrote:") is some(author) and is_name_or_address(author) {
+    return :byline
   }
 
   if not (is_dated and has_time_of_day(text)) { return :prose }
@@ -64,7 +68,11 @@ fn has_time_of_day(text: [u8]) -> Bool {
 
 // This keeps a sentence such as "The server is down, as Ann wrote:" for its author.
 fn is_name_or_address(text: Str) -> Bool {
-  text.words().all(word => word.has('@') or word[0] is not 'a'..='z')
+  if text.words().all(word => word.has('@') or word[0] is not 'a'..='z') { return true }
+
+  // An address in brackets shows that words in small letters are a name too.
+  (name, some(address)) = text.trim().cut_last('<') else return false
+  address.has('@') and address.ends_with(">") and name.find_in(punctuation) is none
 }
 
 type Role =
