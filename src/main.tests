@@ -121,6 +121,29 @@ test "mail quoted under any spelling of \"On … wrote:\" doesn't score" with sc
   })
 }
 
+test "typography doesn't change a priority" with scenarios {
+  with_tool(() => {
+    expect triaged("A non\u{2011}urgent request") == "normal low longest phrase (normal to low)"
+    expect triaged("I'm locked\u{2010}out") == "low normal word boundaries (low to normal)"
+    for denied in ["It isn‘t urgent", "It isn´t urgent", "It's not\n\u{a0}urgent"] {
+      expect triaged(denied) == "normal low negation (normal to low)"
+    }
+  })
+}
+
+test "nor does it hide a quote" with scenarios {
+  start = each(
+    "On\u{a0}4 Jan 2027 at 09:30, Ann wrote:\n",
+    "\u{202a}On 4 Jan 2027 at 09:30, \u{202b}Ann\u{202c} wrote:\u{202c}\n",
+    "\u{200b}From: Ann\nSent: Monday\n",
+    "\u{feff}> ",
+  )
+
+  with_tool(() => {
+    expect triaged("Thanks\n{start}The server is down") == "high low quoted mail (high to low)"
+  })
+}
+
 table Sentence | text: Str {
   quoted       | "> outage"
   partial      | "Download"
