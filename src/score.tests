@@ -284,3 +284,45 @@ test "a message under \"-- On … wrote --\" adds nothing" (own: List<Piece>, ea
   quote = "-- On {title_of(earlier)} wrote --\n{text_of(earlier)}"
   expect points("{text_of(own)}\n{quote}") == points(text_of(own))
 }
+
+// Characters that a reader takes for a plain one, or doesn't see.
+table Twin        | plain: Str | typeset: Str {
+  hyphen          | "-"        | "\u{2010}"
+  no_break_hyphen | "-"        | "\u{2011}"
+  right_quote     | "'"        | "’"
+  left_quote      | "'"        | "‘"
+  modifier        | "'"        | "ʼ"
+  acute           | "'"        | "´"
+  grave           | "'"        | "`"
+  no_break_space  | " "        | "\u{a0}"
+  narrow_space    | " "        | "\u{202f}"
+  two_spaces      | " "        | "  "
+  marked_space    | " "        | " \u{200e}"
+  indent          | "\n"       | "\n\u{a0}"
+  byte_order_mark | "\n"       | "\n\u{feff}"
+  embedding       | "\n"       | "\u{202c}\n\u{202a}"
+}
+
+// A divider's hyphens are always plain.
+fn typeset(ticket: Str, twin: Twin) -> Text {
+  ticket.split_text("--").map(part => part.replace(twin.plain, twin.typeset)).join("--")
+}
+
+fn expect_typography_to_change_nothing(ticket: Str) {
+  for twin in Twin.all {
+    expect (ticket, twin, points(typeset(ticket, twin))) == (ticket, twin, points(ticket))
+  }
+}
+
+test "a phrase scores the same however it's typeset" {
+  phrase = each(Phrase.all).text
+  for lead in ["", "it isn't ", "not\n"] {
+    for spelling in [copy phrase, phrase.replace(" ", "-"), "'{phrase}'"] {
+      expect_typography_to_change_nothing(lead + spelling)
+    }
+  }
+}
+
+test "so does a ticket with mail in it" (rows: List<Row>) {
+  expect_typography_to_change_nothing(lines_of(rows.first_items(12)).join("\n"))
+}
