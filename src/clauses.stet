@@ -10,7 +10,14 @@ pub data Word { start: Size, end: Size, key: Text }
 
 pub data Clause { words: List<Word> }
 
-pub fn key_of(spelling: Str) -> Text { spelling.replace("’", "'").lower_ascii() }
+pub fn key_of(spelling: Str) -> Text {
+  var key = ""
+  for char in spelling.chars {
+    key.push_char(if is_apostrophe(char) { '\'' } else { char.lower_ascii() })
+  }
+
+  key
+}
 
 pub spec fn keys_of(words: [Word]) -> [Text] { words.map(word => word.key) }
 
@@ -60,7 +67,7 @@ pub fn split(own: [Line]) -> List<Clause> {
         end = word_end(line.text, at + size)
         key = key_of(line.text[at..end])
         words.push(Word { start: line.start + at, end: line.start + end, key })
-        at = if is_hyphen_between_words(line.text, end) { end + 1 } else { end }
+        at = end + joining_hyphen_size(line.text, end)
       } else {
         if not is_spacing(char) { end_clause(edit clauses, edit words) }
         at += size
@@ -79,7 +86,11 @@ fn end_clause(edit clauses: List<Clause>, edit words: List<Word>) {
 // Mail programs break long sentences anywhere, while people often end one with just a new line.
 // A small letter at the start is the best sign of which this is.
 fn is_wrapped(line: Str) -> Bool {
-  line.trim_start().bytes.decode_char(0) is some((first, _)) and unicode.is_lower(first)
+  for char in line.chars {
+    if not (char.is_space() or unicode.is_default_ignorable(char)) { return unicode.is_lower(char) }
+  }
+
+  false
 }
 
 // Returns the end of the word that has been read as far as `from`.
@@ -95,8 +106,11 @@ fn word_end(text: [u8], from: Int) -> Int {
   end
 }
 
-fn is_hyphen_between_words(text: [u8], word_end: Int) -> Bool {
-  text.get(word_end) == '-' and has_word_char(text, word_end + 1)
+// The size of a hyphen that joins a word to the next, or 0 if there's none.
+fn joining_hyphen_size(text: [u8], word_end: Int) -> Int {
+  (char, size) = text.decode_char(word_end) else return 0
+  is_hyphen = char is '-' | '\u{2010}' | '\u{2011}'
+  if is_hyphen and has_word_char(text, word_end + size) { size } else { 0 }
 }
 
 fn has_word_char(text: [u8], at: Int) -> Bool {
@@ -104,16 +118,21 @@ fn has_word_char(text: [u8], at: Int) -> Bool {
 }
 
 fn is_word_char(char: Char) -> Bool {
+  if is_apostrophe(char) { return false }  // Unicode counts one of them as a letter.
   unicode.is_letter(char) or unicode.is_digit(char) or unicode.category(char) is :nonspacing_mark
 }
 
+// Keyboards and word processors give any of these for "'".
+fn is_apostrophe(char: Char) -> Bool { char is '\'' | '’' | '‘' | 'ʼ' | '´' | '`' }
+
 // These belong to a word only in its middle, as in "isn't", "error_log" or with a soft hyphen.
-fn is_joiner(char: Char) -> Bool { char is '\'' | '’' | '_' | '\u{ad}' }
+fn is_joiner(char: Char) -> Bool { is_apostrophe(char) or char is '_' | '\u{ad}' }
 
 // These separate words without ending the clause, as in `not "urgent"` and `not urgent/critical`.
 fn is_spacing(char: Char) -> Bool {
   char.is_space()
-    or char is '\'' | '"' | '‘' | '’' | '“' | '”' | '*' | '_' | '/' | '%'
+    or is_apostrophe(char)
+    or char is '"' | '“' | '”' | '*' | '_' | '/' | '%'
     or unicode.is_default_ignorable(char)
 }
 
@@ -143,8 +162,7 @@ spec fn tokens_from(text: Str, at: Int) -> [Token] {
 
   end = end_of_word(text, at + size)
   spelling = text.slice(at, end) else return []
-  next = if is_hyphen_between_words(text, end) { end + 1 } else { end }
-  [Token.word(key_of(spelling))] + tokens_from(text, next)
+  [Token.word(key_of(spelling))] + tokens_from(text, end + joining_hyphen_size(text, end))
 }
 
 spec fn end_of_word(text: [u8], from: Int) -> Int {

@@ -21,9 +21,13 @@ const dividers: List<Text> = ["original message", "forwarded message", "begin fo
 const headers: List<Text> = ["sent:", "date:", "to:", "reply-to:", "cc:", "subject:"]
 
 fn kind_of(line: Str) -> Kind {
-  claim (result is :marked) == unicode.trim(line).starts_with(">")
+  claim (result is :marked)
+    == (unicode.trim(line).starts_with(">") or as_shown(line).starts_with(">"))
 
-  text = unicode.trim(line)
+  // Most of a long thread is plainly marked, and needn't be copied.
+  if unicode.trim(line).starts_with(">") { return :marked }
+
+  text = as_shown(line)
   if text.starts_with(">") { return :marked }
   if text.is_empty() { return :blank }
 
@@ -51,10 +55,26 @@ fn kind_of(line: Str) -> Kind {
   :dateline
 }
 
+// The line as a reader sees it, with no invisible marks, and one plain space between its words.
+fn as_shown(line: Str) -> Text {
+  var shown = "", follows_space = false
+  for char in line.chars {
+    if unicode.is_default_ignorable(char) { continue }
+    if not char.is_space() {
+      if follows_space and not shown.is_empty() { shown.push(' ') }
+      shown.push_char(char)
+    }
+
+    follows_space = char.is_space()
+  }
+
+  shown
+}
+
 fn is_between_hyphens(text: Str) -> Bool { text.starts_with("--") and text.ends_with("--") }
 
 fn says_who_wrote(bare: Str) -> Bool {
-  words = unicode.words(bare)
+  words = bare.words().list()
   words.first() is some("on") and words.last() is some("wrote" | "wrote:")
 }
 
