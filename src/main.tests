@@ -144,6 +144,16 @@ test "nor does it hide a quote" with scenarios {
   })
 }
 
+test "an author's account of when a problem began isn't taken for a quote" with scenarios {
+  ticket = each(
+    "On 4 Jan at 9:30 we had an outage\n\nAnn Lee wrote:\n> Any problems?",
+    "On 4 Jan at 9:30 we had an outage.\nAnn Lee wrote:\n> Any problems?",
+    "On 4 Jan at 9:30 mail stopped, and <10% reaches help@example.com\nIt's an outage",
+  )
+
+  with_tool(() => { expect triaged(ticket) == "high high unchanged" })
+}
+
 table Sentence | text: Str {
   quoted       | "> outage"
   partial      | "Download"
