@@ -155,3 +155,28 @@ fn name_of(parts: [NamePart]) -> Text { parts.map(part => part.text).join(" ") }
 test "so is any name with its address and \"wrote:\"" (name: List<NamePart>) {
   expect_attribution("{name_of(name)} <ann@example.com> wrote:")
 }
+
+// What an author might say after "On 4 Jan at 9:30".
+table Remark | text: Str {
+  problem    | "we had an outage"
+  few        | "<10% of it"
+  many       | "for >50 people"
+  address    | "to help@example.com"
+  bracketed  | "from <ann@example.com>"
+  reported   | "as Ann wrote: it"
+}
+
+test "an author's dated sentence is kept, whatever is below it" (remarks: List<Remark>) {
+  said = remarks.map(remark => " {remark.text}").join("")
+  for ending in [" today.\n", " TODAY!\n", "?\n", "\n\n", "\nb\n"] {
+    ticket = "On 4 Jan at 9:30{said}{ending}"
+    for quote in [
+      "> c",
+      "Ann wrote:\n> c",
+      "Ann <a@example.com> wrote:\nc",
+      "On 4 Jan, Ann wrote:",
+    ] {
+      expect own(ticket + quote) + "|" == ticket.replace("\n", "|")
+    }
+  }
+}
