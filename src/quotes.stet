@@ -48,17 +48,27 @@ fn kind_of(line: Str) -> Kind {
   if not (is_dated and has_time_of_day(text)) { return :prose }
 
   // If it's wrapped just before the address's ">", its second line passes for a marked one.
-  if text.cut('<').1 is some(address) and address.has('@') and not address.has('>') {
-    return :attribution
-  }
+  last_word = text.cut_last(' ').1 else text
+  if last_word.has('<') and last_word.has('@') and not last_word.has('>') { return :attribution }
 
-  :dateline
+  if ends_sentence(last_word) { :prose } else { :dateline }
+}
+
+// A full stop after a capital is more likely to be a name's, as in "Ann B." or "Acme Inc.".
+fn ends_sentence(word: Str) -> Bool {
+  word.ends_with("!") or word.ends_with("?") or (word.ends_with(".") and word[0] is not 'A'..='Z')
 }
 
 // The line as a reader sees it, with no invisible marks, and one plain space between its words.
 fn as_shown(line: Str) -> Text {
-  var shown = "", follows_space = false
-  for char in line.chars {
+  claim never panics
+
+  var shown = "", follows_space = false, at = 0
+  while line.bytes.decode_char(at) is some((char, size)) {
+    invariant 0 <= at <= line.size and shown.size + (if follows_space { 1 } else { 0 }) <= at
+    decreases line.size - at
+
+    at += size
     if unicode.is_default_ignorable(char) { continue }
     if not char.is_space() {
       if follows_space and not shown.is_empty() { shown.push(' ') }
@@ -95,21 +105,18 @@ fn is_name_or_address(text: Str) -> Bool {
   address.has('@') and address.ends_with(">") and name.find_in(punctuation) is none
 }
 
-type Role =
-  | own
-  | quoted
-  | starts_history  // This line and all below it are quoted.
-
-// `next` is the kind of the next line that isn't blank, or :blank if there's none.
-table role(kind: Kind, next: Kind) -> Role {
-  :marked                 | _                             => :quoted
-  :divider                | _                             => :starts_history
-  :attribution or :byline | :blank or :marked or :divider => :quoted
-  :attribution or :byline | _                             => :starts_history
-  :dateline               | :byline                       => :quoted
-  _                       | _                             => :own
+// How many lines of these kinds, one straight below another, are an "On … wrote:" that begins at
+// the first. Past the ticket's end, lines are :blank.
+table attribution_lines(first: Kind, second: Kind) -> Size {
+  :attribution or :byline | _       => 1
+  :dateline               | :byline => 2
+  _                       | _       => 0
 }
 
+// Below an attribution, such a line begins an earlier message that runs to the ticket's end.
+fn begins_message(kind: Kind) -> Bool { kind is not :blank | :marked | :divider }
+
+// The kind of the first line that isn't blank, or :blank if there's none.
 fn next_kind(below: [Line]) -> Kind {
   claim result == first_kind(below)
 
@@ -157,18 +164,19 @@ fn unmarked_lines(all: [Line]) -> List<Line> {
   claim result == unmarked_part(all)
   claim every line in result { all.has(line) and kind_of(line.text) != :marked }
 
-  var kept = List<Line>()
-  for at, line in all {
-    invariant kept + unmarked_part(all[at..]) == unmarked_part(all)
+  kinds = all.map(line => kind_of(line.text))
+  var kept = List<Line>(), at = 0
+  while at < all.size {
+    invariant at <= all.size and kept + unmarked_part(all[at..]) == unmarked_part(all)
 
-    // Only these depend on what follows. Looking ahead from each of many blank lines would take
-    // quadratic time.
-    kind = kind_of(line.text)
-    looks_ahead = kind is :attribution | :byline | :dateline
-    match role(kind, if looks_ahead { next_kind(all[at + 1..]) } else { :blank }) {
-      :own => kept.push(line)
-      :quoted => {}
-      :starts_history => break
+    size = attribution_lines(kinds[at], kinds.get(at + 1) else :blank)
+    if size > 0 {
+      at += size
+      if begins_message(next_kind(all[at..])) { break }
+    } else {
+      if kinds[at] == :divider { break }
+      if kinds[at] != :marked { kept.push(all[at]) }
+      at += 1
     }
   }
 
@@ -202,6 +210,16 @@ spec fn first_kind(all: [Line]) -> Kind {
   if kind_of(line.text) == :blank { first_kind(all[1..]) } else { kind_of(line.text) }
 }
 
+spec fn kind_at(all: [Line], at: Size) -> Kind {
+  if at < all.size { kind_of(all[at].text) } else { :blank }
+}
+
+spec fn attribution_size(all: [Line]) -> Size {
+  claim result <= all.size
+
+  attribution_lines(kind_at(all, 0), kind_at(all, 1))
+}
+
 // The lines begin with a run of headers, and one of those is of this kind.
 spec fn run_has(all: [Line], wanted: Kind) -> Bool {
   line = all.first() else return false
@@ -215,10 +233,15 @@ spec fn unmarked_part(all: [Line]) -> [Line] {
   claim every line in result { all.has(line) }
 
   line = all.first() else return []
-  match role(kind_of(line.text), first_kind(all[1..])) {
-    :own => [line] + unmarked_part(all[1..])
-    :quoted => unmarked_part(all[1..])
-    :starts_history => []
+  size = attribution_size(all)
+  if size > 0 {
+    return if begins_message(first_kind(all[size..])) { [] } else { unmarked_part(all[size..]) }
+  }
+
+  match kind_of(line.text) {
+    :divider => []
+    :marked => unmarked_part(all[1..])
+    else => [line] + unmarked_part(all[1..])
   }
 }
 

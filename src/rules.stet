@@ -102,7 +102,8 @@ pub proof fn saying_again_never_raises(
 }
 
 // A ">" quote anywhere in a ticket, with or without its "On … wrote:", changes nothing. Its blank
-// lines count as the ticket's own. This leaves out a quote straight below another attribution.
+// lines count as the ticket's own. This leaves out a quote inside or straight below another
+// attribution.
 pub proof fn marked_quote_changes_nothing(
   ticket: Ticket,
   reply: Str,
@@ -112,7 +113,9 @@ pub proof fn marked_quote_changes_nothing(
   marked: [Line],
   below: [Line],
 ) {
-  require quotes.is_marked_quote(heading, gap, marked) and not quotes.ends_with_attribution(above)
+  require quotes.is_marked_quote(heading, gap, marked)
+  require not quotes.meets_attribution(above, heading + gap + marked + below)
+  require not quotes.meets_attribution(above, gap + below)
   require lines.split(reply) == above + heading + gap + marked + below
   require texts(lines.split(ticket.text)) == texts(above + gap + below)
   claim is_unchanged(ticket, reply)
@@ -139,7 +142,8 @@ pub proof fn attributed_message_changes_nothing(
   spec own = lines.split(ticket.text)
 
   require quotes.is_attribution(heading) and quotes.is_unmarked_message(body)
-  require lines.split(reply) == own + heading + body and not quotes.ends_with_attribution(own)
+  require lines.split(reply) == own + heading + body
+  require not quotes.meets_attribution(own, heading + body)
 
   claim is_unchanged(ticket, reply)
 
@@ -153,7 +157,7 @@ pub proof fn headed_message_never_raises(ticket: Ticket, reply: Str, block: [Lin
   spec own = lines.split(ticket.text)
 
   require quotes.is_header_block(block) and lines.split(reply) == own + block + body
-  require not quotes.ends_with_attribution(own)
+  require not quotes.meets_attribution(own, block + body)
   require every header in quotes.headers_of(own) { starts_clause([header.text]) }
 
   claim is_no_higher(ticket, reply)

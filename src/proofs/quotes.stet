@@ -12,13 +12,27 @@ pub proof fn quoting_adds_nothing(ticket: [Line], quote: [Line]) {
   require is_quote(quote)
   claim own_part(ticket + quote) == own_part(ticket)
   claim unmarked_part(ticket + quote) == unmarked_part(ticket)
+  decreases ticket.size + quote.size
 
   if ticket.size > 0 {
-    quoting_adds_nothing(ticket[1..], quote)
-    next_kind_with_more(ticket[1..], quote)
+    size_with_more(ticket, quote)
+    quoting_adds_nothing(after_first(ticket), quote)
+    next_kind_with_more(after_first(ticket), quote)
   } else if quote.size > 0 and kind_of(quote[0].text) == :marked {
     quoting_adds_nothing(ticket, quote[1..])
   }
+}
+
+// What's left once the first line has been read, or the attribution that it begins.
+spec fn after_first(all: [Line]) -> [Line] { all[min(max(attribution_size(all), 1), all.size)..] }
+
+// Lines below change an attribution only by completing it.
+proof fn size_with_more(ticket: [Line], more: [Line]) {
+  require ticket.size > 0
+  claim attribution_size(ticket + more) == attribution_size(ticket)
+    or (attribution_size(ticket) == 0
+      and attribution_size(ticket + more) > ticket.size
+      and kind_at(more, 0) == :byline)
 }
 
 pub spec fn is_header_block(block: [Line]) -> Bool {
@@ -62,7 +76,7 @@ pub proof fn header_is_listed(all: [Line], line: Line) {
 
 // If a header block takes any of the ticket's lines away, the first of them is a header too.
 pub proof fn headed_message_cuts_at_header(ticket: [Line], block: [Line], body: [Line]) {
-  require is_header_block(block) and not ends_with_attribution(ticket)
+  require is_header_block(block) and not meets_attribution(ticket, block + body)
   claim is_cut_at_header(own_part(ticket + block + body), own_part(ticket))
 
   headers_are_kept(block, body)
@@ -75,13 +89,14 @@ pub spec fn is_cut_at_header(start: [Line], all: [Line]) -> Bool {
 }
 
 proof fn lines_above_stay(ticket: [Line], below: [Line]) {
-  require not ends_with_attribution(ticket)
+  require not meets_attribution(ticket, below)
   claim unmarked_part(ticket + below) == unmarked_part(ticket) + unmarked_part(below)
     or unmarked_part(ticket + below) == unmarked_part(ticket)
 
   if ticket.size > 0 {
-    lines_above_stay(ticket[1..], below)
-    next_kind_with_more(ticket[1..], below)
+    size_with_more(ticket, below)
+    lines_above_stay(after_first(ticket), below)
+    next_kind_with_more(after_first(ticket), below)
   }
 }
 
@@ -106,9 +121,10 @@ proof fn unmarked_with_header(ticket: [Line], below: [Line]) {
     or (is_start_of(both, alone) and are_blank(alone[both.size..]))
 
   if ticket.size > 0 {
-    unmarked_with_header(ticket[1..], below)
-    next_kind_with_more(ticket[1..], below)
-    blanks_are_kept(ticket[1..])
+    size_with_more(ticket, below)
+    unmarked_with_header(after_first(ticket), below)
+    next_kind_with_more(after_first(ticket), below)
+    blanks_are_kept(after_first(ticket))
   }
 }
 
@@ -178,20 +194,18 @@ proof fn run_of_headers(run: [Line], body: [Line], wanted: Kind) {
   if kind_of(run[0].text) != wanted { run_of_headers(run[1..], body, wanted) }
 }
 
-// The last line that isn't blank is all or half of an "On … wrote:" line. What follows decides how
-// that line is read, so a quote that's put there becomes a part of the same one.
-pub spec fn ends_with_attribution(all: [Line]) -> Bool {
-  line = all.first() else return false
-  (kind_of(line.text) is :attribution | :byline | :dateline and first_kind(all[1..]) == :blank)
-    or ends_with_attribution(all[1..])
+// The lines meet inside an "On … wrote:", or straight below one, leaving aside blank lines. What
+// follows decides how that's read, so a quote that's put there becomes a part of the same one.
+pub spec fn meets_attribution(above: [Line], below: [Line]) -> Bool {
+  if above.size == 0 { return false }
+  attribution_size(above + below) > above.size
+    or (attribution_size(above) > 0 and first_kind(after_first(above)) == :blank)
+    or meets_attribution(after_first(above), below)
 }
 
-// "On … wrote:" on one line or wrapped over two, or just "Ann wrote:".
+// "On … wrote:" on one line or wrapped, or just "Ann wrote:".
 pub spec fn is_attribution(heading: [Line]) -> Bool {
-  (heading.size == 1 and kind_of(heading[0].text) is :attribution | :byline)
-    or (heading.size == 2
-      and kind_of(heading[0].text) == :dateline
-      and kind_of(heading[1].text) == :byline)
+  heading.size > 0 and attribution_size(heading) == heading.size
 }
 
 // Lines that begin with ">", perhaps under an attribution and some blank lines.
@@ -210,29 +224,30 @@ pub proof fn marked_quote_is_skipped(
   marked: [Line],
   below: [Line],
 ) {
-  require is_marked_quote(heading, gap, marked) and not ends_with_attribution(above)
+  require is_marked_quote(heading, gap, marked)
+  require not meets_attribution(above, heading + gap + marked + below)
+  require not meets_attribution(above, gap + below)
   claim own_part(above + heading + gap + marked + below) == own_part(above + gap + below)
 
   spec rest = gap + (marked + below)
   marks_are_skipped(marked, below)
   blanks_are_passed(gap, marked + below)
   blanks_are_passed(gap, below)
-  attribution_goes_with_quote(heading, rest)
+  if heading.size > 0 { attribution_is_removed(heading, rest) }
   same_below(above, heading + rest, gap + below)
 }
 
 // The message isn't empty, and doesn't begin with a quote of its own.
-pub spec fn is_unmarked_message(body: [Line]) -> Bool {
-  first_kind(body) is not :blank | :marked | :divider
-}
+pub spec fn is_unmarked_message(body: [Line]) -> Bool { begins_message(first_kind(body)) }
 
 pub proof fn attributed_message_is_skipped(ticket: [Line], heading: [Line], body: [Line]) {
   require is_attribution(heading)
     and is_unmarked_message(body)
-    and not ends_with_attribution(ticket)
+    and not meets_attribution(ticket, heading + body)
   claim own_part(ticket + heading + body) == own_part(ticket)
 
-  same_below(ticket, heading + body, [])
+  attribution_is_removed(heading, body)
+  lines_above_stay(ticket, heading + body)
 }
 
 proof fn marks_are_skipped(marked: [Line], below: [Line]) {
@@ -250,20 +265,25 @@ proof fn blanks_are_passed(gap: [Line], below: [Line]) {
   if gap.size > 0 { blanks_are_passed(gap[1..], below) }
 }
 
-proof fn attribution_goes_with_quote(heading: [Line], rest: [Line]) {
-  require (heading.size == 0 or is_attribution(heading)) and first_kind(rest) == :marked
-  claim unmarked_part(heading + rest) == unmarked_part(rest)
+proof fn attribution_is_removed(heading: [Line], rest: [Line]) {
+  require is_attribution(heading)
+  claim unmarked_part(heading + rest)
+    == if begins_message(first_kind(rest)) { [] } else { unmarked_part(rest) }
 
-  if heading.size > 0 { attribution_goes_with_quote(heading[1..], rest) }
+  prove attribution_size(heading + rest) == heading.size
+  prove (heading + rest)[heading.size..] == rest
 }
 
 proof fn same_below(above: [Line], one: [Line], other: [Line]) {
-  require not ends_with_attribution(above) and unmarked_part(one) == unmarked_part(other)
+  require not meets_attribution(above, one) and not meets_attribution(above, other)
+  require unmarked_part(one) == unmarked_part(other)
   claim unmarked_part(above + one) == unmarked_part(above + other)
 
   if above.size > 0 {
-    same_below(above[1..], one, other)
-    next_kind_with_more(above[1..], one)
-    next_kind_with_more(above[1..], other)
+    size_with_more(above, one)
+    size_with_more(above, other)
+    same_below(after_first(above), one, other)
+    next_kind_with_more(after_first(above), one)
+    next_kind_with_more(after_first(above), other)
   }
 }
