@@ -154,6 +154,19 @@ test "an author's account of when a problem began isn't taken for a quote" with 
   with_tool(() => { expect triaged(ticket) == "high high unchanged" })
 }
 
+test "the sender's name in a wrapped attribution doesn't score" with scenarios {
+  attribution = each(
+    "On 1/4/27, Emergency Desk <\nhelp@example.com> wrote:",
+    "On Mon, 4 Jan 2027 at 09.30, Emergency Desk\n<help@example.com> wrote:",
+    "On Mon, 4 Jan 2027 at 09:30, Emergency Desk <\nhelp@example.com>\nwrote:",
+  )
+
+  with_tool(() => {
+    expect triaged("Thanks\n\n{attribution}\n> Any news?")
+      == "normal low quoted mail (normal to low)"
+  })
+}
+
 table Sentence | text: Str {
   quoted       | "> outage"
   partial      | "Download"
