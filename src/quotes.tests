@@ -156,6 +156,21 @@ test "so is any name with its address and \"wrote:\"" (name: List<NamePart>) {
   expect_attribution("{name_of(name)} <ann@example.com> wrote:")
 }
 
+test "an attribution may be wrapped anywhere around its address" (name: List<NamePart>) {
+  dates = ["Mon, 4 Jan 2027 at 09:30,", "Mon, 4 Jan 2027 at 09.30", "1/4/27,", "January 4,"]
+  line_end = each("\n", "\r\n")
+  for date in dates {
+    for opening in [" <", "\n<", " <\n"] {
+      for closing in ["> ", ">\n"] {
+        heading = "On {date} {name_of(name)}{opening}help@example.com{closing}wrote:"
+        expect_attribution(heading.replace("\n", line_end))
+      }
+    }
+
+    expect own("a\nOn {date} {name_of(name)} <help@example.com{line_end}> wrote:\n> b\nc") == "a|c"
+  }
+}
+
 // What an author might say after "On 4 Jan at 9:30".
 table Remark | text: Str {
   problem    | "we had an outage"
