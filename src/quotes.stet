@@ -12,7 +12,10 @@ type Kind =
   | header       // Sent: Monday
   | attribution  // On 4 Jan 2027, Ann Lee wrote:
   | dateline     // On 4 Jan 2027 at 09:30, Ann
+  | dated        // On 4 Jan 2027, Ann Lee
   | byline       // Lee <ann@example.com> wrote:
+  | address      // <ann@example.com>
+  | ending       // <ann@example.com> wrote:, or just wrote:
   | prose
 
 const decoration = ascii_set("-* ")
@@ -41,18 +44,23 @@ fn kind_of(line: Str) -> Kind {
   is_dated = bare.starts_with("on ") and text.bytes.any(byte => byte.is_digit())
   is_opening = is_dated or (bare.starts_with("on ") and undecorated.starts_with("O"))
   if is_opening and bare.ends_with("wrote:") { return :attribution }
-  if undecorated.strip_suffix("wrote:") is some(author) and is_name_or_address(author) {
-    return :byline
+  if undecorated.strip_suffix("wrote:") is some(author) {
+    if author.is_empty() or is_address(author.trim()) { return :ending }
+    if is_name_or_address(author) { return :byline }
   }
 
-  if not (is_dated and has_time_of_day(text)) { return :prose }
+  if is_address(text) { return :address }
+  if not is_dated { return :prose }
 
   // If it's wrapped just before the address's ">", its second line passes for a marked one.
   last_word = text.cut_last(' ').1 else text
   if last_word.has('<') and last_word.has('@') and not last_word.has('>') { return :attribution }
 
-  if ends_sentence(last_word) { :prose } else { :dateline }
+  if has_time_of_day(text) and not ends_sentence(last_word) { :dateline } else { :dated }
 }
+
+// Its "<" may be on the line above.
+fn is_address(text: Str) -> Bool { text.has('@') and text.ends_with(">") and not text.has(' ') }
 
 // A full stop after a capital is more likely to be a name's, as in "Ann B." or "Acme Inc.".
 fn ends_sentence(word: Str) -> Bool {
@@ -106,11 +114,14 @@ fn is_name_or_address(text: Str) -> Bool {
 }
 
 // How many lines of these kinds, one straight below another, are an "On … wrote:" that begins at
-// the first. Past the ticket's end, lines are :blank.
-table attribution_lines(first: Kind, second: Kind) -> Size {
-  :attribution or :byline | _       => 1
-  :dateline               | :byline => 2
-  _                       | _       => 0
+// the first. A byline can stand alone, so only a line with a time of day is taken to run on into
+// it. Past the ticket's end, lines are :blank.
+table attribution_lines(first: Kind, second: Kind, third: Kind) -> Size {
+  :attribution or :byline or :ending | _        | _       => 1
+  :dateline                          | :byline  | _       => 2
+  :dateline or :dated                | :ending  | _       => 2
+  :dateline or :dated                | :address | :ending => 3
+  _                                  | _        | _       => 0
 }
 
 // Below an attribution, such a line begins an earlier message that runs to the ticket's end.
@@ -169,7 +180,8 @@ fn unmarked_lines(all: [Line]) -> List<Line> {
   while at < all.size {
     invariant at <= all.size and kept + unmarked_part(all[at..]) == unmarked_part(all)
 
-    size = attribution_lines(kinds[at], kinds.get(at + 1) else :blank)
+    size =
+      attribution_lines(kinds[at], kinds.get(at + 1) else :blank, kinds.get(at + 2) else :blank)
     if size > 0 {
       at += size
       if begins_message(next_kind(all[at..])) { break }
@@ -217,7 +229,7 @@ spec fn kind_at(all: [Line], at: Size) -> Kind {
 spec fn attribution_size(all: [Line]) -> Size {
   claim result <= all.size
 
-  attribution_lines(kind_at(all, 0), kind_at(all, 1))
+  attribution_lines(kind_at(all, 0), kind_at(all, 1), kind_at(all, 2))
 }
 
 // The lines begin with a run of headers, and one of those is of this kind.

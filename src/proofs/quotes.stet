@@ -32,7 +32,7 @@ proof fn size_with_more(ticket: [Line], more: [Line]) {
   claim attribution_size(ticket + more) == attribution_size(ticket)
     or (attribution_size(ticket) == 0
       and attribution_size(ticket + more) > ticket.size
-      and kind_at(more, 0) == :byline)
+      and kind_at(more, 0) is :byline | :address | :ending)
 }
 
 pub spec fn is_header_block(block: [Line]) -> Bool {
