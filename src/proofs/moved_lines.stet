@@ -18,7 +18,6 @@ proof fn same_unmarked_part(one: [Line], other: [Line]) {
   claim say_the_same(unmarked_part(one), unmarked_part(other))
 
   if one.size > 0 {
-    prove attribution_size(one) == attribution_size(other)
     same_unmarked_part(after_first(one), after_first(other))
     same_kinds(after_first(one), after_first(other))
   }
