@@ -218,6 +218,33 @@ test "a marked line inside an attribution, or straight below it, changes how it'
   expect points("On 4 Jan at 9:30, an outage\n> Any news?\nAnn wrote:\n> Hello") == 6
 }
 
+// These are open questions in NOTES.md too.
+test "an author's words are lost if they read as an attribution" {
+  expect points("On Monday the server went down, as Ann wrote:\n> Hello") == 0
+  expect points("SERVER DOWN! Ann wrote:\n> Hello") == 0
+  expect points("Outlook wrote:\nPlease wait\nNow the server is down") == 0
+}
+
+test "a quote scores if its heading reads as the author's words" {
+  heading = each(
+    "On 4 Jan, Ann wrote: ",
+    "Ann van Dyke wrote:\n",
+    "On 4 Jan at 9:30, Ann\nvan Dyke wrote:\n",
+    "On 4 Jan at 9:30, Ann <ann@example.com\n> wrote:\n",
+    "From: Ann\nMessage-ID: 1\nSubject: Hello\n\n",
+    "From: Ann on behalf\nof Bo\nSent: Monday\n\n",
+  )
+
+  expect points("Thanks\n{heading}The server is down") == 6
+  expect points("Thanks\nOn 4 Jan, Emergency\nDesk wrote:\n> Hello") == 4
+}
+
+test "a negation goes by its word and its clause, and not by the sense" {
+  expect points("The no-reply mail server is down") == 0
+  expect points("No wifi\nserver down") == 0
+  expect points("IT IS NOT\nURGENT") == 3 and points("It shouldn't be urgent") == 3
+}
+
 test "no quote below a ticket raises its points, whatever mail is in either" (
   own: List<Row>,
   earlier: List<Row>,
