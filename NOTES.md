@@ -10,14 +10,28 @@
   rule 2 fails there. "On 4 Jan, Ann wrote:" and "The server is down" score 0, but 6 with "> hi"
   between them, since that's just how an answer below a quote looks. A quote between the halves of a
   wrapped attribution also leaves the first half to score, as "On 4 Jan at 9:30, an outage" should.
+  An attribution that's wrapped to end with "> wrote:" lets its unmarked message score in the same way.
+- **Which wins when a line could be an attribution or the author's?** These are taken for quotes, so
+  an outage can fall to `low`: "On Monday the server went down, as Ann wrote:", "SERVER DOWN! Ann
+  wrote:", all that's below "Outlook wrote:", and "On 4 Jan at 9:30, an outage" straight above "Ann
+  wrote:". These are taken for the author's, so rule 2 fails: "Ann van Dyke wrote:" with no "On" or
+  address, even as a wrapped second half, a message on the same line as its "wrote:", and the first
+  half of one that's wrapped inside the name and has no time of day. Moving the line either way trades
+  one fault for the other.
 - **Should "We can do nothing due to the outage" score?** It gives a cause, but "due to" is straight
   after the negating word, so it ends nothing and the outage is denied. "None" and "nobody" do the same.
 - **Is a second "due to" a repeat?** It's taken as a new statement, as "urgent" is after "not urgent".
   So "not due to a virus or due to an outage" scores for the outage, and so does "not due to an outage
   due to an outage". Saying "outage", or the whole "not due to an outage", again adds nothing.
 - **May anything come between a block's headers?** Only known headers and marked quotes may, so a
-  "Message-ID:" line or a subject's wrapped second line splits the block, and a "Subject:" above the
-  split can score. Allowing any "Word:" line would also take an author's "Problem: server down".
+  "Message-ID:" line or a header's wrapped second line splits the block. A "Subject:" above the split
+  can score, and if the split leaves "From:" by itself, so does the whole message, against rule 2.
+  Allowing any "Word:" line would also take an author's "Problem: server down".
+- **Should an author's own "From: 9:00" and "To: 11:00" start a quote?** They do, so nothing below them
+  scores. Telling them from mail would mean asking for a name or an address after "From:".
+- **Should negation know more cases?** "The no-reply mail server is down" scores 0, and so does "No
+  wifi" with "server down" on the next line. "It shouldn't be urgent" scores as urgent, and so does
+  "NOT" with "URGENT" on the next line, against rule 5. Each would need an exception of its own.
 
 ## Rules that must always hold
 1. Repeating a phrase never raises my ticket's new priority.
@@ -44,6 +58,12 @@
 - Quoted lines are skipped as if they weren't there, so a clause or a header block can carry on across
   one. So answers that begin "From:" and "Date:", with only a quote between them, start a quote too.
 - A line that begins with `>` is always a quote, even ">50 people are offline".
+- Invisible marks and the kind or number of spaces make no difference to whether a line is a quote.
+- An "On … wrote:" line may be in any case or between asterisks, but with a small "on" it needs a digit.
+  "Ann Lee wrote:" counts as one too, if each word is capitalized or the name has an address after it.
+- One with a digit may be wrapped around its address, over two or three lines with no blank one
+  between. It may be wrapped inside the name if its first line has a time of day and doesn't end a
+  sentence. A full stop after a capitalized word, as in "Acme Inc.", isn't taken to end one.
 - After an "On … wrote:" line, text without `>` is the earlier message, to the end of the ticket. If
   the next line has a `>`, the unmarked lines further down are the author's answers.
 - A quote with no mark, divider or English heading can't be recognized, and scores as the author's.
@@ -52,7 +72,8 @@
 - A line with two or more hyphens at each end is a divider if the words between them begin with "On"
   and end with "wrote" or "wrote:", in either case. Unmarked answers below it don't score.
 - A ticket's text is the message's body. If it begins with a header block, it's all a quote.
-- A hyphen between words reads as a space, and a curly apostrophe as a straight one.
+- A hyphen between words reads as a space, even a no-break one. A curly apostrophe, or an accent that's
+  typed for one, reads as a straight one. "Outage's" is a word of its own, and doesn't score.
 - A phrase's length is counted in characters, and on a tie the earlier phrase wins.
 - A second negation doesn't cancel the first. One inside a phrase, as in "not working" or "not
   only", denies nothing, and a phrase that's negative already, such as "can't work", isn't denied.

@@ -29,11 +29,12 @@ and leave out their end. Bad input exits with 2, and output that couldn't be wri
 ## The corrections
 They're applied in this order, and each is named if the priority moves at its step.
 
-1. **Quoted mail** is removed: lines that begin with `>`, "On … wrote:" lines, and everything from
-   a divider or a header block to the ticket's end. A divider is a line such as "Original Message"
-   or "---- On … wrote ----". A header block is header lines that directly follow each other, in
-   any order: "From:", and at least one of "Sent:", "Date:", "To:", "Reply-To:", "Cc:" or "Subject:".
-   A `>` quote between two of them doesn't split the block.
+1. **Quoted mail** is removed: lines that begin with `>`, "On … wrote:" and "Ann wrote:" lines, and
+   everything from a divider, a header block or an unmarked message under such a line to the
+   ticket's end. A divider is a line such as "Original Message" or "---- On … wrote ----". A header
+   block is header lines that directly follow each other, in any order: "From:", and at least one of
+   "Sent:", "Date:", "To:", "Reply-To:", "Cc:" or "Subject:". A `>` quote between two of them
+   doesn't split the block.
 2. **Word boundaries.** A phrase has to be whole words within one clause.
 3. **Longest phrase.** A phrase doesn't score if it overlaps a longer one, as "down" does in
    "server down" or in the harmless "scroll down".
@@ -60,9 +61,9 @@ The rules on repeats and quotes are stated in src/rules.stet, from a ticket's te
 - A priority set by hand is the ticket's new priority, whatever its text or the Python says.
 - Any other ticket's is the table's, for exactly the points that the corrections above give its text.
   No line, word or match is lost on the way, and more points never give a lower priority.
-- A phrase straight after "not" is denied, unless it's negative already, as "can't work" is, or that
-  "not" belongs to a phrase. A phrase with no negating word before it in its clause is affirmed,
-  unless a longer one overlaps it.
+- A phrase straight after "not" in its clause is denied, unless it's negative already, as "can't work"
+  is, or that "not" belongs to a phrase. A phrase with no negating word before it in its clause is
+  affirmed, unless a longer one overlaps it.
 - A phrase that follows "due to", "owing to", "caused by" or "during" in its clause isn't denied,
   unless a negating word comes straight before those words, or between them and the phrase.
 - The corrections' steps lead from the old priority to the new, so if those differ, a step changed it.
@@ -80,7 +81,8 @@ The rules on repeats and quotes are stated in src/rules.stet, from a ticket's te
   them, mustn't begin with a small letter, and the same lines as before have to be quotes.
 - The text is changed in any other way that affirms no new phrase.
 
-**Quotes.** No line that begins with `>` is scored, and these leave the priority exactly as it was:
+**Quotes.** No line that begins with `>` is scored. The quotes below leave the priority exactly as it
+was, once their "On … wrote:", divider or headers are recognized. Recognizing those is only tested.
 - `>` lines below any ticket, or a divider followed by anything at all.
 - `>` lines above, inside or below a ticket, with or without an "On … wrote:" over them. A blank line
   that comes with them counts as the ticket's own, and so ends a clause.
@@ -88,13 +90,15 @@ The rules on repeats and quotes are stated in src/rules.stet, from a ticket's te
 - A header block, in any order and followed by anything at all, below a ticket that has no header
   line of its own. If it has some, and none begins with a small letter, the priority doesn't rise.
 
-The last three leave out a quote that's put straight below all or half of another "On … wrote:" line.
+The last three leave out a quote that's put inside another "On … wrote:", or straight below one.
 A header block adds no line to those that are scored even there.
 
 ## Where the rules stop
 A repeat can raise the priority if it changes what the words beside it say, as in "down server down".
 So can a quote that's put inside another's "On … wrote:", or between that and its unmarked message.
-Tests pin these cases, and NOTES.md has them as open questions.
+A quote whose heading isn't recognized scores as the author's, and an author's line that reads like
+such a heading is lost with what it seems to quote. Tests pin these cases, and NOTES.md has them as
+open questions.
 
 ## What's checked at run time
 Each priority from the Python has to match the copy of its table in src/old_scorer.stet, which is what
@@ -110,6 +114,7 @@ The tests use examples, generated tickets and a separate plain model.
 - That a repeat of an affirmed phrase between any two words adds nothing, outside the cases above.
 - That a quote below a ticket doesn't raise its points in the cases that the proofs leave out, such as
   a "From:" with blank lines before its next header.
+- That typeset hyphens, apostrophes and spaces score as plain ones do.
 - That CR LF scores as LF does. The proofs compare lines byte for byte, so they leave out the CR that
   a ticket's last line gains when a quote is added after a CR LF.
 - That a span has only spacing or a hyphen between its words, and the spans of phrases that don't score.
