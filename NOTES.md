@@ -1,40 +1,18 @@
 # Notes
 
 ## Open questions
-- **Is it a repeat if it changes what the words beside it say?** It's taken as a new statement, so
-  taken to the letter, rule 1 fails there. "Down server" is `normal` for one person, and "down server
-  down" is `high`, since it now says "server down". Refusing that would also hold "Printer down. Server
-  down." at `normal`. A repeat can also split a phrase, as in "urgent: scroll urgent down", or part a
-  negating word from its cause, as in "urgent, not urgent due to an outage". Both then score more.
-- **May a `>` line change how the "On … wrote:" above it is read?** It does, so taken to the letter,
-  rule 2 fails there. "On 4 Jan, Ann wrote:" and "The server is down" score 0, but 6 with "> hi"
-  between them, since that's just how an answer below a quote looks. A quote between the halves of a
-  wrapped attribution also leaves the first half to score, as "On 4 Jan at 9:30, an outage" should.
-  An attribution that's wrapped to end with "> wrote:" lets its unmarked message score in the same way.
-- **Which wins when a line could be an attribution or the author's?** These are taken for quotes, so
-  an outage can fall to `low`: "On Monday the server went down, as Ann wrote:", "SERVER DOWN! Ann
-  wrote:", all that's below "Outlook wrote:", and "On 4 Jan at 9:30, an outage" straight above "Ann
-  wrote:". These are taken for the author's, so rule 2 fails: "Ann van Dyke wrote:" with no "On" or
-  address, even as a wrapped second half, a message on the same line as its "wrote:", and the first
-  half of one that's wrapped inside the name and has no time of day. Moving the line either way trades
-  one fault for the other.
-- **Should "We can do nothing due to the outage" score?** It gives a cause, but "due to" is straight
-  after the negating word, so it ends nothing and the outage is denied. "None" and "nobody" do the same.
-- **Is a second "due to" a repeat?** It's taken as a new statement, as "urgent" is after "not urgent".
-  So "not due to a virus or due to an outage" scores for the outage, and so does "not due to an outage
-  due to an outage". Saying "outage", or the whole "not due to an outage", again adds nothing.
 - **May anything come between a block's headers?** Only known headers and marked quotes may, so a
   "Message-ID:" line or a header's wrapped second line splits the block. A "Subject:" above the split
   can score, and if the split leaves "From:" by itself, so does the whole message, against rule 2.
   Allowing any "Word:" line would also take an author's "Problem: server down".
 - **Should an author's own "From: 9:00" and "To: 11:00" start a quote?** They do, so nothing below them
   scores. Telling them from mail would mean asking for a name or an address after "From:".
-- **Should negation know more cases?** "The no-reply mail server is down" scores 0, and so does "No
-  wifi" with "server down" on the next line. "It shouldn't be urgent" scores as urgent, and so does
-  "NOT" with "URGENT" on the next line, against rule 5. Each would need an exception of its own.
+- **Should negation know more cases?** "The no-reply mail server is down" scores 0, and "It shouldn't
+  be urgent" scores as urgent, against rule 5.
 
 ## Rules that must always hold
-1. Repeating a phrase never raises my ticket's new priority.
+1. Repeating a phrase never raises my ticket's new priority. A repeat that changes what the words beside
+   it say, as in "down server down", is a new statement, and so is a second "due to".
 2. Quoting an earlier message never raises my ticket's new priority, whatever its subject or body says.
 3. Every point is tied to an exact span of the ticket, and that span says the phrase.
 4. A priority that someone set by hand is always preserved.

@@ -94,11 +94,22 @@ The last three leave out a quote that's put inside another "On … wrote:", or s
 A header block adds no line to those that are scored even there.
 
 ## Where the rules stop
-A repeat can raise the priority if it changes what the words beside it say, as in "down server down".
-So can a quote that's put inside another's "On … wrote:", or between that and its unmarked message.
-A quote whose heading isn't recognized scores as the author's, and an author's line that reads like
-such a heading is lost with what it seems to quote. Tests pin these cases, and NOTES.md has them as
-open questions.
+A repeat that changes what the words beside it say, as in "down server down", is a new statement, and
+can raise the priority. So is a second "due to", as in "not due to a virus or due to an outage".
+
+These are the known limits, which tests pin. Here " / " is a new line.
+- A `>` line inside or straight below an attribution changes how it's read. The last line of
+  "Ann wrote: / > Hi / The server is down" scores, as an answer to the quote.
+- Some lines could be an attribution or the author's. "Outlook wrote:" hides what's below it, and a
+  message below "Ann van Dyke wrote:" scores.
+- "We can do nothing due to the outage" scores 0, since "due to" is straight after a negating word.
+- A new line's first letter decides whether a negation carries on. "No wifi / server down" scores 0,
+  and "NOT / URGENT" scores as urgent.
+- "From: room 2 / To: room 5" is a header block, and hides what's below it.
+- Any other line splits headers, so the message below "From: Ann on behalf / of Bo / Sent: Monday"
+  scores.
+- U+2028 ends no line, so the quote in `Thanks<U+2028>> outage` scores.
+- A zero-width character splits a word, so `down<U+200B>load` scores as "down".
 
 ## What's checked at run time
 Each priority from the Python has to match the copy of its table in src/old_scorer.stet, which is what

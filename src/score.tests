@@ -117,7 +117,7 @@ test "saying an affirmed phrase again between any two words adds nothing" (piece
   expect_repeats_to_add_nothing(text.words().list())
 }
 
-// See the open questions in NOTES.md.
+// See rule 1 in NOTES.md.
 test "a repeat that changes what the words beside it say is a new statement" {
   expect points("down server") == 3 and points("down server down") == 6
   expect points("Printer down. Server") == 3 and points("Printer down. Server down") == 6
@@ -210,7 +210,7 @@ test "nor to any ticket of three such lines and a problem" {
   expect_marked_quotes_to_add_nothing(lines_of(rows + [:phrase(:locked_out)]))
 }
 
-// See the open questions in NOTES.md.
+// This test and the next five pin the limits that README.md gives.
 test "a marked line inside an attribution, or straight below it, changes how it's read" {
   expect points("On 4 Jan, Ann wrote:\nThe server is down") == 0
   expect points("On 4 Jan, Ann wrote:\n> Any news?\nThe server is down") == 6
@@ -218,7 +218,6 @@ test "a marked line inside an attribution, or straight below it, changes how it'
   expect points("On 4 Jan at 9:30, an outage\n> Any news?\nAnn wrote:\n> Hello") == 6
 }
 
-// These are open questions in NOTES.md too.
 test "an author's words are lost if they read as an attribution" {
   expect points("On Monday the server went down, as Ann wrote:\n> Hello") == 0
   expect points("SERVER DOWN! Ann wrote:\n> Hello") == 0
@@ -241,8 +240,18 @@ test "a quote scores if its heading reads as the author's words" {
 
 test "a negation goes by its word and its clause, and not by the sense" {
   expect points("The no-reply mail server is down") == 0
+  expect points("We can do nothing due to the outage") == 0
   expect points("No wifi\nserver down") == 0
   expect points("IT IS NOT\nURGENT") == 3 and points("It shouldn't be urgent") == 3
+}
+
+test "an author's words are lost below lines that read as a header block" {
+  expect points("From: room 2\nTo: room 5\nThe server is down") == 0
+}
+
+test "a line separator ends no line, and a zero-width character splits a word" {
+  expect points("Thanks\u{2028}> outage") == 6
+  expect points("down\u{200b}load") == 3 and points("out\u{200b}age") == 0
 }
 
 test "no quote below a ticket raises its points, whatever mail is in either" (
