@@ -65,6 +65,14 @@ test "a cause that's denied doesn't score" with scenarios {
   })
 }
 
+test "\"no reply\" denies nothing" with scenarios {
+  with_tool(() => {
+    expect triaged("The no-reply mail server is down") == "high high unchanged"
+    expect triaged("No reply about the outage") == "high high unchanged"
+    expect triaged("No reply and no outage") == "high low negation (high to low)"
+  })
+}
+
 test "a repeat raises the priority only by making a new phrase" with scenarios {
   with_tool(() => {
     expect triaged("down server") == "normal normal unchanged"
