@@ -65,6 +65,18 @@ test "some negative words deny nothing" {
   expect affirmed("non-technical staff are locked out") == "locked out"
 }
 
+// The claims and the model take the phrases from the code, so these are listed again here.
+test "a harmless phrase's negating word denies no problem, and ends no denial" {
+  idiom = each("no idea", "no reply", "not only", "not just", "not sure")
+  for spelling in [copy idiom, idiom.upper_ascii(), idiom.replace(" ", "-")] {
+    for problem in Phrase.all {
+      ticket = "{spelling} {problem.text}"
+      expect (ticket, affirmed(ticket)) == (ticket, affirmed(problem.text))
+      expect (ticket, affirmed("never {ticket}")) == (ticket, affirmed("never {problem.text}"))
+    }
+  }
+}
+
 table Cause | text: Str {
   due_to    | "due to"
   owing_to  | "owing to"
