@@ -66,6 +66,7 @@ pub table Phrase       | text: Str              | topic: Topic | points: Points 
   not_just             | "not just"             | :harmless    | 0
   not_sure             | "not sure"             | :harmless    | 0
   no_idea              | "no idea"              | :harmless    | 0
+  no_reply             | "no reply"             | :harmless    | 0
   not_so_urgent        | "not so urgent"        | :harmless    | 0
 }
 

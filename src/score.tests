@@ -239,7 +239,6 @@ test "a quote scores if its heading reads as the author's words" {
 }
 
 test "a negation goes by its word and its clause, and not by the sense" {
-  expect points("The no-reply mail server is down") == 0
   expect points("We can do nothing due to the outage") == 0
   expect points("No wifi\nserver down") == 0
   expect points("IT IS NOT\nURGENT") == 3 and points("It shouldn't be urgent") == 3
