@@ -73,6 +73,15 @@ test "\"no reply\" denies nothing" with scenarios {
   })
 }
 
+test "\"shouldn't\" negates, and \"won't\" doesn't" with scenarios {
+  with_tool(() => {
+    expect triaged("It shouldn't be urgent") == "normal low negation (normal to low)"
+    expect triaged("It SHOULDNT be urgent") == "normal low negation (normal to low)"
+    expect triaged("It shouldn’t be urgent but the server is down") == "high high unchanged"
+    expect triaged("It won't start with this virus") == "normal normal unchanged"
+  })
+}
+
 test "a repeat raises the priority only by making a new phrase" with scenarios {
   with_tool(() => {
     expect triaged("down server") == "normal normal unchanged"
