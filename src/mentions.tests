@@ -49,6 +49,23 @@ test "each negating word opens a scope, and each turning word closes it" {
   }
 }
 
+test "a contraction denies what its long form does" (problem: Phrase) {
+  for verb in "is are was were do does did has have had should".words() {
+    in_full = affirmed("it {verb} not be {problem.text}")
+    for ending in ["n't", "n’t", "nt", "N'T"] {
+      ticket = "it {verb}{ending} be {problem.text}"
+      expect (ticket, affirmed(ticket)) == (ticket, in_full)
+    }
+  }
+}
+
+test "the other contractions deny nothing" (problem: Phrase) {
+  contracted = "can't couldn't won't wouldn't shan't mustn't mightn't needn't"
+  for word in "{contracted} {contracted.replace("'", "")}".words() {
+    expect (word, affirmed("it {word} be {problem.text}")) == (word, affirmed(problem.text))
+  }
+}
+
 test "only a phrase that's negative already stands after a negation" {
   phrase = each(Phrase.all)
   is_negative = phrase is :not_working | :cant_log_in | :cannot_log_in | :cant_work | :cannot_work
