@@ -7,7 +7,6 @@
   Allowing any "Word:" line would also take an author's "Problem: server down".
 - **Should an author's own "From: 9:00" and "To: 11:00" start a quote?** They do, so nothing below them
   scores. Telling them from mail would mean asking for a name or an address after "From:".
-- **Should negation know more cases?** "It shouldn't be urgent" scores as urgent, against rule 5.
 
 ## Rules that must always hold
 1. Repeating a phrase never raises my ticket's new priority. A repeat that changes what the words beside
@@ -52,6 +51,7 @@
 - A hyphen between words reads as a space, even a no-break one. A curly apostrophe, or an accent that's
   typed for one, reads as a straight one. "Outage's" is a word of its own, and doesn't score.
 - A phrase's length is counted in characters, and on a tie the earlier phrase wins.
+- "Shouldn't" negates as "isn't" does, with or without its apostrophe. "Can't" and "won't" don't.
 - A second negation doesn't cancel the first. One inside a phrase, as in "not working", "not only" or
   "no-reply", denies nothing, and a phrase that's negative already, such as "can't work", isn't denied.
 - The new scorer keeps the old keywords' points. It adds only their common endings, such as

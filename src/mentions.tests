@@ -38,7 +38,7 @@ test "a scope ends where the sentence turns" {
 // The claims take these two lists from the code, so only this test pins them.
 test "each negating word opens a scope, and each turning word closes it" {
   plain = "no not never neither nor without none nothing nobody ain't"
-  contracted = "isn't aren't wasn't weren't don't doesn't didn't hasn't haven't hadn't"
+  contracted = "isn't aren't wasn't weren't don't doesn't didn't hasn't haven't hadn't shouldn't"
   turning =
     "and but however although though except because since so why when while until after then"
   for negating in "{plain} {contracted} {contracted.replace("'", "")}".words() {

@@ -17,6 +17,7 @@ table effect_of(key: Str) -> Effect {
   "isnt" or "arent" or "wasnt" or "werent" => :opens_scope
   "don't" or "doesn't" or "didn't" or "hasn't" or "haven't" or "hadn't" => :opens_scope
   "dont" or "doesnt" or "didnt" or "hasnt" or "havent" or "hadnt" => :opens_scope
+  "shouldn't" or "shouldnt"                => :opens_scope
   "and" or "but" or "however" or "although" or "though" or "except" => :closes_scope
   "because" or "since" or "so" or "why" or "when" or "while" => :closes_scope
   "until" or "after" or "then"             => :closes_scope
