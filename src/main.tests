@@ -254,6 +254,30 @@ test "explain shows each step, and the span of each point" with scenarios {
   })
 }
 
+test "explain shows a tab inside a phrase as a space" with scenarios {
+  stdout = """
+    high for 1 person: word boundaries (normal to high)
+
+    step             points  priority
+    old scorer            3  normal
+    quoted mail           3  normal
+    word boundaries       9  high
+    longest phrase        6  high
+    negation              6  high
+    repeats               6  high
+
+    bytes  text         points  why
+    0..11  server down       6  outage
+    7..11  down              0  a longer phrase wins
+
+    """
+
+  with_tool(() => {
+    expect run_command("explain - a", input: "{header}a,1,,,server\tdown")
+      == CommandResult { stdout }
+  })
+}
+
 test "compare reports which corrections and phrases help or harm" with scenarios {
   more = "f,1,,low,Critical path\ng,1,,,Hello\nh,1,,high,No end to the outage\n"
   stdout = """
