@@ -57,6 +57,8 @@
 - The new scorer keeps the old keywords' points. It adds only their common endings, such as
   "crashed", and harmless phrases that are worth nothing.
 - A ticket set by hand shows that priority as its old one too, and `compare` leaves it out.
+- `explain` shows each tab or other control character between a phrase's words as one space. That
+  includes U+2028, U+2029, and the embeddings, overrides and isolates that set the text's direction.
 - `compare` lists only the phrases that helped or harmed some ticket. If either of two phrases would
   give a ticket its priority alone, neither gets the credit. It refuses a file with nothing to compare.
 - A file is refused whole if a row is bad, two tickets share an id, or the `manual_priority` column

@@ -55,7 +55,7 @@ fn mention_table(text: Str, score: Score) -> Text {
     is_awarded = score.awards.has(mention)
     rows.push([
       spans.map(span => "{span.start}..{span.end}").join(" "),
-      spans.map(span => text[span.start..span.end]).join(" "),
+      spans.map(span => printable(text[span.start..span.end])).join(" "),
       if is_awarded { "{mention.phrase.points}" } else { "0" },
       if is_awarded {
         mention.phrase.topic.name.replace("_", " ")
@@ -66,6 +66,17 @@ fn mention_table(text: Str, score: Score) -> Text {
   }
 
   unicode.format_table(rows, [:left, :left, :right])
+}
+
+// A control character in a span only spaces its words, but a table would show it as U+FFFD.
+fn printable(span: Str) -> Text {
+  var shown = ""
+  for char in span.chars {
+    is_dropped_by_table = char is '\u{200e}' | '\u{200f}' | '\u{61c}'
+    shown.push_char(if char.is_unsafe_to_print() and not is_dropped_by_table { ' ' } else { char })
+  }
+
+  shown
 }
 
 fn why_not_awarded(mention: Mention) -> Str {
