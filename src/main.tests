@@ -110,6 +110,20 @@ test "a marked line among the headers doesn't make their message score" with sce
   })
 }
 
+test "the times of an outage don't hide it" with scenarios {
+  with_tool(() => {
+    expect triaged("From: 9:00\nTo: 11:00\nThe server is down.") == "high high unchanged"
+    expect triaged("Date: 4 Jan\nFrom: 09:00 am\nTo: 11:00 am\nWe had an outage.", 50)
+      == "critical critical unchanged"
+    expect triaged("Thanks.\n\nFrom: 3D Print Shop\nSent: Monday\n\nThe server is down.")
+      == "high low quoted mail (high to low)"
+
+    quote = "From: Ann Lee\nSent: Monday\n\nThe server is down."
+    expect triaged("From: 9:00\nTo: 11:00\nIt is urgent.\n\n{quote}")
+      == "high normal quoted mail (high to normal)"
+  })
+}
+
 test "mail quoted under an attribution between hyphens doesn't score" with scenarios {
   dated = "---- On Mon, 04 Jan 2027 09:12:00 Ann <ann@example.com> wrote ----"
   undated = "-- on Monday the emergency desk wrote: --"
