@@ -71,6 +71,7 @@ test "nor does an address that's wrapped just before its end" {
 
 table Sample | text: Str {
   sender     | "From: Ann Lee"
+  time       | "From: 9:00"
   subject    | "Subject: outage"
   date       | "*DATE:* Monday"
   blank      | ""
@@ -100,6 +101,31 @@ test "headers quote just the lines that the model says" (samples: List<Sample>) 
   }
 
   expect own("a" + samples.map(sample => "\n{sample.text}").join("")) == expected.join("|")
+}
+
+type Hour = Int where 0 <= it <= 99
+type Minute = Int where 0 <= it <= 99
+
+test "a \"From:\" that begins with a time is the author's" (
+  hour: Hour,
+  minute: Minute,
+  rest: Text,
+) {
+  for label in ["From: ", "from:", " FROM:\t", "*From:* ", "**From:** *", "- From:\u{a0}\u{200e}"] {
+    for ending in [on_one_line(rest), "am", " Ann wrote:"] {
+      for digits in 1..=2 {
+        from = "{label}{hour.zero_pad(digits)}:{minute.zero_pad(2)}{ending}"
+        for ticket in ["{from}\nTo: 11:00\nb", "{from}\n\nTo: noon\nb", "Date: today\n{from}\nb"] {
+          expect own(ticket) == ticket.replace("\n", "|")
+        }
+      }
+    }
+  }
+}
+
+test "any other \"From:\" is a sender's" {
+  value = each("", "9", "9:", "9:0", "9:0a", "9: 00", "9.00", ":00", "123:00", "a9:00", "Ann 9:00")
+  expect own("a\nFrom: {value}\nTo: 11:00\nb") == "a"
 }
 
 type Hyphens = Int where 2 <= it <= 12
