@@ -5,8 +5,6 @@
   "Message-ID:" line or a header's wrapped second line splits the block. A "Subject:" above the split
   can score, and if the split leaves "From:" by itself, so does the whole message, against rule 2.
   Allowing any "Word:" line would also take an author's "Problem: server down".
-- **Should an author's own "From: 9:00" and "To: 11:00" start a quote?** They do, so nothing below them
-  scores. Telling them from mail would mean asking for a name or an address after "From:".
 
 ## Rules that must always hold
 1. Repeating a phrase never raises my ticket's new priority. A repeat that changes what the words beside
@@ -20,6 +18,7 @@
 8. A problem that I give as the cause of my trouble, with "due to", "owing to", "caused by" or
    "during", isn't denied by a negation earlier in my sentence, unless those words come straight
    after the negating word.
+9. The times that I give after "From:" and "To:" don't turn my own words into a quote.
 
 ## Other rules
 - "Urgent" affirmed after "not urgent" is a new statement, not a repeat, and so is "down" after
@@ -45,6 +44,7 @@
 - A quote with no mark, divider or English heading can't be recognized, and scores as the author's.
 - A "From:" line also starts a quote if only blank lines come between it and a different header below.
   Any other header line outside a block, such as a lone "Subject:", is the author's, and scores.
+- A time after "From:" is one or two digits, a colon and two digits, whatever follows. It may be in bold.
 - A line with two or more hyphens at each end is a divider if the words between them begin with "On"
   and end with "wrote" or "wrote:", in either case. Unmarked answers below it don't score.
 - A ticket's text is the message's body. If it begins with a header block, it's all a quote.

@@ -34,7 +34,7 @@ They're applied in this order, and each is named if the priority moves at its st
    ticket's end. A divider is a line such as "Original Message" or "---- On … wrote ----". A header
    block is header lines that directly follow each other, in any order: "From:", and at least one of
    "Sent:", "Date:", "To:", "Reply-To:", "Cc:" or "Subject:". A `>` quote between two of them
-   doesn't split the block.
+   doesn't split the block. A "From:" that begins with a time, as in "From: 9:00", is the author's.
 2. **Word boundaries.** A phrase has to be whole words within one clause.
 3. **Longest phrase.** A phrase doesn't score if it overlaps a longer one, as "down" does in
    "server down" or in the harmless "scroll down".

@@ -19,6 +19,7 @@ type Kind =
   | prose
 
 const decoration = ascii_set("-* ")
+const bold_or_space = ascii_set("* ")
 const punctuation = ascii_set(".,:;!?")
 const dividers: List<Text> = ["original message", "forwarded message", "begin forwarded message:"]
 const headers: List<Text> = ["sent:", "date:", "to:", "reply-to:", "cc:", "subject:"]
@@ -37,7 +38,10 @@ fn kind_of(line: Str) -> Kind {
   undecorated = text.trim_chars(decoration)
   bare = undecorated.lower_ascii()
   if dividers.has(bare) or (is_between_hyphens(text) and says_who_wrote(bare)) { return :divider }
-  if bare.starts_with("from:") { return :sender }
+  if bare.strip_prefix("from:") is some(value) {
+    return if starts_with_time(value.trim_chars(bold_or_space)) { :prose } else { :sender }
+  }
+
   if headers.any(header => bare.starts_with(header)) { return :header }
 
   // With no date, a small "on" is more likely to be the middle of a wrapped sentence.
@@ -102,6 +106,12 @@ fn has_time_of_day(text: [u8]) -> Bool {
   }
 
   false
+}
+
+fn starts_with_time(text: [u8]) -> Bool {
+  (hour, some(rest)) = text.cut(':') else return false
+  minute = rest.slice(0, 2) else return false
+  1 <= hour.size <= 2 and hour.all(byte => byte.is_digit()) and minute.all(byte => byte.is_digit())
 }
 
 // This keeps a sentence such as "The server is down, as Ann wrote:" for its author.
