@@ -110,6 +110,32 @@ test "a marked line among the headers doesn't make their message score" with sce
   })
 }
 
+test "nor does a wrapped header, or one of another name" with scenarios {
+  body = "\n\nThe server is down."
+  with_tool(() => {
+    for ticket in [
+      "Thanks, all fixed.\n\nFrom: Ann Lee\nMessage-ID: <1@example.com>\nDate: Monday{body}",
+      "Thanks.\n\nFrom: Ann Lee\nIMPORTANCE: High\nBcc: Bo\nX-Mailer: Post 2\nSubject: Hello{body}",
+      "Thanks.\n\nFrom: Ann Lee\n<ann@example.com>\nSent: Monday{body}",
+      "Thanks.\n\nSubject: Outage in the\n\tEast wing\nFrom: Ann Lee\nTo: Help desk\n\nHello",
+      "Thanks.\n\nFrom: Ann Lee\nReceived: from mail\n by post\n> Hello\nTo: Help desk{body}",
+    ] {
+      expect (ticket, triaged(ticket)) == (ticket, "high low quoted mail (high to low)")
+    }
+  })
+}
+
+test "such lines are the author's outside a block, and any other splits one" with scenarios {
+  with_tool(() => {
+    expect triaged("From: Ann Lee\nProblem: server is down\nDate: today") == "high high unchanged"
+    expect triaged("From: Ann Lee\nE-mail: ann@example.com\nThe server is down.")
+      == "high high unchanged"
+    expect triaged("Follow-up: urgent\nFrom: Ann Lee\nSent: Monday\n\nThe server is down.")
+      == "high normal quoted mail (high to normal)"
+    expect triaged("Subject: outage\n\n  Please call me.\nFrom: Ann Lee") == "high high unchanged"
+  })
+}
+
 test "the times of an outage don't hide it" with scenarios {
   with_tool(() => {
     expect triaged("From: 9:00\nTo: 11:00\nThe server is down.") == "high high unchanged"
