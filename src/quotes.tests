@@ -74,6 +74,9 @@ table Sample | text: Str {
   time       | "From: 9:00"
   subject    | "Subject: outage"
   date       | "*DATE:* Monday"
+  folded     | " in the East wing"
+  address    | "<ann@example.com>"
+  extra      | "X-Mailer: Post"
   blank      | ""
   marked     | "> b"
   prose      | "Problem: a"
@@ -81,11 +84,14 @@ table Sample | text: Str {
 
 // A plain model of where headers start a quote.
 fn starts_quote(samples: [Sample]) -> Bool {
+  if samples[0] is not :sender | :subject | :date { return false }
+
   for end in 1..=samples.size {
     run = samples[..end]
     others = run.count(sample => sample is :subject | :date)
     senders = run.count(sample => sample == :sender)
-    if senders > 0 and others > 0 and senders + others == run.size { return true }
+    between = run.count(sample => sample is :folded | :address | :extra)
+    if senders > 0 and others > 0 and senders + others + between == run.size { return true }
   }
 
   samples[0] == :sender
@@ -101,6 +107,63 @@ test "headers quote just the lines that the model says" (samples: List<Sample>) 
   }
 
   expect own("a" + samples.map(sample => "\n{sample.text}").join("")) == expected.join("|")
+}
+
+// The line doesn't split a block, but it doesn't begin one or count as one of its headers either.
+fn expect_to_fit_between_headers(line: Str) {
+  for block in ["From: Ann\n{line}\nSent: Monday", "Subject: b\r\n{line}\r\n{line}\r\nFrom: Ann"] {
+    expect (block, own("a\n{block}\nc")) == (block, "a")
+  }
+
+  expect own("{line}\nFrom: Ann\nSent: Monday\nb") == line
+  for ticket in ["From: Ann\n{line}\nb", "Sent: Monday\n{line}\nb"] {
+    expect own(ticket) == ticket.replace("\n", "|")
+  }
+}
+
+test "any indented line may come between headers" (text: Text) {
+  indent = each(" ", "\t", "   ", "\u{a0}", "\u{feff} ")
+  expect_to_fit_between_headers("{indent}a{on_one_line(text)}.")
+}
+
+test "so may an address" {
+  address =
+    each("ann@example.com", "Ann.O'Lee+2@mail-1.example.com", "émile@é.example", "root@post")
+  expect_to_fit_between_headers("{each("", "<")}{address}{each("", ">", "> ")}")
+}
+
+test "so may a header with another name" (value: Text) {
+  listed = "Bcc Importance Attachments Received References Sender"
+  for name in "{listed} Message-ID In-Reply-To X-MS-Has-Attach 1-2 X-Priorität X\u{2011}Mailer".words() {
+    for label in ["{name}:", "{name.upper_ascii()}:", "{name.lower_ascii()}: ", "*{name}:* "] {
+      expect_to_fit_between_headers("{label}{on_one_line(value)}.")
+    }
+  }
+}
+
+test "any other line splits them" {
+  line = each(
+    "",
+    " \t",
+    "\u{feff}of Bo",
+    "Problem: follow-up: down",
+    "The e-mail: down",
+    "Senders: 2",
+    "Bcc",
+    "X-Mailer",
+    "X-Mailer : Post",
+    "X-: down",
+    "Urgent--note: down",
+    "Ask ann@example.com",
+    "ann@example.com bo@example.com",
+    "Contact:ann@example.com",
+    "@ann",
+    "ann@",
+    "down@noon!",
+    "<none>",
+  )
+
+  expect own("Subject: a\n{line}\nFrom: Ann\nb") == "Subject: a|{line}|From: Ann|b"
 }
 
 type Hour = Int where 0 <= it <= 99

@@ -315,6 +315,34 @@ test "a message under headers in any order adds nothing" (
   expect points("{text_of(own)}\n{quote}") == points(text_of(own))
 }
 
+table Insertion | text: Str {
+  folded        | " about the data loss"
+  tabbed        | "\tURGENT"
+  address       | "outage@example.com"
+  bracketed     | "<virus@example.com>"
+  listed        | "Importance: critical"
+  hyphenated    | "Thread-Topic: ransomware"
+}
+
+test "nor does one whose headers are wrapped, or have others among them" (
+  own: List<Piece>,
+  earlier: List<Piece>,
+  others: List<(Header, List<Insertion>)>,
+  position: Size,
+) {
+  var headers = others.map(((header, _)) => "{header.text} {title_of(earlier)}")
+  if headers.is_empty() { return }
+  headers.insert(position % (headers.size + 1), "From: Emergency Desk")
+
+  var quote = copy headers[0]
+  for at, (_, insertions) in others {
+    for insertion in insertions { quote.add("\n{insertion.text}") }
+    quote.add("\n{headers[at + 1]}")
+  }
+
+  expect points("{text_of(own)}\n{quote}\n{text_of(earlier)}") == points(text_of(own))
+}
+
 test "a message under \"-- On … wrote --\" adds nothing" (own: List<Piece>, earlier: List<Piece>) {
   quote = "-- On {title_of(earlier)} wrote --\n{text_of(earlier)}"
   expect points("{text_of(own)}\n{quote}") == points(text_of(own))
