@@ -1,15 +1,16 @@
 # Notes
 
 ## Open questions
-- **May anything come between a block's headers?** Only known headers and marked quotes may, so a
-  "Message-ID:" line or a header's wrapped second line splits the block. A "Subject:" above the split
-  can score, and if the split leaves "From:" by itself, so does the whole message, against rule 2.
-  Allowing any "Word:" line would also take an author's "Problem: server down".
+- **Should my "To: 11:00" join a quoted "From:" that's straight below it?** It does, as any "To:" does,
+  since only "From:" has a rule on times. So taken to the letter, rule 9 fails for "From: 9:00 / To:
+  11:00, an outage / From: Ann Lee", which scores 0, and indented lines between those two are lost as
+  well. A blank or ordinary line between them prevents it.
 
 ## Rules that must always hold
 1. Repeating a phrase never raises my ticket's new priority. A repeat that changes what the words beside
    it say, as in "down server down", is a new statement, and so is a second "due to".
-2. Quoting an earlier message never raises my ticket's new priority, whatever its subject or body says.
+2. Quoting an earlier message never raises my ticket's new priority, whatever its subject or body says,
+   even if its headers are wrapped or have other headers among them.
 3. Every point is tied to an exact span of the ticket, and that span says the phrase.
 4. A priority that someone set by hand is always preserved.
 5. "Download" isn't "down", and "not urgent" isn't "urgent".
@@ -34,6 +35,9 @@
   one. So answers that begin "From:" and "Date:", with only a quote between them, start a quote too.
 - A line that begins with `>` is always a quote, even ">50 people are offline".
 - Invisible marks and the kind or number of spaces make no difference to whether a line is a quote.
+  Between headers it matters whether a line is indented at all, and a no-break space indents it too.
+- A lone address between headers may have just one of its brackets, but no comma or full stop after it.
+  Another header's name may be in bold or in any script, but "Urgent--note:" isn't one.
 - An "On … wrote:" line may be in any case or between asterisks, but with a small "on" it needs a digit.
   "Ann Lee wrote:" counts as one too, if each word is capitalized or the name has an address after it.
 - One with a digit may be wrapped around its address, over two or three lines with no blank one

@@ -109,8 +109,7 @@ fn word_end(text: [u8], from: Int) -> Int {
 // The size of a hyphen that joins a word to the next, or 0 if there's none.
 fn joining_hyphen_size(text: [u8], word_end: Int) -> Int {
   (char, size) = text.decode_char(word_end) else return 0
-  is_hyphen = char is '-' | '\u{2010}' | '\u{2011}'
-  if is_hyphen and has_word_char(text, word_end + size) { size } else { 0 }
+  if is_hyphen(char) and has_word_char(text, word_end + size) { size } else { 0 }
 }
 
 fn has_word_char(text: [u8], at: Int) -> Bool {
@@ -121,6 +120,8 @@ fn is_word_char(char: Char) -> Bool {
   if is_apostrophe(char) { return false }  // Unicode counts one of them as a letter.
   unicode.is_letter(char) or unicode.is_digit(char) or unicode.category(char) is :nonspacing_mark
 }
+
+pub fn is_hyphen(char: Char) -> Bool { char is '-' | '\u{2010}' | '\u{2011}' }
 
 // Keyboards and word processors give any of these for "'".
 fn is_apostrophe(char: Char) -> Bool { char is '\'' | '’' | '‘' | 'ʼ' | '´' | '`' }

@@ -1,5 +1,6 @@
 // Tells the lines that a ticket's author wrote from the earlier mail that they quoted.
 import unicode
+import ./clauses
 import ./lines { Line }
 
 part proofs/moved_lines, proofs/quotes
@@ -21,8 +22,17 @@ type Kind =
 const decoration = ascii_set("-* ")
 const bold_or_space = ascii_set("* ")
 const punctuation = ascii_set(".,:;!?")
+const not_in_user = ascii_set(" <>()[],:;")
+
+const not_in_domain =
+  ascii_set_where(byte => not (byte.is_letter() or byte.is_digit() or byte == '-'))
+
 const dividers: List<Text> = ["original message", "forwarded message", "begin forwarded message:"]
 const headers: List<Text> = ["sent:", "date:", "to:", "reply-to:", "cc:", "subject:"]
+
+const other_headers: List<Text> = [
+  "bcc", "importance", "attachments", "received", "references", "sender",
+]
 
 fn kind_of(line: Str) -> Kind {
   claim (result is :marked)
@@ -149,7 +159,56 @@ fn next_kind(below: [Line]) -> Kind {
   :blank
 }
 
-// A header block is a run of header lines, in any order, that has a "From:" and one other.
+// Such a line doesn't split a header block, though it isn't one of the headers that make one.
+fn fits_between_headers(line: Str) -> Bool {
+  claim if result { kind_of(line) != :blank }
+
+  text = as_shown(line)
+  not text.is_empty() and (is_indented(line) or is_lone_address(text) or is_other_header(text))
+}
+
+fn is_indented(line: Str) -> Bool {
+  for char in line.chars {
+    if unicode.is_default_ignorable(char) { continue }
+    return char == '\t' or unicode.category(char) == :space_separator
+  }
+
+  false
+}
+
+// Either of its brackets may have been wrapped onto another line.
+fn is_lone_address(text: Str) -> Bool {
+  (user, some(domain)) = text.trim_prefix("<").trim_suffix(">").cut('@') else return false
+  not user.is_empty()
+    and user.find_in(not_in_user) is none
+    and domain.split('.')
+      .all(label => not label.is_empty() and label.find_in(not_in_domain) is none)
+}
+
+fn is_other_header(text: Str) -> Bool {
+  (name, some(_)) = text.trim_chars(decoration).cut(':') else return false
+  other_headers.has(name.lower_ascii()) or is_hyphenated(name)
+}
+
+// Two or more runs of letters and digits, with one hyphen between each and the next.
+fn is_hyphenated(name: Str) -> Bool {
+  var has_hyphen = false, is_in_run = false
+  for char in name.chars {
+    if is_in_run and clauses.is_hyphen(char) {
+      has_hyphen = true
+      is_in_run = false
+    } else if unicode.is_letter(char) or unicode.is_digit(char) {
+      is_in_run = true
+    } else {
+      return false
+    }
+  }
+
+  has_hyphen and is_in_run
+}
+
+// A header block is a run of header lines, in any order, that has a "From:" and one other. The
+// first of these lines is a header.
 fn starts_with_header_block(all: [Line]) -> Bool {
   claim result == (run_has(all, :sender) and run_has(all, :header))
 
@@ -161,7 +220,7 @@ fn starts_with_header_block(all: [Line]) -> Bool {
     match kind_of(line.text) {
       :sender => has_sender = true
       :header => has_other = true
-      else => break
+      else => if not fits_between_headers(line.text) { break }
     }
   }
 
@@ -221,7 +280,7 @@ fn count_above_headers(all: [Line]) -> Size {
     // Each run of headers is tried just once, from its first line.
     is_header = kind is :sender | :header
     if is_header and not follows_header and starts_with_header_block(all[at..]) { return at }
-    follows_header = is_header
+    follows_header = is_header or (follows_header and fits_between_headers(line.text))
   }
 
   all.size
@@ -242,11 +301,12 @@ spec fn attribution_size(all: [Line]) -> Size {
   attribution_lines(kind_at(all, 0), kind_at(all, 1), kind_at(all, 2))
 }
 
-// The lines begin with a run of headers, and one of those is of this kind.
+// The lines begin with a run of headers and what fits between them, and one is of this kind.
 spec fn run_has(all: [Line], wanted: Kind) -> Bool {
   line = all.first() else return false
   kind = kind_of(line.text)
-  kind is :sender | :header and (kind == wanted or run_has(all[1..], wanted))
+  (kind is :sender | :header or fits_between_headers(line.text))
+    and (kind == wanted or run_has(all[1..], wanted))
 }
 
 pub spec fn own_part(all: [Line]) -> [Line] { above_headers(unmarked_part(all)) }
@@ -271,7 +331,8 @@ spec fn above_headers(all: [Line]) -> [Line] {
   claim result.is_prefix_of(all)
 
   line = all.first() else return []
-  if run_has(all, :sender) and run_has(all, :header) { return [] }
-  if kind_of(line.text) == :sender and first_kind(all[1..]) == :header { return [] }
+  kind = kind_of(line.text)
+  if kind is :sender | :header and run_has(all, :sender) and run_has(all, :header) { return [] }
+  if kind == :sender and first_kind(all[1..]) == :header { return [] }
   [line] + above_headers(all[1..])
 }

@@ -162,6 +162,8 @@ table MailLine | text: Str {
   sender       | "From: Emergency Desk"
   subject      | "Subject: outage"
   small_header | "to: whoever fixes a virus"
+  folded       | " about the crash"
+  other_header | "X-Priority: urgent"
   blank        | ""
   marked       | "> data loss"
   divider      | "-- On Monday the breach desk wrote --"
@@ -230,7 +232,6 @@ test "a quote scores if its heading reads as the author's words" {
     "Ann van Dyke wrote:\n",
     "On 4 Jan at 9:30, Ann\nvan Dyke wrote:\n",
     "On 4 Jan at 9:30, Ann <ann@example.com\n> wrote:\n",
-    "From: Ann\nMessage-ID: 1\nSubject: Hello\n\n",
     "From: Ann on behalf\nof Bo\nSent: Monday\n\n",
   )
 
@@ -251,6 +252,13 @@ test "an author's words are lost below lines that read as a header block" {
 test "a line separator ends no line, and a zero-width character splits a word" {
   expect points("Thanks\u{2028}> outage") == 6
   expect points("down\u{200b}load") == 3 and points("out\u{200b}age") == 0
+}
+
+// See the open question in NOTES.md.
+test "an author's \"To:\" joins a quoted \"From:\" straight below it, even with a time" {
+  times = "From: 9:00\nTo: 11:00, an outage\n"
+  expect points("{times}From: Ann Lee\nSent: Monday") == 0
+  expect points("{times}\nFrom: Ann Lee\nSent: Monday") == 6
 }
 
 test "no quote below a ticket raises its points, whatever mail is in either" (
@@ -373,8 +381,19 @@ fn typeset(ticket: Str, twin: Twin) -> Text {
 
 fn expect_typography_to_change_nothing(ticket: Str) {
   for twin in Twin.all {
-    expect (ticket, twin, points(typeset(ticket, twin))) == (ticket, twin, points(ticket))
+    // Between headers any indent makes a difference, so there it's compared with a plain one.
+    plain = if twin == :indent and has_both_headers(ticket) {
+      ticket.replace("\n", "\n ")
+    } else {
+      copy ticket
+    }
+
+    expect (ticket, twin, points(typeset(ticket, twin))) == (ticket, twin, points(plain))
   }
+}
+
+fn has_both_headers(ticket: Str) -> Bool {
+  ticket.contains("From:") and (ticket.contains("Subject:") or ticket.contains("to:"))
 }
 
 test "a phrase scores the same however it's typeset" {
