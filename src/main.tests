@@ -125,6 +125,14 @@ test "nor does a wrapped header, or one of another name" with scenarios {
   })
 }
 
+test "nor does such a line that reads like a divider or an attribution" with scenarios {
+  line = each(" forwarded message", "\tAnn Lee wrote:", "Thread-Topic: Ann wrote:")
+  with_tool(() => {
+    expect triaged("Thanks.\n\nSubject: Outage, as\n{line}\nFrom: Ann Lee\n\nHello")
+      == "high low quoted mail (high to low)"
+  })
+}
+
 test "such lines are the author's outside a block, and any other splits one" with scenarios {
   with_tool(() => {
     expect triaged("From: Ann Lee\nProblem: server is down\nDate: today") == "high high unchanged"
