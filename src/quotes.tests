@@ -77,6 +77,7 @@ table Sample | text: Str {
   folded     | " in the East wing"
   address    | "<ann@example.com>"
   extra      | "X-Mailer: Post"
+  divider    | " Original message"
   blank      | ""
   marked     | "> b"
   prose      | "Problem: a"
@@ -84,13 +85,13 @@ table Sample | text: Str {
 
 // A plain model of where headers start a quote.
 fn starts_quote(samples: [Sample]) -> Bool {
-  if samples[0] is not :sender | :subject | :date { return false }
+  if samples[0] is not :sender | :subject | :date { return samples[0] == :divider }
 
   for end in 1..=samples.size {
     run = samples[..end]
     others = run.count(sample => sample is :subject | :date)
     senders = run.count(sample => sample == :sender)
-    between = run.count(sample => sample is :folded | :address | :extra)
+    between = run.count(sample => sample is :folded | :address | :extra | :divider)
     if senders > 0 and others > 0 and senders + others + between == run.size { return true }
   }
 
@@ -139,6 +140,19 @@ test "so may a header with another name" (value: Text) {
       expect_to_fit_between_headers("{label}{on_one_line(value)}.")
     }
   }
+}
+
+test "a heading that fits between headers still starts a quote outside a block" {
+  heading =
+    each(" Original message", "X-Note: Bo wrote:", " On 4 Jan, Bo\n<bo@example.com>\n wrote:")
+  expect own("a\nSubject: b\n{heading}\nFrom: Ann\nc") == "a"
+  expect own("a\nSubject: b\n{heading}\nc\nFrom: Ann") == "a|Subject: b"
+  expect own("a\n{heading}\nFrom: Ann\nc") == "a"
+}
+
+test "a heading splits headers if any of its lines doesn't fit between them" {
+  heading = each("Original message", "On 4 Jan, Bo\n wrote:", " On 4 Jan, Bo\nwrote:")
+  expect own("Subject: a\n{heading}\nFrom: Ann\nb") == "Subject: a"
 }
 
 test "any other line splits them" {

@@ -351,6 +351,12 @@ test "nor does one whose headers are wrapped, or have others among them" (
   expect points("{text_of(own)}\n{quote}\n{text_of(earlier)}") == points(text_of(own))
 }
 
+test "nor does one whose wrapped header goes on to say anything at all" (own: List<Piece>, wrapped: List<Row>) {
+  (first, last) = each(("Subject: outage", "From: Ann"), ("From: Emergency Desk", "Sent: Monday"))
+  rest = lines_of(wrapped).filter(line => line != "").map(line => "\n {line}").join("")
+  expect points("{text_of(own)}\n{first}{rest}\n{last}\nUrgent") == points(text_of(own))
+}
+
 test "a message under \"-- On … wrote --\" adds nothing" (own: List<Piece>, earlier: List<Piece>) {
   quote = "-- On {title_of(earlier)} wrote --\n{text_of(earlier)}"
   expect points("{text_of(own)}\n{quote}") == points(text_of(own))
