@@ -147,6 +147,9 @@ table attribution_lines(first: Kind, second: Kind, third: Kind) -> Size {
 // Below an attribution, such a line begins an earlier message that runs to the ticket's end.
 fn begins_message(kind: Kind) -> Bool { kind is not :blank | :marked | :divider }
 
+// It's a divider, or the last line of an attribution.
+fn ends_heading(kind: Kind) -> Bool { kind is :divider | :attribution | :byline | :ending }
+
 // The kind of the first line that isn't blank, or :blank if there's none.
 fn next_kind(below: [Line]) -> Kind {
   claim result == first_kind(below)
@@ -239,7 +242,9 @@ pub fn own_lines(all: [Line]) -> List<Line> {
   own
 }
 
-// The lines that no ">", divider or "On … wrote:" marks as a quote.
+// The lines that no ">", divider or "On … wrote:" marks as a quote. A message's heading may be just
+// a wrapped header, though, and the rest of its block would then be below it. So such a heading's
+// last line is kept, with what follows, for `count_above_headers` to cut.
 fn unmarked_lines(all: [Line]) -> List<Line> {
   claim result == unmarked_part(all)
   claim every line in result { all.has(line) and kind_of(line.text) != :marked }
@@ -251,14 +256,15 @@ fn unmarked_lines(all: [Line]) -> List<Line> {
 
     size =
       attribution_lines(kinds[at], kinds.get(at + 1) else :blank, kinds.get(at + 2) else :blank)
-    if size > 0 {
-      at += size
-      if begins_message(next_kind(all[at..])) { break }
-    } else {
-      if kinds[at] == :divider { break }
-      if kinds[at] != :marked { kept.push(all[at]) }
-      at += 1
+    end = at + max(size, 1)
+    if kinds[at] == :divider or (size > 0 and begins_message(next_kind(all[end..]))) {
+      if not all[at..end].all(line => fits_between_headers(line.text)) { break }
+      kept.push(all[end - 1])
+    } else if size == 0 and kinds[at] != :marked {
+      kept.push(all[at])
     }
+
+    at = end
   }
 
   kept
@@ -275,6 +281,7 @@ fn count_above_headers(all: [Line]) -> Size {
     }
 
     kind = kind_of(line.text)
+    if ends_heading(kind) { return at }
     if kind == :sender and next_kind(all[at + 1..]) == :header { return at }
 
     // Each run of headers is tried just once, from its first line.
@@ -316,15 +323,17 @@ spec fn unmarked_part(all: [Line]) -> [Line] {
 
   line = all.first() else return []
   size = attribution_size(all)
-  if size > 0 {
-    return if begins_message(first_kind(all[size..])) { [] } else { unmarked_part(all[size..]) }
+  end = max(size, 1)
+  rest = unmarked_part(all[end..])
+  if kind_of(line.text) == :divider or (size > 0 and begins_message(first_kind(all[end..]))) {
+    return if all_fit(all[..end]) { [all[end - 1]] + rest } else { [] }
   }
 
-  match kind_of(line.text) {
-    :divider => []
-    :marked => unmarked_part(all[1..])
-    else => [line] + unmarked_part(all[1..])
-  }
+  if size == 0 and kind_of(line.text) != :marked { [line] + rest } else { rest }
+}
+
+spec fn all_fit(all: [Line]) -> Bool {
+  every line in all { fits_between_headers(line.text) }
 }
 
 spec fn above_headers(all: [Line]) -> [Line] {
@@ -332,6 +341,7 @@ spec fn above_headers(all: [Line]) -> [Line] {
 
   line = all.first() else return []
   kind = kind_of(line.text)
+  if ends_heading(kind) { return [] }
   if kind is :sender | :header and run_has(all, :sender) and run_has(all, :header) { return [] }
   if kind == :sender and first_kind(all[1..]) == :header { return [] }
   [line] + above_headers(all[1..])

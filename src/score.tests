@@ -351,7 +351,10 @@ test "nor does one whose headers are wrapped, or have others among them" (
   expect points("{text_of(own)}\n{quote}\n{text_of(earlier)}") == points(text_of(own))
 }
 
-test "nor does one whose wrapped header goes on to say anything at all" (own: List<Piece>, wrapped: List<Row>) {
+test "nor does one whose wrapped header goes on to say anything at all" (
+  own: List<Piece>,
+  wrapped: List<Row>,
+) {
   (first, last) = each(("Subject: outage", "From: Ann"), ("From: Emergency Desk", "Sent: Monday"))
   rest = lines_of(wrapped).filter(line => line != "").map(line => "\n {line}").join("")
   expect points("{text_of(own)}\n{first}{rest}\n{last}\nUrgent") == points(text_of(own))

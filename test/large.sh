@@ -21,6 +21,8 @@ awk -v header="$header" 'BEGIN {
   for (n = 0; n < 300000; n++) print "> outage"
   printf "\"\nheaders,1,,high,\""
   for (n = 0; n < 300000; n++) print "Subject: outage"
+  printf "\"\nwrapped,1,,high,\""
+  for (n = 0; n < 75000; n++) print "Subject: outage\n in the East wing\n<a@example.com>\nX-Mailer: Post"
   print "\""
 }' > long.csv
 
@@ -30,8 +32,9 @@ ticket    old   new     why
 repeated  high  low     negation (high to low)
 quoted    high  normal  quoted mail (high to normal)
 headers   high  high    unchanged
+wrapped   high  high    unchanged
 END
 
 test "$("$PROGRAM" explain long.csv repeated | grep -c negated)" = 300000
 "$PROGRAM" compare long.csv > out
-grep -q '^new  *3  *0  *0  *0$' out
+grep -q '^new  *4  *0  *0  *0$' out
