@@ -124,15 +124,22 @@ pub proof fn marked_quote_changes_nothing(
   quotes.offsets_are_ignored(lines.split(ticket.text), above + gap + below)
 }
 
-// Nor do ">" lines below any ticket, or a divider and anything at all after it.
+// Nor do ">" lines below any ticket, or a divider and anything at all after it. A divider that
+// could be a wrapped part of the ticket's last header is held only to the rule for header blocks.
 pub proof fn quote_below_changes_nothing(ticket: Ticket, reply: Str, quote: [Line]) {
-  require quotes.is_quote(quote) and lines.split(reply) == lines.split(ticket.text) + quote
-  claim is_unchanged(ticket, reply)
+  spec own = lines.split(ticket.text)
 
-  quotes.quoting_adds_nothing(lines.split(ticket.text), quote)
+  require quotes.is_quote(quote) and lines.split(reply) == own + quote
+
+  claim quotes.divider_joins_headers(own, quote) or is_unchanged(ticket, reply)
+  claim if headers_start_clauses(own) { is_no_higher(ticket, reply) }
+
+  quotes.quoting_adds_nothing(own, quote)
+  if headers_start_clauses(own) { cut_at_header_never_raises(ticket, reply) }
 }
 
 // Nor does an unmarked message under "On … wrote:", unless the ticket ends with an attribution.
+// It has the same exception as a divider.
 pub proof fn attributed_message_changes_nothing(
   ticket: Ticket,
   reply: Str,
@@ -145,27 +152,45 @@ pub proof fn attributed_message_changes_nothing(
   require lines.split(reply) == own + heading + body
   require not quotes.meets_attribution(own, heading + body)
 
-  claim is_unchanged(ticket, reply)
+  claim quotes.joins_headers(own, heading) or is_unchanged(ticket, reply)
+  claim if headers_start_clauses(own) { is_no_higher(ticket, reply) }
 
   quotes.attributed_message_is_skipped(own, heading, body)
+  if headers_start_clauses(own) { cut_at_header_never_raises(ticket, reply) }
 }
 
-// A message under a header block never raises the priority. A ticket's own last headers join the
-// block and no longer score, so this leaves out a ticket that has one that begins with a small
-// letter, and so carries on a clause. It also leaves out one that ends with an attribution.
+// A message under a header block never raises the priority, even if its headers are wrapped or have
+// others among them. A ticket's own last headers join the block and no longer score, so this leaves
+// out a ticket that has one that begins with a small letter, and so carries on a clause. It also
+// leaves out one that ends with an attribution.
 pub proof fn headed_message_never_raises(ticket: Ticket, reply: Str, block: [Line], body: [Line]) {
   spec own = lines.split(ticket.text)
 
   require quotes.is_header_block(block) and lines.split(reply) == own + block + body
   require not quotes.meets_attribution(own, block + body)
-  require every header in quotes.headers_of(own) { starts_clause([header.text]) }
+  require headers_start_clauses(own)
 
   claim is_no_higher(ticket, reply)
   claim if quotes.headers_of(own).size == 0 { is_unchanged(ticket, reply) }
 
   quotes.headed_message_cuts_at_header(own, block, body)
+  cut_at_header_never_raises(ticket, reply)
+}
+
+spec fn headers_start_clauses(own: [Line]) -> Bool {
+  every header in quotes.headers_of(own) { starts_clause([header.text]) }
+}
+
+proof fn cut_at_header_never_raises(ticket: Ticket, reply: Str) {
+  spec own = lines.split(ticket.text)
   spec all = quotes.own_part(own)
-  spec kept = quotes.own_part(own + block + body)
+  spec kept = quotes.own_part(lines.split(reply))
+
+  require quotes.is_cut_at_header(kept, all) and headers_start_clauses(own)
+
+  claim is_no_higher(ticket, reply)
+  claim if quotes.headers_of(own).size == 0 { is_unchanged(ticket, reply) }
+
   spec lost = all[kept.size..]
   prove all == kept + lost and own_texts(reply) == texts(kept)
   prove own_texts(ticket.text) == texts(kept) + texts(lost)

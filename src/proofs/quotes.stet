@@ -7,19 +7,42 @@ pub spec fn is_quote(quote: [Line]) -> Bool {
     or every line in quote { kind_of(line.text) == :marked }
 }
 
-// Quoting a message below a ticket leaves the lines that are scored exactly as they were.
+// The ticket ends with a header, or with lines that fit below one, and so does the heading that's
+// put there. A header further down may then make one block of them all.
+pub spec fn joins_headers(ticket: [Line], heading: [Line]) -> Bool {
+  ends_among_headers(unmarked_part(ticket)) and all_fit(heading)
+}
+
+spec fn ends_among_headers(all: [Line]) -> Bool {
+  line = all.first() else return false
+  (is_header(line) and all_fit(all[1..])) or ends_among_headers(all[1..])
+}
+
+pub spec fn divider_joins_headers(ticket: [Line], quote: [Line]) -> Bool {
+  kind_at(quote, 0) == :divider and joins_headers(ticket, quote[..1])
+}
+
+// Quoting a message below a ticket leaves the lines that are scored exactly as they were, or else
+// takes its last headers away.
 pub proof fn quoting_adds_nothing(ticket: [Line], quote: [Line]) {
   require is_quote(quote)
-  claim own_part(ticket + quote) == own_part(ticket)
-  claim unmarked_part(ticket + quote) == unmarked_part(ticket)
-  decreases ticket.size + quote.size
+  claim is_cut_at_header(own_part(ticket + quote), own_part(ticket))
+  claim divider_joins_headers(ticket, quote) or own_part(ticket + quote) == own_part(ticket)
+
+  unmarked_with_quote(ticket, quote)
+  if kind_at(quote, 0) != :divider { marks_are_skipped(quote, []) }
+  quote_cuts(unmarked_part(ticket), unmarked_part(quote))
+}
+
+proof fn unmarked_with_quote(ticket: [Line], quote: [Line]) {
+  require is_quote(quote)
+  claim unmarked_part(ticket + quote) == unmarked_part(ticket) + unmarked_part(quote)
+    or unmarked_part(ticket + quote) == unmarked_part(ticket)
 
   if ticket.size > 0 {
     size_with_more(ticket, quote)
-    quoting_adds_nothing(after_first(ticket), quote)
+    unmarked_with_quote(after_first(ticket), quote)
     next_kind_with_more(after_first(ticket), quote)
-  } else if quote.size > 0 and kind_of(quote[0].text) == :marked {
-    quoting_adds_nothing(ticket, quote[1..])
   }
 }
 
@@ -36,9 +59,17 @@ proof fn size_with_more(ticket: [Line], more: [Line]) {
 }
 
 pub spec fn is_header_block(block: [Line]) -> Bool {
-  (every line in block { kind_of(line.text) is :sender | :header })
+  block.size > 0
+    and is_header(block[0])
+    and is_run(block)
     and (any line in block { kind_of(line.text) == :sender })
     and (any line in block { kind_of(line.text) == :header })
+}
+
+spec fn is_run(all: [Line]) -> Bool {
+  every line in all {
+    kind_of(line.text) is :sender | :header or fits_between_headers(line.text)
+  }
 }
 
 // A message quoted under headers, in any order, adds nothing to the lines that are scored. It may
@@ -47,17 +78,9 @@ pub proof fn headed_message_adds_nothing(ticket: [Line], block: [Line], body: [L
   require is_header_block(block)
   claim is_start_of(own_part(ticket + block + body), own_part(ticket))
 
-  kept = unmarked_part(ticket)
-  headers_are_kept(block, body)
+  block_starts_quote(block, body)
   unmarked_with_header(ticket, block + body)
-  if unmarked_part(ticket + block + body) == kept + block + unmarked_part(body) {
-    block_cuts(kept, block, unmarked_part(body))
-  } else {
-    blanks_add_no_header(
-      unmarked_part(ticket + block + body),
-      kept[unmarked_part(ticket + block + body).size..],
-    )
-  }
+  branch_adds_nothing(unmarked_part(ticket + block + body), unmarked_part(ticket))
 }
 
 spec fn is_header(line: Line) -> Bool { first_kind([line]) is :sender | :header }
@@ -79,9 +102,9 @@ pub proof fn headed_message_cuts_at_header(ticket: [Line], block: [Line], body: 
   require is_header_block(block) and not meets_attribution(ticket, block + body)
   claim is_cut_at_header(own_part(ticket + block + body), own_part(ticket))
 
-  headers_are_kept(block, body)
+  block_starts_quote(block, body)
   lines_above_stay(ticket, block + body)
-  block_cuts(unmarked_part(ticket), block, unmarked_part(body))
+  quote_cuts(unmarked_part(ticket), unmarked_part(block + body))
 }
 
 pub spec fn is_cut_at_header(start: [Line], all: [Line]) -> Bool {
@@ -104,21 +127,28 @@ spec fn are_blank(all: [Line]) -> Bool {
   every line in all { kind_of(line.text) == :blank }
 }
 
-proof fn headers_are_kept(block: [Line], body: [Line]) {
-  require every line in block { kind_of(line.text) is :sender | :header }
-  claim unmarked_part(block + body) == block + unmarked_part(body)
+proof fn block_starts_quote(block: [Line], body: [Line]) {
+  require is_header_block(block)
+  claim above_headers(unmarked_part(block + body)).size == 0
 
-  if block.size > 0 { headers_are_kept(block[1..], body) }
+  run_of_headers(block, body, :sender)  // Whatever the body is, the run has a "From:".
+  run_of_headers(block, body, :header)  // It has another header too, so the quote starts here.
+}
+
+// The two have the same lines up to where `both` has only a quote left, and `alone` only blank
+// lines.
+spec fn branches_into_quote(both: [Line], alone: [Line]) -> Bool {
+  (above_headers(both).size == 0 and are_blank(alone))
+    or (both.size > 0
+      and alone.size > 0
+      and both[0] == alone[0]
+      and branches_into_quote(both[1..], alone[1..]))
 }
 
 // Either the lines below are reached, or the ticket's last quote takes them, and some blank lines.
 proof fn unmarked_with_header(ticket: [Line], below: [Line]) {
-  require first_kind(below) is :sender | :header
-
-  spec alone = unmarked_part(ticket)
-  spec both = unmarked_part(ticket + below)
-  claim both == alone + unmarked_part(below)
-    or (is_start_of(both, alone) and are_blank(alone[both.size..]))
+  require kind_at(below, 0) is :sender | :header and above_headers(unmarked_part(below)).size == 0
+  claim branches_into_quote(unmarked_part(ticket + below), unmarked_part(ticket))
 
   if ticket.size > 0 {
     size_with_more(ticket, below)
@@ -129,21 +159,22 @@ proof fn unmarked_with_header(ticket: [Line], below: [Line]) {
 }
 
 proof fn blanks_are_kept(all: [Line]) {
-  claim if first_kind(all) is :blank | :divider { are_blank(unmarked_part(all)) }
+  claim if first_kind(all) == :blank { are_blank(unmarked_part(all)) }
 
   if all.size > 0 { blanks_are_kept(all[1..]) }
 }
 
-proof fn blanks_add_no_header(ticket: [Line], blanks: [Line]) {
-  require are_blank(blanks)
-  claim is_start_of(above_headers(ticket), above_headers(ticket + blanks))
+proof fn branch_adds_nothing(both: [Line], alone: [Line]) {
+  require branches_into_quote(both, alone)
+  claim is_start_of(above_headers(both), above_headers(alone))
+  claim if run_has(alone, :sender) { run_has(both, :sender) }
+  claim if run_has(alone, :header) { run_has(both, :header) }
+  claim if first_kind(alone) == :header { first_kind(both) == :header }
 
-  if ticket.size > 0 {
-    blanks_add_no_header(ticket[1..], blanks)
-    next_kind_with_more(ticket[1..], blanks)
-    run_with_more(ticket, blanks, :sender)
-    run_with_more(ticket, blanks, :header)
-    first_of_blanks(blanks)
+  if above_headers(both).size == 0 and are_blank(alone) {
+    first_of_blanks(alone)
+  } else {
+    branch_adds_nothing(both[1..], alone[1..])
   }
 }
 
@@ -154,17 +185,18 @@ proof fn first_of_blanks(blanks: [Line]) {
   if blanks.size > 0 { first_of_blanks(blanks[1..]) }
 }
 
-proof fn block_cuts(ticket: [Line], block: [Line], body: [Line]) {
-  require is_header_block(block)
-  claim is_cut_at_header(above_headers(ticket + block + body), above_headers(ticket))
+proof fn quote_cuts(ticket: [Line], quote: [Line]) {
+  require above_headers(quote).size == 0
+  claim is_cut_at_header(above_headers(ticket + quote), above_headers(ticket))
+  claim if first_kind(quote) != :header and not ends_among_headers(ticket) {
+    above_headers(ticket + quote) == above_headers(ticket)
+  }
 
   if ticket.size > 0 {
-    block_cuts(ticket[1..], block, body)
-    next_kind_with_more(ticket[1..], block + body)
-    run_with_more(ticket, block + body, :header)
-  } else {
-    run_of_headers(block, body, :sender)  // Whatever the body is, the run has a "From:".
-    run_of_headers(block, body, :header)  // It has another header too, so the quote starts here.
+    quote_cuts(ticket[1..], quote)
+    next_kind_with_more(ticket[1..], quote)
+    run_with_more(ticket, quote, :sender)
+    run_with_more(ticket, quote, :header)
   }
 }
 
@@ -181,17 +213,22 @@ proof fn next_kind_with_more(ticket: [Line], more: [Line]) {
 
 proof fn run_with_more(ticket: [Line], more: [Line], wanted: Kind) {
   claim if run_has(ticket, wanted) { run_has(ticket + more, wanted) }
-  claim if run_has(ticket + more, wanted) { run_has(ticket, wanted) or run_has(more, wanted) }
+  claim if run_has(ticket + more, wanted) {
+    run_has(ticket, wanted) or all_fit(ticket) or ends_among_headers(ticket)
+  }
 
   if ticket.size > 0 { run_with_more(ticket[1..], more, wanted) }
 }
 
 proof fn run_of_headers(run: [Line], body: [Line], wanted: Kind) {
-  require every line in run { kind_of(line.text) is :sender | :header }
+  require is_run(run) and wanted is :sender | :header
   require any line in run { kind_of(line.text) == wanted }
-  claim run_has(run + body, wanted)
+  claim run_has(unmarked_part(run + body), wanted)
 
-  if kind_of(run[0].text) != wanted { run_of_headers(run[1..], body, wanted) }
+  if kind_of(run[0].text) != wanted {
+    size_with_more(run, body)
+    run_of_headers(after_first(run), body, wanted)
+  }
 }
 
 // The lines meet inside an "On … wrote:", or straight below one, leaving aside blank lines. What
@@ -244,10 +281,12 @@ pub proof fn attributed_message_is_skipped(ticket: [Line], heading: [Line], body
   require is_attribution(heading)
     and is_unmarked_message(body)
     and not meets_attribution(ticket, heading + body)
-  claim own_part(ticket + heading + body) == own_part(ticket)
+  claim is_cut_at_header(own_part(ticket + heading + body), own_part(ticket))
+  claim joins_headers(ticket, heading) or own_part(ticket + heading + body) == own_part(ticket)
 
   attribution_is_removed(heading, body)
   lines_above_stay(ticket, heading + body)
+  quote_cuts(unmarked_part(ticket), unmarked_part(heading + body))
 }
 
 proof fn marks_are_skipped(marked: [Line], below: [Line]) {
@@ -268,7 +307,13 @@ proof fn blanks_are_passed(gap: [Line], below: [Line]) {
 proof fn attribution_is_removed(heading: [Line], rest: [Line]) {
   require is_attribution(heading)
   claim unmarked_part(heading + rest)
-    == if begins_message(first_kind(rest)) { [] } else { unmarked_part(rest) }
+    == if not begins_message(first_kind(rest)) {
+      unmarked_part(rest)
+    } else if all_fit(heading) {
+      [heading[heading.size - 1]] + unmarked_part(rest)
+    } else {
+      []
+    }
 
   prove attribution_size(heading + rest) == heading.size
   prove (heading + rest)[heading.size..] == rest

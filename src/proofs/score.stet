@@ -60,9 +60,11 @@ pub proof fn repeating_adds_nothing(once: [Mention], repeated: [Mention]) {
   claim worth(repeated) <= worth(once)
 }
 
-// A ticket scores exactly the same with a quote below it.
+// A ticket scores exactly the same with a quote below it, unless that may be a wrapped part of its
+// last header.
 pub proof fn quoting_adds_nothing(ticket: Str, reply: Str, quote: [Line], known: [Phrase]) {
   require quotes.is_quote(quote) and lines.split(reply) == lines.split(ticket) + quote
+  require not quotes.divider_joins_headers(lines.split(ticket), quote)
   claim if Score.of(ticket, known) returns alone and Score.of(reply, known) returns with_quote {
     with_quote.points() == alone.points()
   }
