@@ -30,6 +30,7 @@ pub fn find(words: [Word], known: [Phrase]) -> List<Match> {
 
   var matches = List<Match>()
   for first in 0..words.size {
+    // Every match that starts at an earlier word has been found.
     invariant has_matches_before(matches, keys_of(words), known, first)
 
     for phrase in known {

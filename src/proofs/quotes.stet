@@ -171,18 +171,9 @@ proof fn branch_adds_nothing(both: [Line], alone: [Line]) {
   claim if run_has(alone, :header) { run_has(both, :header) }
   claim if first_kind(alone) == :header { first_kind(both) == :header }
 
-  if above_headers(both).size == 0 and are_blank(alone) {
-    first_of_blanks(alone)
-  } else {
+  if above_headers(both).size > 0 or not are_blank(alone) {
     branch_adds_nothing(both[1..], alone[1..])
   }
-}
-
-proof fn first_of_blanks(blanks: [Line]) {
-  require are_blank(blanks)
-  claim first_kind(blanks) == :blank
-
-  if blanks.size > 0 { first_of_blanks(blanks[1..]) }
 }
 
 proof fn quote_cuts(ticket: [Line], quote: [Line]) {
@@ -316,7 +307,6 @@ proof fn attribution_is_removed(heading: [Line], rest: [Line]) {
     }
 
   prove attribution_size(heading + rest) == heading.size
-  prove (heading + rest)[heading.size..] == rest
 }
 
 proof fn same_below(above: [Line], one: [Line], other: [Line]) {
