@@ -5,6 +5,8 @@
   since only "From:" has a rule on times. So taken to the letter, rule 9 fails for "From: 9:00 / To:
   11:00, an outage / From: Ann Lee", which scores 0, and indented lines between those two are lost as
   well. A blank or ordinary line between them prevents it.
+- **What of a sender whose name begins with a time?** "From: 9:00 News" is the author's, like any such
+  line, so the message below it scores, against rule 2.
 
 ## Rules that must always hold
 1. Repeating a phrase never raises my ticket's new priority. A repeat that changes what the words beside
@@ -48,6 +50,8 @@
 - A quote with no mark, divider or English heading can't be recognized, and scores as the author's.
 - A "From:" line also starts a quote if only blank lines come between it and a different header below.
   Any other header line outside a block, such as a lone "Subject:", is the author's, and scores.
+- An indented line or another header doesn't split a block even if it reads like a divider or an
+  attribution. Outside a block it still starts a quote.
 - A time after "From:" is one or two digits, a colon and two digits, whatever follows. It may be in bold.
 - A line with two or more hyphens at each end is a divider if the words between them begin with "On"
   and end with "wrote" or "wrote:", in either case. Unmarked answers below it don't score.

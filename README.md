@@ -92,9 +92,14 @@ was, once their "On … wrote:", divider or headers are recognized. Recognizing 
 - "On … wrote:" and an unmarked message below a ticket.
 - A header block, in any order and followed by anything at all, below a ticket that has no header
   line of its own. If it has some, and none begins with a small letter, the priority doesn't rise.
+  Any number of indented lines, addresses and other headers may come between the block's headers.
 
 The last three leave out a quote that's put inside another "On … wrote:", or straight below one.
 A header block adds no line to those that are scored even there.
+
+A divider or an attribution that could come between headers, such as an indented one, can join a header
+at the ticket's end to its message's. There it's proved only that the priority doesn't rise, if none of
+the ticket's headers begins with a small letter.
 
 ## Where the rules stop
 A repeat that changes what the words beside it say, as in "down server down", is a new statement, and
@@ -122,9 +127,10 @@ prints no report, so to change the table, change both.
 ## What's only tested
 The tests use examples, generated tickets and a separate plain model.
 - What the proofs take from the code: which lines are blank, dividers, headers, attributions or
-  wrapped; how much an attribution quotes; which characters make a word, join two or end a clause;
-  how case is ignored; which words negate or turn a sentence; which phrases are negative already; and
-  the phrases and their points.
+  wrapped, and which may come between headers; how much an attribution quotes; which characters make a
+  word, join two or end a clause; how case is ignored; which words negate or turn a sentence; which
+  phrases are negative already; and the phrases and their points.
+- That a "From:" with a time after it starts no quote.
 - That a repeat of an affirmed phrase between any two words adds nothing, outside the cases above.
 - That a quote below a ticket doesn't raise its points in the cases that the proofs leave out, such as
   a "From:" with blank lines before its next header.
