@@ -1,12 +1,7 @@
 # Notes
 
 ## Open questions
-- **Should my "To: 11:00" join a quoted "From:" that's straight below it?** It does, as any "To:" does,
-  since only "From:" has a rule on times. So taken to the letter, rule 9 fails for "From: 9:00 / To:
-  11:00, an outage / From: Ann Lee", which scores 0, and indented lines between those two are lost as
-  well. A blank or ordinary line between them prevents it.
-- **What of a sender whose name begins with a time?** "From: 9:00 News" is the author's, like any such
-  line, so the message below it scores, against rule 2.
+None.
 
 ## Rules that must always hold
 1. Repeating a phrase never raises my ticket's new priority. A repeat that changes what the words beside
@@ -22,6 +17,11 @@
    "during", isn't denied by a negation earlier in my sentence, unless those words come straight
    after the negating word.
 9. The times that I give after "From:" and "To:" don't turn my own words into a quote.
+10. A ticket that says none of my file's phrases has the priority that it has without the file, and the
+    order of my rows changes no priority.
+11. Rules 1 to 4 hold with my own phrases too.
+
+README.md gives the limits of these rules.
 
 ## Other rules
 - "Urgent" affirmed after "not urgent" is a new statement, not a repeat, and so is "down" after
@@ -62,7 +62,7 @@
 - "Shouldn't" negates as "isn't" does, with or without its apostrophe. "Can't" and "won't" don't.
 - A second negation doesn't cancel the first. One inside a phrase, as in "not working", "not only" or
   "no-reply", denies nothing, and a phrase that's negative already, such as "can't work", isn't denied.
-- The new scorer keeps the old keywords' points. It adds only their common endings, such as
+- The built-in list keeps the old keywords' points. It adds only their common endings, such as
   "crashed", and harmless phrases that are worth nothing.
 - A ticket set by hand shows that priority as its old one too, and `compare` leaves it out.
 - `explain` shows each tab or other control character between a phrase's words as one space. That
@@ -71,3 +71,6 @@
   give a ticket its priority alone, neither gets the credit. It refuses a file with nothing to compare.
 - A file is refused whole if a row is bad, two tickets share an id, or the `manual_priority` column
   is missing. Other columns are ignored, and a ticket may affect 0 people.
+- In a phrases file, points are plain digits or `off` in small letters, with no spaces around them. A
+  blank line is skipped, but a row of empty cells is refused, and so are two columns with one name.
+- Whatever would end a clause in a ticket is refused anywhere in a phrase, as in "hacked!" or "R&D".

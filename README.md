@@ -114,6 +114,10 @@ These are the known limits, which tests pin. Here " / " is a new line.
 - A new line's first letter decides whether a negation carries on. "No wifi / server down" scores 0,
   and "NOT / URGENT" scores as urgent.
 - "From: room 2 / To: room 5" is a header block, and hides what's below it.
+- "To: 11:00" joins a quoted "From:" straight below it, so "From: 9:00 / To: 11:00, an outage / From:
+  Ann Lee" scores 0. Indented lines between the two are lost too. A blank or ordinary one prevents it.
+- A sender whose name begins with a time, as in "From: 9:00 News", is read as the author, so the message
+  below it scores.
 - Any other line splits headers, so the message below "From: Ann on behalf / of Bo / Sent: Monday"
   scores.
 - U+2028 ends no line, so the quote in `Thanks<U+2028>> outage` scores.

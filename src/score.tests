@@ -212,7 +212,7 @@ test "nor to any ticket of three such lines and a problem" {
   expect_marked_quotes_to_add_nothing(lines_of(rows + [:phrase(:locked_out)]))
 }
 
-// This test and the next five pin the limits that README.md gives.
+// This test and the next seven pin the limits that README.md gives.
 test "a marked line inside an attribution, or straight below it, changes how it's read" {
   expect points("On 4 Jan, Ann wrote:\nThe server is down") == 0
   expect points("On 4 Jan, Ann wrote:\n> Any news?\nThe server is down") == 6
@@ -254,11 +254,14 @@ test "a line separator ends no line, and a zero-width character splits a word" {
   expect points("down\u{200b}load") == 3 and points("out\u{200b}age") == 0
 }
 
-// See the open question in NOTES.md.
 test "an author's \"To:\" joins a quoted \"From:\" straight below it, even with a time" {
   times = "From: 9:00\nTo: 11:00, an outage\n"
   expect points("{times}From: Ann Lee\nSent: Monday") == 0
   expect points("{times}\nFrom: Ann Lee\nSent: Monday") == 6
+}
+
+test "a message scores if its sender's name begins with a time" {
+  expect points("Thanks\nFrom: 9:00 News\nSent: Monday\n\nThe server is down") == 6
 }
 
 test "no quote below a ticket raises its points, whatever mail is in either" (
