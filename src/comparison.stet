@@ -41,7 +41,7 @@ pub data Comparison {
   old_scorer: Agreement = Agreement {},
   new_scorer: Agreement = Agreement {},
   corrections: Map<Correction, Impact> = Map(),
-  phrases: Map<Phrase, Impact> = Map(),
+  phrases: Map<Text, Impact> = Map(),
   misses: List<Miss> = [],
 }
 
@@ -74,14 +74,16 @@ fn Comparison.add(edit self, ticket: Ticket, staff: Priority) {
     impact.add(ticket.id, step.before.priority, step.after.priority, staff)
   }
 
-  for phrase in Set.of(triaged.score.mentions.map(mention => mention.phrase)) {
-    edit impact = @phrases.get_or_insert(phrase, Impact {})
-    impact.add(ticket.id, priority_without(phrase, ticket), given, staff)
+  said = triaged.score.phrases_said()
+  for phrase in said {
+    others = said.filter(other => other != phrase)
+    edit impact = @phrases.get_or_insert(phrase.text(), Impact {})
+    impact.add(ticket.id, priority_with(others, ticket), given, staff)
   }
 }
 
-// The ticket is read again, since leaving out "scroll down" lets "down" score.
-fn priority_without(phrase: Phrase, ticket: Ticket) -> Priority {
-  others = Phrase.all.filter(other => other != phrase)
-  triage.rate(ticket, Score.of(ticket.text, others).points()).priority
+// The ticket is read again, since leaving out "scroll down" lets "down" score. A phrase that it
+// doesn't say makes no difference, so `known` needn't have those.
+fn priority_with(known: [Phrase], ticket: Ticket) -> Priority {
+  triage.rate(ticket, Score.of(ticket.text, known).points()).priority
 }

@@ -1,26 +1,28 @@
 // Finds the phrases in a clause, and which of them lose to a longer one.
 import ./clauses { Word, keys_of }
-import ./phrases { Phrase }
+import ./phrases { Phrase, length_of }
 
 part proofs/matching
 
 // The phrase is said by the clause's words first..end.
-pub data Match { phrase: Phrase, first: Size, end: Size }
+pub data Match { phrase: read Phrase, first: Size, end: Size }
 
 pub spec fn says(words: [Word], phrase: Phrase) -> Bool {
   words.size > 0
-    and words.size == phrase.keys().size
-    and every at, word in words { word.key == phrase.keys()[at] }
+    and words.size == phrase.keys.size
+    and every at, word in words { word.key == phrase.keys[at] }
 }
 
 pub spec fn is_match(keys: [Text], known: [Phrase], phrase: Phrase, first: Int) -> Bool {
   known.has(phrase)
-    and 0 <= first <= keys.size - phrase.keys().size
-    and every at, key in phrase.keys() { keys[first + at] == key }
+    and 0 <= first <= keys.size - phrase.keys.size
+    and every at, key in phrase.keys { keys[first + at] == key }
 }
 
 // Returns every match, including those that overlap, in the order in which they start.
 pub fn find(words: [Word], known: [Phrase]) -> List<Match> {
+  from known
+
   claim every found in result {
     found.first < found.end <= words.size and says(words[found.first..found.end], found.phrase)
   }
@@ -34,8 +36,8 @@ pub fn find(words: [Word], known: [Phrase]) -> List<Match> {
     invariant has_matches_before(matches, keys_of(words), known, first)
 
     for phrase in known {
-      if starts_with(words[first..], phrase.keys()) {
-        matches.push(Match { phrase, first, end: first + phrase.keys().size })
+      if starts_with(words[first..], phrase.keys) {
+        matches.push(Match { phrase, first, end: first + phrase.keys.size })
       }
     }
   }
@@ -49,8 +51,8 @@ pub fn starts_with(words: [Word], keys: [Text]) -> Bool {
 
 // Length is counted in characters. On a tie, the match that starts first wins.
 fn Match.beats(self, rival: Match) -> Bool {
-  (size, rival_size) = (@phrase.text.size, rival.phrase.text.size)
-  size > rival_size or (size == rival_size and @first < rival.first)
+  (length, rival_length) = (@phrase.length(), rival.phrase.length())
+  length > rival_length or (length == rival_length and @first < rival.first)
 }
 
 // For each of a clause's words, the longest match that includes it.
@@ -91,7 +93,7 @@ pub fn Longest.words_in_phrases(self) -> List<Bool> { @by_word.map(longest => lo
 pub spec fn is_in_phrase(keys: [Text], known: [Phrase], at: Int) -> Bool {
   any phrase in known {
     any first in 0..=at {
-      is_match(keys, known, phrase, first) and at < first + phrase.keys().size
+      is_match(keys, known, phrase, first) and at < first + phrase.keys.size
     }
   }
 }
@@ -99,10 +101,10 @@ pub spec fn is_in_phrase(keys: [Text], known: [Phrase], at: Int) -> Bool {
 // The phrase shares a word with a longer one, or with one that's as long and starts earlier.
 pub spec fn is_overlapped(keys: [Text], known: [Phrase], phrase: Phrase, first: Int) -> Bool {
   any rival in known {
-    any start in 0..first + phrase.keys().size {
+    any start in 0..first + phrase.keys.size {
       is_match(keys, known, rival, start)
-        and first < start + rival.keys().size
-        and (rival.text.size, -start) > (phrase.text.size, -first)
+        and first < start + rival.keys.size
+        and (length_of(rival.keys), -start) > (length_of(phrase.keys), -first)
     }
   }
 }
@@ -110,7 +112,7 @@ pub spec fn is_overlapped(keys: [Text], known: [Phrase], phrase: Phrase, first: 
 pub spec fn are_all_matches(matches: [Match], keys: [Text], known: [Phrase]) -> Bool {
   (every found in matches {
     is_match(keys, known, found.phrase, found.first)
-      and found.end == found.first + found.phrase.keys().size
+      and found.end == found.first + found.phrase.keys.size
   }) and has_matches_before(matches, keys, known, keys.size)
 }
 

@@ -1,12 +1,13 @@
 import ./lines
+import ./phrases { BuiltIn, built_in }
 
 // Shows the matches, with brackets around those that lose to a longer one.
 fn shown(clause: Str) -> Text {
   words = clauses.split(lines.split(clause))[0].words
-  matches = find(words, Phrase.all)
+  matches = find(words, built_in)
   longest = Longest.of(matches, words.size)
   matches
-    .map(found => if longest.has(found) { copy found.phrase.text } else { "[{found.phrase.text}]" })
+    .map(found => if longest.has(found) { found.phrase.text() } else { "[{found.phrase.text()}]" })
     .join(", ")
 }
 
@@ -24,6 +25,6 @@ test "the longest of overlapping phrases wins" {
 }
 
 test "every phrase in the table can be matched" {
-  phrase = each(Phrase.all)
+  phrase = each(BuiltIn.all)
   expect shown(phrase.text).split_text(", ").has(phrase.text)
 }

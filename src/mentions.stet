@@ -10,7 +10,7 @@ pub type Standing =
   | overlapped  // A longer phrase has one of its words.
   | negated
 
-pub data Mention { phrase: Phrase, words: List<Word>, standing: Standing }
+pub data Mention { phrase: read Phrase, words: List<Word>, standing: Standing }
 
 pub data Span { start: Size, end: Size }
 
@@ -65,6 +65,8 @@ pub spec fn stays_on_line(span: Span, words: [Word], ticket: [u8]) -> Bool {
 fn has_line_end(text: Str) -> Bool { text.has('\n') or text.has('\r') }
 
 pub fn in_clause(clause: Clause, known: [Phrase]) -> List<Mention> {
+  from known
+
   claim every mention in result {
     matching.says(mention.words, mention.phrase)
       and every word in mention.words { clause.words.has(word) }
@@ -110,7 +112,7 @@ pub fn in_clause(clause: Clause, known: [Phrase]) -> List<Mention> {
     words: copy words[found.first..found.end],
     standing: standing(
       longest.has(found),
-      is_in_scope[found.first] and negation.applies_to(found.phrase),
+      is_in_scope[found.first] and not found.phrase.is_negative,
     ),
   })
 
@@ -140,13 +142,13 @@ pub spec fn affirms(keys: [Text], known: [Phrase], phrase: Phrase) -> Bool {
 pub spec fn affirms_at(keys: [Text], known: [Phrase], phrase: Phrase, first: Int) -> Bool {
   matching.is_match(keys, known, phrase, first)
     and not matching.is_overlapped(keys, known, phrase, first)
-    and not (negation.is_denied(keys, known, first) and negation.applies_to(phrase))
+    and (phrase.is_negative or not negation.is_denied(keys, known, first))
 }
 
 // "Not urgent" isn't "urgent", unless that "not" belongs to a phrase, as in "not so urgent".
 pub proof fn not_denies_next_phrase(keys: [Text], known: [Phrase], phrase: Phrase, first: Int) {
   require keys.get(first - 1) == "not" and not matching.is_in_phrase(keys, known, first - 1)
-  require negation.applies_to(phrase)
+  require not phrase.is_negative
   claim not affirms_at(keys, known, phrase, first)
 
   prove negation.effect_by_rule(keys, known, first - 1) == :opens_scope

@@ -1,10 +1,11 @@
+import ./phrases { BuiltIn, built_in }
 import ./quotes
 
 fn affirmed(ticket: Str) -> Text {
   clauses.split(lines.split(ticket))
-    .flat_map(clause => in_clause(clause, Phrase.all))
+    .flat_map(clause => in_clause(clause, built_in))
     .filter(mention => mention.standing == :affirmed and mention.phrase.points > 0)
-    .map(mention => mention.phrase.text)
+    .map(mention => mention.phrase.text())
     .join(", ")
 }
 
@@ -49,7 +50,7 @@ test "each negating word opens a scope, and each turning word closes it" {
   }
 }
 
-test "a contraction denies what its long form does" (problem: Phrase) {
+test "a contraction denies what its long form does" (problem: BuiltIn) {
   for verb in "is are was were do does did has have had should".words() {
     in_full = affirmed("it {verb} not be {problem.text}")
     for ending in ["n't", "n’t", "nt", "N'T"] {
@@ -59,7 +60,7 @@ test "a contraction denies what its long form does" (problem: Phrase) {
   }
 }
 
-test "the other contractions deny nothing" (problem: Phrase) {
+test "the other contractions deny nothing" (problem: BuiltIn) {
   contracted = "can't couldn't won't wouldn't shan't mustn't mightn't needn't"
   for word in "{contracted} {contracted.replace("'", "")}".words() {
     expect (word, affirmed("it {word} be {problem.text}")) == (word, affirmed(problem.text))
@@ -67,7 +68,7 @@ test "the other contractions deny nothing" (problem: Phrase) {
 }
 
 test "only a phrase that's negative already stands after a negation" {
-  phrase = each(Phrase.all)
+  phrase = each(BuiltIn.all)
   is_negative = phrase is :not_working | :cant_log_in | :cannot_log_in | :cant_work | :cannot_work
   expect affirmed("never {phrase.text}") == if is_negative { phrase.text } else { "" }
 }
@@ -86,7 +87,7 @@ test "some negative words deny nothing" {
 test "a harmless phrase's negating word denies no problem, and ends no denial" {
   idiom = each("no idea", "no reply", "not only", "not just", "not sure")
   for spelling in [copy idiom, idiom.upper_ascii(), idiom.replace(" ", "-")] {
-    for problem in Phrase.all {
+    for problem in BuiltIn.all {
       ticket = "{spelling} {problem.text}"
       expect (ticket, affirmed(ticket)) == (ticket, affirmed(problem.text))
       expect (ticket, affirmed("never {ticket}")) == (ticket, affirmed("never {problem.text}"))
@@ -109,7 +110,7 @@ table Trouble | text: Str {
   twice       | "neither Ann nor Bo can print"
 }
 
-test "a problem that's given as the cause is affirmed" (trouble: Trouble, problem: Phrase) {
+test "a problem that's given as the cause is affirmed" (trouble: Trouble, problem: BuiltIn) {
   cause = each(Cause.all).text
   spelling = each(copy cause, cause.upper_ascii(), "\n" + cause.replace(" ", "\r\n"))
   expect affirmed("{trouble.text} {spelling} the {problem.text}") == affirmed(problem.text)
@@ -143,9 +144,9 @@ test "the spans are a phrase's words, and what's between them on a line" (
   before: Text,
   gaps: [Gap; 2],
 ) {
-  for phrase in Phrase.all {
+  for phrase in built_in {
     var ticket = "a{before.replace("\n", "").replace("\r", "")}. ", expected = List<Span>()
-    for at, word in phrase.text.words().list() {
+    for at, word in phrase.keys {
       if at > 0 { ticket.add(gaps[at - 1].text) }
       if at == 0 or gaps[at - 1].is_line_end { expected.push(Span { start: ticket.size, end: 0 }) }
       ticket.add(word)
@@ -154,7 +155,8 @@ test "the spans are a phrase's words, and what's between them on a line" (
 
     ticket.add(" today")
     own = quotes.own_lines(lines.split(ticket))
-    found = clauses.split(own).flat_map(clause => in_clause(clause, [phrase]))
+    known = [phrase]
+    found = clauses.split(own).flat_map(clause => in_clause(clause, known))
     expect found.last()?.spans(ticket) == expected
   }
 }

@@ -1,6 +1,6 @@
 // Compares the scorer with a slow, plain model of README.md's rules. They share only the table of
 // phrases. The model is given a ticket as a list of tokens, and the scorer as text.
-import ./phrases { Phrase, Topic }
+import ./phrases { BuiltIn, Topic }
 import ./score { Score }
 
 // The start of one phrase is often the end of another here.
@@ -28,7 +28,7 @@ table Token   | text: Str {
   quote       | "\n> not urgent, server down\n"
 }
 
-data Hit { phrase: Phrase, first: Int, end: Int }
+data Hit { phrase: BuiltIn, first: Int, end: Int }
 
 fn model_clauses(tokens: [Token]) -> List<List<Str>> {
   var clauses: List<List<Str>> = [[]], is_line_empty = false
@@ -52,7 +52,7 @@ fn model_hits(words: [Str]) -> List<Hit> {
   for first in 0..words.size {
     for end in first + 1..=words.size {
       said = words[first..end].join(" ")
-      hits.append(Phrase.all
+      hits.append(BuiltIn.all
         .filter(phrase => phrase.text == said)
         .map(phrase => Hit { phrase, first, end }))
     }

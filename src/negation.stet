@@ -115,8 +115,3 @@ spec fn gives_cause(keys: [Text], at: Int) -> Bool {
   ((first == "due" or first == "owing") and second == "to")
     or (first == "caused" and second == "by")
 }
-
-// A phrase that's negative already stands, as in "without the VPN I can't work".
-pub fn applies_to(phrase: Phrase) -> Bool {
-  not ["not ", "can't ", "cannot "].any(negative => phrase.text.starts_with(negative))
-}

@@ -2,6 +2,7 @@
 import unicode
 import ./comparison { Agreement, Comparison, Impact, Miss }
 import ./mentions { Mention }
+import ./phrases { harmless }
 import ./score { Score }
 import ./tickets { Ticket }
 import ./triage { Triage }
@@ -57,11 +58,7 @@ fn mention_table(text: Str, score: Score) -> Text {
       spans.map(span => "{span.start}..{span.end}").join(" "),
       spans.map(span => printable(text[span.start..span.end])).join(" "),
       if is_awarded { "{mention.phrase.points}" } else { "0" },
-      if is_awarded {
-        mention.phrase.topic.name.replace("_", " ")
-      } else {
-        why_not_awarded(mention)
-      },
+      if is_awarded { mention.phrase.topic } else { why_not_awarded(mention) },
     ])
   }
 
@@ -83,7 +80,7 @@ fn why_not_awarded(mention: Mention) -> Str {
   match mention.standing {
     :overlapped => "a longer phrase wins"
     :negated => "negated"
-    :affirmed if mention.phrase.topic == :harmless => "harmless"
+    :affirmed if mention.phrase.topic == harmless => "harmless"
     :affirmed => "its topic scores once"
   }
 }
@@ -96,7 +93,7 @@ pub fn findings(results: Comparison) -> Text {
 
   // The most harmful come first, as they're the ones to act on.
   phrases = results.phrases
-    .map((phrase, impact) => (phrase.text, impact))
+    .map((text, impact) => (text[..], impact))
     .filter(((_, impact)) => impact.helped > 0 or not impact.harmed.is_empty())
     .sorted_by(((text, impact)) => (impact.net, text))
 

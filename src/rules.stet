@@ -3,7 +3,7 @@
 import ./clauses { clauses_of, starts_clause }
 import ./lines { Line, texts }
 import ./old_scorer
-import ./phrases { Phrase }
+import ./phrases { Phrase, built_in }
 import ./proofs/repeats
 import ./quotes
 import ./score { affirms, own_clauses, own_texts, points_of }
@@ -25,17 +25,17 @@ pub proof fn same_phrases_never_raise(ticket: Ticket, text: Str) {
   spec (once, again) = (own_clauses(ticket.text), own_clauses(text))
 
   require every phrase: Phrase {
-    if affirms(again, Phrase.all, phrase) { affirms(once, Phrase.all, phrase) }
+    if affirms(again, built_in, phrase) { affirms(once, built_in, phrase) }
   }
 
   claim is_no_higher(ticket, text)
 
-  score.same_phrases_add_nothing(once, again, Phrase.all)
+  score.same_phrases_add_nothing(once, again, built_in)
 
   // This carries the rule from points to priorities.
   old_scorer.table_never_falls(
-    points_of(again, Phrase.all),
-    points_of(once, Phrase.all),
+    points_of(again, built_in),
+    points_of(once, built_in),
     ticket.people_affected,
   )
 }
@@ -58,7 +58,7 @@ pub proof fn saying_twice_never_raises(
   claim is_no_higher(ticket, text)
 
   prove every other: Phrase {
-    if affirms(own_clauses(text), Phrase.all, other) { affirms(said, Phrase.all, other) }
+    if affirms(own_clauses(text), built_in, other) { affirms(said, built_in, other) }
   } by {
     repeats.twice_affirms_no_more(said[clause], twice, phrase, first, other)
   }
@@ -78,24 +78,24 @@ pub proof fn saying_again_never_raises(
   require own_texts(ticket.text) == above + below and own_texts(text) == above + more + below
   require starts_clause(more) and starts_clause(below)
   require every phrase: Phrase {
-    if affirms(clauses_of(more), Phrase.all, phrase) {
-      affirms(own_clauses(ticket.text), Phrase.all, phrase)
+    if affirms(clauses_of(more), built_in, phrase) {
+      affirms(own_clauses(ticket.text), built_in, phrase)
     }
   }
 
   claim is_no_higher(ticket, text)
 
   prove every phrase: Phrase {
-    if affirms(own_clauses(text), Phrase.all, phrase) {
-      affirms(own_clauses(ticket.text), Phrase.all, phrase)
+    if affirms(own_clauses(text), built_in, phrase) {
+      affirms(own_clauses(ticket.text), built_in, phrase)
     }
   } by {
     clauses.clauses_join(above, below)
     clauses.clauses_join(above, more)
     clauses.clauses_join(above + more, below)
-    score.affirms_with_more(clauses_of(above), clauses_of(below), Phrase.all)
-    score.affirms_with_more(clauses_of(above), clauses_of(more), Phrase.all)
-    score.affirms_with_more(clauses_of(above + more), clauses_of(below), Phrase.all)
+    score.affirms_with_more(clauses_of(above), clauses_of(below), built_in)
+    score.affirms_with_more(clauses_of(above), clauses_of(more), built_in)
+    score.affirms_with_more(clauses_of(above + more), clauses_of(below), built_in)
   }
 
   same_phrases_never_raise(ticket, text)

@@ -3,7 +3,7 @@ import ./clauses { Word }
 import ./lines { Line }
 import ./matching
 import ./mentions { Mention, has_affirmed }
-import ./phrases { Phrase, Topic }
+import ./phrases { Phrase, Topic, built_in }
 import ./quotes
 
 part proofs/score
@@ -13,7 +13,19 @@ pub type Score { pub readonly mentions: List<Mention>, pub readonly awards: List
 
 pub fn Score.points(self) -> Int { @awards.sum(award => award.phrase.points) }
 
-pub fn Score.of(ticket: Str, known: [Phrase] = Phrase.all) -> Score {
+// Each phrase that was found, once, whether or not it's affirmed.
+pub fn Score.phrases_said(self) -> List<Phrase> {
+  var said = List<Phrase>()
+  for mention in @mentions {
+    if not said.has(mention.phrase) { said.push(mention.phrase) }
+  }
+
+  said
+}
+
+pub fn Score.of(ticket: Str, known: [Phrase] = built_in) -> Score {
+  from known
+
   // Every point is for a phrase that the ticket spells out, at the spans given, outside any quote.
   claim every award in result.awards {
     award.standing == :affirmed
@@ -30,7 +42,7 @@ pub fn Score.of(ticket: Str, known: [Phrase] = Phrase.all) -> Score {
   prove every line in own { line.is_in(ticket) }
   found = mentions_in(own, known)
   proof worth_follows_rules(found, own_clauses(ticket), known)
-  Score { awards: awards_for(found), mentions: found }
+  Score.of_mentions(found)
 }
 
 // The clauses outside any quote, each as the keys of its words.
@@ -44,9 +56,25 @@ pub spec fn affirms(said: [[Text]], known: [Phrase], phrase: Phrase) -> Bool {
 
 // Each topic is worth as much as the strongest of its phrases that's affirmed.
 pub spec fn points_of(said: [[Text]], known: [Phrase]) -> Int {
-  claim 0 <= result <= 10 * Topic.all.size
+  claim 0 <= result <= 10 * known.size
 
-  Topic.all.sum(topic => topic_points(said, known, topic, known))
+  distinct(known.map(phrase => phrase.topic)).sum(topic => topic_points(said, known, topic, known))
+}
+
+// Each topic once, in the order in which they first come.
+spec fn distinct(topics: [Topic]) -> [Topic] {
+  claim result.size <= topics.size and are_distinct(result)
+  claim every topic: Topic { result.has(topic) == topics.has(topic) }
+
+  last = topics.last() else return []
+  earlier = distinct(topics[..topics.size - 1])
+  if earlier.has(last) { earlier } else { earlier + [last] }
+}
+
+spec fn are_distinct(topics: [Topic]) -> Bool {
+  every later in 0..topics.size {
+    every at in 0..later { topics[at] != topics[later] }
+  }
 }
 
 spec fn topic_points(said: [[Text]], known: [Phrase], topic: Topic, among: [Phrase]) -> Int {
@@ -66,6 +94,8 @@ pub spec fn is_authors_word(ticket: Str, word: Word) -> Bool {
 }
 
 fn mentions_in(own: [Line], known: [Phrase]) -> List<Mention> {
+  from known
+
   claim every mention in result {
     matching.says(mention.words, mention.phrase) and clauses.all_on(mention.words, own)
   }
@@ -90,33 +120,49 @@ fn mentions_in(own: [Line], known: [Phrase]) -> List<Mention> {
   found
 }
 
-fn awards_for(found: [Mention]) -> List<Mention> {
-  claim every award in result { found.has(award) and award.standing == :affirmed }
-  claim result.sum(award => award.phrase.points) == worth(found)
+fn Score.of_mentions(take found: List<Mention>) -> Score {
+  claim result.mentions == old found and result.points() == worth(old found)
+  claim every award in result.awards { (old found).has(award) and award.standing == :affirmed }
 
+  topics = topics_of(found)
   var awards = List<Mention>()
-  for at, topic in Topic.all {
+  for at, topic in topics {
     invariant awards.sum(award => award.phrase.points)
-      == Topic.all[..at].sum(done => best(found, done))
+      == topics[..at].sum(done => best(found, done))
 
-    if strongest(found, topic) is some(award) { awards.push(award) }
+    if strongest(found, topic) is some(winner) { awards.push(found[winner]) }
   }
 
-  awards
+  Score { mentions: found, awards }
 }
 
-// Returns the first of the topic's affirmed mentions that has the most points, if any has points.
-fn strongest(found: [Mention], topic: Topic) -> Mention? {
+fn topics_of(found: [Mention]) -> List<Topic> {
+  claim result == distinct(found.map(mention => mention.phrase.topic))
+
+  var topics = List<Topic>()
+  for mention in found {
+    if not topics.has(mention.phrase.topic) { topics.push(mention.phrase.topic) }
+  }
+
+  topics
+}
+
+// Finds the first of the topic's affirmed mentions that has the most points, if any has points.
+fn strongest(found: [Mention], topic: Topic) -> Size? {
   claim match result {
-    some(award) =>
-      found.has(award) and award.standing == :affirmed and award.phrase.points == best(found, topic)
+    some(at) => at < found.size
+      and found[at].standing == :affirmed
+      and found[at].phrase.points == best(found, topic)
     none => best(found, topic) == 0
   }
 
-  var leader: Mention? = none
-  for mention in found {
+  var leader: Size? = none, most = 0
+  for at, mention in found {
     if mention.standing != :affirmed or mention.phrase.topic != topic { continue }
-    if mention.phrase.points > (leader?.phrase.points else 0) { leader = mention }
+    if mention.phrase.points > most {
+      leader = at
+      most = mention.phrase.points
+    }
   }
 
   leader
@@ -138,4 +184,6 @@ spec fn best(found: [Mention], topic: Topic) -> Int {
   max(best(found[..found.size - 1], topic), offers(last, topic))
 }
 
-spec fn worth(found: [Mention]) -> Int { Topic.all.sum(topic => best(found, topic)) }
+spec fn worth(found: [Mention]) -> Int {
+  distinct(found.map(mention => mention.phrase.topic)).sum(topic => best(found, topic))
+}

@@ -1,3 +1,5 @@
+import ./phrases { BuiltIn }
+
 fn points(ticket: Str) -> Int { Score.of(ticket).points() }
 
 test "the spec's examples" {
@@ -42,7 +44,7 @@ table Filler | text: Str {
   mark       | "\n>"
 }
 
-type Piece = phrase(Phrase) | filler(Filler)
+type Piece = phrase(BuiltIn) | filler(Filler)
 
 fn text_of(pieces: [Piece]) -> Text {
   texts = pieces.map(piece => match piece {
@@ -57,7 +59,7 @@ test "the spans of each award spell its phrase" (pieces: List<Piece>) {
   ticket = text_of(pieces)
   for award in Score.of(ticket).awards {
     spelled = award.spans(ticket).map(span => ticket[span.start..span.end]).join(" ")
-    expect spelled.lower_ascii() == award.phrase.text
+    expect spelled.lower_ascii() == award.phrase.text()
   }
 }
 
@@ -65,7 +67,7 @@ test "saying a phrase again on the spot adds nothing" (pieces: List<Piece>, time
   ticket = text_of(pieces)
   for mention in Score.of(ticket).mentions.filter(mention => mention.standing != :overlapped) {
     end = mention.words[mention.words.size - 1].end
-    again = " {mention.phrase.text}".repeat(Int(times))
+    again = " {mention.phrase.text()}".repeat(Int(times))
     expect points("{ticket[..end]}{again}{ticket[end..]}") <= points(ticket)
   }
 }
@@ -73,8 +75,8 @@ test "saying a phrase again on the spot adds nothing" (pieces: List<Piece>, time
 test "saying an affirmed phrase again in a sentence of its own adds nothing" (pieces: List<Piece>) {
   ticket = text_of(pieces)
   for mention in Score.of(ticket).mentions.filter(mention => mention.standing == :affirmed) {
-    expect points("{ticket}\n\n{mention.phrase.text}!") == points(ticket)
-    expect points("{mention.phrase.text}!\n{ticket}") == points(ticket)
+    expect points("{ticket}\n\n{mention.phrase.text()}!") == points(ticket)
+    expect points("{mention.phrase.text()}!\n{ticket}") == points(ticket)
   }
 }
 
@@ -83,14 +85,14 @@ fn expect_repeats_to_add_nothing(words: [Str]) {
   ticket = words.join(" ")
   once = Score.of(ticket)
   affirmed = once.mentions.filter(mention => mention.standing == :affirmed)
-  for phrase in Set.of(affirmed.map(mention => mention.phrase)) {
+  for phrase in Set.of(affirmed.map(mention => mention.phrase.text())) {
     for gap in 0..=words.size {
       start = words[..gap].sum(word => word.size + 1)
-      repeated = (words[..gap] + [phrase.text] + words[gap..]).join(" ")
+      repeated = (words[..gap] + [phrase[..]] + words[gap..]).join(" ")
       again = Score.of(repeated)
 
       // The next test shows what these do.
-      joins_neighbor = crosses(again, start) or crosses(again, start + phrase.text.size)
+      joins_neighbor = crosses(again, start) or crosses(again, start + phrase.size)
       splits_phrase = crosses(once, start)
       splits_denied_cause =
         words.get(gap - 1) is some("not" | "isn’t") and words.get(gap) is some("due" | "during")
@@ -126,7 +128,7 @@ test "a repeat that changes what the words beside it say is a new statement" {
   expect points("urgent, not urgent due to an outage") == 9
 }
 
-test "repeating a problem after its cause adds nothing" (problem: Phrase, times: u8) {
+test "repeating a problem after its cause adds nothing" (problem: BuiltIn, times: u8) {
   cause = each("due to", "owing to", "caused by", "during")
   again = " {problem.text}".repeat(Int(times))
   for start in ["not {cause}", "nobody can print {cause}"] {
@@ -172,7 +174,7 @@ table MailLine | text: Str {
   byline       | "deadline@example.com> wrote:"
 }
 
-type Row = mail(MailLine) | phrase(Phrase) | filler(Filler)
+type Row = mail(MailLine) | phrase(BuiltIn) | filler(Filler)
 
 fn lines_of(rows: [Row]) -> List<Str> {
   rows.map(row => match row {
@@ -409,7 +411,7 @@ fn has_both_headers(ticket: Str) -> Bool {
 }
 
 test "a phrase scores the same however it's typeset" {
-  phrase = each(Phrase.all).text
+  phrase = each(BuiltIn.all).text
   for lead in ["", "it isn't ", "not\n"] {
     for spelling in [copy phrase, phrase.replace(" ", "-"), "'{phrase}'"] {
       expect_typography_to_change_nothing(lead + spelling)

@@ -1,7 +1,7 @@
 // Takes a ticket from its old priority to its new one, a correction at a time.
 import ./lines
 import ./old_scorer { Count, OldScorer, expected_priority }
-import ./phrases { Phrase }
+import ./phrases { built_in }
 import ./priority { Priority }
 import ./quotes
 import ./score { Score }
@@ -62,7 +62,7 @@ pub fn Triage.of(ticket: Ticket) -> Triage {
 
 // The new priority that the ticket would have with this text.
 pub spec fn new_priority(ticket: Ticket, text: Str) -> Priority {
-  points = score.points_of(score.own_clauses(text), Phrase.all)
+  points = score.points_of(score.own_clauses(text), built_in)
   ticket.manual_priority else expected_priority(points, ticket.people_affected)
 }
 

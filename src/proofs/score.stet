@@ -5,7 +5,7 @@ proof fn worth_follows_rules(found: [Mention], said: [[Text]], known: [Phrase]) 
   require every phrase: Phrase { has_affirmed(found, phrase) == affirms(said, known, phrase) }
   claim worth(found) == points_of(said, known)
 
-  prove every topic in Topic.all {
+  prove every topic: Topic {
     best(found, topic) == topic_points(said, known, topic, known)
   } by {
     best_follows_rules(found, said, known, topic)
@@ -46,7 +46,7 @@ pub proof fn same_phrases_add_nothing(once: [[Text]], again: [[Text]], known: [P
 
   claim points_of(again, known) <= points_of(once, known)
 
-  prove every topic in Topic.all {
+  prove every topic: Topic {
     topic_points(again, known, topic, known) <= topic_points(once, known, topic, known)
   }
 }
