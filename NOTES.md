@@ -58,6 +58,8 @@ README.md gives the limits of these rules.
 - A ticket's text is the message's body. If it begins with a header block, it's all a quote.
 - A hyphen between words reads as a space, even a no-break one. A curly apostrophe, or an accent that's
   typed for one, reads as a straight one. "Outage's" is a word of its own, and doesn't score.
+- Case is ignored in any script, a letter at a time, so "ÉCRAN" is "écran". "İ" and the Kelvin sign stay
+  as they are, and accents count.
 - A phrase's length is counted in characters, and on a tie the earlier phrase wins.
 - "Shouldn't" negates as "isn't" does, with or without its apostrophe. "Can't" and "won't" don't.
 - A second negation doesn't cancel the first. One inside a phrase, as in "not working", "not only" or

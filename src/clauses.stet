@@ -13,10 +13,17 @@ pub data Clause { words: List<Word> }
 pub fn key_of(spelling: Str) -> Text {
   var key = ""
   for char in spelling.chars {
-    key.push_char(if is_apostrophe(char) { '\'' } else { char.lower_ascii() })
+    key.push_char(if is_apostrophe(char) { '\'' } else { small(char) })
   }
 
   key
+}
+
+// "İ" and the Kelvin sign are left alone, or they'd spell built-in phrases with an "i" or a "k".
+fn small(char: Char) -> Char {
+  if Int(char) < 128 { return char.lower_ascii() }
+  lower = unicode.lower_char(char)
+  if Int(lower) < 128 { char } else { lower }
 }
 
 pub spec fn keys_of(words: [Word]) -> [Text] { words.map(word => word.key) }

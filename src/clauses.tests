@@ -8,6 +8,17 @@ test "a word is a whole run of letters and digits, in any script" {
   expect shown("") == ""
 }
 
+test "case is ignored in any script" {
+  expect shown("ÉCRAN Störung ВЗЛОМ") == "écran störung взлом"
+}
+
+test "no letter outside ASCII is read as one of a built-in phrase's" {
+  for code in u32(128)..=0x10ffff {
+    char = Char.of(code) else continue
+    if not is_apostrophe(char) { expect not key_of("{char}").is_ascii() }
+  }
+}
+
 // The claim about whole words takes these from the code.
 test "of ASCII, just the letters and digits lengthen a word" {
   for byte in u8(0)..128 {
