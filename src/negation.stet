@@ -24,6 +24,11 @@ table effect_of(key: Str) -> Effect {
   else                                     => :neither
 }
 
+pub fn negates(key: Str) -> Bool { effect_of(key) == :opens_scope }
+
+// A desk's phrase that has such a word is negative already.
+pub fn is_negative(key: Str) -> Bool { negates(key) or key is "can't" | "cannot" | "won't" }
+
 const causes: List<List<Text>> = [["due", "to"], ["owing", "to"], ["caused", "by"], ["during"]]
 
 pub fn effect_at(words: [Word], at: Size, is_in_phrase: Bool) -> Effect {
