@@ -1,4 +1,5 @@
 // Measures both scorers, each correction and each phrase against staff judgments.
+import ./desks { Desk }
 import ./phrases { Phrase }
 import ./priority { Priority }
 import ./score { Score }
@@ -45,14 +46,14 @@ pub data Comparison {
   misses: List<Miss> = [],
 }
 
-pub fn Comparison.of(all: [Ticket]) -> Comparison {
+pub fn Comparison.of(all: [Ticket], desk: Desk? = none) -> Comparison {
   var comparison = Comparison {}
   for ticket in all {
     // Neither scorer decides a priority that was set by hand, so it says nothing about them.
     if ticket.manual_priority is not none {
       comparison.set_by_hand += 1
     } else if ticket.staff_priority is some(staff) {
-      comparison.add(ticket, staff)
+      comparison.add(ticket, staff, desk)
     } else {
       comparison.unjudged += 1
     }
@@ -61,8 +62,8 @@ pub fn Comparison.of(all: [Ticket]) -> Comparison {
   comparison
 }
 
-fn Comparison.add(edit self, ticket: Ticket, staff: Priority) {
-  triaged = Triage.of(ticket)
+fn Comparison.add(edit self, ticket: Ticket, staff: Priority, desk: Desk?) {
+  triaged = Triage.of(ticket, desk)
   given = triaged.now.priority
   @compared += 1
   @old_scorer.add(triaged.was.priority, staff)
@@ -74,7 +75,7 @@ fn Comparison.add(edit self, ticket: Ticket, staff: Priority) {
     impact.add(ticket.id, step.before.priority, step.after.priority, staff)
   }
 
-  said = triaged.score.phrases_said()
+  said = triaged.score().phrases_said()
   for phrase in said {
     others = said.filter(other => other != phrase)
     edit impact = @phrases.get_or_insert(phrase.text(), Impact {})

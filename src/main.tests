@@ -391,3 +391,191 @@ test "bad input is refused before anything is printed" with scenarios {
     expect run_command("").exit_code == 2
   })
 }
+
+// Runs a command with these rows of a phrases file, and these of a file of tickets.
+fn run_with(rows: Str, command: Str, ticket_rows: Str) -> CommandResult {
+  write_file("desk.csv", "phrase,topic,points\n{rows}")
+  input = "id,text,people_affected,manual_priority,staff_priority\n{ticket_rows}"
+  run_command("{command} --phrases desk.csv", input)
+}
+
+test "a desk adds, replaces and removes phrases" with scenarios {
+  rows = """
+    hacked,security,6
+    downtime,outage,3
+    critical,urgency,1
+    deleted,,off
+    shut down,,off
+    calm down,harmless,0
+    """
+
+  ticket_rows = """
+    T1,My account was HACKED,1,,
+    T2,Two hours of downtime,1,,
+    T3,A critical update is ready,1,,
+    T4,I deleted my draft,1,,
+    T5,The plant shut down,1,,
+    T6,Please calm down,1,,
+    T7,"Thanks
+    > I was hacked",1,,
+    T8,I was hacked,1,low,
+    T9,The server is down,1,,
+    """
+
+  stdout = """
+    ticket  old     new     why
+    T1      low     high    desk phrases (low to high)
+    T2      normal  normal  word boundaries (normal to low), desk phrases (low to normal)
+    T3      normal  low     desk phrases (normal to low)
+    T4      normal  low     desk phrases (normal to low)
+    T5      normal  normal  longest phrase (normal to low), desk phrases (low to normal)
+    T6      normal  low     desk phrases (normal to low)
+    T7      low     low     unchanged
+    T8      low     low     set by hand
+    T9      high    high    unchanged
+
+    """
+
+  with_tool(() => {
+    expect run_with(rows, "triage -", ticket_rows) == CommandResult { stdout }
+  })
+}
+
+test "a desk's phrase is denied unless it's negative already" with scenarios {
+  rows = """
+    doesn't work,fault,3
+    won’t start,fault,3
+    no internet,outage,6
+    hacked,security,6
+    printer not printing,fault,3
+    """
+
+  ticket_rows = """
+    T1,Email doesn’t work,1,,
+    T2,Without the cable it won't start,1,,
+    T3,No internet is an emergency,1,,
+    T4,I was not hacked,1,,
+    T5,No mail during the hacked session,1,,
+    T6,No toner printer not printing,1,,
+    """
+
+  stdout = """
+    ticket  old     new     why
+    T1      low     normal  desk phrases (low to normal)
+    T2      low     normal  desk phrases (low to normal)
+    T3      normal  high    negation (normal to low), desk phrases (low to high)
+    T4      low     low     unchanged
+    T5      low     high    desk phrases (low to high)
+    T6      low     normal  desk phrases (low to normal)
+
+    """
+
+  with_tool(() => {
+    expect run_with(rows, "triage -", ticket_rows) == CommandResult { stdout }
+  })
+}
+
+test "explain lists the phrases that the desk's list finds" with scenarios {
+  rows = """
+    Smoke,Fire Safety,8
+    sparks,fire safety,5
+    smoke-test,harmless,0
+    ups down,outage,4
+    urgent,,off
+    """
+
+  ticket_rows = "T1,\"Urgent: sparks, smoke, more smoke. UPS down after the smoke test.\",1,,"
+  stdout = """
+    high for 1 person: unchanged
+
+    step             points  priority
+    old scorer            6  high
+    quoted mail           6  high
+    word boundaries       6  high
+    longest phrase        6  high
+    negation              6  high
+    repeats               6  high
+    desk phrases         12  high
+
+    bytes   text        points  why
+    8..14   sparks           0  its topic scores once
+    16..21  smoke            8  fire safety
+    28..33  smoke            0  its topic scores once
+    35..43  UPS down         4  outage
+    39..43  down             0  a longer phrase wins
+    54..59  smoke            0  a longer phrase wins
+    54..64  smoke test       0  harmless
+
+    """
+
+  with_tool(() => {
+    expect run_with(rows, "explain - T1", ticket_rows) == CommandResult { stdout }
+  })
+}
+
+test "a file with no rows still has its step" with scenarios {
+  rows = ""
+  ticket_rows = "T1,Not urgent,1,,"
+  stdout = """
+    low for 1 person: negation (normal to low)
+
+    step             points  priority
+    old scorer            3  normal
+    quoted mail           3  normal
+    word boundaries       3  normal
+    longest phrase        3  normal
+    negation              0  low
+    repeats               0  low
+    desk phrases          0  low
+
+    bytes  text    points  why
+    4..10  urgent       0  negated
+
+    """
+
+  with_tool(() => {
+    expect run_with(rows, "explain - T1", ticket_rows) == CommandResult { stdout }
+  })
+}
+
+test "explain lists the shorter of two phrases that start together first" with scenarios {
+  rows = "server is down again,outage,9\nserver,kit,1"
+  with_tool(() => {
+    printed = run_with(rows, "explain - T1", "T1,Server is down again,1,,").stdout
+    expect printed.lines().last_items(4).map(line => line.cut(' ').0)
+      == ["0..6", "0..14", "0..20", "10..14"]
+  })
+}
+
+test "a bad phrases file is refused before anything is printed" with scenarios {
+  command = each("triage -", "explain - T1", "compare -")
+  with_tool(() => {
+    for (rows, message) in [
+      (
+        "log-in page,access,2\nLog In Page,fault,3",
+        "a phrase is given for the second time, on line 3",
+      ),
+      ("hacked,security,6\nis not,harmless,0", "the phrase ends with a negating word, on line 3"),
+      (
+        "urgent urgent,urgency,8",
+        "the phrase is only the same words said two or more times, on line 2",
+      ),
+      ("hacked,security", "a row has a different number of cells than the header, on line 2"),
+    ] {
+      expect run_with(rows, command, "T1,Hello,1,,low") == refusal("the phrases file: {message}")
+    }
+  })
+}
+
+test "so is one that can't be read, or lacks a column" with scenarios {
+  with_tool(() => {
+    write_file("latin", concat(["phrase,topic,points\ncaf", [0xe9], ",food,1\n"]))
+    for (name, message) in [
+      ("x", "\"x\": no such file or folder"),
+      ("latin", "the text isn't in UTF-8, on line 2"),
+      ("in", "there's no column named phrase"),
+    ] {
+      expect run_command("triage in --phrases {name}") == refusal("the phrases file: {message}")
+    }
+  })
+}

@@ -7,6 +7,7 @@ import ./negation
 import ./phrases { Keys, Phrase, Points, Topic, built_in, harmless }
 
 pub table Problem    | message: LogLine {
+  not_utf8           | "the text isn't in UTF-8"
   no_words           | "the phrase has no words"
   line_break         | "the phrase has a line break"
   punctuation        | "the phrase has punctuation that ends a clause"
@@ -35,8 +36,9 @@ data Cells { phrase: Text, topic: Text, points: Text }
 
 Cells is csv.Csv
 
-pub fn parse(file: Str) -> Desk {
-  var reader = csv.named_reader(file, ',')
+pub fn parse(file: [u8]) -> Desk {
+  text = file.utf8() else fail BadRow { problem: :not_utf8, line: first_line_not_utf8(file) }
+  var reader = csv.named_reader(text, ',')
   for name in csv.column_names<Cells>() {
     if not reader.names.has(name) { fail MissingColumn { name } }
   }
@@ -51,6 +53,11 @@ pub fn parse(file: Str) -> Desk {
   }
 
   Desk.of(rows)
+}
+
+fn first_line_not_utf8(file: [u8]) -> Size {
+  at = file.split('\n').list().find_where(line => line.utf8() is none)
+  1 + (at else panic("the file isn't in UTF-8, so some line isn't"))
 }
 
 fn parse_row(cells: Cells) -> Row {

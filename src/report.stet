@@ -1,6 +1,7 @@
 // The text that each command prints.
 import unicode
 import ./comparison { Agreement, Comparison, Impact, Miss }
+import ./desks { Desk }
 import ./mentions { Mention }
 import ./phrases { harmless }
 import ./score { Score }
@@ -8,10 +9,10 @@ import ./tickets { Ticket }
 import ./triage { Triage }
 
 // A row for each ticket, with the corrections that changed its priority.
-pub fn priorities(all: [Ticket]) -> Text {
+pub fn priorities(all: [Ticket], desk: Desk?) -> Text {
   var rows: List<List<Text>> = [["ticket", "old", "new", "why"]]
   for ticket in all {
-    triaged = Triage.of(ticket)
+    triaged = Triage.of(ticket, desk)
     rows.push([ticket.id, triaged.was.priority.name, triaged.now.priority.name, why(triaged)])
   }
 
@@ -30,11 +31,11 @@ fn why(triaged: Triage) -> Text {
 }
 
 // The points and the priority after each correction, and then what became of each phrase.
-pub fn explanation(ticket: Ticket) -> Text {
-  triaged = Triage.of(ticket)
+pub fn explanation(ticket: Ticket, desk: Desk?) -> Text {
+  triaged = Triage.of(ticket, desk)
   people = ticket.people_affected.with_noun("person", "people")
   heading = "{triaged.now.priority} for {people}: {why(triaged)}\n"
-  [heading, step_table(triaged), mention_table(ticket.text, triaged.score)].join("\n")
+  [heading, step_table(triaged), mention_table(ticket.text, triaged.score())].join("\n")
 }
 
 fn step_table(triaged: Triage) -> Text {

@@ -1,5 +1,6 @@
 // The rules on repeats and quotes, stated of a ticket's text and its new priority. `Triage.of` is
-// proved to give `new_priority`. Nothing here is run.
+// proved to give `new_priority`. `known` is any list of phrases, built in or a desk's. Nothing here
+// is run.
 import ./clauses { clauses_of, starts_clause }
 import ./lines { Line, texts }
 import ./old_scorer
@@ -11,31 +12,31 @@ import ./tickets { Ticket }
 import ./triage { new_priority }
 
 // With this text in place of its own, the ticket's new priority would be no higher.
-spec fn is_no_higher(ticket: Ticket, text: Str) -> Bool {
+spec fn is_no_higher(ticket: Ticket, text: Str, known: [Phrase]) -> Bool {
   opaque
-  Int(new_priority(ticket, text)) <= Int(new_priority(ticket, ticket.text))
+  Int(new_priority(ticket, text, known)) <= Int(new_priority(ticket, ticket.text, known))
 }
 
-spec fn is_unchanged(ticket: Ticket, text: Str) -> Bool {
-  new_priority(ticket, text) == new_priority(ticket, ticket.text)
+spec fn is_unchanged(ticket: Ticket, text: Str, known: [Phrase]) -> Bool {
+  new_priority(ticket, text, known) == new_priority(ticket, ticket.text, known)
 }
 
 // A text that affirms only phrases that the ticket does, however often, has no higher priority.
-pub proof fn same_phrases_never_raise(ticket: Ticket, text: Str) {
+pub proof fn same_phrases_never_raise(ticket: Ticket, text: Str, known: [Phrase]) {
   spec (once, again) = (own_clauses(ticket.text), own_clauses(text))
 
   require every phrase: Phrase {
-    if affirms(again, built_in, phrase) { affirms(once, built_in, phrase) }
+    if affirms(again, known, phrase) { affirms(once, known, phrase) }
   }
 
-  claim is_no_higher(ticket, text)
+  claim is_no_higher(ticket, text, known)
 
-  score.same_phrases_add_nothing(once, again, built_in)
+  score.same_phrases_add_nothing(once, again, known)
 
   // This carries the rule from points to priorities.
   old_scorer.table_never_falls(
-    points_of(again, built_in),
-    points_of(once, built_in),
+    points_of(again, known),
+    points_of(once, known),
     ticket.people_affected,
   )
 }
@@ -55,7 +56,7 @@ pub proof fn saying_twice_never_raises(
   require clause < said.size and repeats.says_twice(said[clause], twice, phrase, first)
   require own_clauses(text) == said.with_item_at(clause, twice)
 
-  claim is_no_higher(ticket, text)
+  claim is_no_higher(ticket, text, built_in)
 
   prove every other: Phrase {
     if affirms(own_clauses(text), built_in, other) { affirms(said, built_in, other) }
@@ -63,7 +64,7 @@ pub proof fn saying_twice_never_raises(
     repeats.twice_affirms_no_more(said[clause], twice, phrase, first, other)
   }
 
-  same_phrases_never_raise(ticket, text)
+  same_phrases_never_raise(ticket, text, built_in)
 }
 
 // Nor does adding lines of their own, between any two clauses, that affirm only what the ticket
@@ -71,6 +72,7 @@ pub proof fn saying_twice_never_raises(
 pub proof fn saying_again_never_raises(
   ticket: Ticket,
   text: Str,
+  known: [Phrase],
   above: [Str],
   more: [Str],
   below: [Str],
@@ -78,27 +80,25 @@ pub proof fn saying_again_never_raises(
   require own_texts(ticket.text) == above + below and own_texts(text) == above + more + below
   require starts_clause(more) and starts_clause(below)
   require every phrase: Phrase {
-    if affirms(clauses_of(more), built_in, phrase) {
-      affirms(own_clauses(ticket.text), built_in, phrase)
-    }
+    if affirms(clauses_of(more), known, phrase) { affirms(own_clauses(ticket.text), known, phrase) }
   }
 
-  claim is_no_higher(ticket, text)
+  claim is_no_higher(ticket, text, known)
 
   prove every phrase: Phrase {
-    if affirms(own_clauses(text), built_in, phrase) {
-      affirms(own_clauses(ticket.text), built_in, phrase)
+    if affirms(own_clauses(text), known, phrase) {
+      affirms(own_clauses(ticket.text), known, phrase)
     }
   } by {
     clauses.clauses_join(above, below)
     clauses.clauses_join(above, more)
     clauses.clauses_join(above + more, below)
-    score.affirms_with_more(clauses_of(above), clauses_of(below), built_in)
-    score.affirms_with_more(clauses_of(above), clauses_of(more), built_in)
-    score.affirms_with_more(clauses_of(above + more), clauses_of(below), built_in)
+    score.affirms_with_more(clauses_of(above), clauses_of(below), known)
+    score.affirms_with_more(clauses_of(above), clauses_of(more), known)
+    score.affirms_with_more(clauses_of(above + more), clauses_of(below), known)
   }
 
-  same_phrases_never_raise(ticket, text)
+  same_phrases_never_raise(ticket, text, known)
 }
 
 // A ">" quote anywhere in a ticket, with or without its "On … wrote:", changes nothing. Its blank
@@ -107,6 +107,7 @@ pub proof fn saying_again_never_raises(
 pub proof fn marked_quote_changes_nothing(
   ticket: Ticket,
   reply: Str,
+  known: [Phrase],
   above: [Line],
   heading: [Line],
   gap: [Line],
@@ -118,7 +119,7 @@ pub proof fn marked_quote_changes_nothing(
   require not quotes.meets_attribution(above, gap + below)
   require lines.split(reply) == above + heading + gap + marked + below
   require texts(lines.split(ticket.text)) == texts(above + gap + below)
-  claim is_unchanged(ticket, reply)
+  claim is_unchanged(ticket, reply, known)
 
   quotes.marked_quote_is_skipped(above, heading, gap, marked, below)
   quotes.offsets_are_ignored(lines.split(ticket.text), above + gap + below)
@@ -126,16 +127,21 @@ pub proof fn marked_quote_changes_nothing(
 
 // Nor do ">" lines below any ticket, or a divider and anything at all after it. A divider that
 // could be a wrapped part of the ticket's last header is held only to the rule for header blocks.
-pub proof fn quote_below_changes_nothing(ticket: Ticket, reply: Str, quote: [Line]) {
+pub proof fn quote_below_changes_nothing(
+  ticket: Ticket,
+  reply: Str,
+  known: [Phrase],
+  quote: [Line],
+) {
   spec own = lines.split(ticket.text)
 
   require quotes.is_quote(quote) and lines.split(reply) == own + quote
 
-  claim quotes.divider_joins_headers(own, quote) or is_unchanged(ticket, reply)
-  claim if headers_start_clauses(own) { is_no_higher(ticket, reply) }
+  claim quotes.divider_joins_headers(own, quote) or is_unchanged(ticket, reply, known)
+  claim if headers_start_clauses(own) { is_no_higher(ticket, reply, known) }
 
   quotes.quoting_adds_nothing(own, quote)
-  if headers_start_clauses(own) { cut_at_header_never_raises(ticket, reply) }
+  if headers_start_clauses(own) { cut_at_header_never_raises(ticket, reply, known) }
 }
 
 // Nor does an unmarked message under "On … wrote:", unless the ticket ends with an attribution.
@@ -143,6 +149,7 @@ pub proof fn quote_below_changes_nothing(ticket: Ticket, reply: Str, quote: [Lin
 pub proof fn attributed_message_changes_nothing(
   ticket: Ticket,
   reply: Str,
+  known: [Phrase],
   heading: [Line],
   body: [Line],
 ) {
@@ -152,44 +159,50 @@ pub proof fn attributed_message_changes_nothing(
   require lines.split(reply) == own + heading + body
   require not quotes.meets_attribution(own, heading + body)
 
-  claim quotes.joins_headers(own, heading) or is_unchanged(ticket, reply)
-  claim if headers_start_clauses(own) { is_no_higher(ticket, reply) }
+  claim quotes.joins_headers(own, heading) or is_unchanged(ticket, reply, known)
+  claim if headers_start_clauses(own) { is_no_higher(ticket, reply, known) }
 
   quotes.attributed_message_is_skipped(own, heading, body)
-  if headers_start_clauses(own) { cut_at_header_never_raises(ticket, reply) }
+  if headers_start_clauses(own) { cut_at_header_never_raises(ticket, reply, known) }
 }
 
 // A message under a header block never raises the priority, even if its headers are wrapped or have
 // others among them. A ticket's own last headers join the block and no longer score, so this leaves
 // out a ticket that has one that begins with a small letter, and so carries on a clause. It also
 // leaves out one that ends with an attribution.
-pub proof fn headed_message_never_raises(ticket: Ticket, reply: Str, block: [Line], body: [Line]) {
+pub proof fn headed_message_never_raises(
+  ticket: Ticket,
+  reply: Str,
+  known: [Phrase],
+  block: [Line],
+  body: [Line],
+) {
   spec own = lines.split(ticket.text)
 
   require quotes.is_header_block(block) and lines.split(reply) == own + block + body
   require not quotes.meets_attribution(own, block + body)
   require headers_start_clauses(own)
 
-  claim is_no_higher(ticket, reply)
-  claim if quotes.headers_of(own).size == 0 { is_unchanged(ticket, reply) }
+  claim is_no_higher(ticket, reply, known)
+  claim if quotes.headers_of(own).size == 0 { is_unchanged(ticket, reply, known) }
 
   quotes.headed_message_cuts_at_header(own, block, body)
-  cut_at_header_never_raises(ticket, reply)
+  cut_at_header_never_raises(ticket, reply, known)
 }
 
 spec fn headers_start_clauses(own: [Line]) -> Bool {
   every header in quotes.headers_of(own) { starts_clause([header.text]) }
 }
 
-proof fn cut_at_header_never_raises(ticket: Ticket, reply: Str) {
+proof fn cut_at_header_never_raises(ticket: Ticket, reply: Str, known: [Phrase]) {
   spec own = lines.split(ticket.text)
   spec all = quotes.own_part(own)
   spec kept = quotes.own_part(lines.split(reply))
 
   require quotes.is_cut_at_header(kept, all) and headers_start_clauses(own)
 
-  claim is_no_higher(ticket, reply)
-  claim if quotes.headers_of(own).size == 0 { is_unchanged(ticket, reply) }
+  claim is_no_higher(ticket, reply, known)
+  claim if quotes.headers_of(own).size == 0 { is_unchanged(ticket, reply, known) }
 
   spec lost = all[kept.size..]
   prove all == kept + lost and own_texts(reply) == texts(kept)
@@ -200,5 +213,5 @@ proof fn cut_at_header_never_raises(ticket: Ticket, reply: Str) {
   }
 
   clauses.clauses_join(texts(kept), texts(lost))
-  same_phrases_never_raise(ticket, reply)
+  same_phrases_never_raise(ticket, reply, known)
 }

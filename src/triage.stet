@@ -1,7 +1,8 @@
 // Takes a ticket from its old priority to its new one, a correction at a time.
+import ./desks { Desk }
 import ./lines
 import ./old_scorer { Count, OldScorer, expected_priority }
-import ./phrases { built_in }
+import ./phrases { Phrase, built_in }
 import ./priority { Priority }
 import ./quotes
 import ./score { Score }
@@ -14,6 +15,17 @@ pub table Correction | label: Str {
   longest            | "longest phrase"
   negation           | "negation"
   repeats            | "repeats"
+  desk_phrases       | "desk phrases"
+}
+
+// The last is left out unless the desk gave a file.
+fn corrections(desk: Desk?) -> [Correction] {
+  if desk is none { Correction.all[..Int(Correction.desk_phrases)] } else { Correction.all }
+}
+
+// The list that decides the new priority.
+pub spec fn phrases_of(desk: Desk?) -> [Phrase] {
+  if desk is some(own) { own.phrases } else { built_in }
 }
 
 pub data Rating { points: Count, priority: Priority }
@@ -21,9 +33,19 @@ pub data Step { correction: Correction, before: Rating, after: Rating }
 
 pub fn Step.is_change(self) -> Bool { @before.priority != @after.priority }
 
-pub data Triage { ticket: read Ticket, score: Score, was: Rating, steps: List<Step>, now: Rating }
+pub data Triage {
+  ticket: read Ticket,
+  built_in_score: Score,
+  desk_score: Score?,
+  was: Rating,
+  steps: List<Step>,
+  now: Rating,
+}
 
-pub fn Triage.of(ticket: Ticket) -> Triage {
+// The score that decides the new priority.
+pub fn Triage.score(self) -> read Score { @desk_score else @built_in_score }
+
+pub fn Triage.of(ticket: Ticket, desk: Desk? = none) -> Triage {
   // A priority that was set by hand is preserved, whatever the text or the Python says.
   claim if ticket.manual_priority is some(manual) {
     result.was.priority == manual
@@ -37,32 +59,38 @@ pub fn Triage.of(ticket: Ticket) -> Triage {
   }
 
   // The steps lead from the old rating to the new, one for each correction, with no gap.
-  claim result.steps.size == Correction.all.size and result.steps.last()?.after == result.now
+  claim result.steps.size == corrections(desk).size and result.steps.last()?.after == result.now
   claim every at, step in result.steps {
     step.correction == Correction.all[at]
       and step.before == if at == 0 { result.was } else { result.steps[at - 1].after }
   }
 
   // The new priority is rated on the awarded points, and no others.
-  claim result.score == Score.of(ticket.text) and result.now.points == result.score.points()
-  claim result.now.priority == new_priority(ticket, ticket.text)
+  claim result.score() == Score.of(ticket.text, phrases_of(desk))
+  claim result.now.points == result.score().points()
+  claim result.now.priority == new_priority(ticket, ticket.text, phrases_of(desk))
 
-  score = Score.of(ticket.text)
+  // After five steps, it's the one that the ticket would have without a file.
+  claim result.steps[Int(Correction.repeats)].after.priority
+    == new_priority(ticket, ticket.text, built_in)
+
+  built_in_score = Score.of(ticket.text)
+  desk_score = if desk is some(own) { some(Score.of(ticket.text, own.phrases)) } else { none }
   was = rate(ticket, OldScorer.score_text(ticket.text))
 
   var steps = List<Step>(), now = was
-  for correction in Correction.all {
-    after = rate(ticket, points_after(correction, ticket.text, score))
+  for correction in corrections(desk) {
+    after = rate(ticket, points_after(correction, ticket.text, built_in_score, desk_score))
     steps.push(Step { correction, before: now, after })
     now = after
   }
 
-  Triage { ticket, score, was, steps, now }
+  Triage { ticket, built_in_score, desk_score, was, steps, now }
 }
 
-// The new priority that the ticket would have with this text.
-pub spec fn new_priority(ticket: Ticket, text: Str) -> Priority {
-  points = score.points_of(score.own_clauses(text), built_in)
+// The new priority that the ticket would have with this text and these phrases.
+pub spec fn new_priority(ticket: Ticket, text: Str, known: [Phrase]) -> Priority {
+  points = score.points_of(score.own_clauses(text), known)
   ticket.manual_priority else expected_priority(points, ticket.people_affected)
 }
 
@@ -78,7 +106,7 @@ pub fn rate(ticket: Ticket, points: Count) -> Rating {
   Rating { points, priority }
 }
 
-fn points_after(correction: Correction, text: Str, score: Score) -> Count {
+fn points_after(correction: Correction, text: Str, score: Score, desk_score: Score?) -> Count {
   found = score.mentions
   match correction {
     :quotes => OldScorer.score_text(without_quotes(text))
@@ -88,6 +116,7 @@ fn points_after(correction: Correction, text: Str, score: Score) -> Count {
     :negation =>
       found.sum(mention => if mention.standing == :affirmed { mention.phrase.points } else { 0 })
     :repeats => score.points()
+    :desk_phrases => desk_score?.points() else panic("only a desk has this step")
   }
 }
 
