@@ -1,6 +1,6 @@
-// Measures both scorers, each correction and each phrase against staff judgments.
+// Measures each scorer, correction, phrase and row of a desk's file against staff judgments.
 import ./desks { Desk }
-import ./phrases { Phrase }
+import ./phrases { Keys, Phrase }
 import ./priority { Priority }
 import ./score { Score }
 import ./tickets { Id, Ticket }
@@ -22,8 +22,8 @@ fn Agreement.add(edit self, given: Priority, staff: Priority) {
 
 fn distance(a: Priority, b: Priority) -> Int { (Int(a) - Int(b)).abs() }
 
-// What a correction or a phrase did. It helped a ticket if it brought its priority closer to the
-// staff's, and `net` is how many levels closer it brought them all.
+// What a correction, a phrase or a row did. It helped a ticket if it brought its priority closer to
+// the staff's, and `net` is how many levels closer it brought them all.
 pub data Impact { helped: Int = 0, harmed: List<Id> = [], net: Int = 0 }
 
 fn Impact.add(edit self, id: Id, without: Priority, with_it: Priority, staff: Priority) {
@@ -40,14 +40,21 @@ pub data Comparison {
   set_by_hand: Int = 0,
   unjudged: Int = 0,
   old_scorer: Agreement = Agreement {},
+  built_in_scorer: Agreement? = none,  // This is measured only beside a desk's list.
   new_scorer: Agreement = Agreement {},
   corrections: Map<Correction, Impact> = Map(),
-  phrases: Map<Text, Impact> = Map(),
+  phrases: Map<Keys, Impact> = Map(),
+  desk_rows: Map<Keys, Impact> = Map(),
   misses: List<Miss> = [],
 }
 
 pub fn Comparison.of(all: [Ticket], desk: Desk? = none) -> Comparison {
   var comparison = Comparison {}
+  if desk is some(own) {
+    comparison.built_in_scorer = Agreement {}
+    comparison.desk_rows = Map.of(own.rows, row => (row.keys(), Impact {}))
+  }
+
   for ticket in all {
     // Neither scorer decides a priority that was set by hand, so it says nothing about them.
     if ticket.manual_priority is not none {
@@ -67,6 +74,7 @@ fn Comparison.add(edit self, ticket: Ticket, staff: Priority, desk: Desk?) {
   given = triaged.now.priority
   @compared += 1
   @old_scorer.add(triaged.was.priority, staff)
+  if edit @built_in_scorer is some(agreement) { agreement.add(triaged.built_in_priority(), staff) }
   @new_scorer.add(given, staff)
   if given != staff { @misses.push(Miss { id: ticket.id, given, staff }) }
 
@@ -78,8 +86,22 @@ fn Comparison.add(edit self, ticket: Ticket, staff: Priority, desk: Desk?) {
   said = triaged.score().phrases_said()
   for phrase in said {
     others = said.filter(other => other != phrase)
-    edit impact = @phrases.get_or_insert(phrase.text(), Impact {})
+    edit impact = @phrases.get_or_insert(phrase.keys, Impact {})
     impact.add(ticket.id, priority_with(others, ticket), given, staff)
+  }
+
+  if desk is not none { @add_desk_rows(triaged, staff) }
+}
+
+// A row matters only to a ticket that says its words. Without it, any built-in phrase that has
+// those words comes back.
+fn Comparison.add_desk_rows(edit self, triaged: Triage, staff: Priority) {
+  (said, built_in_said) = (triaged.score().phrases_said(), triaged.built_in_score.phrases_said())
+  for keys in Set.of((said + built_in_said).map(phrase => phrase.keys)) {
+    edit impact = @desk_rows.get(keys) else continue
+    known = said.filter(phrase => phrase.keys != keys)
+      + built_in_said.filter(phrase => phrase.keys == keys)
+    impact.add(triaged.ticket.id, priority_with(known, triaged.ticket), triaged.now.priority, staff)
   }
 }
 

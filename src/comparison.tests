@@ -24,10 +24,10 @@ test "a phrase is judged by what happens without it, once for each ticket" {
     judged("c", "outage", :high),
   ])
 
-  expect comparison.phrases["urgent"] == Impact { harmed: ["a"], net: -1 }
-  expect comparison.phrases["scroll down"] == Impact { helped: 1, net: 1 }
-  expect comparison.phrases["down"] == Impact {}
-  expect comparison.phrases["outage"] == Impact { helped: 1, net: 2 }
+  expect comparison.phrases[["urgent"]] == Impact { harmed: ["a"], net: -1 }
+  expect comparison.phrases[["scroll", "down"]] == Impact { helped: 1, net: 1 }
+  expect comparison.phrases[["down"]] == Impact {}
+  expect comparison.phrases[["outage"]] == Impact { helped: 1, net: 2 }
 }
 
 test "tickets that were set by hand or not judged are only counted" {

@@ -5,7 +5,7 @@ pub type Row =
   | add(Phrase)  // This replaces any built-in phrase with the same words.
   | off(Keys)
 
-pub fn Row.keys(self) -> [Text] {
+pub fn Row.keys(self) -> read Keys {
   match self {
     :add(phrase) => phrase.keys
     :off(keys) => keys

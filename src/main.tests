@@ -547,6 +547,71 @@ test "explain lists the shorter of two phrases that start together first" with s
   })
 }
 
+test "compare measures the built-in list, and each of the desk's rows" with scenarios {
+  rows = """
+    hacked,security,6
+    deleted,,off
+    Pay-Day,payroll,3
+    critical,urgency,1
+    flood,safety,10
+    """
+
+  ticket_rows = """
+    T1,I was hacked,1,,high
+    T2,I deleted my draft,1,,low
+    T3,All my files were deleted,1,,high
+    T4,When is pay day?,1,,low
+    T5,A critical update is ready,1,,low
+    T6,Not urgent,1,,low
+    T7,Flood,1,low,high
+    """
+
+  stdout = """
+    Compared 6 tickets with staff judgments. Left out: 1 set by hand, 0 not judged.
+
+    scorer    agrees  too high  too low  levels off
+    old            1         3        2           6
+    built in       2         2        2           5
+    new            4         1        1           3
+
+    correction       helped  harmed  net levels  verdict
+    quoted mail           0       0           0  no effect
+    word boundaries       0       0           0  no effect
+    longest phrase        0       0           0  no effect
+    negation              1       0           1  helps
+    repeats               0       0           0  no effect
+    desk phrases          3       2           2  mixed: harms T3, T4
+
+    phrase   helped  harmed  net levels  verdict
+    pay day       0       1          -1  harms T4
+    hacked        1       0           2  helps
+
+    desk row  helped  harmed  net levels  verdict
+    hacked         1       0           2  helps
+    deleted        1       1           0  mixed: harms T3
+    pay day        0       1          -1  harms T4
+    critical       1       0           1  helps
+    flood          0       0           0  no effect
+
+    still differs  new     staff
+    T3             low     high
+    T4             normal  low
+
+    """
+
+  with_tool(() => {
+    expect run_with(rows, "compare -", ticket_rows) == CommandResult { stdout }
+  })
+}
+
+test "with no rows, compare has their step and scorer, but no table of them" with scenarios {
+  with_tool(() => {
+    printed = run_with("", "compare -", "T1,Urgent,1,,low").stdout
+    expect printed.contains("\nbuilt in ") and printed.contains("\ndesk phrases ")
+    expect not printed.contains("desk row")
+  })
+}
+
 test "a bad phrases file is refused before anything is printed" with scenarios {
   command = each("triage -", "explain - T1", "compare -")
   with_tool(() => {

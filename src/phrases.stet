@@ -17,8 +17,9 @@ pub data Phrase {
   is_negative: Bool,  // If so it's never denied, as in "without the VPN I can't work".
 }
 
-// The plain form, in small letters with single spaces.
-pub fn Phrase.text(self) -> Text { @keys.join(" ") }
+pub fn plain_form(keys: [Text]) -> Text { keys.join(" ") }
+
+pub fn Phrase.text(self) -> Text { plain_form(@keys) }
 
 // The number of characters in the plain form.
 pub fn Phrase.length(self) -> Int {

@@ -3,7 +3,7 @@ import unicode
 import ./comparison { Agreement, Comparison, Impact, Miss }
 import ./desks { Desk }
 import ./mentions { Mention }
-import ./phrases { harmless }
+import ./phrases { harmless, plain_form }
 import ./score { Score }
 import ./tickets { Ticket }
 import ./triage { Triage }
@@ -90,28 +90,34 @@ fn why_not_awarded(mention: Mention) -> Str {
 pub fn findings(results: Comparison) -> Text {
   compared = results.compared.with_noun("ticket", "tickets")
   left_out = "{results.set_by_hand} set by hand, {results.unjudged} not judged"
-  corrections = results.corrections.map((correction, impact) => (correction.label, impact))
+  corrections = results.corrections.map((correction, impact) => (copy correction.label, impact))
 
   // The most harmful come first, as they're the ones to act on.
   phrases = results.phrases
-    .map((text, impact) => (text[..], impact))
+    .map((keys, impact) => (plain_form(keys), impact))
     .filter(((_, impact)) => impact.helped > 0 or not impact.harmed.is_empty())
     .sorted_by(((text, impact)) => (impact.net, text))
 
+  desk_rows = results.desk_rows.map((keys, impact) => (plain_form(keys), impact))
+
   var sections: List<Text> = [
     "Compared {compared} with staff judgments. Left out: {left_out}.\n",
-    agreement_table(results.old_scorer, results.new_scorer),
+    agreement_table(results),
     impact_table("correction", corrections),
   ]
 
   if not phrases.is_empty() { sections.push(impact_table("phrase", phrases)) }
+  if not desk_rows.is_empty() { sections.push(impact_table("desk row", desk_rows)) }
   if not results.misses.is_empty() { sections.push(miss_table(results.misses)) }
   sections.join("\n")
 }
 
-fn agreement_table(old_scorer: Agreement, new_scorer: Agreement) -> Text {
+fn agreement_table(results: Comparison) -> Text {
+  var scorers: List<(Str, Agreement)> = [("old", results.old_scorer), ("new", results.new_scorer)]
+  if results.built_in_scorer is some(counts) { scorers.insert(1, ("built in", counts)) }
+
   var rows: List<List<Text>> = [["scorer", "agrees", "too high", "too low", "levels off"]]
-  for (name, counts) in [("old", old_scorer), ("new", new_scorer)] {
+  for (name, counts) in scorers {
     rows.push([
       name,
       "{counts.same}",
@@ -124,7 +130,7 @@ fn agreement_table(old_scorer: Agreement, new_scorer: Agreement) -> Text {
   unicode.format_table(rows, [:left, :right, :right, :right, :right])
 }
 
-fn impact_table(heading: Str, impacts: [(Str, Impact)]) -> Text {
+fn impact_table(heading: Str, impacts: [(Text, Impact)]) -> Text {
   var rows: List<List<Text>> = [[heading, "helped", "harmed", "net levels", "verdict"]]
   for (name, impact) in impacts {
     rows.push([name, "{impact.helped}", "{impact.harmed.size}", "{impact.net}", verdict(impact)])

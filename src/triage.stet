@@ -45,6 +45,8 @@ pub data Triage {
 // The score that decides the new priority.
 pub fn Triage.score(self) -> read Score { @desk_score else @built_in_score }
 
+pub fn Triage.built_in_priority(self) -> Priority { @steps[Int(Correction.repeats)].after.priority }
+
 pub fn Triage.of(ticket: Ticket, desk: Desk? = none) -> Triage {
   // A priority that was set by hand is preserved, whatever the text or the Python says.
   claim if ticket.manual_priority is some(manual) {
@@ -71,8 +73,7 @@ pub fn Triage.of(ticket: Ticket, desk: Desk? = none) -> Triage {
   claim result.now.priority == new_priority(ticket, ticket.text, phrases_of(desk))
 
   // After five steps, it's the one that the ticket would have without a file.
-  claim result.steps[Int(Correction.repeats)].after.priority
-    == new_priority(ticket, ticket.text, built_in)
+  claim result.built_in_priority() == new_priority(ticket, ticket.text, built_in)
 
   built_in_score = Score.of(ticket.text)
   desk_score = if desk is some(own) { some(Score.of(ticket.text, own.phrases)) } else { none }
