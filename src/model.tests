@@ -1,7 +1,12 @@
 // Compares the scorer with a slow, plain model of README.md's rules. They share only the table of
 // phrases. The model is given a ticket as a list of tokens, and the scorer as text.
-import ./phrases { BuiltIn, Topic }
+import ./comparison { Comparison }
+import ./old_scorer { expected_priority }
+import ./phrases { BuiltIn, Points, Topic, plain_form }
+import ./phrases_file
 import ./score { Score }
+import ./tickets { Ticket }
+import ./desks { Desk }
 
 // The start of one phrase is often the end of another here.
 table Token   | text: Str {
@@ -14,6 +19,7 @@ table Token   | text: Str {
   urgent      | "urgent"
   asap        | "asap"
   slow        | "slow"
+  accented    | "été"
   working     | "working"
   negation    | "not"
   contracted  | "isn't"
@@ -28,7 +34,22 @@ table Token   | text: Str {
   quote       | "\n> not urgent, server down\n"
 }
 
-data Hit { phrase: BuiltIn, first: Int, end: Int }
+// A built-in phrase, or a row of a desk's file. It has no points if it's turned off.
+data Entry { text: Text, topic: Text, points: Int?, is_desks: Bool }
+
+const built_in_entries: List<Entry> = BuiltIn.all.map(row => Entry {
+  text: row.text,
+  topic: row.topic,
+  points: row.points,
+  is_desks: false,
+})
+
+fn model_list(rows: [Entry]) -> List<Entry> {
+  built_in_entries.filter(entry => not rows.any(row => row.text == entry.text))
+    + rows.filter(row => row.points is not none)
+}
+
+data Hit { phrase: Entry, first: Int, end: Int }
 
 fn model_clauses(tokens: [Token]) -> List<List<Str>> {
   var clauses: List<List<Str>> = [[]], is_line_empty = false
@@ -47,12 +68,12 @@ fn model_clauses(tokens: [Token]) -> List<List<Str>> {
   clauses
 }
 
-fn model_hits(words: [Str]) -> List<Hit> {
+fn model_hits(words: [Str], list: [Entry]) -> List<Hit> {
   var hits = List<Hit>()
   for first in 0..words.size {
     for end in first + 1..=words.size {
       said = words[first..end].join(" ")
-      hits.append(BuiltIn.all
+      hits.append(list
         .filter(phrase => phrase.text == said)
         .map(phrase => Hit { phrase, first, end }))
     }
@@ -63,39 +84,53 @@ fn model_hits(words: [Str]) -> List<Hit> {
 
 fn beats(rival: Hit, hit: Hit) -> Bool {
   overlaps = rival.first < hit.end and hit.first < rival.end
-  overlaps and (rival.phrase.text.size, -rival.first) > (hit.phrase.text.size, -hit.first)
+  overlaps
+    and (rival.phrase.text.char_count(), -rival.first) > (hit.phrase.text.char_count(), -hit.first)
+}
+
+fn is_negative(phrase: Entry) -> Bool {
+  if phrase.is_desks {
+    phrase.text.words().any(word => word is "not" | "isn't")
+  } else {
+    phrase.text.starts_with("not ")
+  }
+}
+
+fn gives_cause(words: [Str], at: Int) -> Bool {
+  words[at] == "during" or (words[at] == "due" and words.get(at + 1) == "to")
 }
 
 fn is_denied(hit: Hit, hits: [Hit], words: [Str]) -> Bool {
-  if words[hit.first] == "not" { return false }
+  if is_negative(hit.phrase) { return false }
 
-  for at in reverse 0..hit.first {
+  for at in reverse 0..=hit.first {
+    if gives_cause(words, at) and at > 0 and words[at - 1] is not "not" | "isn't" { return false }
     if hits.any(other => other.first <= at < other.end) { continue }
     if words[at] is "not" | "isn't" { return true }
     if words[at] is "but" | "so" { return false }
-
-    gives_cause = words[at] == "during" or (words[at] == "due" and words[at + 1] == "to")
-    if gives_cause and at > 0 and words[at - 1] is not "not" | "isn't" { return false }
   }
 
   false
 }
 
-fn model_points(tokens: [Token]) -> Int {
+fn model_points(tokens: [Token], list: [Entry] = built_in_entries) -> Int {
   var best = Map<Topic, Int>()
   for words in model_clauses(tokens) {
-    hits = model_hits(words)
+    hits = model_hits(words, list)
     for hit in hits {
       if hits.any(rival => beats(rival, hit)) or is_denied(hit, hits, words) { continue }
-      best[hit.phrase.topic] = max(best.get(hit.phrase.topic) else 0, hit.phrase.points)
+      points = hit.phrase.points else panic("a phrase that's off isn't listed")
+      best[hit.phrase.topic] = max(best.get(hit.phrase.topic) else 0, points)
     }
   }
 
   best.values().sum()
 }
 
+fn text_of(tokens: [Token]) -> Text { tokens.map(token => token.text).join(" ") }
+
 fn expect_agreement(tokens: [Token]) {
-  ticket = tokens.map(token => token.text).join(" ")
+  ticket = text_of(tokens)
   expect (ticket, Score.of(ticket).points()) == (ticket, model_points(tokens))
 }
 
@@ -109,5 +144,77 @@ test "they agree on every ticket of four tokens" {
         for d in Token.all { expect_agreement([a, b, c, d]) }
       }
     }
+  }
+}
+
+type Stretch = Int where 1 <= it <= 3
+type Subject = outage | urgency | payroll | safety
+
+// A row's phrase is a stretch of the ticket, since one that's drawn freely would seldom be said.
+data DrawnRow { start: Size, size: Stretch, subject: Subject, points: Points, is_off: Bool }
+
+// This leaves out the rows that would have the file refused.
+fn rows_from(tokens: [Token], drawn: [DrawnRow]) -> List<Entry> {
+  all = tokens.filter(token => token is not :comma | :wrap | :quote)
+  var rows = List<Entry>()
+  if all.is_empty() { return rows }
+
+  for row in drawn {
+    words = all[row.start % all.size..].first_items(row.size)
+    text = text_of(words)
+    is_repeat = words.size > 1 and words.all(word => word == words[0])
+    if is_repeat or words.last() is some(:negation | :contracted) { continue }
+    if rows.any(earlier => earlier.text == text) { continue }
+
+    is_off = row.is_off and built_in_entries.any(entry => entry.text == text)
+    topic = if row.points == 0 { "harmless" } else { row.subject.name }
+    rows.push(Entry { text, topic, points: if is_off { none } else { row.points }, is_desks: true })
+  }
+
+  rows
+}
+
+fn desk_of(rows: [Entry]) -> Desk {
+  var file = "phrase,topic,points\n"
+  for row in rows {
+    points = row.points.map(number => "{number}") else "off"
+    file.add("{row.text},{row.topic},{points}\n")
+  }
+
+  phrases_file.parse(file)
+}
+
+fn points_with(desk: Desk, ticket: Str) -> Int { Score.of(ticket, desk.phrases).points() }
+
+test "they agree on any desk's list, with its rows in either order" (
+  tokens: List<Token>,
+  drawn: List<DrawnRow>,
+) {
+  (ticket, rows) = (text_of(tokens), rows_from(tokens, drawn))
+  expected = model_points(tokens, model_list(rows))
+  expect (ticket, rows, points_with(desk_of(rows), ticket)) == (ticket, rows, expected)
+  expect points_with(desk_of(rows.reversed()), ticket) == expected
+}
+
+// With two people, the points can give any priority.
+fn model_level(tokens: [Token], list: [Entry]) -> Int {
+  Int(expected_priority(model_points(tokens, list), 2))
+}
+
+test "they agree on what each row and each phrase does" (tokens: [Token; 6], drawn: [DrawnRow; 4]) {
+  rows = rows_from(tokens, drawn)
+  list = model_list(rows)
+  level = model_level(tokens, list)
+  ticket = Ticket { id: "a", text: text_of(tokens), people_affected: 2, staff_priority: :low }
+  results = Comparison.of([ticket], desk_of(rows))
+
+  expect results.desk_rows.map((keys, impact) => (plain_form(keys), impact.net))
+    == rows.map(row => {
+      (row.text, model_level(tokens, model_list(rows.filter(other => other != row))) - level)
+    })
+
+  for entry in list {
+    net = results.phrases.get(entry.text.words().map(word => copy word))?.net else 0
+    expect net == model_level(tokens, list.filter(other => other != entry)) - level
   }
 }

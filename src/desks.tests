@@ -1,0 +1,40 @@
+import ./phrases_file
+import ./score { Score }
+
+fn points(rows: Str, ticket: Str) -> Int {
+  desk = phrases_file.parse("phrase,topic,points\n{rows}")
+  Score.of(ticket, desk.phrases).points()
+}
+
+test "the longer phrase wins, in characters, and then the earlier, whoever gave it" {
+  expect points("down été,season,1", "server down été") == 6
+  expect points("down éééééé,season,1", "server down éééééé") == 6
+  expect points("down ééééééé,season,1", "server down ééééééé") == 1
+  expect points("mail server,kit,1", "mail server down") == 1
+}
+
+test "a topic scores once, whether it's built in or the desk's" {
+  expect points("wiped,Lost Data,7", "wiped, data loss") == 7
+  expect points("wiped,disks,7\nfull,DISKS,2", "full, wiped, data loss") == 7 + 6
+}
+
+test "a cause ends a negation even if a desk's phrase has its words" {
+  expect points("payment due,billing,1", "No payment due to the outage") == 6
+  expect points("due to snow,weather,4", "No buses due to snow") == 4
+  expect points("due to snow,weather,4", "It's not due to snow") == 0
+}
+
+test "repeating a desk's phrase doesn't get it past a negation" {
+  phrase = each("hacked", "smoke and fire", "payment due", "due date", "so hot")
+  repeated = " {phrase}".repeat(each(1, 2, 5))
+  expect points("{phrase},own,5", "not{repeated}") == 0
+  expect points("{phrase},own,5", repeated) == 5
+}
+
+// See rule 1 in NOTES.md.
+test "a repeat is a new statement if it makes a longer phrase, or gives a second cause" {
+  expect points("very,tone,1\nvery very slow,fault,5", "very slow") == 2
+  expect points("very,tone,1\nvery very slow,fault,5", "very very slow") == 5
+  expect points("late due to snow,weather,4", "not late due to snow") == 0
+  expect points("late due to snow,weather,4", "not late due to snow late due to snow") == 4
+}
