@@ -38,3 +38,21 @@ END
 test "$("$PROGRAM" explain long.csv repeated | grep -c negated)" = 300000
 "$PROGRAM" compare long.csv > out
 grep -q '^new  *4  *0  *0  *0$' out
+
+# A desk's 500 rows all begin with the same word, and each ticket says two of them.
+awk 'BEGIN {
+  print "phrase,topic,points"
+  for (n = 0; n < 500; n++) printf "printer %d,own %c%c,3\n", n, 97 + n % 25, 97 + int(n / 25)
+}' > desk.csv
+
+awk -v header="$header" 'BEGIN {
+  print header
+  for (n = 0; n < 20000; n++) {
+    print n ",1,,high,Not urgent but printer " n % 500 " and printer " (n + 1) % 500 " have jammed"
+  }
+}' > printers.csv
+
+"$PROGRAM" triage printers.csv --phrases desk.csv > out
+test "$(grep -c 'desk phrases (low to high)' out)" = 20000
+"$PROGRAM" compare printers.csv --phrases desk.csv > out
+test "$(grep -c '^printer [0-9]*  *80  *0  *80  helps$' out)" = 1000
