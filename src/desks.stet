@@ -15,20 +15,35 @@ pub fn Row.keys(self) -> read Keys {
 // `rows` is in the file's order. `phrases` has the shortest first, which is the order in which
 // those that start together are then found.
 pub type Desk { pub readonly rows: List<Row>, pub readonly phrases: List<Phrase> }
-  claim every phrase: Phrase { @phrases.has(phrase) == is_listed(@rows, phrase) }
+  claim every phrase: Phrase { @phrases.has(phrase) == is_listed(built_in, @rows, phrase) }
 
-pub spec fn is_listed(rows: [Row], phrase: Phrase) -> Bool {
-  rows.has(:add(phrase))
-    or (built_in.has(phrase) and every row in rows { row.keys() != phrase.keys })
+// A row adds the phrase, or else it's in `base` and no row has its words.
+pub spec fn is_listed(base: [Phrase], rows: [Row], phrase: Phrase) -> Bool {
+  rows.has(:add(phrase)) or (base.has(phrase) and every row in rows { row.keys() != phrase.keys })
 }
 
 pub fn Desk.of(rows: [Row]) -> Desk {
   claim result.rows == rows
 
-  var phrases = built_in.filter(phrase => rows.all(row => row.keys() != phrase.keys))
-  for row in rows {
+  Desk { rows, phrases: apply(built_in, rows) }
+}
+
+fn apply(base: [Phrase], rows: [Row]) -> List<Phrase> {
+  claim every phrase: Phrase { result.has(phrase) == is_listed(base, rows, phrase) }
+
+  var phrases = base.filter(phrase => rows.all(row => row.keys() != phrase.keys))
+  spec kept = phrases
+  prove every phrase: Phrase {
+    kept.has(phrase) == (base.has(phrase) and every row in rows { row.keys() != phrase.keys })
+  }
+
+  for at, row in rows {
+    invariant every phrase: Phrase {
+      phrases.has(phrase) == (kept.has(phrase) or rows[..at].has(:add(phrase)))
+    }
+
     if row is :add(phrase) { phrases.push(phrase) }
   }
 
-  Desk { rows, phrases: phrases.sorted_by(phrase => phrase.length()) }
+  phrases.sorted_by(phrase => phrase.length)
 }

@@ -1,6 +1,6 @@
 // Finds the phrases in a clause, and which of them lose to a longer one.
 import ./clauses { Word, keys_of }
-import ./phrases { Phrase, length_of }
+import ./phrases { Phrase }
 
 part proofs/matching
 
@@ -51,7 +51,7 @@ pub fn starts_with(words: [Word], keys: [Text]) -> Bool {
 
 // Length is counted in characters. On a tie, the match that starts first wins.
 fn Match.beats(self, rival: Match) -> Bool {
-  (length, rival_length) = (@phrase.length(), rival.phrase.length())
+  (length, rival_length) = (@phrase.length, rival.phrase.length)
   length > rival_length or (length == rival_length and @first < rival.first)
 }
 
@@ -104,7 +104,7 @@ pub spec fn is_overlapped(keys: [Text], known: [Phrase], phrase: Phrase, first: 
     any start in 0..first + phrase.keys.size {
       is_match(keys, known, rival, start)
         and first < start + rival.keys.size
-        and (length_of(rival.keys), -start) > (length_of(phrase.keys), -first)
+        and (rival.length, -start) > (phrase.length, -first)
     }
   }
 }

@@ -113,7 +113,7 @@ pub proof fn cause_is_not_denied(keys: [Text], known: [Phrase], problem: Int) {
   claim not is_denied(keys, known, problem)
 }
 
-spec fn gives_cause(keys: [Text], at: Int) -> Bool {
+pub spec fn gives_cause(keys: [Text], at: Int) -> Bool {
   first = keys.get(at) else return false
   if first == "during" { return true }
   second = keys.get(at + 1) else return false

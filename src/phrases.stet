@@ -10,23 +10,23 @@ pub const harmless: Str = "harmless"
 
 pub type Points = Int where 0 <= it <= 10
 
-pub data Phrase {
-  keys: Keys,
-  topic: Topic,
-  points: Points,
-  is_negative: Bool,  // If so it's never denied, as in "without the VPN I can't work".
+pub type Phrase {
+  pub readonly keys: Keys,
+  pub readonly length: Int,  // The number of characters in its plain form.
+  pub readonly topic: Topic,
+  pub readonly points: Points,
+  pub readonly is_negative: Bool,  // If so it's never denied, as in "without the VPN I can't work".
+}
+  claim @length == length_of(@keys)
+
+pub fn Phrase.new(take keys: Keys, topic: Str, points: Points, is_negative: Bool) -> Phrase {
+  length = keys.sum(key => key.char_count() + 1) - 1
+  Phrase { keys, length, topic, points, is_negative }
 }
 
 pub fn plain_form(keys: [Text]) -> Text { keys.join(" ") }
 
 pub fn Phrase.text(self) -> Text { plain_form(@keys) }
-
-// The number of characters in the plain form.
-pub fn Phrase.length(self) -> Int {
-  claim result == length_of(@keys)
-
-  @keys.sum(key => key.char_count() + 1) - 1
-}
 
 pub spec fn length_of(keys: [Text]) -> Int { keys.sum(key => key.char_count() + 1) - 1 }
 
@@ -96,9 +96,11 @@ pub table BuiltIn      | text: Str              | topic: Str  | points: Points {
   not_so_urgent        | "not so urgent"        | "harmless"  | 0
 }
 
-pub const built_in: List<Phrase> = BuiltIn.all.map(row => Phrase {
-  keys: row.text.words().map(word => copy word),
-  topic: row.topic,
-  points: row.points,
-  is_negative: ["not ", "can't ", "cannot "].any(negative => row.text.starts_with(negative)),
-})
+pub const built_in: List<Phrase> = BuiltIn.all.map(
+  row => Phrase(
+    keys: row.text.words().map(word => copy word),
+    topic: row.topic,
+    points: row.points,
+    is_negative: ["not ", "can't ", "cannot "].any(negative => row.text.starts_with(negative)),
+  )
+)

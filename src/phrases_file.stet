@@ -69,7 +69,7 @@ fn parse_row(cells: Cells) -> Row {
 
   topic = parse_topic(cells.topic)
   points = parse_points(cells.points, topic)
-  :add(Phrase { keys, topic, points, is_negative: keys.any(key => negation.is_negative(key)) })
+  :add(Phrase(keys, topic, points, is_negative: keys.any(key => negation.is_negative(key))))
 }
 
 fn parse_keys(phrase: Str) -> Keys {

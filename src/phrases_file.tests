@@ -17,10 +17,10 @@ fn problem_of(row: Str) -> Problem? {
 
 test "a phrase is read as a ticket's words are, and a topic in any case" {
   expect phrase_of("Pay-Day,Fire SAFETY,10")
-    == Phrase { keys: ["pay", "day"], topic: "fire safety", points: 10, is_negative: false }
+    == Phrase(keys: ["pay", "day"], topic: "fire safety", points: 10, is_negative: false)
   expect phrase_of(" *WON’T*\t\u{a0}“start” ,fault,1").text() == "won't start"
   expect phrase_of("ÉCRAN  noir,Harmless,0").text() == "écran noir"
-  expect phrase_of("ÉCRAN  noir,Harmless,0").length() == 10
+  expect phrase_of("ÉCRAN  noir,Harmless,0").length == 10
 }
 
 test "a row adds, replaces or removes just its own phrase" {
@@ -109,5 +109,5 @@ test "a row's line counts blank lines, and those inside a cell" {
 test "any phrase is refused, or has a plain form that reads as it does" (text: Text) {
   phrase = phrase_of("\"{text.replace("\"", "\"\"")}\",fault,1") catch BadRow(_) { return }
   expect phrase_of("{phrase.text()},fault,1") == phrase
-  expect phrase.length() == phrase.text().char_count()
+  expect phrase.length == phrase.text().char_count()
 }

@@ -1,37 +1,39 @@
-// The rules on repeats and quotes, stated of a ticket's text and its new priority. `Triage.of` is
-// proved to give `new_priority`. `known` is any list of phrases, built in or a desk's. Nothing here
-// is run.
+// The rules on repeats, quotes and a desk's file, stated of a ticket's text and its new priority.
+// `Triage.of` is proved to give `new_priority`. Nothing here is run.
 import ./clauses { clauses_of, starts_clause }
+import ./desks { Desk }
 import ./lines { Line, texts }
 import ./old_scorer
 import ./phrases { Phrase, built_in }
+import ./proofs/lists { is_said }
 import ./proofs/repeats
 import ./quotes
 import ./score { affirms, own_clauses, own_texts, points_of }
 import ./tickets { Ticket }
-import ./triage { new_priority }
+import ./triage { new_priority, phrases_of }
 
 // With this text in place of its own, the ticket's new priority would be no higher.
-spec fn is_no_higher(ticket: Ticket, text: Str, known: [Phrase]) -> Bool {
+spec fn is_no_higher(ticket: Ticket, text: Str, desk: Desk?) -> Bool {
   opaque
-  Int(new_priority(ticket, text, known)) <= Int(new_priority(ticket, ticket.text, known))
+  Int(new_priority(ticket, text, desk)) <= Int(new_priority(ticket, ticket.text, desk))
 }
 
-spec fn is_unchanged(ticket: Ticket, text: Str, known: [Phrase]) -> Bool {
-  new_priority(ticket, text, known) == new_priority(ticket, ticket.text, known)
+spec fn is_unchanged(ticket: Ticket, text: Str, desk: Desk?) -> Bool {
+  new_priority(ticket, text, desk) == new_priority(ticket, ticket.text, desk)
 }
 
 // A text that affirms only phrases that the ticket does, however often, has no higher priority.
-pub proof fn same_phrases_never_raise(ticket: Ticket, text: Str, known: [Phrase]) {
+pub proof fn same_phrases_never_raise(ticket: Ticket, text: Str, desk: Desk?) {
+  spec known = phrases_of(desk)
   spec (once, again) = (own_clauses(ticket.text), own_clauses(text))
 
   require every phrase: Phrase {
     if affirms(again, known, phrase) { affirms(once, known, phrase) }
   }
 
-  claim is_no_higher(ticket, text, known)
+  claim is_no_higher(ticket, text, desk)
 
-  score.same_phrases_add_nothing(once, again, known)
+  score.same_phrases_add_nothing(once, known, again, known)
 
   // This carries the rule from points to priorities.
   old_scorer.table_never_falls(
@@ -42,29 +44,37 @@ pub proof fn same_phrases_never_raise(ticket: Ticket, text: Str, known: [Phrase]
 }
 
 // Saying a phrase twice running never raises the priority, whether it's affirmed or denied. This
-// leaves out a phrase that a longer one overlaps, as in "scroll down down".
+// leaves out a phrase that a longer one overlaps, as in "scroll down down". With a desk's list, it
+// also leaves out a repeat that makes a new phrase or has a cause in it.
 pub proof fn saying_twice_never_raises(
   ticket: Ticket,
   text: Str,
+  desk: Desk?,
   clause: Size,
   twice: [Text],
   phrase: Phrase,
   first: Size,
 ) {
+  spec known = phrases_of(desk)
   spec said = own_clauses(ticket.text)
 
-  require clause < said.size and repeats.says_twice(said[clause], twice, phrase, first)
+  require clause < said.size and repeats.says_twice(said[clause], twice, known, phrase, first)
   require own_clauses(text) == said.with_item_at(clause, twice)
+  require desk is none or repeats.says_nothing_new(twice, known, phrase, first)
 
-  claim is_no_higher(ticket, text, built_in)
+  claim is_no_higher(ticket, text, desk)
 
-  prove every other: Phrase {
-    if affirms(own_clauses(text), built_in, other) { affirms(said, built_in, other) }
-  } by {
-    repeats.twice_affirms_no_more(said[clause], twice, phrase, first, other)
+  if desk is none {
+    repeats.built_in_says_nothing_new(said[clause], twice, phrase, first)
   }
 
-  same_phrases_never_raise(ticket, text, built_in)
+  prove every other: Phrase {
+    if affirms(own_clauses(text), known, other) { affirms(said, known, other) }
+  } by {
+    repeats.twice_affirms_no_more(said[clause], twice, known, phrase, first, other)
+  }
+
+  same_phrases_never_raise(ticket, text, desk)
 }
 
 // Nor does adding lines of their own, between any two clauses, that affirm only what the ticket
@@ -72,18 +82,20 @@ pub proof fn saying_twice_never_raises(
 pub proof fn saying_again_never_raises(
   ticket: Ticket,
   text: Str,
-  known: [Phrase],
+  desk: Desk?,
   above: [Str],
   more: [Str],
   below: [Str],
 ) {
+  spec known = phrases_of(desk)
+
   require own_texts(ticket.text) == above + below and own_texts(text) == above + more + below
   require starts_clause(more) and starts_clause(below)
   require every phrase: Phrase {
     if affirms(clauses_of(more), known, phrase) { affirms(own_clauses(ticket.text), known, phrase) }
   }
 
-  claim is_no_higher(ticket, text, known)
+  claim is_no_higher(ticket, text, desk)
 
   prove every phrase: Phrase {
     if affirms(own_clauses(text), known, phrase) {
@@ -98,7 +110,7 @@ pub proof fn saying_again_never_raises(
     score.affirms_with_more(clauses_of(above + more), clauses_of(below), known)
   }
 
-  same_phrases_never_raise(ticket, text, known)
+  same_phrases_never_raise(ticket, text, desk)
 }
 
 // A ">" quote anywhere in a ticket, with or without its "On … wrote:", changes nothing. Its blank
@@ -107,7 +119,7 @@ pub proof fn saying_again_never_raises(
 pub proof fn marked_quote_changes_nothing(
   ticket: Ticket,
   reply: Str,
-  known: [Phrase],
+  desk: Desk?,
   above: [Line],
   heading: [Line],
   gap: [Line],
@@ -119,7 +131,7 @@ pub proof fn marked_quote_changes_nothing(
   require not quotes.meets_attribution(above, gap + below)
   require lines.split(reply) == above + heading + gap + marked + below
   require texts(lines.split(ticket.text)) == texts(above + gap + below)
-  claim is_unchanged(ticket, reply, known)
+  claim is_unchanged(ticket, reply, desk)
 
   quotes.marked_quote_is_skipped(above, heading, gap, marked, below)
   quotes.offsets_are_ignored(lines.split(ticket.text), above + gap + below)
@@ -127,21 +139,16 @@ pub proof fn marked_quote_changes_nothing(
 
 // Nor do ">" lines below any ticket, or a divider and anything at all after it. A divider that
 // could be a wrapped part of the ticket's last header is held only to the rule for header blocks.
-pub proof fn quote_below_changes_nothing(
-  ticket: Ticket,
-  reply: Str,
-  known: [Phrase],
-  quote: [Line],
-) {
+pub proof fn quote_below_changes_nothing(ticket: Ticket, reply: Str, desk: Desk?, quote: [Line]) {
   spec own = lines.split(ticket.text)
 
   require quotes.is_quote(quote) and lines.split(reply) == own + quote
 
-  claim quotes.divider_joins_headers(own, quote) or is_unchanged(ticket, reply, known)
-  claim if headers_start_clauses(own) { is_no_higher(ticket, reply, known) }
+  claim quotes.divider_joins_headers(own, quote) or is_unchanged(ticket, reply, desk)
+  claim if headers_start_clauses(own) { is_no_higher(ticket, reply, desk) }
 
   quotes.quoting_adds_nothing(own, quote)
-  if headers_start_clauses(own) { cut_at_header_never_raises(ticket, reply, known) }
+  if headers_start_clauses(own) { cut_at_header_never_raises(ticket, reply, desk) }
 }
 
 // Nor does an unmarked message under "On … wrote:", unless the ticket ends with an attribution.
@@ -149,7 +156,7 @@ pub proof fn quote_below_changes_nothing(
 pub proof fn attributed_message_changes_nothing(
   ticket: Ticket,
   reply: Str,
-  known: [Phrase],
+  desk: Desk?,
   heading: [Line],
   body: [Line],
 ) {
@@ -159,11 +166,11 @@ pub proof fn attributed_message_changes_nothing(
   require lines.split(reply) == own + heading + body
   require not quotes.meets_attribution(own, heading + body)
 
-  claim quotes.joins_headers(own, heading) or is_unchanged(ticket, reply, known)
-  claim if headers_start_clauses(own) { is_no_higher(ticket, reply, known) }
+  claim quotes.joins_headers(own, heading) or is_unchanged(ticket, reply, desk)
+  claim if headers_start_clauses(own) { is_no_higher(ticket, reply, desk) }
 
   quotes.attributed_message_is_skipped(own, heading, body)
-  if headers_start_clauses(own) { cut_at_header_never_raises(ticket, reply, known) }
+  if headers_start_clauses(own) { cut_at_header_never_raises(ticket, reply, desk) }
 }
 
 // A message under a header block never raises the priority, even if its headers are wrapped or have
@@ -173,7 +180,7 @@ pub proof fn attributed_message_changes_nothing(
 pub proof fn headed_message_never_raises(
   ticket: Ticket,
   reply: Str,
-  known: [Phrase],
+  desk: Desk?,
   block: [Line],
   body: [Line],
 ) {
@@ -183,26 +190,26 @@ pub proof fn headed_message_never_raises(
   require not quotes.meets_attribution(own, block + body)
   require headers_start_clauses(own)
 
-  claim is_no_higher(ticket, reply, known)
-  claim if quotes.headers_of(own).size == 0 { is_unchanged(ticket, reply, known) }
+  claim is_no_higher(ticket, reply, desk)
+  claim if quotes.headers_of(own).size == 0 { is_unchanged(ticket, reply, desk) }
 
   quotes.headed_message_cuts_at_header(own, block, body)
-  cut_at_header_never_raises(ticket, reply, known)
+  cut_at_header_never_raises(ticket, reply, desk)
 }
 
 spec fn headers_start_clauses(own: [Line]) -> Bool {
   every header in quotes.headers_of(own) { starts_clause([header.text]) }
 }
 
-proof fn cut_at_header_never_raises(ticket: Ticket, reply: Str, known: [Phrase]) {
+proof fn cut_at_header_never_raises(ticket: Ticket, reply: Str, desk: Desk?) {
   spec own = lines.split(ticket.text)
   spec all = quotes.own_part(own)
   spec kept = quotes.own_part(lines.split(reply))
 
   require quotes.is_cut_at_header(kept, all) and headers_start_clauses(own)
 
-  claim is_no_higher(ticket, reply, known)
-  claim if quotes.headers_of(own).size == 0 { is_unchanged(ticket, reply, known) }
+  claim is_no_higher(ticket, reply, desk)
+  claim if quotes.headers_of(own).size == 0 { is_unchanged(ticket, reply, desk) }
 
   spec lost = all[kept.size..]
   prove all == kept + lost and own_texts(reply) == texts(kept)
@@ -213,5 +220,26 @@ proof fn cut_at_header_never_raises(ticket: Ticket, reply: Str, known: [Phrase])
   }
 
   clauses.clauses_join(texts(kept), texts(lost))
-  same_phrases_never_raise(ticket, reply, known)
+  same_phrases_never_raise(ticket, reply, desk)
+}
+
+// A ticket that says none of a file's phrases has the priority that it has without the file.
+pub proof fn unsaid_rows_change_nothing(ticket: Ticket, desk: Desk) {
+  require every row in desk.rows { not is_said(own_clauses(ticket.text), row.keys()) }
+  claim new_priority(ticket, ticket.text, desk) == new_priority(ticket, ticket.text, none)
+
+  lists.only_said_phrases_count(own_clauses(ticket.text), desk.phrases, built_in)
+}
+
+// Two files with the same rows give the same priority, in whatever order they have them.
+pub proof fn row_order_changes_nothing(ticket: Ticket, one: Desk, other: Desk) {
+  require is_permutation(one.rows, other.rows)
+  claim new_priority(ticket, ticket.text, one) == new_priority(ticket, ticket.text, other)
+
+  prove every row: desks.Row { one.rows.has(row) == other.rows.has(row) }
+  prove every phrase: Phrase {
+    desks.is_listed(built_in, one.rows, phrase) == desks.is_listed(built_in, other.rows, phrase)
+  }
+
+  lists.only_said_phrases_count(own_clauses(ticket.text), one.phrases, other.phrases)
 }

@@ -158,6 +158,13 @@ fn strongest(found: [Mention], topic: Topic) -> Size? {
 
   var leader: Size? = none, most = 0
   for at, mention in found {
+    invariant most == best(found[..at], topic)
+    invariant match leader {
+      some(first) =>
+        first < at and found[first].standing == :affirmed and found[first].phrase.points == most
+      none => most == 0
+    }
+
     if mention.standing != :affirmed or mention.phrase.topic != topic { continue }
     if mention.phrase.points > most {
       leader = at

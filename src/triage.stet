@@ -70,10 +70,10 @@ pub fn Triage.of(ticket: Ticket, desk: Desk? = none) -> Triage {
   // The new priority is rated on the awarded points, and no others.
   claim result.score() == Score.of(ticket.text, phrases_of(desk))
   claim result.now.points == result.score().points()
-  claim result.now.priority == new_priority(ticket, ticket.text, phrases_of(desk))
+  claim result.now.priority == new_priority(ticket, ticket.text, desk)
 
   // After five steps, it's the one that the ticket would have without a file.
-  claim result.built_in_priority() == new_priority(ticket, ticket.text, built_in)
+  claim result.built_in_priority() == new_priority(ticket, ticket.text, none)
 
   built_in_score = Score.of(ticket.text)
   desk_score = if desk is some(own) { some(Score.of(ticket.text, own.phrases)) } else { none }
@@ -89,9 +89,9 @@ pub fn Triage.of(ticket: Ticket, desk: Desk? = none) -> Triage {
   Triage { ticket, built_in_score, desk_score, was, steps, now }
 }
 
-// The new priority that the ticket would have with this text and these phrases.
-pub spec fn new_priority(ticket: Ticket, text: Str, known: [Phrase]) -> Priority {
-  points = score.points_of(score.own_clauses(text), known)
+// The new priority that the ticket would have with this text.
+pub spec fn new_priority(ticket: Ticket, text: Str, desk: Desk?) -> Priority {
+  points = score.points_of(score.own_clauses(text), phrases_of(desk))
   ticket.manual_priority else expected_priority(points, ticket.people_affected)
 }
 

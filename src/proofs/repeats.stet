@@ -1,38 +1,66 @@
 // Saying a phrase twice running affirms nothing new in its clause.
 import ../matching { is_in_phrase, is_match, is_overlapped }
 import ../mentions { affirms, affirms_at }
-import ../negation { effect_by_rule, is_denied }
+import ../negation { effect_by_rule, gives_cause, is_denied }
 import ../phrases { Phrase, built_in, length_of }
 
 // The phrase is said at `first`, and no longer one overlaps it. It may be denied.
-pub spec fn stands_at(keys: [Text], phrase: Phrase, first: Int) -> Bool {
-  is_match(keys, built_in, phrase, first) and not is_overlapped(keys, built_in, phrase, first)
+pub spec fn stands_at(keys: [Text], known: [Phrase], phrase: Phrase, first: Int) -> Bool {
+  is_match(keys, known, phrase, first) and not is_overlapped(keys, known, phrase, first)
 }
 
 // `twice` is `once`, with the phrase at `first` said again straight after itself.
-pub spec fn says_twice(once: [Text], twice: [Text], phrase: Phrase, first: Int) -> Bool {
-  stands_at(once, phrase, first) and twice == once[..first + phrase.keys.size] + once[first..]
+pub spec fn says_twice(
+  once: [Text],
+  twice: [Text],
+  known: [Phrase],
+  phrase: Phrase,
+  first: Int,
+) -> Bool {
+  stands_at(once, known, phrase, first)
+    and twice == once[..first + phrase.keys.size] + once[first..]
+}
+
+// No phrase reaches from the first saying into the second, and no cause begins in either.
+pub spec fn says_nothing_new(twice: [Text], known: [Phrase], phrase: Phrase, first: Int) -> Bool {
+  second = first + phrase.keys.size
+  (every other in known {
+    every at in 0..second {
+      if is_match(twice, known, other, at) { at + other.keys.size <= second }
+    }
+  }) and every at in first..second + phrase.keys.size { not gives_cause(twice, at) }
+}
+
+spec fn only_repeats(
+  once: [Text],
+  twice: [Text],
+  known: [Phrase],
+  phrase: Phrase,
+  first: Int,
+) -> Bool {
+  says_twice(once, twice, known, phrase, first) and says_nothing_new(twice, known, phrase, first)
 }
 
 pub proof fn twice_affirms_no_more(
   once: [Text],
   twice: [Text],
+  known: [Phrase],
   phrase: Phrase,
   first: Int,
   other: Phrase,
 ) {
-  require says_twice(once, twice, phrase, first) and affirms(twice, built_in, other)
-  claim affirms(once, built_in, other)
+  require only_repeats(once, twice, known, phrase, first) and affirms(twice, known, other)
+  claim affirms(once, known, other)
 
   spec size = phrase.keys.size
   prove every at in 0..twice.size {
-    if affirms_at(twice, built_in, other, at) {
-      affirms_at(once, built_in, other, if at < first + size { at } else { at - size })
+    if affirms_at(twice, known, other, at) {
+      affirms_at(once, known, other, if at < first + size { at } else { at - size })
     }
   } by {
-    match_in_twice(once, twice, phrase, first, other, at)
-    overlap_stays(once, twice, phrase, first, other, at)
-    denial_stays(once, twice, phrase, first, at)
+    match_in_twice(once, twice, known, phrase, first, other, at)
+    overlap_stays(once, twice, known, phrase, first, other, at)
+    denial_stays(once, twice, known, phrase, first, at)
   }
 }
 
@@ -40,159 +68,206 @@ pub proof fn twice_affirms_no_more(
 proof fn match_in_twice(
   once: [Text],
   twice: [Text],
+  known: [Phrase],
   phrase: Phrase,
   first: Int,
   other: Phrase,
   at: Int,
 ) {
-  require says_twice(once, twice, phrase, first)
+  require only_repeats(once, twice, known, phrase, first)
 
   spec size = phrase.keys.size
-  claim is_match(twice, built_in, other, at)
+  claim is_match(twice, known, other, at)
     == if at < first + size {
-      at + other.keys.size <= first + size and is_match(once, built_in, other, at)
+      at + other.keys.size <= first + size and is_match(once, known, other, at)
     } else {
-      is_match(once, built_in, other, at - size)
+      is_match(once, known, other, at - size)
     }
-
-  never_joins_itself(phrase, other)
 }
 
 // No match reaches past both ends of a phrase that stands.
-proof fn nothing_surrounds(keys: [Text], phrase: Phrase, first: Int, other: Phrase, at: Int) {
-  require stands_at(keys, phrase, first) and is_match(keys, built_in, other, at)
+proof fn nothing_surrounds(
+  keys: [Text],
+  known: [Phrase],
+  phrase: Phrase,
+  first: Int,
+  other: Phrase,
+  at: Int,
+) {
+  require stands_at(keys, known, phrase, first) and is_match(keys, known, other, at)
   claim first <= at or at + other.keys.size <= first + phrase.keys.size
 
   spec size = phrase.keys.size
-  holder_is_longer(phrase, other)
   if at < first and first + size < at + other.keys.size {
-    prove other.keys[first - at] == keys[first] and keys[first] == phrase.keys[0]
-    prove other.keys[first - at + size - 1] == keys[first + size - 1]
-      and keys[first + size - 1] == phrase.keys[size - 1]
+    prove every word in 0..size {
+      other.keys[first - at + word] == keys[first + word]
+        and keys[first + word] == phrase.keys[word]
+    }
+
+    prove other.keys[first - at..first - at + size] == phrase.keys
+    holder_is_longer(other.keys, first - at, first - at + size)
   }
+}
+
+proof fn holder_is_longer(keys: [Text], first: Int, end: Int) {
+  require 0 <= first <= end <= keys.size
+  claim length_of(keys) >= length_of(keys[first..end])
 }
 
 proof fn overlap_stays(
   once: [Text],
   twice: [Text],
+  known: [Phrase],
   phrase: Phrase,
   first: Int,
   other: Phrase,
   at: Int,
 ) {
-  require says_twice(once, twice, phrase, first) and is_match(twice, built_in, other, at)
+  require only_repeats(once, twice, known, phrase, first) and is_match(twice, known, other, at)
 
   spec size = phrase.keys.size
   spec was = if at < first + size { at } else { at - size }
-  claim if is_overlapped(once, built_in, other, was) { is_overlapped(twice, built_in, other, at) }
+  claim if is_overlapped(once, known, other, was) { is_overlapped(twice, known, other, at) }
 
-  match_in_twice(once, twice, phrase, first, other, at)
-  match_in_twice(once, twice, phrase, first, phrase, first)
-  match_in_twice(once, twice, phrase, first, phrase, first + size)
-  prove every rival in built_in {
+  match_in_twice(once, twice, known, phrase, first, other, at)
+  match_in_twice(once, twice, known, phrase, first, phrase, first)
+  match_in_twice(once, twice, known, phrase, first, phrase, first + size)
+  prove every rival in known {
     every start in 0..was + other.keys.size {
-      if is_match(once, built_in, rival, start)
+      if is_match(once, known, rival, start)
           and was < start + rival.keys.size
-          and (length_of(rival.keys), -start) > (length_of(other.keys), -was) {
-        is_overlapped(twice, built_in, other, at)
+          and (rival.length, -start) > (other.length, -was) {
+        is_overlapped(twice, known, other, at)
       }
     }
   } by {
-    nothing_surrounds(once, phrase, first, rival, start)
-    match_in_twice(once, twice, phrase, first, rival, start)
-    match_in_twice(once, twice, phrase, first, rival, start + size)
+    nothing_surrounds(once, known, phrase, first, rival, start)
+    match_in_twice(once, twice, known, phrase, first, rival, start)
+    match_in_twice(once, twice, known, phrase, first, rival, start + size)
   }
 }
 
-proof fn denial_stays(once: [Text], twice: [Text], phrase: Phrase, first: Int, at: Int) {
-  require says_twice(once, twice, phrase, first)
+proof fn denial_stays(
+  once: [Text],
+  twice: [Text],
+  known: [Phrase],
+  phrase: Phrase,
+  first: Int,
+  at: Int,
+) {
+  require only_repeats(once, twice, known, phrase, first)
 
   spec size = phrase.keys.size
   spec was = if at < first + size { at } else { at - size }
-  claim if is_denied(once, built_in, was) { is_denied(twice, built_in, at) }
+  claim if is_denied(once, known, was) { is_denied(twice, known, at) }
 
   prove every word in 0..=at {
-    effect_by_rule(twice, built_in, word)
-      == effect_by_rule(once, built_in, if word < first + size { word } else { word - size })
+    effect_by_rule(twice, known, word)
+      == effect_by_rule(once, known, if word < first + size { word } else { word - size })
   } by {
-    effect_stays(once, twice, phrase, first, word)
+    effect_stays(once, twice, known, phrase, first, word)
   }
 
-  prove every word in first..first + size { effect_by_rule(once, built_in, word) == :neither } by {
-    phrase_has_no_effect(once, phrase, first, word)
+  prove every word in first..first + size { effect_by_rule(once, known, word) == :neither } by {
+    phrase_has_no_effect(once, known, phrase, first, word)
   }
 
   prove every cue in 0..=was {
-    if effect_by_rule(once, built_in, cue) == :opens_scope
-        and every later in cue..=was { effect_by_rule(once, built_in, later) != :closes_scope } {
-      is_denied(twice, built_in, at)
+    if effect_by_rule(once, known, cue) == :opens_scope
+        and every later in cue..=was { effect_by_rule(once, known, later) != :closes_scope } {
+      is_denied(twice, known, at)
     }
   } by {
     spec moved = if cue < first { cue } else { cue + size }
-    prove effect_by_rule(twice, built_in, moved) == :opens_scope
+    prove effect_by_rule(twice, known, moved) == :opens_scope
   }
 }
 
-proof fn effect_stays(once: [Text], twice: [Text], phrase: Phrase, first: Int, at: Int) {
-  require says_twice(once, twice, phrase, first)
+proof fn effect_stays(
+  once: [Text],
+  twice: [Text],
+  known: [Phrase],
+  phrase: Phrase,
+  first: Int,
+  at: Int,
+) {
+  require only_repeats(once, twice, known, phrase, first)
 
   spec size = phrase.keys.size
   spec was = if at < first + size { at } else { at - size }
-  claim effect_by_rule(twice, built_in, at) == effect_by_rule(once, built_in, was)
+  claim effect_by_rule(twice, known, at) == effect_by_rule(once, known, was)
 
   if first <= was < first + size {
-    phrase_has_no_effect(once, phrase, first, was)
-    match_in_twice(once, twice, phrase, first, phrase, first + at - was)
+    phrase_has_no_effect(once, known, phrase, first, was)
+    match_in_twice(once, twice, known, phrase, first, phrase, first + at - was)
   } else {
-    prove every other in built_in {
+    prove every other in known {
       every start in 0..=at {
-        if is_match(twice, built_in, other, start) and at < start + other.keys.size {
-          is_in_phrase(once, built_in, was)
+        if is_match(twice, known, other, start) and at < start + other.keys.size {
+          is_in_phrase(once, known, was)
         }
       }
     } by {
-      match_in_twice(once, twice, phrase, first, other, start)
+      match_in_twice(once, twice, known, phrase, first, other, start)
     }
 
-    prove every other in built_in {
+    prove every other in known {
       every start in 0..=was {
-        if is_match(once, built_in, other, start) and was < start + other.keys.size {
-          is_in_phrase(twice, built_in, at)
+        if is_match(once, known, other, start) and was < start + other.keys.size {
+          is_in_phrase(twice, known, at)
         }
       }
     } by {
-      nothing_surrounds(once, phrase, first, other, start)
-      match_in_twice(once, twice, phrase, first, other, start + at - was)
+      nothing_surrounds(once, known, phrase, first, other, start)
+      match_in_twice(once, twice, known, phrase, first, other, start + at - was)
     }
   }
 }
 
-proof fn phrase_has_no_effect(keys: [Text], phrase: Phrase, first: Int, at: Int) {
-  require is_match(keys, built_in, phrase, first) and first <= at < first + phrase.keys.size
-  claim effect_by_rule(keys, built_in, at) == :neither
+proof fn phrase_has_no_effect(keys: [Text], known: [Phrase], phrase: Phrase, first: Int, at: Int) {
+  require is_match(keys, known, phrase, first) and first <= at < first + phrase.keys.size
+  require not gives_cause(keys, at)  // Only a cause ends a negation from inside a phrase.
+  claim effect_by_rule(keys, known, at) == :neither
 
-  gives_no_cause(phrase)  // Only a cause ends a negation from inside a phrase.
-  prove keys[at] == phrase.keys[at - first] and is_in_phrase(keys, built_in, at)
+  prove keys[at] == phrase.keys[at - first] and is_in_phrase(keys, known, at)
 }
 
-// The rest are facts about the table of phrases. A new phrase that breaks one could make a repeat
+// The rest are facts about the built-in phrases. A new phrase that breaks one could make a repeat
 // score, as "down down" would.
+pub proof fn built_in_says_nothing_new(once: [Text], twice: [Text], phrase: Phrase, first: Int) {
+  require says_twice(once, twice, built_in, phrase, first)
+  claim says_nothing_new(twice, built_in, phrase, first)
+
+  spec size = phrase.keys.size
+  prove every at in 0..size {
+    twice[first + at] == phrase.keys[at] and twice[first + size + at] == phrase.keys[at]
+  }
+
+  gives_no_cause(phrase)
+  prove every other in built_in {
+    every at in 0..first + size {
+      if is_match(twice, built_in, other, at) { at + other.keys.size <= first + size }
+    }
+  } by {
+    never_joins_itself(phrase, other)
+    if at + other.keys.size > first + size {
+      prove other.keys[first + size - at] == twice[first + size]
+        and twice[first + size] == phrase.keys[0]
+      prove other.keys[first + size - at - 1] == twice[first + size - 1]
+        and twice[first + size - 1] == phrase.keys[size - 1]
+    }
+  }
+}
+
 proof fn never_joins_itself(phrase: Phrase, other: Phrase) {
+  require built_in.has(phrase) and built_in.has(other)
   claim every at in 1..other.keys.size {
     other.keys[at - 1] != phrase.keys[phrase.keys.size - 1] or other.keys[at] != phrase.keys[0]
   }
 }
 
-proof fn holder_is_longer(phrase: Phrase, other: Phrase) {
-  claim every at in 1..other.keys.size - phrase.keys.size {
-    if other.keys[at] == phrase.keys[0]
-        and other.keys[at + phrase.keys.size - 1] == phrase.keys[phrase.keys.size - 1] {
-      length_of(other.keys) >= length_of(phrase.keys)
-    }
-  }
-}
-
 proof fn gives_no_cause(phrase: Phrase) {
+  require built_in.has(phrase)
   claim every key in phrase.keys {
     key != "due" and key != "owing" and key != "caused" and key != "during"
   }

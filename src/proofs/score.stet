@@ -10,6 +10,21 @@ proof fn worth_follows_rules(found: [Mention], said: [[Text]], known: [Phrase]) 
   } by {
     best_follows_rules(found, said, known, topic)
   }
+
+  spec mentioned = distinct(found.map(mention => mention.phrase.topic))
+  spec listed = distinct(known.map(phrase => phrase.topic))
+  topics_add_up(
+    mentioned,
+    topic => best(found, topic),
+    listed,
+    topic => topic_points(said, known, topic, known),
+  )
+  topics_add_up(
+    listed,
+    topic => topic_points(said, known, topic, known),
+    mentioned,
+    topic => best(found, topic),
+  )
 }
 
 proof fn best_follows_rules(found: [Mention], said: [[Text]], known: [Phrase], topic: Topic) {
@@ -39,15 +54,53 @@ pub proof fn affirms_with_more(said: [[Text]], more: [[Text]], known: [Phrase]) 
   }
 }
 
-pub proof fn same_phrases_add_nothing(once: [[Text]], again: [[Text]], known: [Phrase]) {
+pub proof fn same_phrases_add_nothing(
+  once: [[Text]],
+  known: [Phrase],
+  again: [[Text]],
+  known_again: [Phrase],
+) {
   require every phrase: Phrase {
-    if affirms(again, known, phrase) { affirms(once, known, phrase) }
+    if affirms(again, known_again, phrase) { affirms(once, known, phrase) }
   }
 
-  claim points_of(again, known) <= points_of(once, known)
+  claim points_of(again, known_again) <= points_of(once, known)
 
   prove every topic: Topic {
-    topic_points(again, known, topic, known) <= topic_points(once, known, topic, known)
+    topic_points(again, known_again, topic, known_again) <= topic_points(once, known, topic, known)
+  }
+
+  topics_add_up(
+    distinct(known_again.map(phrase => phrase.topic)),
+    topic => topic_points(again, known_again, topic, known_again),
+    distinct(known.map(phrase => phrase.topic)),
+    topic => topic_points(once, known, topic, known),
+  )
+}
+
+// If each topic that has points is among the others, with as many, then their total is no less.
+proof fn topics_add_up(
+  topics: [Topic],
+  points: fn(Topic) -> Int,
+  others: [Topic],
+  other_points: fn(Topic) -> Int,
+) {
+  require are_distinct(topics) and every topic in others { other_points(topic) >= 0 }
+  require every topic in topics {
+    points(topic) == 0 or (others.has(topic) and points(topic) <= other_points(topic))
+  }
+
+  claim topics.sum(points) <= others.sum(other_points)
+  decreases topics.size
+
+  if topics.last() is some(last) {
+    spec earlier = topics[..topics.size - 1]
+    if others.find(last) is some(at) {
+      sum_without(others, at, other_points)
+      topics_add_up(earlier, points, others.without(at), other_points)
+    } else {
+      topics_add_up(earlier, points, others, other_points)
+    }
   }
 }
 
@@ -58,6 +111,13 @@ pub proof fn repeating_adds_nothing(once: [Mention], repeated: [Mention]) {
   }
 
   claim worth(repeated) <= worth(once)
+
+  topics_add_up(
+    distinct(repeated.map(mention => mention.phrase.topic)),
+    topic => best(repeated, topic),
+    distinct(once.map(mention => mention.phrase.topic)),
+    topic => best(once, topic),
+  )
 }
 
 // A ticket scores exactly the same with a quote below it, unless that may be a wrapped part of its
