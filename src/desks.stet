@@ -33,9 +33,6 @@ fn apply(base: [Phrase], rows: [Row]) -> List<Phrase> {
 
   var phrases = base.filter(phrase => rows.all(row => row.keys() != phrase.keys))
   spec kept = phrases
-  prove every phrase: Phrase {
-    kept.has(phrase) == (base.has(phrase) and every row in rows { row.keys() != phrase.keys })
-  }
 
   for at, row in rows {
     invariant every phrase: Phrase {

@@ -88,6 +88,7 @@ pub fn in_clause(clause: Clause, known: [Phrase]) -> List<Mention> {
   matches = matching.find(words, known)
   longest = Longest.of(matches, words.size)
 
+  // The steps below tie each stage of the code to its rule.
   spec keys = keys_of(words)
   is_in_phrase = longest.words_in_phrases()
   prove every at in 0..words.size {

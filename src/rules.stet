@@ -103,10 +103,9 @@ pub proof fn saying_again_never_raises(
     }
   } by {
     clauses.clauses_join(above, below)
-    clauses.clauses_join(above, more)
     clauses.clauses_join(above + more, below)
-    score.affirms_with_more(clauses_of(above), clauses_of(below), known)
-    score.affirms_with_more(clauses_of(above), clauses_of(more), known)
+
+    // Joined clauses affirm just what their parts do.
     score.affirms_with_more(clauses_of(above + more), clauses_of(below), known)
   }
 
@@ -237,9 +236,6 @@ pub proof fn row_order_changes_nothing(ticket: Ticket, one: Desk, other: Desk) {
   claim new_priority(ticket, ticket.text, one) == new_priority(ticket, ticket.text, other)
 
   prove every row: desks.Row { one.rows.has(row) == other.rows.has(row) }
-  prove every phrase: Phrase {
-    desks.is_listed(built_in, one.rows, phrase) == desks.is_listed(built_in, other.rows, phrase)
-  }
 
   lists.only_said_phrases_count(own_clauses(ticket.text), one.phrases, other.phrases)
 }

@@ -113,7 +113,6 @@ fn mentions_in(own: [Line], known: [Phrase]) -> List<Mention> {
     }
 
     more = mentions.in_clause(clause, known)
-    proof affirmed_in_either(found, more)
     found.append(more)
   }
 
@@ -159,11 +158,6 @@ fn strongest(found: [Mention], topic: Topic) -> Size? {
   var leader: Size? = none, most = 0
   for at, mention in found {
     invariant most == best(found[..at], topic)
-    invariant match leader {
-      some(first) =>
-        first < at and found[first].standing == :affirmed and found[first].phrase.points == most
-      none => most == 0
-    }
 
     if mention.standing != :affirmed or mention.phrase.topic != topic { continue }
     if mention.phrase.points > most {

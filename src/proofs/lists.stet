@@ -31,8 +31,6 @@ pub proof fn only_said_phrases_count(said: [[Text]], one: [Phrase], other: [Phra
     clause_affirms_the_same(keys, one, other, phrase)
   }
 
-  prove every phrase: Phrase { affirms(said, one, phrase) == affirms(said, other, phrase) }
-
   score.same_phrases_add_nothing(said, one, said, other)
   score.same_phrases_add_nothing(said, other, said, one)
 }
@@ -51,12 +49,5 @@ proof fn clause_affirms_the_same(keys: [Text], one: [Phrase], other: [Phrase], p
   }
 
   prove every at in 0..keys.size { is_in_phrase(keys, one, at) == is_in_phrase(keys, other, at) }
-  prove every at in 0..keys.size {
-    effect_by_rule(keys, one, at) == effect_by_rule(keys, other, at)
-  }
-
   prove every at in 0..keys.size { is_denied(keys, one, at) == is_denied(keys, other, at) }
-  prove every at in 0..keys.size {
-    is_overlapped(keys, one, phrase, at) == is_overlapped(keys, other, phrase, at)
-  }
 }

@@ -58,7 +58,6 @@ pub proof fn twice_affirms_no_more(
       affirms_at(once, known, other, if at < first + size { at } else { at - size })
     }
   } by {
-    match_in_twice(once, twice, known, phrase, first, other, at)
     overlap_stays(once, twice, known, phrase, first, other, at)
     denial_stays(once, twice, known, phrase, first, at)
   }
@@ -99,19 +98,8 @@ proof fn nothing_surrounds(
 
   spec size = phrase.keys.size
   if at < first and first + size < at + other.keys.size {
-    prove every word in 0..size {
-      other.keys[first - at + word] == keys[first + word]
-        and keys[first + word] == phrase.keys[word]
-    }
-
     prove other.keys[first - at..first - at + size] == phrase.keys
-    holder_is_longer(other.keys, first - at, first - at + size)
   }
-}
-
-proof fn holder_is_longer(keys: [Text], first: Int, end: Int) {
-  require 0 <= first <= end <= keys.size
-  claim length_of(keys) >= length_of(keys[first..end])
 }
 
 proof fn overlap_stays(
@@ -129,7 +117,6 @@ proof fn overlap_stays(
   spec was = if at < first + size { at } else { at - size }
   claim if is_overlapped(once, known, other, was) { is_overlapped(twice, known, other, at) }
 
-  match_in_twice(once, twice, known, phrase, first, other, at)
   match_in_twice(once, twice, known, phrase, first, phrase, first)
   match_in_twice(once, twice, known, phrase, first, phrase, first + size)
   prove every rival in known {
@@ -142,7 +129,6 @@ proof fn overlap_stays(
     }
   } by {
     nothing_surrounds(once, known, phrase, first, rival, start)
-    match_in_twice(once, twice, known, phrase, first, rival, start)
     match_in_twice(once, twice, known, phrase, first, rival, start + size)
   }
 }
@@ -166,10 +152,6 @@ proof fn denial_stays(
       == effect_by_rule(once, known, if word < first + size { word } else { word - size })
   } by {
     effect_stays(once, twice, known, phrase, first, word)
-  }
-
-  prove every word in first..first + size { effect_by_rule(once, known, word) == :neither } by {
-    phrase_has_no_effect(once, known, phrase, first, word)
   }
 
   prove every cue in 0..=was {
@@ -198,7 +180,6 @@ proof fn effect_stays(
   claim effect_by_rule(twice, known, at) == effect_by_rule(once, known, was)
 
   if first <= was < first + size {
-    phrase_has_no_effect(once, known, phrase, first, was)
     match_in_twice(once, twice, known, phrase, first, phrase, first + at - was)
   } else {
     prove every other in known {
@@ -224,14 +205,6 @@ proof fn effect_stays(
   }
 }
 
-proof fn phrase_has_no_effect(keys: [Text], known: [Phrase], phrase: Phrase, first: Int, at: Int) {
-  require is_match(keys, known, phrase, first) and first <= at < first + phrase.keys.size
-  require not gives_cause(keys, at)  // Only a cause ends a negation from inside a phrase.
-  claim effect_by_rule(keys, known, at) == :neither
-
-  prove keys[at] == phrase.keys[at - first] and is_in_phrase(keys, known, at)
-}
-
 // The rest are facts about the built-in phrases. A new phrase that breaks one could make a repeat
 // score, as "down down" would.
 pub proof fn built_in_says_nothing_new(once: [Text], twice: [Text], phrase: Phrase, first: Int) {
@@ -250,12 +223,6 @@ pub proof fn built_in_says_nothing_new(once: [Text], twice: [Text], phrase: Phra
     }
   } by {
     never_joins_itself(phrase, other)
-    if at + other.keys.size > first + size {
-      prove other.keys[first + size - at] == twice[first + size]
-        and twice[first + size] == phrase.keys[0]
-      prove other.keys[first + size - at - 1] == twice[first + size - 1]
-        and twice[first + size - 1] == phrase.keys[size - 1]
-    }
   }
 }
 

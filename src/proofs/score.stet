@@ -40,13 +40,6 @@ proof fn best_follows_rules(found: [Mention], said: [[Text]], known: [Phrase], t
   }
 }
 
-proof fn affirmed_in_either(found: [Mention], more: [Mention]) {
-  claim every phrase: Phrase {
-    has_affirmed(found + more, phrase)
-      == (has_affirmed(found, phrase) or has_affirmed(more, phrase))
-  }
-}
-
 pub proof fn affirms_with_more(said: [[Text]], more: [[Text]], known: [Phrase]) {
   claim every phrase: Phrase {
     affirms(said + more, known, phrase)
@@ -96,7 +89,6 @@ proof fn topics_add_up(
   if topics.last() is some(last) {
     spec earlier = topics[..topics.size - 1]
     if others.find(last) is some(at) {
-      sum_without(others, at, other_points)
       topics_add_up(earlier, points, others.without(at), other_points)
     } else {
       topics_add_up(earlier, points, others, other_points)
