@@ -1,7 +1,9 @@
 # Notes
 
 ## Open questions
-None.
+- **Should a desk's phrase that has a cause in it be refused?** It isn't, since the ticket doesn't list
+  that. With "late due to snow" in my file, "not late due to snow" scores 0, but scores if I say the
+  phrase twice. That's taken as rule 1's second "due to", since rule 8 has the cause end the negation.
 
 ## Rules that must always hold
 1. Repeating a phrase never raises my ticket's new priority. A repeat that changes what the words beside

@@ -3,7 +3,7 @@
 A help desk's Python scorer reads "download" as "down" and "not urgent" as "urgent". This command
 scores tickets again with five corrections, and says which of them changed each priority. It calls
 the old module, legacy/ticket_scorer.py, for the old score and for the table that combines a score
-with the number of people affected.
+with the number of people affected. A desk can also give its own phrases.
 
 ## Running it
 Build it with `stet build`, which needs Python 3.11 and a C compiler. Keep tmp/main.foreign beside
@@ -50,15 +50,51 @@ No rule reads every sentence rightly. A negation can still reach too far, as in 
 the outage", which scores nothing, or stop too soon, as in "I don't think it's due to an outage",
 which scores for the outage.
 
-The phrases, with their topics and points, are in src/phrases.stet.
+The built-in phrases, with their topics and points, are in src/phrases.stet.
 
 In `compare`, a correction helps a ticket if its step brings the priority closer to the staff's. A
-phrase helps if the new priority is closer with it in the table than without it. On the samples, the
+phrase helps if the new priority is closer with it in the list than without it. On the samples, the
 old scorer agrees with staff on 13 of 34 tickets, and the new one on 24. Those tickets and judgments
 are made up, mostly to show the old scorer's faults, so they don't predict a real desk's results.
 
+## A desk's own phrases
+All three commands take `--phrases FILE`, as in `tmp/main compare tickets.csv --phrases desk.csv`. The
+file is CSV in UTF-8 with the columns `phrase`, `topic` and `points`. Others are ignored.
+
+    phrase,topic,points,note
+    hacked,security,6,a new phrase
+    doesn't work,fault,3,never denied
+    Pay-Day,payroll,3,a topic of our own
+    calm down,harmless,0,keeps its down from scoring
+    critical,urgency,1,replaces the built-in phrase
+    deleted,,off,removes the built-in phrase
+
+- **A phrase** is read as a ticket's words are, so "Pay-Day" is "pay day". It's never denied if any of
+  its words negates, or is "can't", "cannot" or "won't".
+- **A topic** is words of the letters a to z, in any case, with single spaces. The built-in ones are
+  outage, urgency, fault, access, lost data, security and harmless. Any other also scores once.
+- **Points** are 0 for harmless, and otherwise 1 to 10. `off` removes a built-in phrase, and its topic
+  is ignored. Removing "shut down" lets its "down" score.
+
+A file that breaks those forms is refused, with the line of the bad row. So is one with two rows for a
+phrase, or `off` for one that isn't built in. A phrase has to have words, and no line break or
+punctuation that ends a clause. It can't end with a negating word, as "is not" does, or only say the
+same words again, as "urgent urgent" does.
+
+The five steps still use the built-in list. A sixth, "desk phrases", applies all five corrections to the
+desk's list, and decides the new priority. `explain` lists the phrases that were found with that list.
+`compare` adds the scorer "built in", for the priority after five steps, and a table of every "desk
+row". That measures the file against the file without the row, so a replaced or removed phrase comes back.
+
 ## What's proved
-The rules on repeats and quotes are stated in src/rules.stet, from a ticket's text to its priority.
+The rules on repeats, quotes and a desk's file are stated in src/rules.stet, from a ticket's text to its
+priority. Everything here is proved for the built-in list and for any desk's, except where it says so.
+
+**A desk's list,** given the file's rows. Reading and refusing those is only tested.
+- It has just the phrases that the rows add, and the built-in ones whose words no row has.
+- A ticket whose own lines say none of the rows' phrases has the priority that it has without the file.
+- The order of the rows changes no priority.
+- The priority after five steps is the one that the ticket has without the file.
 
 **Points and priorities**
 - A priority set by hand is the ticket's new priority, whatever its text or the Python says.
@@ -79,7 +115,8 @@ The rules on repeats and quotes are stated in src/rules.stet, from a ticket's te
 
 **Repeats** don't raise the priority in these cases:
 - A phrase, affirmed or denied, is said again straight after itself in its clause, and no longer
-  phrase overlapped it.
+  phrase overlapped it. With a desk's list, no phrase may reach from the first saying into the second,
+  and no "due to" or the like may begin in either. The built-in list is proved never to do that.
 - Lines that affirm only what the ticket does are added to it. The first of them, and the line after
   them, mustn't begin with a small letter, and the same lines as before have to be quotes.
 - The text is changed in any other way that affirms no new phrase.
@@ -104,6 +141,8 @@ the ticket's headers begins with a small letter.
 ## Where the rules stop
 A repeat that changes what the words beside it say, as in "down server down", is a new statement, and
 can raise the priority. So is a second "due to", as in "not due to a virus or due to an outage".
+A desk's phrases can make more of both. If it lists "very" and "very very slow", a second "very" makes a
+new phrase. If it lists "late due to snow", "not late due to snow late due to snow" scores.
 
 These are the known limits, which tests pin. Here " / " is a new line.
 - A `>` line inside or straight below an attribution changes how it's read. The last line of
@@ -133,7 +172,7 @@ The tests use examples, generated tickets and a separate plain model.
 - What the proofs take from the code: which lines are blank, dividers, headers, attributions or
   wrapped, and which may come between headers; how much an attribution quotes; which characters make a
   word, join two or end a clause; how case is ignored; which words negate or turn a sentence; which
-  phrases are negative already; and the phrases and their points.
+  phrases are negative already; and the built-in phrases and their points.
 - That a "From:" with a time after it starts no quote.
 - That a repeat of an affirmed phrase between any two words adds nothing, outside the cases above.
 - That a quote below a ticket doesn't raise its points in the cases that the proofs leave out, such as
@@ -144,4 +183,4 @@ The tests use examples, generated tickets and a separate plain model.
 - That a span has only spacing or a hyphen between its words, and the spans of phrases that don't score.
 - The old scorer, that the Python always matches the copy of its table, and the points after each of
   the first four corrections, which decide which of them is named.
-- Reading the CSV, the comparison with staff, and what's printed.
+- Reading both CSV files, the comparison with staff, including each desk row's effect, and what's printed.
