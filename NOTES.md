@@ -1,9 +1,9 @@
 # Notes
 
 ## Open questions
-- **Should a desk's phrase that has a cause in it be refused?** It isn't, since the ticket doesn't list
-  that. With "late due to snow" in my file, "not late due to snow" scores 0, but scores if I say the
-  phrase twice. That's taken as rule 1's second "due to", since rule 8 has the cause end the negation.
+- **Should a subject such as "Re: Server down" score?** It doesn't. The ticket on subjects makes no
+  exception, but that's the earlier message's subject, so scoring it would break rule 2: "Thanks, all
+  fixed" would come out high. The cost is that an author's own "Re:", for "regarding", hides a subject too.
 
 ## Rules that must always hold
 1. Repeating a phrase never raises my ticket's new priority. A repeat that changes what the words beside
@@ -22,6 +22,8 @@
 10. A ticket that says none of my file's phrases has the priority that it has without the file, and the
     order of my rows changes no priority.
 11. Rules 1 to 4 hold with my own phrases too.
+12. A ticket with no subject has the priority that its text alone gives it.
+13. Every point for a subject is tied to an exact span of it.
 
 README.md gives the limits of these rules.
 
@@ -58,6 +60,10 @@ README.md gives the limits of these rules.
 - A line with two or more hyphens at each end is a divider if the words between them begin with "On"
   and end with "wrote" or "wrote:", in either case. Unmarked answers below it don't score.
 - A ticket's text is the message's body. If it begins with a header block, it's all a quote.
+- A subject is read as a text is, so "> outage" is a quote there too. A quote in one hides nothing in
+  the other.
+- A subject that's only spaces, or is all a quote, still has its step.
+- If a subject's phrase is wrapped, `explain` puts "subject" once, in front of all its spans.
 - A hyphen between words reads as a space, even a no-break one. A curly apostrophe, or an accent that's
   typed for one, reads as a straight one. "Outage's" is a word of its own, and doesn't score.
 - Case is ignored in any script, a letter at a time, so "ÉCRAN" is "écran". "İ" and the Kelvin sign stay
