@@ -10,7 +10,10 @@ pub type Standing =
   | overlapped  // A longer phrase has one of its words.
   | negated
 
-pub data Mention { phrase: read Phrase, words: List<Word>, standing: Standing }
+// The part of a ticket that a mention's offsets count from.
+pub type Source = subject | text
+
+pub data Mention { phrase: read Phrase, source: Source, words: List<Word>, standing: Standing }
 
 pub data Span { start: Size, end: Size }
 
@@ -64,11 +67,12 @@ pub spec fn stays_on_line(span: Span, words: [Word], ticket: [u8]) -> Bool {
 
 fn has_line_end(text: Str) -> Bool { text.has('\n') or text.has('\r') }
 
-pub fn in_clause(clause: Clause, known: [Phrase]) -> List<Mention> {
+pub fn in_clause(clause: Clause, source: Source, known: [Phrase]) -> List<Mention> {
   from known
 
   claim every mention in result {
-    matching.says(mention.words, mention.phrase)
+    mention.source == source
+      and matching.says(mention.words, mention.phrase)
       and every word in mention.words { clause.words.has(word) }
   }
 
@@ -110,6 +114,7 @@ pub fn in_clause(clause: Clause, known: [Phrase]) -> List<Mention> {
 
   all = matches.map(found => Mention {
     phrase: found.phrase,
+    source,
     words: copy words[found.first..found.end],
     standing: standing(
       longest.has(found),

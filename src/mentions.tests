@@ -3,7 +3,7 @@ import ./quotes
 
 fn affirmed(ticket: Str) -> Text {
   clauses.split(lines.split(ticket))
-    .flat_map(clause => in_clause(clause, built_in))
+    .flat_map(clause => in_clause(clause, :text, built_in))
     .filter(mention => mention.standing == :affirmed and mention.phrase.points > 0)
     .map(mention => mention.phrase.text())
     .join(", ")
@@ -156,7 +156,7 @@ test "the spans are a phrase's words, and what's between them on a line" (
     ticket.add(" today")
     own = quotes.own_lines(lines.split(ticket))
     known = [phrase]
-    found = clauses.split(own).flat_map(clause => in_clause(clause, known))
+    found = clauses.split(own).flat_map(clause => in_clause(clause, :text, known))
     expect found.last()?.spans(ticket) == expected
   }
 }

@@ -113,9 +113,9 @@ fn is_denied(hit: Hit, hits: [Hit], words: [Str]) -> Bool {
   false
 }
 
-fn model_points(tokens: [Token], list: [Entry] = built_in_entries) -> Int {
+fn model_points(tokens: [Token], list: [Entry] = built_in_entries, subject: [Token] = []) -> Int {
   var best = Map<Topic, Int>()
-  for words in model_clauses(tokens) {
+  for words in model_clauses(subject) + model_clauses(tokens) {
     hits = model_hits(words, list)
     for hit in hits {
       if hits.any(rival => beats(rival, hit)) or is_denied(hit, hits, words) { continue }
@@ -194,6 +194,17 @@ test "they agree on any desk's list, with its rows in either order" (
   expected = model_points(tokens, model_list(rows))
   expect (ticket, rows, points_with(desk_of(rows), ticket)) == (ticket, rows, expected)
   expect points_with(desk_of(rows.reversed()), ticket) == expected
+}
+
+test "they agree on a ticket with a subject, for any desk's list" (
+  subject: List<Token>,
+  tokens: List<Token>,
+  drawn: List<DrawnRow>,
+) {
+  // Some of these rows run from the subject into the text.
+  rows = rows_from(subject + tokens, drawn)
+  expect Score.of(text_of(tokens), desk_of(rows).phrases, text_of(subject)).points()
+    == model_points(tokens, model_list(rows), subject)
 }
 
 // With two people, the points can give any priority.

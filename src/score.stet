@@ -2,13 +2,14 @@
 import ./clauses { Word }
 import ./lines { Line }
 import ./matching
-import ./mentions { Mention, has_affirmed }
+import ./mentions { Mention, Source, has_affirmed }
 import ./phrases { Phrase, Topic, built_in }
 import ./quotes
 
 part proofs/score
 
-// `mentions` has every phrase in the author's own lines, in order. `awards` has those that score.
+// `mentions` has every phrase in the author's own lines, in order, with the subject's first.
+// `awards` has those that score.
 pub type Score { pub readonly mentions: List<Mention>, pub readonly awards: List<Mention> }
 
 pub fn Score.points(self) -> Int { @awards.sum(award => award.phrase.points) }
@@ -23,26 +24,43 @@ pub fn Score.phrases_said(self) -> List<Phrase> {
   said
 }
 
-pub fn Score.of(ticket: Str, known: [Phrase] = built_in) -> Score {
+pub fn Score.of(text: Str, known: [Phrase] = built_in, subject: Str? = none) -> Score {
   from known
 
   // Every point is for a phrase that the ticket spells out, at the spans given, outside any quote.
   claim every award in result.awards {
     award.standing == :affirmed
       and matching.says(award.words, award.phrase)
-      and every word in award.words { is_authors_word(ticket, word) }
+      and source_of(award, text, subject) is some(source)
+      and every word in award.words { is_authors_word(source, word) }
   }
 
   claim result.points() == worth(result.mentions)
 
-  // The points are exactly those that the rules give the text.
-  claim result.points() == points_of(own_clauses(ticket), known)
+  // The points are exactly those that the rules give the subject and the text.
+  claim result.points() == points_of(all_clauses(text, subject), known)
 
-  own = quotes.own_lines(lines.split(ticket))
-  prove every line in own { line.is_in(ticket) }
-  found = mentions_in(own, known)
-  proof worth_follows_rules(found, own_clauses(ticket), known)
+  var found = mentions_in(text, :text, known)
+  if subject is some(heading) { found = mentions_in(heading, :subject, known) + found }
+  proof worth_follows_rules(found, all_clauses(text, subject), known)
   Score.of_mentions(found)
+}
+
+// What the mention's offsets count from.
+pub fn source_of(mention: Mention, text: Str, subject: Str?) -> Str? {
+  match mention.source {
+    :subject => subject
+    :text => text
+  }
+}
+
+// Each of the two is split on its own, so no phrase or negation runs from one into the other.
+pub spec fn all_clauses(text: Str, subject: Str?) -> [[Text]] {
+  if subject is some(heading) {
+    own_clauses(heading) + own_clauses(text)
+  } else {
+    own_clauses(text)
+  }
 }
 
 // The clauses outside any quote, each as the keys of its words.
@@ -93,17 +111,21 @@ pub spec fn is_authors_word(ticket: Str, word: Word) -> Bool {
   any line in quotes.own_part(lines.split(ticket)) { line.is_in(ticket) and word.is_on(line) }
 }
 
-fn mentions_in(own: [Line], known: [Phrase]) -> List<Mention> {
+fn mentions_in(text: Str, source: Source, known: [Phrase]) -> List<Mention> {
   from known
 
   claim every mention in result {
-    matching.says(mention.words, mention.phrase) and clauses.all_on(mention.words, own)
+    mention.source == source
+      and matching.says(mention.words, mention.phrase)
+      and every word in mention.words { is_authors_word(text, word) }
   }
 
   claim every phrase: Phrase {
-    has_affirmed(result, phrase) == affirms(clauses.clauses_of(lines.texts(own)), known, phrase)
+    has_affirmed(result, phrase) == affirms(own_clauses(text), known, phrase)
   }
 
+  own = quotes.own_lines(lines.split(text))
+  prove every line in own { line.is_in(text) }
   all = clauses.split(own)
   spec said = clauses.clauses_of(lines.texts(own))
   var found = List<Mention>()
@@ -112,7 +134,7 @@ fn mentions_in(own: [Line], known: [Phrase]) -> List<Mention> {
       has_affirmed(found, phrase) == affirms(said[..at], known, phrase)
     }
 
-    more = mentions.in_clause(clause, known)
+    more = mentions.in_clause(clause, source, known)
     found.append(more)
   }
 

@@ -20,6 +20,34 @@ test "an award has the spans of the first mention that earns it" {
   expect award.words == [Word { start: 26, end: 30, key: "down" }]
 }
 
+fn points_of_both(subject: Str, text: Str) -> Int { Score.of(text, subject: subject).points() }
+
+test "a topic scores once, for its strongest phrase in the subject or the text" {
+  expect points_of_both("Server down", "Please see to it") == 6
+  expect points_of_both("Server down", "It's urgent") == 6 + 3
+  expect points_of_both("Offline", "An outage") == 6 and points_of_both("An outage", "Offline") == 6
+}
+
+test "on a tie, the subject's phrase gets the points" {
+  score = Score.of(each("Urgent", "Critical"), subject: "Urgent")
+  expect score.mentions.map(mention => mention.source) == [:subject, :text]
+  expect score.mentions.map(mention => score.awards.has(mention)) == [true, false]
+}
+
+test "no phrase, negation or quote runs from the subject into the text, or back" {
+  for (first, second, expected) in [
+    ("mail server", "down since noon", 3),
+    ("cannot scroll", "down again", 3),
+    ("no wifi", "server down", 6),
+    ("From: Ann", "Sent: Monday\nAn outage", 6),
+    ("Ann Lee wrote:", "An outage", 6),
+    ("> outage", "urgent", 3),
+  ] {
+    expect (first, points_of_both(first, second)) == (first, expected)
+    expect (first, points_of_both(second, first)) == (first, expected)
+  }
+}
+
 // Generated text seldom has a phrase in it, so tickets are built from these.
 table Filler | text: Str {
   server     | "server"
@@ -59,6 +87,15 @@ test "the spans of each award spell its phrase" (pieces: List<Piece>) {
   ticket = text_of(pieces)
   for award in Score.of(ticket).awards {
     spelled = award.spans(ticket).map(span => ticket[span.start..span.end]).join(" ")
+    expect spelled.lower_ascii() == award.phrase.text()
+  }
+}
+
+test "so do those in a subject" (heading: List<Piece>, body: List<Piece>) {
+  (subject, text) = (text_of(heading), text_of(body))
+  for award in Score.of(text, subject: subject).awards {
+    source = if award.source == :subject { subject } else { text }
+    spelled = award.spans(source).map(span => source[span.start..span.end]).join(" ")
     expect spelled.lower_ascii() == award.phrase.text()
   }
 }
@@ -146,6 +183,11 @@ test "only a cause that's given again gets past its denial" {
 test "pasting a whole ticket twice adds nothing" (pieces: List<Piece>) {
   ticket = text_of(pieces)
   expect points("{ticket}\n\n{ticket}") == points(ticket)
+}
+
+test "nor does pasting it into its subject" (pieces: List<Piece>) {
+  ticket = text_of(pieces)
+  expect points_of_both(ticket, ticket) == points(ticket)
 }
 
 fn marked(message: Str) -> Text { message.split('\n').map(line => "> {line}").join("\n") }
