@@ -62,6 +62,8 @@ README.md gives the limits of these rules.
 - A ticket's text is the message's body. If it begins with a header block, it's all a quote.
 - A subject is read as a text is, so "> outage" is a quote there too. A quote in one hides nothing in
   the other.
+- The "Re:", "Fw:" or "Fwd:" that begins a quoted subject may be in any case, or follow a "[". Tags
+  before it are the author's, so "[Urgent] Re: outage" scores as urgent.
 - A subject that's only spaces, or is all a quote, still has its step.
 - If a subject's phrase is wrapped, `explain` puts "subject" once, in front of all its spans.
 - A hyphen between words reads as a space, even a no-break one. A curly apostrophe, or an accent that's

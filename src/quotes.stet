@@ -29,6 +29,7 @@ const not_in_domain =
 
 const dividers: List<Text> = ["original message", "forwarded message", "begin forwarded message:"]
 const headers: List<Text> = ["sent:", "date:", "to:", "reply-to:", "cc:", "subject:"]
+const reply_marks: List<Text> = ["re:", "fw:", "fwd:"]
 
 const other_headers: List<Text> = [
   "bcc", "importance", "attachments", "received", "references", "sender",
@@ -228,6 +229,23 @@ fn starts_with_header_block(all: [Line]) -> Bool {
   }
 
   has_sender and has_other
+}
+
+// What follows "Re:" or "Fwd:" is the earlier message's subject, which a mail program copied. Tags
+// such as "[External]" may come before the mark, and are kept.
+pub fn own_subject(subject: Str) -> Str {
+  // Offsets into it are offsets into the subject, and it doesn't stop inside a word.
+  claim subject.starts_with(result)
+  claim result.size == subject.size or result.is_empty() or result.ends_with("]")
+
+  var start = 0
+  loop {
+    (piece, rest) = subject[start..].cut(']')
+    shown = as_shown(piece).lower_ascii()
+    if reply_marks.any(mark => shown.trim_prefix("[").starts_with(mark)) { return subject[..start] }
+    if rest is none or not shown.starts_with("[") { return subject }
+    start += piece.size + 1
+  }
 }
 
 pub fn own_lines(all: [Line]) -> List<Line> {

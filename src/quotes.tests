@@ -298,3 +298,24 @@ test "an author's dated sentence is kept, whatever is below it" (remarks: List<R
     }
   }
 }
+
+test "a subject is quoted from its \"Re:\" or \"Fwd:\" on" {
+  tags = each("", "[External]", " [Urgent] [#12]")
+  mark = each("Re:", " RE: Re:", "Fw:", "FWD:", "\u{feff}\u{a0}re:", "[Fwd:")
+  expect own_subject("{tags}{mark} [Outage] Server down") == tags
+}
+
+test "any other subject is the author's" {
+  subject = each(
+    "",
+    "]",
+    "[Urgent",
+    "[Urgent]",
+    "Restart: outage",
+    "Fire: urgent",
+    "Question re: the outage",
+    "Help [desk] re: the outage",
+  )
+
+  expect own_subject(subject) == subject
+}

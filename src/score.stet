@@ -41,7 +41,10 @@ pub fn Score.of(text: Str, known: [Phrase] = built_in, subject: Str? = none) -> 
   claim result.points() == points_of(all_clauses(text, subject), known)
 
   var found = mentions_in(text, :text, known)
-  if subject is some(heading) { found = mentions_in(heading, :subject, known) + found }
+  if subject is some(heading) {
+    found = mentions_in(quotes.own_subject(heading), :subject, known) + found
+  }
+
   proof worth_follows_rules(found, all_clauses(text, subject), known)
   Score.of_mentions(found)
 }
@@ -49,7 +52,7 @@ pub fn Score.of(text: Str, known: [Phrase] = built_in, subject: Str? = none) -> 
 // What the mention's offsets count from.
 pub fn source_of(mention: Mention, text: Str, subject: Str?) -> Str? {
   match mention.source {
-    :subject => subject
+    :subject => quotes.own_subject(try subject)
     :text => text
   }
 }
@@ -57,7 +60,7 @@ pub fn source_of(mention: Mention, text: Str, subject: Str?) -> Str? {
 // Each of the two is split on its own, so no phrase or negation runs from one into the other.
 pub spec fn all_clauses(text: Str, subject: Str?) -> [[Text]] {
   if subject is some(heading) {
-    own_clauses(heading) + own_clauses(text)
+    own_clauses(quotes.own_subject(heading)) + own_clauses(text)
   } else {
     own_clauses(text)
   }

@@ -190,6 +190,17 @@ test "nor does pasting it into its subject" (pieces: List<Piece>) {
   expect points_of_both(ticket, ticket) == points(ticket)
 }
 
+test "an earlier message's subject adds nothing" (own: List<Piece>, earlier: List<Piece>) {
+  subject = each("Re: ", "Fwd: ", "[External] RE: ") + text_of(earlier)
+  expect points_of_both(subject, text_of(own)) == points(text_of(own))
+}
+
+// This pins the limits that README.md gives.
+test "only a mark at a subject's start shows that it's an earlier message's" {
+  expect points_of_both("[Urgent] Re: outage", "") == 3
+  expect points_of_both(each("Thanks - Re: outage", "AW: outage"), "") == 6
+}
+
 fn marked(message: Str) -> Text { message.split('\n').map(line => "> {line}").join("\n") }
 
 test "a marked quote adds nothing, between any two lines" (own: List<Piece>, earlier: List<Piece>) {
