@@ -644,3 +644,169 @@ test "so is one that can't be read, or lacks a column" with scenarios {
     }
   })
 }
+
+const subject_header = "id,text,people_affected,manual_priority,staff_priority,subject\n"
+
+test "a subject's phrases score, in a step of their own" with scenarios {
+  input = subject_header + """
+    T1,Please see to it.,1,,,Server down
+    T2,"A new mouse, please.",1,,,Not urgent
+    T3,Where is it?,1,,,Download link
+    T4,It is urgent,1,,,
+    T5,It is urgent,1,,,Urgent
+    T6,It is slow too,1,,,Printer broken
+    T7,,1,,,Ransomware
+    T8,Please call,1,low,,Outage
+    T9,The download page won't open,1,,,Locked out
+    """
+
+  stdout = """
+    ticket  old     new     why
+    T1      low     high    subject (low to high)
+    T2      low     low     unchanged
+    T3      low     low     unchanged
+    T4      normal  normal  unchanged
+    T5      normal  normal  unchanged
+    T6      low     low     unchanged
+    T7      low     high    subject (low to high)
+    T8      low     low     set by hand
+    T9      normal  normal  word boundaries (normal to low), subject (low to normal)
+
+    """
+
+  with_tool(() => {
+    expect run_command("triage -", input) == CommandResult { stdout }
+  })
+}
+
+test "a subject and a text are each read on their own" with scenarios {
+  input = subject_header + """
+    T1,server down since noon,1,,,No wifi
+    T2,down since noon,1,,,Mail server
+    T3,down again,1,,,Cannot scroll
+    T4,It is urgent now,1,,,Not urgent
+    T5,It is not urgent,1,,,Urgent
+    """
+
+  stdout = """
+    ticket  old     new     why
+    T1      high    high    unchanged
+    T2      normal  normal  unchanged
+    T3      normal  normal  unchanged
+    T4      normal  normal  unchanged
+    T5      normal  normal  negation (normal to low), subject (low to normal)
+
+    """
+
+  with_tool(() => {
+    expect run_command("triage -", input) == CommandResult { stdout }
+  })
+}
+
+test "explain lists a subject's phrases first, and they win a tie" with scenarios {
+  input = subject_header + "T1,It is urgent. The server is down.,1,,,\"Café till offline, URGENT\""
+  stdout = """
+    high for 1 person: unchanged
+
+    step             points  priority
+    old scorer           12  high
+    quoted mail          12  high
+    word boundaries      12  high
+    longest phrase        9  high
+    negation              9  high
+    repeats               9  high
+    subject               9  high
+
+    bytes           text            points  why
+    subject 11..18  offline              0  its topic scores once
+    subject 20..26  URGENT               3  urgency
+    6..12           urgent               0  its topic scores once
+    18..32          server is down       6  outage
+    28..32          down                 0  a longer phrase wins
+
+    """
+
+  with_tool(() => {
+    expect run_command("explain - T1", input) == CommandResult { stdout }
+  })
+}
+
+test "a subject is scored with the desk's list, after its step" with scenarios {
+  input = subject_header + "T1,Please call me.,1,,,\"Hacked, mail deleted\""
+  stdout = """
+    high for 1 person: subject (low to high)
+
+    step             points  priority
+    old scorer            0  low
+    quoted mail           0  low
+    word boundaries       0  low
+    longest phrase        0  low
+    negation              0  low
+    repeats               0  low
+    desk phrases          0  low
+    subject               6  high
+
+    bytes         text    points  why
+    subject 0..6  Hacked       6  security
+
+    """
+
+  with_tool(() => {
+    write_file("desk.csv", "phrase,topic,points\nhacked,security,6\ndeleted,,off\n")
+    expect run_command("explain - T1 --phrases desk.csv", input) == CommandResult { stdout }
+  })
+}
+
+test "a ticket with an empty subject has no step for it" with scenarios {
+  input = subject_header + "T1,Not urgent,1,,,"
+  stdout = """
+    low for 1 person: negation (normal to low)
+
+    step             points  priority
+    old scorer            3  normal
+    quoted mail           3  normal
+    word boundaries       3  normal
+    longest phrase        3  normal
+    negation              0  low
+    repeats               0  low
+
+    bytes  text    points  why
+    4..10  urgent       0  negated
+
+    """
+
+  with_tool(() => {
+    expect run_command("explain - T1", input) == CommandResult { stdout }
+  })
+}
+
+test "a phrase at the same bytes of the subject and the text is shown to score once"
+    with scenarios {
+  input = "{subject_header}T1,\"Data\nloss\",1,,,\"Data\nloss\""
+  with_tool(() => {
+    expect run_command("explain - T1", input).stdout.lines().last_items(2) == [
+      "subject 0..4 5..9  Data loss       6  lost data",
+      "0..4 5..9          Data loss       0  its topic scores once",
+    ]
+  })
+}
+
+// See rule 2 in NOTES.md.
+test "a reply isn't raised by the subject of the message that it quotes" with scenarios {
+  input = subject_header + """
+    T1,"Thanks, all fixed.
+    > The server is down",1,,,Re: Server down
+    T2,Please see below.,1,,,[Urgent] Fwd: Server down
+    """
+
+  stdout = """
+    ticket  old   new     why
+    T1      high  low     quoted mail (high to low)
+    T2      low   normal  subject (low to normal)
+
+    """
+
+  with_tool(() => {
+    expect run_command("triage -", input) == CommandResult { stdout }
+  })
+}

@@ -4,7 +4,7 @@ import ./comparison { Agreement, Comparison, Impact, Miss }
 import ./desks { Desk }
 import ./mentions { Mention }
 import ./phrases { harmless, plain_form }
-import ./score { Score }
+import ./score { Score, source_of }
 import ./tickets { Ticket }
 import ./triage { Triage }
 
@@ -35,7 +35,7 @@ pub fn explanation(ticket: Ticket, desk: Desk?) -> Text {
   triaged = Triage.of(ticket, desk)
   people = ticket.people_affected.with_noun("person", "people")
   heading = "{triaged.now.priority} for {people}: {why(triaged)}\n"
-  [heading, step_table(triaged), mention_table(ticket.text, triaged.score())].join("\n")
+  [heading, step_table(triaged), mention_table(ticket, triaged.score())].join("\n")
 }
 
 fn step_table(triaged: Triage) -> Text {
@@ -48,15 +48,17 @@ fn step_table(triaged: Triage) -> Text {
   unicode.format_table(rows, [:left, :right])
 }
 
-fn mention_table(text: Str, score: Score) -> Text {
+fn mention_table(ticket: Ticket, score: Score) -> Text {
   if score.mentions.is_empty() { return "No phrase was found outside quoted mail.\n" }
 
   var rows: List<List<Text>> = [["bytes", "text", "points", "why"]]
   for mention in score.mentions {
+    text = source_of(mention, ticket.text, ticket.subject) else panic("a mention has a source")
     spans = mention.spans(text)
+    label = if mention.source == :subject { "subject " } else { "" }
     is_awarded = score.awards.has(mention)
     rows.push([
-      spans.map(span => "{span.start}..{span.end}").join(" "),
+      label + spans.map(span => "{span.start}..{span.end}").join(" "),
       spans.map(span => printable(text[span.start..span.end])).join(" "),
       if is_awarded { "{mention.phrase.points}" } else { "0" },
       if is_awarded { mention.phrase.topic } else { why_not_awarded(mention) },

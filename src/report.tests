@@ -25,7 +25,7 @@ test "whatever spaces a phrase's words is shown legibly, at the ticket's own off
       else => "{char}"
     }
 
-    row = mention_table(ticket, score).lines()[1]
+    row = mention_table(Ticket { id: "a", text: ticket, people_affected: 1 }, score).lines()[1]
     shown = "0..{ticket.size}  data {gap}{gap}loss "
     expect (char, row.starts_with(shown)) == (char, true)
   }

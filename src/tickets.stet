@@ -7,6 +7,7 @@ pub type Id = Text where not it.is_blank(), "can't be blank"
 
 pub data Ticket {
   id: Id,
+  subject: Text? = none,
   text: Text,
   people_affected: Count,
   manual_priority: Priority? = none,  // Someone set this by hand, so it stays.
@@ -23,7 +24,7 @@ DuplicateId is Shown {
 
 pub fn parse(export: Str) -> List<Ticket> {
   // If manual_priority could be left out too, a slip in its heading would discard those priorities.
-  options = csv.RecordOptions { allow_missing: ["staff_priority"] }
+  options = csv.RecordOptions { allow_missing: ["subject", "staff_priority"] }
   tickets = csv.decode<Ticket>(export, ',', options)
 
   var ids = Set<Text>()

@@ -21,6 +21,11 @@ test "staff judgments may be left out, but priorities set by hand may not" {
   }
 }
 
+test "a subject is kept byte for byte, and an empty cell is none" {
+  export = "subject,{header} Hi ,a,1,,,\n,b,1,,,\n\"\",c,1,,,\n ,d,1,,,\n"
+  expect parse(export).map(ticket => ticket.subject) == [" Hi ", none, none, " "]
+}
+
 test "a cell that makes no sense is refused" {
   expect parse("{header} ,1,,,hi") fails csv.RecordError { column: "id", line: 2, .. }
   expect parse("{header}a,{each("-1", "", "many")},,,hi") fails csv.RecordError {

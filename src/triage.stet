@@ -16,11 +16,14 @@ pub table Correction | label: Str {
   negation           | "negation"
   repeats            | "repeats"
   desk_phrases       | "desk phrases"
+  subject            | "subject"
 }
 
-// The last is left out unless the desk gave a file.
-fn corrections(desk: Desk?) -> [Correction] {
-  if desk is none { Correction.all[..Int(Correction.desk_phrases)] } else { Correction.all }
+fn corrections(ticket: Ticket, desk: Desk?) -> List<Correction> {
+  var applied = copy Correction.all[..Int(Correction.desk_phrases)]
+  if desk is not none { applied.push(:desk_phrases) }
+  if ticket.subject is not none { applied.push(:subject) }
+  applied
 }
 
 // The list that decides the new priority.
@@ -37,13 +40,14 @@ pub data Triage {
   ticket: read Ticket,
   built_in_score: Score,
   desk_score: Score?,
+  subject_score: Score?,  // This is of the subject and the text. The other two see only the text.
   was: Rating,
   steps: List<Step>,
   now: Rating,
 }
 
 // The score that decides the new priority.
-pub fn Triage.score(self) -> read Score { @desk_score else @built_in_score }
+pub fn Triage.score(self) -> read Score { @subject_score else @desk_score else @built_in_score }
 
 pub fn Triage.built_in_priority(self) -> Priority { @steps[Int(Correction.repeats)].after.priority }
 
@@ -61,37 +65,62 @@ pub fn Triage.of(ticket: Ticket, desk: Desk? = none) -> Triage {
   }
 
   // The steps lead from the old rating to the new, one for each correction, with no gap.
-  claim result.steps.size == corrections(desk).size and result.steps.last()?.after == result.now
+  claim result.steps.size == corrections(ticket, desk).size
+    and result.steps.last()?.after == result.now
   claim every at, step in result.steps {
-    step.correction == Correction.all[at]
+    step.correction == corrections(ticket, desk)[at]
       and step.before == if at == 0 { result.was } else { result.steps[at - 1].after }
   }
 
   // The new priority is rated on the awarded points, and no others.
-  claim result.score() == Score.of(ticket.text, phrases_of(desk))
+  claim result.score() == Score.of(ticket.text, phrases_of(desk), ticket.subject)
   claim result.now.points == result.score().points()
   claim result.now.priority == new_priority(ticket, ticket.text, desk)
 
-  // After five steps, it's the one that the ticket would have without a file.
-  claim result.built_in_priority() == new_priority(ticket, ticket.text, none)
+  // After five steps, it's the one that the ticket would have without a file or a subject.
+  claim result.built_in_priority() == text_priority(ticket, none)
+
+  // A subject has the last step. Up to there, or with no subject, the text alone decides.
+  claim if ticket.subject is none {
+    result.now.priority == text_priority(ticket, desk)
+      and every step in result.steps { step.correction != :subject }
+  } else {
+    result.steps.last() is some(step)
+      and step.correction == :subject
+      and step.before.priority == text_priority(ticket, desk)
+  }
 
   built_in_score = Score.of(ticket.text)
   desk_score = if desk is some(own) { some(Score.of(ticket.text, own.phrases)) } else { none }
+  known = if desk is some(own) { own.phrases[..] } else { built_in[..] }
+  subject_score = if ticket.subject is none {
+    none
+  } else {
+    some(Score.of(ticket.text, known, ticket.subject))
+  }
+
   was = rate(ticket, OldScorer.score_text(ticket.text))
 
   var steps = List<Step>(), now = was
-  for correction in corrections(desk) {
-    after = rate(ticket, points_after(correction, ticket.text, built_in_score, desk_score))
+  for correction in corrections(ticket, desk) {
+    points = points_after(correction, ticket.text, built_in_score, desk_score, subject_score)
+    after = rate(ticket, points)
     steps.push(Step { correction, before: now, after })
     now = after
   }
 
-  Triage { ticket, built_in_score, desk_score, was, steps, now }
+  Triage { ticket, built_in_score, desk_score, subject_score, was, steps, now }
 }
 
 // The new priority that the ticket would have with this text.
 pub spec fn new_priority(ticket: Ticket, text: Str, desk: Desk?) -> Priority {
-  points = score.points_of(score.own_clauses(text), phrases_of(desk))
+  points = score.points_of(score.all_clauses(text, ticket.subject), phrases_of(desk))
+  ticket.manual_priority else expected_priority(points, ticket.people_affected)
+}
+
+// The priority that the ticket's text alone gives it.
+pub spec fn text_priority(ticket: Ticket, desk: Desk?) -> Priority {
+  points = score.points_of(score.own_clauses(ticket.text), phrases_of(desk))
   ticket.manual_priority else expected_priority(points, ticket.people_affected)
 }
 
@@ -107,7 +136,13 @@ pub fn rate(ticket: Ticket, points: Count) -> Rating {
   Rating { points, priority }
 }
 
-fn points_after(correction: Correction, text: Str, score: Score, desk_score: Score?) -> Count {
+fn points_after(
+  correction: Correction,
+  text: Str,
+  score: Score,
+  desk_score: Score?,
+  subject_score: Score?,
+) -> Count {
   found = score.mentions
   match correction {
     :quotes => OldScorer.score_text(without_quotes(text))
@@ -118,6 +153,7 @@ fn points_after(correction: Correction, text: Str, score: Score, desk_score: Sco
       found.sum(mention => if mention.standing == :affirmed { mention.phrase.points } else { 0 })
     :repeats => score.points()
     :desk_phrases => desk_score?.points() else panic("only a desk has this step")
+    :subject => subject_score?.points() else panic("only a subject has this step")
   }
 }
 

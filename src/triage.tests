@@ -41,6 +41,15 @@ test "each step has the points that are left after it" {
   expect triage.steps.map(step => step.after.points) == [18, 15, 12, 9, 6]
 }
 
+test "only the last step sees a subject" {
+  ticket = ticket_of("Server down, down! Download not urgent.\n> outage")
+  alone = Triage.of(ticket)
+  headed = Triage.of(Ticket { ..ticket, subject: "Virus" })
+  after = Rating { points: 10, priority: :high }
+  expect headed.was == alone.was
+  expect headed.steps == alone.steps + [Step { correction: :subject, before: alone.now, after }]
+}
+
 test "the new priority comes from Python's table" {
   ticket = ticket_of("hello", 7)
   expect rate(ticket, 3).priority == :normal
@@ -60,6 +69,7 @@ test "a priority set by hand is preserved" {
   manual = each(Priority.all)
   ticket = Ticket {
     ..ticket_of(each("", "not urgent", "ransomware outage"), 99),
+    subject: each(none, "Outage"),
     manual_priority: manual,
   }
 
