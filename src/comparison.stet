@@ -96,7 +96,13 @@ fn Comparison.add(edit self, ticket: Ticket, staff: Priority, desk: Desk?) {
 // A row matters only to a ticket that says its words. Without it, any built-in phrase that has
 // those words comes back.
 fn Comparison.add_desk_rows(edit self, triaged: Triage, staff: Priority) {
-  (said, built_in_said) = (triaged.score().phrases_said(), triaged.built_in_score.phrases_said())
+  said = triaged.score().phrases_said()
+  built_in_said = if triaged.ticket.subject is some(subject) {
+    Score.of(triaged.ticket.text, subject: subject).phrases_said()
+  } else {
+    triaged.built_in_score.phrases_said()
+  }
+
   for keys in Set.of((said + built_in_said).map(phrase => phrase.keys)) {
     edit impact = @desk_rows.get(keys) else continue
     known = said.filter(phrase => phrase.keys != keys)
@@ -108,5 +114,5 @@ fn Comparison.add_desk_rows(edit self, triaged: Triage, staff: Priority) {
 // The ticket is read again, since leaving out "scroll down" lets "down" score. A phrase that it
 // doesn't say makes no difference, so `known` needn't have those.
 fn priority_with(known: [Phrase], ticket: Ticket) -> Priority {
-  triage.rate(ticket, Score.of(ticket.text, known).points()).priority
+  triage.rate(ticket, Score.of(ticket.text, known, ticket.subject).points()).priority
 }

@@ -1,3 +1,5 @@
+import ./phrases_file
+
 fn judged(id: Id, text: Str, staff: Priority) -> Ticket {
   Ticket { id, text, people_affected: 1, staff_priority: staff }
 }
@@ -30,6 +32,12 @@ test "a phrase is judged by what happens without it, once for each ticket" {
   expect comparison.phrases[["outage"]] == Impact { helped: 1, net: 2 }
 }
 
+test "without its row, a built-in phrase comes back in a subject too" {
+  desk = phrases_file.parse("phrase,topic,points\ndeleted,,off")
+  ticket = Ticket { ..judged("a", "Hello", :low), subject: "Deleted a draft" }
+  expect Comparison.of([ticket], desk).desk_rows[["deleted"]] == Impact { helped: 1, net: 1 }
+}
+
 test "tickets that were set by hand or not judged are only counted" {
   ticket = judged("a", "outage", :low)
   all = [Ticket { ..ticket, manual_priority: :high }, Ticket { ..ticket, staff_priority: none }]
@@ -45,11 +53,12 @@ table Sentence | text: Str {
 }
 
 test "the corrections account for the whole difference between the scorers" (
-  cases: List<(List<Sentence>, u8, Priority)>,
+  cases: List<(Sentence?, List<Sentence>, u8, Priority)>,
 ) {
-  comparison = Comparison.of(cases.map(((sentences, people, staff)) => {
+  comparison = Comparison.of(cases.map(((heading, sentences, people, staff)) => {
     text = sentences.map(sentence => sentence.text).join("\n")
-    Ticket { ..judged("a", text, staff), people_affected: Int(people) }
+    subject = heading.map(sentence => copy sentence.text)
+    Ticket { ..judged("a", text, staff), subject, people_affected: Int(people) }
   }))
 
   expect comparison.corrections.values().sum(impact => impact.net)

@@ -810,3 +810,59 @@ test "a reply isn't raised by the subject of the message that it quotes" with sc
     expect run_command("triage -", input) == CommandResult { stdout }
   })
 }
+
+test "compare counts subjects everywhere but in the old and built-in scorers" with scenarios {
+  input = subject_header + """
+    T1,Please call me.,1,,high,Hacked
+    T2,Since noon.,1,,high,Outage
+    T3,"A new mouse, please.",1,,low,Urgent
+    T4,When is it due?,1,,low,Critical update
+    T5,I was hacked,1,,high,
+    T6,There is an outage.,1,,high,Outage
+    """
+
+  stdout = """
+    Compared 6 tickets with staff judgments. Left out: 0 set by hand, 0 not judged.
+
+    scorer    agrees  too high  too low  levels off
+    old            3         0        3           6
+    built in       3         0        3           6
+    new            5         1        0           1
+
+    correction       helped  harmed  net levels  verdict
+    quoted mail           0       0           0  no effect
+    word boundaries       0       0           0  no effect
+    longest phrase        0       0           0  no effect
+    negation              0       0           0  no effect
+    repeats               0       0           0  no effect
+    desk phrases          1       0           2  helps
+    subject               2       1           3  mixed: harms T3
+
+    phrase  helped  harmed  net levels  verdict
+    urgent       0       1          -1  harms T3
+    hacked       2       0           4  helps
+    outage       2       0           4  helps
+
+    desk row  helped  harmed  net levels  verdict
+    hacked         2       0           4  helps
+    critical       1       0           1  helps
+
+    still differs  new     staff
+    T3             normal  low
+
+    """
+
+  with_tool(() => {
+    write_file("desk.csv", "phrase,topic,points\nhacked,security,6\ncritical,urgency,1\n")
+    expect run_command("compare - --phrases desk.csv", input) == CommandResult { stdout }
+  })
+}
+
+test "compare has a row for the subject only if a compared ticket has one" with scenarios {
+  rows = "T1,Hello,1,,low,\nT2,Hello,1,low,low,Outage\nT3,Hello,1,,,Outage\n"
+  with_tool(() => {
+    expect not run_command("compare -", subject_header + rows).stdout.contains("subject")
+    expect run_command("compare -", "{subject_header}{rows}T4,Hello,1,,low,Hi").stdout
+      .ends_with("\nsubject               0       0           0  no effect\n")
+  })
+}

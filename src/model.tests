@@ -208,24 +208,43 @@ test "they agree on a ticket with a subject, for any desk's list" (
 }
 
 // With two people, the points can give any priority.
-fn model_level(tokens: [Token], list: [Entry]) -> Int {
-  Int(expected_priority(model_points(tokens, list), 2))
+fn model_level(tokens: [Token], list: [Entry], subject: [Token]) -> Int {
+  Int(expected_priority(model_points(tokens, list, subject), 2))
 }
 
-test "they agree on what each row and each phrase does" (tokens: [Token; 6], drawn: [DrawnRow; 4]) {
-  rows = rows_from(tokens, drawn)
+fn expect_same_impacts(subject: [Token], tokens: [Token], drawn: [DrawnRow]) {
+  rows = rows_from(subject + tokens, drawn)
   list = model_list(rows)
-  level = model_level(tokens, list)
-  ticket = Ticket { id: "a", text: text_of(tokens), people_affected: 2, staff_priority: :low }
-  results = Comparison.of([ticket], desk_of(rows))
+  level = model_level(tokens, list, subject)
+  ticket = Ticket {
+    id: "a",
+    subject: if subject.is_empty() { none } else { text_of(subject) },
+    text: text_of(tokens),
+    people_affected: 2,
+    staff_priority: :low,
+  }
 
+  results = Comparison.of([ticket], desk_of(rows))
   expect results.desk_rows.map((keys, impact) => (plain_form(keys), impact.net))
     == rows.map(row => {
-      (row.text, model_level(tokens, model_list(rows.filter(other => other != row))) - level)
+      without = model_list(rows.filter(other => other != row))
+      (row.text, model_level(tokens, without, subject) - level)
     })
 
   for entry in list {
     net = results.phrases.get(entry.text.words().map(word => copy word))?.net else 0
-    expect net == model_level(tokens, list.filter(other => other != entry)) - level
+    expect net == model_level(tokens, list.filter(other => other != entry), subject) - level
   }
+}
+
+test "they agree on what each row and each phrase does" (tokens: [Token; 6], drawn: [DrawnRow; 4]) {
+  expect_same_impacts([], tokens, drawn)
+}
+
+test "they agree on that with a subject too" (
+  subject: [Token; 3],
+  tokens: [Token; 3],
+  drawn: [DrawnRow; 4],
+) {
+  expect_same_impacts(subject, tokens, drawn)
 }
