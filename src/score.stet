@@ -32,7 +32,7 @@ pub fn Score.of(text: Str, known: [Phrase] = built_in, subject: Str? = none) -> 
     award.standing == :affirmed
       and matching.says(award.words, award.phrase)
       and source_of(award, text, subject) is some(source)
-      and every word in award.words { is_authors_word(source, word) }
+      and every word in award.words { is_authors_word(read_part(award, source), word) }
   }
 
   claim result.points() == worth(result.mentions)
@@ -52,9 +52,14 @@ pub fn Score.of(text: Str, known: [Phrase] = built_in, subject: Str? = none) -> 
 // What the mention's offsets count from.
 pub fn source_of(mention: Mention, text: Str, subject: Str?) -> Str? {
   match mention.source {
-    :subject => quotes.own_subject(try subject)
+    :subject => subject
     :text => text
   }
+}
+
+// A subject is read only as far as an earlier message's.
+pub spec fn read_part(mention: Mention, source: Str) -> Str {
+  if mention.source == :subject { quotes.own_subject(source) } else { source }
 }
 
 // Each of the two is split on its own, so no phrase or negation runs from one into the other.

@@ -56,3 +56,35 @@ awk -v header="$header" 'BEGIN {
 test "$(grep -c 'desk phrases (low to high)' out)" = 20000
 "$PROGRAM" compare printers.csv --phrases desk.csv > out
 test "$(grep -c '^printer [0-9]*  *80  *0  *80  helps$' out)" = 1000
+
+# The same, with one of the two in the subject.
+awk -v header="$header" 'BEGIN {
+  print header ",subject"
+  for (n = 0; n < 20000; n++) {
+    print n ",1,,high,Not urgent but printer " n % 500 " has jammed,Printer " (n + 1) % 500
+  }
+}' > headed.csv
+
+"$PROGRAM" compare headed.csv --phrases desk.csv > out
+grep -q '^subject  *20000  *0  *20000  helps$' out
+test "$(grep -c '^printer [0-9]*  *80  *0  *80  helps$' out)" = 1000
+
+awk -v header="$header" 'BEGIN {
+  print header ",subject"
+  printf "repeated,1,,normal,Hello,urgent"
+  for (n = 1; n < 300000; n++) printf " urgent"
+  printf "\ntagged,1,,low,Hello,"
+  for (n = 0; n < 300000; n++) printf "[desk] "
+  print "Re: outage"
+}' > subjects.csv
+
+"$PROGRAM" triage subjects.csv > out
+diff - out <<'END'
+ticket    old  new     why
+repeated  low  normal  subject (low to normal)
+tagged    low  low     unchanged
+END
+
+test "$("$PROGRAM" explain subjects.csv repeated | grep -c '^subject .*scores once$')" = 299999
+"$PROGRAM" compare subjects.csv > out
+grep -q '^new  *2  *0  *0  *0$' out
