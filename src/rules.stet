@@ -1,5 +1,5 @@
-// The rules on repeats, quotes and a desk's file, stated of a ticket's text and its new priority.
-// `Triage.of` is proved to give `new_priority`. Nothing here is run.
+// The rules on repeats, quotes, subjects and a desk's file, stated of a ticket and its new
+// priority. `Triage.of` is proved to give `new_priority`. Nothing here is run.
 import ./clauses { clauses_of, starts_clause }
 import ./desks { Desk }
 import ./lines { Line, texts }
@@ -8,9 +8,9 @@ import ./phrases { Phrase, built_in }
 import ./proofs/lists { is_said }
 import ./proofs/repeats
 import ./quotes
-import ./score { affirms, own_clauses, own_texts, points_of }
+import ./score { affirms, all_clauses, own_clauses, own_texts, points_of }
 import ./tickets { Ticket }
-import ./triage { new_priority, phrases_of }
+import ./triage { new_priority, phrases_of, text_priority }
 
 // With this text in place of its own, the ticket's new priority would be no higher.
 spec fn is_no_higher(ticket: Ticket, text: Str, desk: Desk?) -> Bool {
@@ -22,16 +22,20 @@ spec fn is_unchanged(ticket: Ticket, text: Str, desk: Desk?) -> Bool {
   new_priority(ticket, text, desk) == new_priority(ticket, ticket.text, desk)
 }
 
-// A text that affirms only phrases that the ticket does, however often, has no higher priority.
-pub proof fn same_phrases_never_raise(ticket: Ticket, text: Str, desk: Desk?) {
+// A ticket that affirms only phrases that another does has no higher priority, however often each
+// has them, and whether in its subject or its text.
+pub proof fn moving_phrases_never_raises(ticket: Ticket, other: Ticket, desk: Desk?) {
   spec known = phrases_of(desk)
-  spec (once, again) = (own_clauses(ticket.text), own_clauses(text))
+  spec (once, again) =
+    (all_clauses(ticket.text, ticket.subject), all_clauses(other.text, other.subject))
 
+  require other.people_affected == ticket.people_affected
+  require other.manual_priority == ticket.manual_priority
   require every phrase: Phrase {
     if affirms(again, known, phrase) { affirms(once, known, phrase) }
   }
 
-  claim is_no_higher(ticket, text, desk)
+  claim Int(new_priority(other, other.text, desk)) <= Int(new_priority(ticket, ticket.text, desk))
 
   score.same_phrases_add_nothing(once, known, again, known)
 
@@ -41,6 +45,57 @@ pub proof fn same_phrases_never_raise(ticket: Ticket, text: Str, desk: Desk?) {
     points_of(once, known),
     ticket.people_affected,
   )
+}
+
+// A text that affirms only phrases that the ticket does, however often, has no higher priority.
+pub proof fn same_phrases_never_raise(ticket: Ticket, text: Str, desk: Desk?) {
+  spec known = phrases_of(desk)
+  spec (once, again) = (all_clauses(ticket.text, ticket.subject), all_clauses(text, ticket.subject))
+
+  require every phrase: Phrase {
+    if affirms(own_clauses(text), known, phrase) {
+      affirms(own_clauses(ticket.text), known, phrase)
+    }
+  }
+
+  claim is_no_higher(ticket, text, desk)
+
+  score.either_affirms(ticket.text, ticket.subject, known)
+  score.either_affirms(text, ticket.subject, known)
+  score.same_phrases_add_nothing(once, known, again, known)
+  old_scorer.table_never_falls(
+    points_of(again, known),
+    points_of(once, known),
+    ticket.people_affected,
+  )
+}
+
+// No subject lowers a priority, whatever it denies. One that only repeats the text, or is all an
+// earlier message's, leaves the priority as it was.
+pub proof fn subject_adds_only_new_phrases(ticket: Ticket, subject: Str, desk: Desk?) {
+  spec known = phrases_of(desk)
+  spec own = quotes.own_subject(subject)
+  spec (alone, both) = (text_priority(ticket, desk), new_priority(ticket, ticket.text, desk))
+
+  require ticket.subject == subject
+
+  claim Int(alone) <= Int(both)
+  claim if own == "" { both == alone }
+  claim if (every phrase: Phrase {
+    if affirms(own_clauses(own), known, phrase) { affirms(own_clauses(ticket.text), known, phrase) }
+  }) {
+    both == alone
+  }
+
+  spec bare = Ticket { ..ticket, subject: none }
+  score.either_affirms(ticket.text, ticket.subject, known)
+  moving_phrases_never_raises(ticket, bare, desk)
+  if own == "" { prove own_clauses(own) == [] }
+  if (every phrase: Phrase {
+    if affirms(own_clauses(own), known, phrase) { affirms(own_clauses(ticket.text), known, phrase) }
+  }) {
+    moving_phrases_never_raises(bare, ticket, desk)
+  }
 }
 
 // Saying a phrase twice running never raises the priority, whether it's affirmed or denied. This
@@ -224,10 +279,13 @@ proof fn cut_at_header_never_raises(ticket: Ticket, reply: Str, desk: Desk?) {
 
 // A ticket that says none of a file's phrases has the priority that it has without the file.
 pub proof fn unsaid_rows_change_nothing(ticket: Ticket, desk: Desk) {
-  require every row in desk.rows { not is_said(own_clauses(ticket.text), row.keys()) }
+  spec said = all_clauses(ticket.text, ticket.subject)
+
+  require every row in desk.rows { not is_said(said, row.keys()) }
+
   claim new_priority(ticket, ticket.text, desk) == new_priority(ticket, ticket.text, none)
 
-  lists.only_said_phrases_count(own_clauses(ticket.text), desk.phrases, built_in)
+  lists.only_said_phrases_count(said, desk.phrases, built_in)
 }
 
 // Two files with the same rows give the same priority, in whatever order they have them.
@@ -237,5 +295,9 @@ pub proof fn row_order_changes_nothing(ticket: Ticket, one: Desk, other: Desk) {
 
   prove every row: desks.Row { one.rows.has(row) == other.rows.has(row) }
 
-  lists.only_said_phrases_count(own_clauses(ticket.text), one.phrases, other.phrases)
+  lists.only_said_phrases_count(
+    all_clauses(ticket.text, ticket.subject),
+    one.phrases,
+    other.phrases,
+  )
 }

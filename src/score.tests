@@ -185,7 +185,12 @@ test "pasting a whole ticket twice adds nothing" (pieces: List<Piece>) {
   expect points("{ticket}\n\n{ticket}") == points(ticket)
 }
 
-test "nor does pasting it into its subject" (pieces: List<Piece>) {
+test "a subject on its own scores as a text would" (pieces: List<Piece>) {
+  ticket = text_of(pieces)
+  expect points_of_both(ticket, "") == points(ticket)
+}
+
+test "pasting a ticket into its subject adds nothing" (pieces: List<Piece>) {
   ticket = text_of(pieces)
   expect points_of_both(ticket, ticket) == points(ticket)
 }

@@ -47,6 +47,20 @@ pub proof fn affirms_with_more(said: [[Text]], more: [[Text]], known: [Phrase]) 
   }
 }
 
+// A ticket affirms just what its subject does on its own, and what its text does.
+pub proof fn either_affirms(text: Str, subject: Str?, known: [Phrase]) {
+  claim every phrase: Phrase {
+    affirms(all_clauses(text, subject), known, phrase)
+      == (affirms(own_clauses(text), known, phrase)
+        or (subject is some(heading)
+          and affirms(own_clauses(quotes.own_subject(heading)), known, phrase)))
+  }
+
+  if subject is some(heading) {
+    affirms_with_more(own_clauses(quotes.own_subject(heading)), own_clauses(text), known)
+  }
+}
+
 pub proof fn same_phrases_add_nothing(
   once: [[Text]],
   known: [Phrase],
@@ -125,19 +139,28 @@ pub proof fn quoting_adds_nothing(ticket: Str, reply: Str, quote: [Line], known:
 }
 
 // The spans of an award hold all of its words. Each begins and ends with one of them, and lies
-// within one line of the author's.
-pub proof fn spans_are_exact(ticket: Str, known: [Phrase], award: Mention) {
-  require Score.of(ticket, known).awards.has(award)
+// within one line of the author's, in the subject or the text that the award came from.
+pub proof fn spans_are_exact(
+  text: Str,
+  known: [Phrase],
+  subject: Str?,
+  award: Mention,
+  source: Str,
+) {
+  spec own = read_part(award, source)
 
-  claim if award.spans(ticket) returns spans {
+  require Score.of(text, known, subject).awards.has(award)
+  require source_of(award, text, subject) == source
+
+  claim if award.spans(source) returns spans {
     (every word in award.words { mentions.is_covered(word, spans) }) and every span in spans {
-      mentions.is_bounded_by(span, award.words) and is_on_authors_line(ticket, span)
+      mentions.is_bounded_by(span, award.words) and is_on_authors_line(own, span)
     }
   }
 
-  if award.spans(ticket) returns spans {
-    prove every span in spans { is_on_authors_line(ticket, span) } by {
-      span_is_on_a_line(ticket, award.words, span)
+  if award.spans(source) returns spans {
+    prove every span in spans { is_on_authors_line(own, span) } by {
+      span_is_on_a_line(own, award.words, span)
     }
   }
 }
