@@ -95,6 +95,8 @@ pub fn in_clause(clause: Clause, source: Source, known: [Phrase]) -> List<Mentio
   // The steps below tie each stage of the code to its rule.
   spec keys = keys_of(words)
   is_in_phrase = longest.words_in_phrases()
+
+  // The words that are marked are just those that belong to a phrase.
   prove every at in 0..words.size {
     is_in_phrase[at] == matching.is_in_phrase(keys, known, at)
   } by {
@@ -127,6 +129,7 @@ pub fn in_clause(clause: Clause, source: Source, known: [Phrase]) -> List<Mentio
       and (all[at].standing == :affirmed) == affirms_at(keys, known, found.phrase, found.first)
   }
 
+  // The words that give a cause have closed any scope.
   prove every at, found in matches {
     if negation.is_given_as_cause(keys, found.first) { all[at].standing != :negated }
   } by {

@@ -60,14 +60,7 @@ pub proof fn same_phrases_never_raise(ticket: Ticket, text: Str, desk: Desk?) {
 
   claim is_no_higher(ticket, text, desk)
 
-  score.either_affirms(ticket.text, ticket.subject, known)
-  score.either_affirms(text, ticket.subject, known)
   score.same_phrases_add_nothing(once, known, again, known)
-  old_scorer.table_never_falls(
-    points_of(again, known),
-    points_of(once, known),
-    ticket.people_affected,
-  )
 }
 
 // No subject lowers a priority, whatever it denies. One that only repeats the text, or is all an
@@ -88,7 +81,6 @@ pub proof fn subject_adds_only_new_phrases(ticket: Ticket, subject: Str, desk: D
   }
 
   spec bare = Ticket { ..ticket, subject: none }
-  score.either_affirms(ticket.text, ticket.subject, known)
   moving_phrases_never_raises(ticket, bare, desk)
   if own == "" { prove own_clauses(own) == [] }
   if (every phrase: Phrase {

@@ -55,10 +55,6 @@ pub proof fn either_affirms(text: Str, subject: Str?, known: [Phrase]) {
         or (subject is some(heading)
           and affirms(own_clauses(quotes.own_subject(heading)), known, phrase)))
   }
-
-  if subject is some(heading) {
-    affirms_with_more(own_clauses(quotes.own_subject(heading)), own_clauses(text), known)
-  }
 }
 
 pub proof fn same_phrases_add_nothing(
