@@ -3,7 +3,7 @@
 A help desk's Python scorer reads "download" as "down" and "not urgent" as "urgent". This command
 scores tickets again with five corrections, and says which of them changed each priority. It calls
 the old module, legacy/ticket_scorer.py, for the old score and for the table that combines a score
-with the number of people affected. A desk can also give its own phrases.
+with the number of people affected. A ticket's subject scores too, and a desk can give its own phrases.
 
 ## Running it
 Build it with `stet build`, which needs Python 3.11 and a C compiler. Keep tmp/main.foreign beside
@@ -22,9 +22,10 @@ Part of what `triage` prints:
     T35     critical  critical  set by hand
 
 The file, or `-` for standard input, is CSV in UTF-8 with the columns `id`, `text`,
-`people_affected`, `manual_priority` and, for `compare`, `staff_priority`. A priority is `low`,
-`normal`, `high` or `critical`, or empty if there's none. Spans are byte offsets into `text`, from 0,
-and leave out their end. Bad input exits with 2, and output that couldn't be written with 3.
+`people_affected`, `manual_priority` and, for `compare`, `staff_priority`. It may also have `subject`.
+A priority is `low`, `normal`, `high` or `critical`, or empty if there's none. Spans are byte offsets
+into `text` or `subject`, from 0, and leave out their end. Bad input exits with 2, and output that
+couldn't be written with 3.
 
 ## The corrections
 They're applied in this order, and each is named if the priority moves at its step.
@@ -82,24 +83,53 @@ punctuation that ends a clause. It can't end with a negating word, as "is not" d
 same words again, as "urgent urgent" does.
 
 The five steps still use the built-in list. A sixth, "desk phrases", applies all five corrections to the
-desk's list, and decides the new priority. `explain` lists the phrases that were found with that list.
-`compare` adds the scorer "built in", for the priority after five steps, and a table of every "desk
-row". That measures the file against the file without the row, so a replaced or removed phrase comes back.
+desk's list, and decides the new priority of a ticket with no subject. `explain` lists the phrases that
+were found with that list. `compare` adds the scorer "built in", for the priority after five steps, and
+a table of every "desk row". That measures the file against the file without the row, so a replaced or
+removed phrase comes back.
+
+## A ticket's subject
+The column `subject` is optional, and an empty cell means that the ticket has none.
+
+    id,subject,text,people_affected,manual_priority
+    T1,Server down,Please see to it.,1,
+
+The subject's phrases score along with the text's, using the desk's list if there is one. Each of the
+two is read on its own, with all five corrections, so no phrase or negation runs from one into the
+other. A topic scores once, for its strongest phrase in either, and the subject's wins a tie.
+
+What follows "Re:", "Fw:" or "Fwd:" at a subject's start is an earlier message's subject. That's a quote,
+so "Re: Server down" scores nothing. Tags such as "[External]" may come before the mark.
+
+The old scorer and the other steps see only the text. A ticket with a subject has a last step,
+"subject", which gives the points for both and decides the new priority, so T1 is `high`.
+- `explain` lists the subject's phrases first, with spans such as "subject 0..11".
+- `compare` has a row for the step if any compared ticket has a subject. "Built in" is still the priority
+  after five steps. "New", "phrase", "desk row" and "still differs" all count subjects.
 
 ## What's proved
-The rules on repeats, quotes and a desk's file are stated in src/rules.stet, from a ticket's text to its
-priority. Everything here is proved for the built-in list and for any desk's, except where it says so.
+The rules on repeats, quotes, subjects and a desk's file are stated in src/rules.stet, from a ticket's
+words to its priority. Everything here is proved for the built-in list and for any desk's, and with or
+without a subject, except where it says so.
+
+**A subject.** Reading the column, and recognizing "Re:" and "Fwd:", are only tested.
+- A ticket with no subject has no step for one, and has the priority that its text alone gives it. One
+  with a subject has that priority just before its last step.
+- A ticket affirms just the phrases that its subject and its text each affirm on their own.
+- A subject never lowers a priority. One that affirms only what the text does leaves it as it was, and
+  so does one that's all an earlier message's.
 
 **A desk's list,** given the file's rows. Reading and refusing those is only tested.
 - It has just the phrases that the rows add, and the built-in ones whose words no row has.
-- A ticket whose own lines say none of the rows' phrases has the priority that it has without the file.
+- A ticket whose own lines, in its subject and its text, say none of the rows' phrases has the priority
+  that it has without the file.
 - The order of the rows changes no priority.
-- The priority after five steps is the one that the ticket has without the file.
+- The priority after five steps is the one that the ticket has without the file or a subject.
 
 **Points and priorities**
 - A priority set by hand is the ticket's new priority, whatever its text or the Python says.
-- Any other ticket's is the table's, for exactly the points that the corrections above give its text.
-  No line, word or match is lost on the way, and more points never give a lower priority.
+- Any other ticket's is the table's, for exactly the points that the corrections above give its subject
+  and text. No line, word or match is lost on the way, and more points never give a lower priority.
 - A phrase straight after "not" in its clause is denied, unless it's negative already, as "can't work"
   is, or that "not" belongs to a phrase. A phrase with no negating word before it in its clause is
   affirmed, unless a longer one overlaps it.
@@ -108,21 +138,22 @@ priority. Everything here is proved for the built-in list and for any desk's, ex
 - The corrections' steps lead from the old priority to the new, so if those differ, a step changed it.
 
 **Spans**
-- The new score is the sum of its awards. The ticket spells each word of an awarded phrase at the
-  place recorded for it, with no letter or digit touching it, so "download" is never "down".
+- The new score is the sum of its awards. The subject or the text spells each word of an awarded phrase
+  at the place recorded for it, with no letter or digit touching it, so "download" is never "down".
 - An award's spans hold all of its words. Each begins and ends with one of them, and lies within one
   line that wasn't removed as a quote.
 
-**Repeats** don't raise the priority in these cases:
+**Repeats** don't raise the priority in these cases, of which the first two are proved only of the text:
 - A phrase, affirmed or denied, is said again straight after itself in its clause, and no longer
   phrase overlapped it. With a desk's list, no phrase may reach from the first saying into the second,
   and no "due to" or the like may begin in either. The built-in list is proved never to do that.
 - Lines that affirm only what the ticket does are added to it. The first of them, and the line after
   them, mustn't begin with a small letter, and the same lines as before have to be quotes.
-- The text is changed in any other way that affirms no new phrase.
+- The subject and the text are changed in any other way that affirms no new phrase.
 
-**Quotes.** No line that begins with `>` is scored. The quotes below leave the priority exactly as it
-was, once their "On … wrote:", divider or headers are recognized. Recognizing those is only tested.
+**Quotes.** No line that begins with `>` is scored. The quotes below, in a ticket's text, leave the
+priority exactly as it was, once their "On … wrote:", divider or headers are recognized.
+Recognizing those is only tested.
 - `>` lines below any ticket, or a divider followed by anything at all.
 - `>` lines above, inside or below a ticket, with or without an "On … wrote:" over them. A blank line
   that comes with them counts as the ticket's own, and so ends a clause.
@@ -159,6 +190,8 @@ These are the known limits, which tests pin. Here " / " is a new line.
   below it scores.
 - Any other line splits headers, so the message below "From: Ann on behalf / of Bo / Sent: Monday"
   scores.
+- A subject with other words before its "Re:", as in "Thanks - Re: outage", scores as the author's. So
+  does one with a mark in another language, such as "AW:". An author's own "Re:" hides the subject.
 - U+2028 ends no line, so the quote in `Thanks<U+2028>> outage` scores.
 - A zero-width character splits a word, so `down<U+200B>load` scores as "down".
 
@@ -173,6 +206,7 @@ The tests use examples, generated tickets and a separate plain model.
   wrapped, and which may come between headers; how much an attribution quotes; which characters make a
   word, join two or end a clause; how case is ignored; which words negate or turn a sentence; which
   phrases are negative already; and the built-in phrases and their points.
+- That a subject's phrase wins a tie, and that a subject on its own scores as a text would.
 - That a "From:" with a time after it starts no quote.
 - That a repeat of an affirmed phrase between any two words adds nothing, outside the cases above.
 - That a quote below a ticket doesn't raise its points in the cases that the proofs leave out, such as
