@@ -68,7 +68,8 @@ pub fn Triage.of(ticket: Ticket, desk: Desk? = none) -> Triage {
   claim result.steps.size == corrections(ticket, desk).size
     and result.steps.last()?.after == result.now
   claim every at, step in result.steps {
-    step.correction == corrections(ticket, desk)[at]
+    (step.correction == Correction.all[at]
+        or (step.correction == :subject and at == result.steps.size - 1))
       and step.before == if at == 0 { result.was } else { result.steps[at - 1].after }
   }
 
