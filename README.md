@@ -108,66 +108,79 @@ The old scorer and the other steps see only the text. A ticket with a subject ha
   after five steps. "New", "phrase", "desk row" and "still differs" all count subjects.
 
 ## What's proved
-The rules on repeats, quotes, subjects and a desk's file are stated in src/rules.stet, from a ticket's
-words to its priority. Everything here is proved for the built-in list and for any desk's, and with or
-without a subject, except where it says so.
+These rules are proved for the built-in list and for any desk's, with or without a subject, except where
+it says so. Most are stated in src/rules.stet. A phrase is *affirmed* if it's said outside a quote, and
+is neither denied nor overlapped by a longer one.
 
-**A subject.** Reading the column, and recognizing "Re:" and "Fwd:", are only tested.
-- A ticket with no subject has no step for one, and has the priority that its text alone gives it. One
-  with a subject has that priority just before its last step.
-- A ticket affirms just the phrases that its subject and its text each affirm on their own.
-- A subject never lowers a priority. One that affirms only what the text does leaves it as it was, and
-  so does one that's all an earlier message's.
-
-**A desk's list,** given the file's rows. Reading and refusing those is only tested.
-- It has just the phrases that the rows add, and the built-in ones whose words no row has.
-- A ticket whose own lines, in its subject and its text, say none of the rows' phrases has the priority
-  that it has without the file.
-- The order of the rows changes no priority.
-- The priority after five steps is the one that the ticket has without the file or a subject.
+Three jobs are only tested, and all the rules depend on them:
+- **Reading the files and printing the reports.**
+- **Telling quotes from the author's words,** including what follows "Re:" in a subject. No proof says
+  that every quote is recognized, or that the author's own words are never taken for one.
+- **Telling where words and clauses end,** and which words negate. No proof says that the program sees
+  the same words as a reader does. REVIEWS.md has cases where it doesn't.
 
 **Points and priorities**
 - A priority set by hand is the ticket's new priority, whatever its text or the Python says.
-- Any other ticket's is the table's, for exactly the points that the corrections above give its subject
-  and text. No line, word or match is lost on the way, and more points never give a lower priority.
+- Any other ticket gets exactly the points that the corrections above give the words found in its subject
+  and text. That the Python gives the table's priority for those points is checked on every call.
+- More points never give a lower priority.
 - A phrase straight after "not" in its clause is denied, unless it's negative already, as "can't work"
-  is, or that "not" belongs to a phrase. A phrase with no negating word before it in its clause is
-  affirmed, unless a longer one overlaps it.
+  is, or that "not" belongs to a phrase.
+- A phrase with no negating word before it in its clause is affirmed, unless a longer one overlaps it.
 - A phrase that follows "due to", "owing to", "caused by" or "during" in its clause isn't denied,
   unless a negating word comes straight before those words, or between them and the phrase.
-- The corrections' steps lead from the old priority to the new, so if those differ, a step changed it.
+- If the priority changes, some step is shown as changing it. That it's the right one of the five
+  corrections is only tested.
 
 **Spans**
-- The new score is the sum of its awards. The subject or the text spells each word of an awarded phrase
-  at the place recorded for it, with no letter or digit touching it, so "download" is never "down".
-- An award's spans hold all of its words. Each begins and ends with one of them, and lies within one
-  line that wasn't removed as a quote.
+- The new score is the sum of the points for each phrase that scores, and each of those has spans.
+- The spans hold all the phrase's words, as the subject or the text spells them. No letter or digit
+  touches those words, so "download" is never "down".
+- Each span begins and ends with one of the words, and lies within one line that isn't a quote.
 
-**Repeats** don't raise the priority in these cases, of which the first two are proved only of the text:
-- A phrase, affirmed or denied, is said again straight after itself in its clause, and no longer
-  phrase overlapped it. With a desk's list, no phrase may reach from the first saying into the second,
-  and no "due to" or the like may begin in either. The built-in list is proved never to do that.
-- Lines that affirm only what the ticket does are added to it. The first of them, and the line after
-  them, mustn't begin with a small letter, and the same lines as before have to be quotes.
+It's only tested that the words stand together, and that the spans pick the right place when a phrase is
+said more than once, as in "not urgent then, urgent now".
+
+**Repeats** don't raise the priority in these cases:
+- In the text, a phrase is said again straight after itself in its clause, whether it's affirmed or
+  denied. This leaves out a phrase that a longer one overlaps, as in "scroll down down". With a desk's
+  list, it also leaves out a repeat that makes another phrase across the join, or in which "due to" or
+  the like begins.
+- Lines are added to the text that affirm only what it already does. They mustn't change which lines are
+  quotes, and neither the first of them nor the line after them may begin with a small letter.
 - The subject and the text are changed in any other way that affirms no new phrase.
 
-**Quotes.** No line that begins with `>` is scored. The quotes below, in a ticket's text, leave the
-priority exactly as it was, once their "On … wrote:", divider or headers are recognized.
-Recognizing those is only tested.
-- `>` lines below any ticket, or a divider followed by anything at all.
-- `>` lines above, inside or below a ticket, with or without an "On … wrote:" over them. A blank line
-  that comes with them counts as the ticket's own, and so ends a clause.
-- "On … wrote:" and an unmarked message below a ticket.
-- A header block, in any order and followed by anything at all, below a ticket that has no header
-  line of its own. If it has some, and none begins with a small letter, the priority doesn't rise.
-  Any number of indented lines, addresses and other headers may come between the block's headers.
+**Quotes.** No line that begins with `>` is scored. Adding any of these to a ticket's text leaves its
+priority exactly as it was:
+- `>` lines above, inside or below it, with or without an "On … wrote:" over them. A blank line that
+  comes with them counts as the ticket's own, and so ends a clause.
+- A divider below it, followed by anything at all.
+- "On … wrote:" below it, followed by a message with no `>` marks.
+- A header block below it, followed by anything at all. The headers may be in any order, with indented
+  lines, addresses and other headers between them.
 
-The last three leave out a quote that's put inside another "On … wrote:", or straight below one.
-A header block adds no line to those that are scored even there.
+The proofs on quotes say less in three cases:
+- **The ticket has header lines of its own,** such as "Subject: outage". A header block can swallow
+  those, and so can a divider or an "On … wrote:" that could pass for a wrapped header, as an indented one
+  can. Then it's proved only that the priority doesn't rise, and only if none of the ticket's headers
+  begins with a small letter.
+- **The quote is put inside another "On … wrote:", or straight below one.** Then the rule is proved only
+  for a divider, and for `>` lines that end the ticket. A header block adds no line to those that score.
+- **The quote is added after a CR LF,** so that the ticket's last line gains a CR. That's only tested.
 
-A divider or an attribution that could come between headers, such as an indented one, can join a header
-at the ticket's end to its message's. There it's proved only that the priority doesn't rise, if none of
-the ticket's headers begins with a small letter.
+**A subject**
+- A ticket with no subject has no step for one, and has the priority that its text alone gives it. One
+  with a subject has that priority just before its last step.
+- No phrase or negation runs from the subject into the text, or back.
+- A subject never lowers a priority. It leaves it as it was if it affirms only what the text does, or if
+  it's all a quote.
+
+**A desk's list**
+- It has the phrases that the rows add, and the built-in ones that no row replaces or removes.
+- A ticket that says none of the rows' phrases outside a quote has the priority that it has without
+  the file.
+- The order of the rows changes no priority.
+- The priority after five steps is the one that the ticket has without the file or a subject.
 
 ## Where the rules stop
 A repeat that changes what the words beside it say, as in "down server down", is a new statement, and
@@ -201,20 +214,17 @@ the proofs are about. Each old score mustn't be negative. Otherwise the program 
 prints no report, so to change the table, change both.
 
 ## What's only tested
-The tests use examples, generated tickets and a separate plain model.
-- What the proofs take from the code: which lines are blank, dividers, headers, attributions or
-  wrapped, and which may come between headers; how much an attribution quotes; which characters make a
-  word, join two or end a clause; how case is ignored; which words negate or turn a sentence; which
-  phrases are negative already; and the built-in phrases and their points.
+The tests use examples, generated tickets and a separate plain model. Besides the gaps that "What's
+proved" names, these are only tested:
+- How case is ignored, which words end a negation, which phrases are negative already, and the built-in
+  phrases and their points.
 - That a subject's phrase wins a tie, and that a subject on its own scores as a text would.
 - That a "From:" with a time after it starts no quote.
 - That a repeat of an affirmed phrase between any two words adds nothing, outside the cases above.
 - That a quote below a ticket doesn't raise its points in the cases that the proofs leave out, such as
   a "From:" with blank lines before its next header.
 - That typeset hyphens, apostrophes and spaces score as plain ones do.
-- That CR LF scores as LF does. The proofs compare lines byte for byte, so they leave out the CR that
-  a ticket's last line gains when a quote is added after a CR LF.
-- That a span has only spacing or a hyphen between its words, and the spans of phrases that don't score.
-- The old scorer, that the Python always matches the copy of its table, and the points after each of
-  the first four corrections, which decide which of them is named.
-- Reading both CSV files, the comparison with staff, including each desk row's effect, and what's printed.
+- That CR LF scores as LF does.
+- The spans of phrases that don't score.
+- The old scorer, and that the Python always matches the copy of its table.
+- The comparison with staff, including each desk row's effect.
