@@ -866,3 +866,45 @@ test "compare has a row for the subject only if a compared ticket has one" with 
       .ends_with("\nsubject               0       0           0  no effect\n")
   })
 }
+
+test "a keyword with a common ending keeps its priority" with scenarios {
+  with_tool(() => {
+    for ticket in [
+      "We found two data breaches",
+      "Someone is breaching the firewall",
+      "We had two data losses",
+      "One breach, then more breaches",
+    ] {
+      expect triaged(ticket, 50) == "critical critical unchanged"
+    }
+
+    expect triaged("The disk is critically low", 50) == "high high unchanged"
+    expect triaged("There were no breaches", 50) == "critical normal negation (critical to normal)"
+  })
+}
+
+test "explain lists each ending as a phrase of its keyword's topic" with scenarios {
+  input = header + "T1,1,,,\"It errored, keeps erroring, and is slower. The slowness is new.\""
+  stdout = """
+    low for 1 person: repeats (normal to low)
+
+    step             points  priority
+    old scorer            4  normal
+    quoted mail           4  normal
+    word boundaries       4  normal
+    longest phrase        4  normal
+    negation              4  normal
+    repeats               1  low
+
+    bytes   text      points  why
+    3..10   errored        1  fault
+    18..26  erroring       0  its topic scores once
+    35..41  slower         0  its topic scores once
+    47..55  slowness       0  its topic scores once
+
+    """
+
+  with_tool(() => {
+    expect run_command("explain - T1", input) == CommandResult { stdout }
+  })
+}
