@@ -75,7 +75,8 @@ README.md gives the limits of these rules.
 - A second negation doesn't cancel the first. One inside a phrase, as in "not working", "not only" or
   "no-reply", denies nothing, and a phrase that's negative already, such as "can't work", isn't denied.
 - The built-in list keeps the old keywords' points. It adds only their common endings, such as
-  "crashed", and harmless phrases that are worth nothing.
+  "crashed" and "breaches", each with its keyword's topic and points, and harmless phrases that are worth
+  nothing. A form that isn't listed, such as "slowed" or "emergencies", doesn't score.
 - A ticket set by hand shows that priority as its old one too, and `compare` leaves it out.
 - `explain` shows each tab or other control character between a phrase's words as one space. That
   includes U+2028, U+2029, and the embeddings, overrides and isolates that set the text's direction.

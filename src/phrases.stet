@@ -64,14 +64,22 @@ pub table BuiltIn      | text: Str              | topic: Str  | points: Points {
   // The old scorer found a keyword inside these, and was right to.
   outages              | "outages"              | "outage"    | 6
   urgently             | "urgently"             | "urgency"   | 3
+  critically           | "critically"           | "urgency"   | 3
   deadlines            | "deadlines"            | "urgency"   | 2
   errors               | "errors"               | "fault"     | 1
+  errored              | "errored"              | "fault"     | 1
+  erroring             | "erroring"             | "fault"     | 1
   crashes              | "crashes"              | "fault"     | 3
   crashed              | "crashed"              | "fault"     | 3
   crashing             | "crashing"             | "fault"     | 3
   slowly               | "slowly"               | "fault"     | 1
+  slower               | "slower"               | "fault"     | 1
+  slowness             | "slowness"             | "fault"     | 1
+  data_losses          | "data losses"          | "lost data" | 6
   viruses              | "viruses"              | "security"  | 4
+  breaches             | "breaches"             | "security"  | 6
   breached             | "breached"             | "security"  | 6
+  breaching            | "breaching"            | "security"  | 6
 
   // As the longer match, each of these keeps the keyword inside it from scoring.
   scroll_down          | "scroll down"          | "harmless"  | 0
