@@ -908,3 +908,55 @@ test "explain lists each ending as a phrase of its keyword's topic" with scenari
     expect run_command("explain - T1", input) == CommandResult { stdout }
   })
 }
+
+test "an emoji hides no word beside it, and ends a clause" with scenarios {
+  input = subject_header + """
+    T1,⚠️Ransomware on the shared drive,5,,,
+    T2,Please see to it.,5,,,⚠️Outage⚠️
+    T3,✔️No outage here,5,,,
+    T4,"A new mouse, please.",5,,,‼️URGENT‼️
+    T5,No wifi⚠️server down,5,,,
+    T6,➡️Download link,5,,,
+    """
+
+  stdout = """
+    ticket  old       new       why
+    T1      critical  critical  unchanged
+    T2      low       high      subject (low to high)
+    T3      high      low       negation (high to low)
+    T4      low       normal    subject (low to normal)
+    T5      high      high      unchanged
+    T6      normal    low       word boundaries (normal to low)
+
+    """
+
+  with_tool(() => {
+    expect run_command("triage -", input) == CommandResult { stdout }
+  })
+}
+
+test "no part of an emoji is in a span" with scenarios {
+  input = subject_header + "T1,➡️Server down,1,,,‼️URGENT"
+  stdout = """
+    high for 1 person: unchanged
+
+    step             points  priority
+    old scorer            9  high
+    quoted mail           9  high
+    word boundaries       9  high
+    longest phrase        6  high
+    negation              6  high
+    repeats               6  high
+    subject               9  high
+
+    bytes          text         points  why
+    subject 6..12  URGENT            3  urgency
+    6..17          Server down       6  outage
+    13..17         down              0  a longer phrase wins
+
+    """
+
+  with_tool(() => {
+    expect run_command("explain - T1", input) == CommandResult { stdout }
+  })
+}
