@@ -40,6 +40,50 @@ test "punctuation ends a clause, but a hyphen between words doesn't" {
   expect shown("drop-down - a- b--c") == "drop down|a|b|c"
 }
 
+// The words on each side of it are whole, have just their own bytes, and are in separate clauses.
+fn expect_to_stand_apart(emoji: Str) {
+  for gap in ["", " ", "-", "'"] {
+    ticket = "{emoji}no{gap}{emoji}{gap}outage{emoji}"
+    spelled = split(lines.split(ticket))
+      .map(clause => clause.words.map(word => copy ticket[word.start..word.end]).join(" "))
+    expect (ticket, spelled.join("|")) == (ticket, "no|outage")
+  }
+}
+
+test "each of Unicode's emoji stands apart from the words beside it, however it's presented" {
+  selector = each("", "\u{fe0f}", "\u{fe0e}")
+  ranges = unicode.property_ranges("Emoji") else panic("Unicode has this property")
+  for range in ranges.chunks(2) {
+    for code in range[0]..=range[1] {
+      char = Char.of(u32(code)) else panic("an emoji is a character")
+
+      // A digit, "#" or "*" is an emoji only on a keycap.
+      keycap = if code < 128 { "\u{20e3}" } else { "" }
+      expect_to_stand_apart("{char}{selector}{keycap}")
+    }
+  }
+}
+
+table Emoji | text: Str {
+  plain     | "🚨"
+  selected  | "⚠\u{fe0f}"
+  doubled   | "⚠\u{fe0f}\u{fe0f}"
+  letter    | "ℹ\u{fe0f}"
+  keycap    | "1\u{fe0f}\u{20e3}"
+  toned     | "👍\u{1f3fd}"
+  joined    | "🤷\u{200d}♀\u{fe0f}"
+  country   | "🇫🇷"
+  tagged    | "🏴\u{e0067}\u{e0062}\u{e0073}\u{e0063}\u{e0074}\u{e007f}"
+}
+
+test "so does any run of them" (first: Emoji, rest: List<Emoji>) {
+  expect_to_stand_apart(first.text + rest.map(emoji => emoji.text).join(""))
+}
+
+test "an emoji's invisible mark doesn't split a word that it strays into" {
+  expect shown("down\u{fe0f}load") == "down\u{fe0f}load"
+}
+
 test "a new line ends a clause unless it looks wrapped" {
   expect shown("not\nurgent") == "not urgent"
   expect shown("not\r\n  urgent") == "not urgent"
