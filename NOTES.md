@@ -24,6 +24,7 @@
 11. Rules 1 to 4 hold with my own phrases too.
 12. A ticket with no subject has the priority that its text alone gives it.
 13. Every point for a subject is tied to an exact span of it.
+14. An emoji beside a word never hides that word.
 
 README.md gives the limits of these rules.
 
@@ -68,6 +69,8 @@ README.md gives the limits of these rules.
 - If a subject's phrase is wrapped, `explain` puts "subject" once, in front of all its spans.
 - A hyphen between words reads as a space, even a no-break one. A curly apostrophe, or an accent that's
   typed for one, reads as a straight one. "Outage's" is a word of its own, and doesn't score.
+- "ℹ️" and a keycap such as "1️⃣" are emoji, and not a letter and a digit. An emoji's invisible mark that
+  has strayed from it belongs to a word only in its middle.
 - Case is ignored in any script, a letter at a time, so "ÉCRAN" is "écran". "İ" and the Kelvin sign stay
   as they are, and accents count.
 - A phrase's length is counted in characters, and on a tie the earlier phrase wins.
@@ -87,3 +90,4 @@ README.md gives the limits of these rules.
 - In a phrases file, points are plain digits or `off` in small letters, with no spaces around them. A
   blank line is skipped, but a row of empty cells is refused, and so are two columns with one name.
 - Whatever would end a clause in a ticket is refused anywhere in a phrase, as in "hacked!" or "R&D".
+  That includes an emoji.

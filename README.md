@@ -39,7 +39,8 @@ They're applied in this order, and each is named if the priority moves at its st
    - a `>` quote, an indented line, or a line that's only a mail address;
    - "Bcc:", "Importance:", "Attachments:", "Received:", "References:", "Sender:", or a header with
      hyphens in its name, such as "Message-ID:".
-2. **Word boundaries.** A phrase has to be whole words within one clause.
+2. **Word boundaries.** A phrase has to be whole words within one clause. An emoji ends a clause, as
+   punctuation does. With its invisible marks, it's never a part of a word or of that word's span.
 3. **Longest phrase.** A phrase doesn't score if it overlaps a longer one, as "down" does in
    "server down" or in the harmless "scroll down".
 4. **Negation.** "Not", "no", "isn't" and the like deny the rest of their clause, up to a word such

@@ -70,7 +70,7 @@ pub fn split(own: [Line]) -> List<Clause> {
       invariant not (follows_word_char(line.text, at) and has_word_char(line.text, at))
       invariant finished(clauses, words, tokens_from(line.text, at) + below) == clauses_of(texts)
 
-      if is_word_char(char) {
+      if has_word_char(line.text, at) {
         end = word_end(line.text, at + size)
         key = key_of(line.text[at..end])
         words.push(Word { start: line.start + at, end: line.start + end, key })
@@ -106,7 +106,8 @@ fn word_end(text: [u8], from: Int) -> Int {
 
   var end = from
   while text.decode_char(end) is some((char, size)) {
-    if not (is_word_char(char) or (is_joiner(char) and has_word_char(text, end + size))) { break }
+    is_inside = has_word_char(text, end) or (is_joiner(char) and has_word_char(text, end + size))
+    if not is_inside { break }
     end += size
   }
 
@@ -120,12 +121,23 @@ fn joining_hyphen_size(text: [u8], word_end: Int) -> Int {
 }
 
 fn has_word_char(text: [u8], at: Int) -> Bool {
-  text.decode_char(at) is some((char, _)) and is_word_char(char)
+  (char, size) = text.decode_char(at) else return false
+  is_word_char(char) and not (char.is_digit() and has_keycap(text, at + size))
 }
 
 fn is_word_char(char: Char) -> Bool {
-  if is_apostrophe(char) { return false }  // Unicode counts one of them as a letter.
+  // Unicode counts one apostrophe and one emoji as letters, and a selector as an accent.
+  if is_apostrophe(char) or char == 'ℹ' or is_selector(char) { return false }
   unicode.is_letter(char) or unicode.is_digit(char) or unicode.category(char) is :nonspacing_mark
+}
+
+// These invisible marks say whether the emoji before them is drawn as text or as a picture.
+fn is_selector(char: Char) -> Bool { char is '\u{fe0e}' | '\u{fe0f}' }
+
+// A keycap makes an emoji of the digit before it, as in "1️⃣".
+fn has_keycap(text: [u8], at: Int) -> Bool {
+  (char, size) = text.decode_char(at) else return false
+  text.decode_char(if is_selector(char) { at + size } else { at }) is some(('\u{20e3}', _))
 }
 
 pub fn is_hyphen(char: Char) -> Bool { char is '-' | '\u{2010}' | '\u{2011}' }
@@ -134,7 +146,9 @@ pub fn is_hyphen(char: Char) -> Bool { char is '-' | '\u{2010}' | '\u{2011}' }
 fn is_apostrophe(char: Char) -> Bool { char is '\'' | '’' | '‘' | 'ʼ' | '´' | '`' }
 
 // These belong to a word only in its middle, as in "isn't", "error_log" or with a soft hyphen.
-fn is_joiner(char: Char) -> Bool { is_apostrophe(char) or char is '_' | '\u{ad}' }
+fn is_joiner(char: Char) -> Bool {
+  is_apostrophe(char) or is_selector(char) or char is '_' | '\u{ad}'
+}
 
 // These separate words without ending the clause, as in `not "urgent"` and `not urgent/critical`.
 fn is_spacing(char: Char) -> Bool {
@@ -163,7 +177,7 @@ spec fn tokens_from(text: Str, at: Int) -> [Token] {
 
   if not (0 <= at < text.size) { return [] }
   (char, size) = text.bytes.decode_char(at) else return []
-  if not is_word_char(char) {
+  if not has_word_char(text, at) {
     rest = tokens_from(text, at + size)
     return if is_spacing(char) { rest } else { [Token.stop] + rest }
   }
@@ -179,7 +193,7 @@ spec fn end_of_word(text: [u8], from: Int) -> Int {
 
   if not (0 <= from < text.size) { return from }
   (char, size) = text.decode_char(from) else return from
-  is_inside = is_word_char(char) or (is_joiner(char) and has_word_char(text, from + size))
+  is_inside = has_word_char(text, from) or (is_joiner(char) and has_word_char(text, from + size))
   if is_inside { end_of_word(text, from + size) } else { from }
 }
 
