@@ -960,3 +960,41 @@ test "no part of an emoji is in a span" with scenarios {
     expect run_command("explain - T1", input) == CommandResult { stdout }
   })
 }
+
+test "a subject that's quoted after any mark raises no priority" with scenarios {
+  input = subject_header + """
+    T1,"Thanks, all fine",1,,,Re[2]: Server down
+    T2,"Thanks, all fine",1,,,RE(3) : outage
+    T3,"Thanks, all fine",1,,,[EXTERNAL]: Re: Server down
+    T4,"Thanks, all fine",1,,,*** SPAM *** Fwd: outage
+    T5,"Thanks, all fine",1,,,Automatic reply: Server down
+    T6,"Thanks, all fine",1,,,Undeliverable: Server down
+    T7,"Thanks, all fine",1,,,New mouse (was: outage)
+    T8,"Thanks, all fine",1,,,URGENT - Re: outage
+    T9,"Thanks, all fine",1,,,Question re: the outage
+    T10,"Thanks, all fine",1,,,Hardware: server down
+    T11,"Thanks, all fine",1,,,Reset: server down
+    T12,"Thanks, all fine",1,,,The error was: server down
+    """
+
+  stdout = """
+    ticket  old  new     why
+    T1      low  low     unchanged
+    T2      low  low     unchanged
+    T3      low  low     unchanged
+    T4      low  low     unchanged
+    T5      low  low     unchanged
+    T6      low  low     unchanged
+    T7      low  low     unchanged
+    T8      low  normal  subject (low to normal)
+    T9      low  high    subject (low to high)
+    T10     low  high    subject (low to high)
+    T11     low  high    subject (low to high)
+    T12     low  high    subject (low to high)
+
+    """
+
+  with_tool(() => {
+    expect run_command("triage -", input) == CommandResult { stdout }
+  })
+}
