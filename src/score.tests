@@ -200,6 +200,19 @@ test "an earlier message's subject adds nothing" (own: List<Piece>, earlier: Lis
   expect points_of_both(subject, text_of(own)) == points(text_of(own))
 }
 
+test "nor does it after any mark that follows the author's own subject" (
+  own: List<Piece>,
+  earlier: List<Piece>,
+) {
+  mark = each("Re", "FW", "Fwd", "was", "Automatic Reply", "UNDELIVERABLE")
+  for lead in [" - ", " (", ": ", "] ", " *** ", "⚠\u{fe0f} "] {
+    for count in ["", " ", "[2]", "(12)  "] {
+      subject = "{text_of(own)}{lead}{mark}{count}: {text_of(earlier)}"
+      expect (subject, points_of_both(subject, "")) == (subject, points(text_of(own)))
+    }
+  }
+}
+
 // This pins the limits that README.md gives.
 test "only a mark at a subject's start shows that it's an earlier message's" {
   expect points_of_both("[Urgent] Re: outage", "") == 3
