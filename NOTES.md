@@ -1,15 +1,11 @@
 # Notes
 
-## Open questions
-- **Should a subject such as "Re: Server down" score?** It doesn't. The ticket on subjects makes no
-  exception, but that's the earlier message's subject, so scoring it would break rule 2: "Thanks, all
-  fixed" would come out high. The cost is that an author's own "Re:", for "regarding", hides a subject too.
-
 ## Rules that must always hold
 1. Repeating a phrase never raises my ticket's new priority. A repeat that changes what the words beside
    it say, as in "down server down", is a new statement, and so is a second "due to".
 2. Quoting an earlier message never raises my ticket's new priority, whatever its subject or body says,
-   even if its headers are wrapped or have other headers among them.
+   even if its headers are wrapped or have other headers among them. Nor does quoting its subject in
+   mine, after a mark such as "Re:".
 3. Every point is tied to an exact span of the ticket, and that span says the phrase.
 4. A priority that someone set by hand is always preserved.
 5. "Download" isn't "down", and "not urgent" isn't "urgent".
@@ -63,8 +59,10 @@ README.md gives the limits of these rules.
 - A ticket's text is the message's body. If it begins with a header block, it's all a quote.
 - A subject is read as a text is, so "> outage" is a quote there too. A quote in one hides nothing in
   the other.
-- The "Re:", "Fw:" or "Fwd:" that begins a quoted subject may be in any case, or follow a "[". Tags
-  before it are the author's, so "[Urgent] Re: outage" scores as urgent.
+- A mark's count is digits in a matching pair of brackets, straight after its name, so "Re [2]:" is no
+  mark. "Re :" is one. Invisible marks and the kind of space make no difference.
+- Before a mark, a number is a word, so "Ticket 12 Re: outage" scores. A hyphen isn't a space there, and
+  nor is a line break that ends a clause.
 - A subject that's only spaces, or is all a quote, still has its step.
 - If a subject's phrase is wrapped, `explain` puts "subject" once, in front of all its spans.
 - A hyphen between words reads as a space, even a no-break one. A curly apostrophe, or an accent that's

@@ -99,8 +99,13 @@ The subject's phrases score along with the text's, using the desk's list if ther
 two is read on its own, with all five corrections, so no phrase or negation runs from one into the
 other. A topic scores once, for its strongest phrase in either, and the subject's wins a tie.
 
-What follows "Re:", "Fw:" or "Fwd:" at a subject's start is an earlier message's subject. That's a quote,
-so "Re: Server down" scores nothing. Tags such as "[External]" may come before the mark.
+An earlier message's subject is a quote, so "Re: Server down" scores nothing.
+- A *mark* is "Re", "Fw", "Fwd", "Was", "Automatic reply" or "Undeliverable", as whole words in any case,
+  and then a colon. A count such as "[2]" or "(2)", and then spaces, may come before the colon.
+- A mark begins a quote wherever it stands, unless a word comes before it with only spaces between. The
+  quote runs to the subject's end, and what's before it is the author's.
+
+So "URGENT - Re: outage" scores only as urgent, and "Question re: the outage" scores for the outage.
 
 The old scorer and the other steps see only the text. A ticket with a subject has a last step,
 "subject", which gives the points for both and decides the new priority, so T1 is `high`.
@@ -115,7 +120,7 @@ is neither denied nor overlapped by a longer one.
 
 Three jobs are only tested, and all the rules depend on them:
 - **Reading the files and printing the reports.**
-- **Telling quotes from the author's words,** including what follows "Re:" in a subject. No proof says
+- **Telling quotes from the author's words,** including the marks in a subject. No proof says
   that every quote is recognized, or that the author's own words are never taken for one.
 - **Telling where words and clauses end,** and which words negate. No proof says that the program sees
   the same words as a reader does. REVIEWS.md has cases where it doesn't.
@@ -204,8 +209,8 @@ These are the known limits, which tests pin. Here " / " is a new line.
   below it scores.
 - Any other line splits headers, so the message below "From: Ann on behalf / of Bo / Sent: Monday"
   scores.
-- A subject with other words before its "Re:", as in "Thanks - Re: outage", scores as the author's. So
-  does one with a mark in another language, such as "AW:". An author's own "Re:" hides the subject.
+- A subject with a word just before its mark, as in "Thanks Re: outage", scores as the author's. So does
+  one with any other mark, such as "AW:". An author's own "Re:", for "regarding", hides what follows it.
 - U+2028 ends no line, so the quote in `Thanks<U+2028>> outage` scores.
 - A zero-width character splits a word, so `down<U+200B>load` scores as "down".
 

@@ -301,8 +301,22 @@ test "an author's dated sentence is kept, whatever is below it" (remarks: List<R
 
 test "a subject is quoted from its \"Re:\" or \"Fwd:\" on" {
   tags = each("", "[External]", " [Urgent] [#12]")
-  mark = each("Re:", " RE: Re:", "Fw:", "FWD:", "\u{feff}\u{a0}re:", "[Fwd:")
-  expect own_subject("{tags}{mark} [Outage] Server down") == tags
+  lead = each("", " ", "\u{feff}\u{a0}", "[")
+  mark = each("Re:", "RE: Re:", "Fw:", "FWD:", "re:")
+  expect own_subject("{tags}{lead}{mark} [Outage] Server down") == tags + lead
+}
+
+test "invisible marks and the kind of space don't hide a mark, or make one" {
+  mark = each("R\u{200b}e\u{200e}:", "Re[2]\u{202f}\t:", "Automatic\u{a0} reply:", "\u{34f} Re:")
+  expect own_subject("{mark} outage") == ""
+
+  sentence = "Question\u{a0}\u{200e}\t{mark} outage"
+  expect own_subject(sentence) == sentence
+}
+
+test "a mark may begin a new line of a subject, unless that looks wrapped" {
+  expect own_subject("Thanks\r\nRe: outage") == "Thanks\r\n"
+  expect own_subject("Question\r\n re: the outage") == "Question\r\n re: the outage"
 }
 
 test "any other subject is the author's" {
@@ -314,7 +328,17 @@ test "any other subject is the author's" {
     "Restart: outage",
     "Fire: urgent",
     "Question re: the outage",
-    "Help [desk] re: the outage",
+    "Café re: the outage",
+    "They’re: down",
+    "Soft_re: down",
+    "Hardwa\u{ad}re: down",
+    "Re outage",
+    "Reply: outage",
+    "Re [2]: outage",
+    "Re[]: outage",
+    "Re[2): outage",
+    "Re(a): outage",
+    "Re[2][3]: outage",
   )
 
   expect own_subject(subject) == subject

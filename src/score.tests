@@ -214,9 +214,10 @@ test "nor does it after any mark that follows the author's own subject" (
 }
 
 // This pins the limits that README.md gives.
-test "only a mark at a subject's start shows that it's an earlier message's" {
+test "a subject's quote goes by its mark, and not by the sense" {
   expect points_of_both("[Urgent] Re: outage", "") == 3
-  expect points_of_both(each("Thanks - Re: outage", "AW: outage"), "") == 6
+  expect points_of_both(each("Thanks Re: outage", "AW: outage"), "") == 6
+  expect points_of_both("Help [desk] re: the outage", "") == 0
 }
 
 fn marked(message: Str) -> Text { message.split('\n').map(line => "> {line}").join("\n") }
