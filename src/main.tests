@@ -998,3 +998,32 @@ test "a subject that's quoted after any mark raises no priority" with scenarios 
     expect run_command("triage -", input) == CommandResult { stdout }
   })
 }
+
+test "a word that ends a negation still does as a desk's phrase's first word" with scenarios {
+  rows = "since the update,fault,3\nand now,urgency,1\nbackup and restore,storage,3"
+  ticket_rows = """
+    T1,We have had no files since the update installed ransomware,1,,
+    T2,No email since the update,1,,
+    T3,Nothing works and now the server is down,1,,
+    T4,No backup and restore outage,1,,
+    T5,Not backup and restore backup and restore,1,,
+    T6,No email since the update but no outage,1,,
+    T7,We have had no files since the update installed ransomware,5,,
+    """
+
+  stdout = """
+    ticket  old       new       why
+    T1      high      high      unchanged
+    T2      low       normal    desk phrases (low to normal)
+    T3      high      high      unchanged
+    T4      high      low       desk phrases (high to low)
+    T5      low       low       unchanged
+    T6      high      normal    negation (high to low), desk phrases (low to normal)
+    T7      critical  critical  unchanged
+
+    """
+
+  with_tool(() => {
+    expect run_with(rows, "triage -", ticket_rows) == CommandResult { stdout }
+  })
+}
