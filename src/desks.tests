@@ -1,3 +1,4 @@
+import ./phrases { BuiltIn }
 import ./phrases_file
 import ./score { Score }
 
@@ -22,6 +23,17 @@ test "a cause ends a negation even if a desk's phrase has its words" {
   expect points("payment due,billing,1", "No payment due to the outage") == 6
   expect points("due to snow,weather,4", "No buses due to snow") == 4
   expect points("due to snow,weather,4", "It's not due to snow") == 0
+}
+
+test "a row that begins where a negation ends adds its points, and hides none" (problem: BuiltIn) {
+  turning =
+    "and but however although though except because since so why when while until after then"
+  for turn in turning.words() {
+    for phrase in [copy turn, "{turn} today", "{turn} the big update"] {
+      ticket = "We have no files {phrase} we see {problem.text}"
+      expect (ticket, points("{phrase},own,3", ticket)) == (ticket, 3 + points("", problem.text))
+    }
+  }
 }
 
 test "repeating a desk's phrase doesn't get it past a negation" {

@@ -88,6 +88,8 @@ fn beats(rival: Hit, hit: Hit) -> Bool {
     and (rival.phrase.text.char_count(), -rival.first) > (hit.phrase.text.char_count(), -hit.first)
 }
 
+fn is_beaten(hit: Hit, hits: [Hit]) -> Bool { hits.any(rival => beats(rival, hit)) }
+
 fn is_negative(phrase: Entry) -> Bool {
   if phrase.is_desks {
     phrase.text.words().any(word => word is "not" | "isn't")
@@ -105,6 +107,8 @@ fn is_denied(hit: Hit, hits: [Hit], words: [Str]) -> Bool {
 
   for at in reverse 0..=hit.first {
     if gives_cause(words, at) and at > 0 and words[at - 1] is not "not" | "isn't" { return false }
+    is_first_word = hits.any(other => other.first == at and not is_beaten(other, hits))
+    if is_first_word and words[at] is "but" | "so" { return false }
     if hits.any(other => other.first <= at < other.end) { continue }
     if words[at] is "not" | "isn't" { return true }
     if words[at] is "but" | "so" { return false }
@@ -118,7 +122,7 @@ fn model_points(tokens: [Token], list: [Entry] = built_in_entries, subject: [Tok
   for words in model_clauses(subject) + model_clauses(tokens) {
     hits = model_hits(words, list)
     for hit in hits {
-      if hits.any(rival => beats(rival, hit)) or is_denied(hit, hits, words) { continue }
+      if is_beaten(hit, hits) or is_denied(hit, hits, words) { continue }
       points = hit.phrase.points else panic("a phrase that's off isn't listed")
       best[hit.phrase.topic] = max(best.get(hit.phrase.topic) else 0, points)
     }
@@ -194,6 +198,30 @@ test "they agree on any desk's list, with its rows in either order" (
   expected = model_points(tokens, model_list(rows))
   expect (ticket, rows, points_with(desk_of(rows), ticket)) == (ticket, rows, expected)
   expect points_with(desk_of(rows.reversed()), ticket) == expected
+}
+
+// Drawn rows seldom overlap just where a negation ends.
+test "they agree on any two rows from a sentence that turns" {
+  tokens = [Token.contracted, :server, each(Token.but, :so), each(Token.slow, :but), :urgent]
+  stretches = every_stretch(tokens.size)
+  for one in stretches {
+    for other in stretches {
+      rows = rows_from(tokens, [one, other])
+      expect (rows, points_with(desk_of(rows), text_of(tokens)))
+        == (rows, model_points(tokens, model_list(rows)))
+    }
+  }
+}
+
+fn every_stretch(token_count: Size) -> List<DrawnRow> {
+  var rows = List<DrawnRow>()
+  for start in 0..token_count {
+    for size in 1..=3 {
+      rows.push(DrawnRow { start, size, subject: :payroll, points: size, is_off: false })
+    }
+  }
+
+  rows
 }
 
 test "they agree on a ticket with a subject, for any desk's list" (
