@@ -1,8 +1,15 @@
 # Notes
 
+## Open questions
+- **Should "not so hot" score for a desk's phrase "so hot"?** It does, since a word that ends a negation
+  does so as a phrase's first word, even straight after "not". Without the row, "not so critical" scores
+  in the same way. A desk can prevent it with the harmless row "not so hot".
+
 ## Rules that must always hold
 1. Repeating a phrase never raises my ticket's new priority. A repeat that changes what the words beside
-   it say, as in "down server down", is a new statement, and so is a second "due to".
+   it say, as in "down server down", is a new statement, and so is a second "due to". So is one that
+   puts a first word such as "since" between a negation and what it denied. Saying a phrase again
+   straight after itself is held to this rule even if it begins with such a word.
 2. Quoting an earlier message never raises my ticket's new priority, whatever its subject or body says,
    even if its headers are wrapped or have other headers among them. Nor does quoting its subject in
    mine, after a mark such as "Re:".

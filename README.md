@@ -72,7 +72,9 @@ file is CSV in UTF-8 with the columns `phrase`, `topic` and `points`. Others are
     deleted,,off,removes the built-in phrase
 
 - **A phrase** is read as a ticket's words are, so "Pay-Day" is "pay day". It's never denied if any of
-  its words negates, or is "can't", "cannot" or "won't".
+  its words negates, or is "can't", "cannot" or "won't". A word that ends a negation, such as "since" or
+  "and", still does as a phrase's first word, unless a longer phrase overlaps that phrase. So "No email
+  since the update" scores for the row "since the update".
 - **A topic** is words of the letters a to z, in any case, with single spaces. The built-in ones are
   outage, urgency, fault, access, lost data, security and harmless. Any other also scores once.
 - **Points** are 0 for harmless, and otherwise 1 to 10. `off` removes a built-in phrase, and its topic
@@ -192,7 +194,9 @@ The proofs on quotes say less in three cases:
 A repeat that changes what the words beside it say, as in "down server down", is a new statement, and
 can raise the priority. So is a second "due to", as in "not due to a virus or due to an outage".
 A desk's phrases can make more of both. If it lists "very" and "very very slow", a second "very" makes a
-new phrase. If it lists "late due to snow", "not late due to snow late due to snow" scores.
+new phrase. If it lists "late due to snow", "not late due to snow late due to snow" scores. A repeat is
+also a new statement if it puts a phrase's first word, such as "since", between a negation and what that
+denied.
 
 These are the known limits, which tests pin. Here " / " is a new line.
 - A `>` line inside or straight below an attribution changes how it's read. The last line of
@@ -200,6 +204,8 @@ These are the known limits, which tests pin. Here " / " is a new line.
 - Some lines could be an attribution or the author's. "Outlook wrote:" hides what's below it, and a
   message below "Ann van Dyke wrote:" scores.
 - "We can do nothing due to the outage" scores 0, since "due to" is straight after a negating word.
+- A word such as "and" ends no negation later in a phrase. If a desk lists "backup and restore", "No backup
+  and restore outage" scores 0. Nor does it as the first word of a phrase that a longer one overlaps.
 - A new line's first letter decides whether a negation carries on. "No wifi / server down" scores 0,
   and "NOT / URGENT" scores as urgent.
 - "From: room 2 / To: room 5" is a header block, and hides what's below it.

@@ -37,14 +37,32 @@ test "a row that begins where a negation ends adds its points, and hides none" (
 }
 
 test "repeating a desk's phrase doesn't get it past a negation" {
-  phrase = each("hacked", "smoke and fire", "payment due", "due date", "so hot")
+  phrase = each("hacked", "smoke and fire", "payment due", "due date", "too hot")
   repeated = " {phrase}".repeat(each(1, 2, 5))
   expect points("{phrase},own,5", "not{repeated}") == 0
   expect points("{phrase},own,5", repeated) == 5
 }
 
+test "nor does it add to one that ends the negation itself" {
+  phrase = each("so hot", "since noon", "and so on", "then")
+  repeated = " {phrase}".repeat(each(1, 2, 5))
+  expect points("{phrase},own,5", "not{repeated}") == 5
+}
+
+// This pins the limits that README.md gives.
+test "a word ends no negation later in a phrase, or if a longer one overlaps its phrase" {
+  expect points("backup and restore,storage,3", "No backup and restore outage") == 0
+  expect points("so urgent,tone,5", "It's not so urgent") == 0
+  expect points("since the,tone,1\nthe big update,fault,3", "No mail since the big update") == 0
+}
+
 // See rule 1 in NOTES.md.
-test "a repeat is a new statement if it makes a longer phrase, or gives a second cause" {
+test "a repeat is a new statement if its first word ends a negation" {
+  expect points("since noon,time,1", "Since noon, no outage") == 1
+  expect points("since noon,time,1", "Since noon, no since noon outage") == 1 + 6
+}
+
+test "so is one that makes a longer phrase, or gives a second cause" {
   expect points("very,tone,1\nvery very slow,fault,5", "very slow") == 2
   expect points("very,tone,1\nvery very slow,fault,5", "very very slow") == 5
   expect points("late due to snow,weather,4", "not late due to snow") == 0

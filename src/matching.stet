@@ -89,6 +89,28 @@ pub fn Longest.has(self, found: Match) -> Bool {
 
 pub fn Longest.words_in_phrases(self) -> List<Bool> { @by_word.map(longest => longest is not none) }
 
+// Says of each word whether it's the first of a match that no longer one overlaps.
+pub fn Longest.leading_words(self, matches: [Match]) -> List<Bool> {
+  claim result.size == @by_word.size
+  claim every at, leads in result {
+    leads == any found in matches { found.first == at and @has(found) }
+  }
+
+  var leading = List.filled(@by_word.size, false)
+  for found in matches {
+    if @has(found) { leading[found.first] = true }
+  }
+
+  leading
+}
+
+// The word at `at` is the first of a phrase that no longer one overlaps.
+pub spec fn leads_phrase(keys: [Text], known: [Phrase], at: Int) -> Bool {
+  any phrase in known {
+    is_match(keys, known, phrase, at) and not is_overlapped(keys, known, phrase, at)
+  }
+}
+
 // The word at `at` is a part of some phrase.
 pub spec fn is_in_phrase(keys: [Text], known: [Phrase], at: Int) -> Bool {
   any phrase in known {

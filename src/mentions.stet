@@ -103,7 +103,9 @@ pub fn in_clause(clause: Clause, source: Source, known: [Phrase]) -> List<Mentio
     matching.phrase_words_follow_rule(longest, matches, keys, known, at)
   }
 
-  effects = List.filled_by(words.size, at => negation.effect_at(words, at, is_in_phrase[at]))
+  leads = longest.leading_words(matches)
+  effects =
+    List.filled_by(words.size, at => negation.effect_at(words, at, is_in_phrase[at], leads[at]))
   prove every at in 0..words.size { effects[at] == negation.effect_by_rule(keys, known, at) }
   is_in_scope = negation.scopes(effects)
   prove every at in 0..words.size { is_in_scope[at] == negation.is_denied(keys, known, at) }

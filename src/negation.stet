@@ -31,8 +31,10 @@ pub fn is_negative(key: Str) -> Bool { negates(key) or key is "can't" | "cannot"
 
 const causes: List<List<Text>> = [["due", "to"], ["owing", "to"], ["caused", "by"], ["during"]]
 
-pub fn effect_at(words: [Word], at: Size, is_in_phrase: Bool) -> Effect {
-  claim if at < words.size { result == effect_in(keys_of(words), at, is_in_phrase) }
+pub fn effect_at(words: [Word], at: Size, is_in_phrase: Bool, leads_phrase: Bool) -> Effect {
+  claim if at < words.size {
+    result == effect_in(keys_of(words), at, is_in_phrase, leads_phrase)
+  }
 
   if causes.any(cause => matching.starts_with(words[at..], cause)) {
     // In "not due to an outage", it's the cause that is denied.
@@ -40,8 +42,12 @@ pub fn effect_at(words: [Word], at: Size, is_in_phrase: Bool) -> Effect {
     return if is_denied { :neither } else { :closes_scope }
   }
 
-  // The "not" of "not working" belongs to its phrase, and denies nothing after it.
-  if is_in_phrase { :neither } else { effect_of(words[at].key) }
+  // The sentence turns at "since the update", even if that's a phrase.
+  effect = effect_of(words[at].key)
+  if leads_phrase and effect == :closes_scope { return effect }
+
+  // The "not" of "not working" and the "and" of "trial and error" belong to their phrases.
+  if is_in_phrase { :neither } else { effect }
 }
 
 // Says of each word whether it's in a negation's scope.
@@ -79,15 +85,21 @@ pub spec fn is_denied(keys: [Text], known: [Phrase], at: Int) -> Bool {
 }
 
 pub spec fn effect_by_rule(keys: [Text], known: [Phrase], at: Int) -> Effect {
-  effect_in(keys, at, matching.is_in_phrase(keys, known, at))
+  effect_in(
+    keys,
+    at,
+    matching.is_in_phrase(keys, known, at),
+    matching.leads_phrase(keys, known, at),
+  )
 }
 
-spec fn effect_in(keys: [Text], at: Int, is_in_phrase: Bool) -> Effect {
+spec fn effect_in(keys: [Text], at: Int, is_in_phrase: Bool, leads_phrase: Bool) -> Effect {
   key = keys.get(at) else return :neither
   if gives_cause(keys, at) {
     return if is_negating(keys, at - 1) { :neither } else { :closes_scope }
   }
 
+  if leads_phrase and is_turning(keys, at) { return :closes_scope }
   if is_in_phrase { :neither } else { effect_of_any(key) }
 }
 
@@ -98,6 +110,10 @@ spec fn effect_of_any(key: Text) -> Effect {
 
 pub spec fn is_negating(keys: [Text], at: Int) -> Bool {
   keys.get(at) is some(key) and effect_of_any(key) == :opens_scope
+}
+
+pub spec fn is_turning(keys: [Text], at: Int) -> Bool {
+  keys.get(at) is some(key) and effect_of_any(key) == :closes_scope
 }
 
 // The word at `problem` comes after the words that give a cause, with no negating word between
