@@ -1027,3 +1027,17 @@ test "a word that ends a negation still does as a desk's phrase's first word" wi
     expect run_with(rows, "triage -", ticket_rows) == CommandResult { stdout }
   })
 }
+
+test "an attribution that's wrapped before its \"<mailto:\" hides no answer" with scenarios {
+  heading = "On Mon, Jan 4, 2027 at 9:12 AM Ann Lee <ann@example.com\n<mailto:ann@example.com>>"
+    + each(" wrote:", "\nwrote:")
+
+  with_tool(() => {
+    expect triaged("{heading}\n> Is all well?\n\nThe server is down", 50)
+      == "critical critical unchanged"
+    for mark in ["", "> "] {
+      expect triaged("Thanks.\n\n{heading}\n{mark}The server is down", 50)
+        == "critical normal quoted mail (critical to normal)"
+    }
+  })
+}
