@@ -274,6 +274,43 @@ test "an attribution may be wrapped anywhere around its address" (name: List<Nam
   }
 }
 
+// How mail programs write a sender's link. Each "|" is just before a "<mailto:".
+table Link  | text: Str {
+  nested    | "<ann@example.com |<mailto:ann@example.com>>"
+  tight     | "<ann@example.com|<mailto:ann@example.com>>"
+  spaced    | "<ann@example.com |<mailto:ann@example.com> >"
+  bare      | "ann@example.com |<mailto:ann@example.com>"
+  only      | "|<mailto:ann@example.com>"
+  as_name   | "\"ann@example.com |<mailto:ann@example.com>\" <ann@example.com>"
+  on_behalf | "<list@example.com |<mailto:list@example.com>> on behalf of Bo, the outage desk"
+}
+
+test "one that's wrapped before its \"<mailto:\" reads as it does unwrapped" (
+  name: List<NamePart>,
+  link: Link,
+) {
+  (line_end, emphasis) = each(("\n", ""), ("\r\n", ""), ("\n", "*"))
+  for date in ["Mon, Jan 4, 2027 at 9:12 AM", "1/4/27,", "Monday,"] {
+    for (first_gap, second_gap) in [("", " "), (line_end, " "), (line_end, line_end)] {
+      sender = link.text.replace("|", first_gap)
+      heading = "{emphasis}On {date} {name_of(name)} {sender}{second_gap}wrote:{emphasis}"
+      expect_attribution(heading)
+      expect_attribution(heading.upper_ascii())
+    }
+  }
+}
+
+test "a \"<mailto:\" makes no attribution of an author's own lines" {
+  ticket = each(
+    "On Monday I told help@example.com\n<mailto:help@example.com> of the outage",
+    "On 4 Jan I told help@example.com\n<mailto:help@example.com>\nof the outage",
+    "I told help@example.com\n<mailto:help@example.com> of the outage, and Ann wrote:",
+    "My notes\nWrote:",
+  )
+
+  expect own("{ticket}\nb") == "{ticket}\nb".replace("\n", "|")
+}
+
 // What an author might say after "On 4 Jan at 9:30".
 table Remark | text: Str {
   problem    | "we had an outage"
