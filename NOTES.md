@@ -53,6 +53,9 @@ README.md gives the limits of these rules.
 - One with a digit may be wrapped around its address, over two or three lines with no blank one
   between. It may be wrapped inside the name if its first line has a time of day and doesn't end a
   sentence. A full stop after a capitalized word, as in "Acme Inc.", isn't taken to end one.
+- With or without a digit, one that's wrapped before its "<mailto:", and perhaps again before "wrote:",
+  reads as it does unwrapped. An indented last line has to end with "wrote:" in small letters, and have
+  only a name or an address before that.
 - After an "On … wrote:" line, text without `>` is the earlier message, to the end of the ticket. If
   the next line has a `>`, the unmarked lines further down are the author's answers.
 - A quote with no mark, divider or English heading can't be recognized, and scores as the author's.

@@ -32,8 +32,9 @@ They're applied in this order, and each is named if the priority moves at its st
 
 1. **Quoted mail** is removed: lines that begin with `>`, "On … wrote:" and "Ann wrote:" lines, and
    everything from a divider, a header block or an unmarked message under such a line to the
-   ticket's end. A divider is a line such as "Original Message" or "---- On … wrote ----". A header
-   block is header lines that follow each other, in any order: "From:", and at least one of "Sent:",
+   ticket's end. An "On … wrote:" may be wrapped before its "<mailto:", and again before "wrote:".
+   A divider is a line such as "Original Message" or "---- On … wrote ----". A header block is
+   header lines that follow each other, in any order: "From:", and at least one of "Sent:",
    "Date:", "To:", "Reply-To:", "Cc:" or "Subject:". A "From:" that begins with a time, as in
    "From: 9:00", is the author's. These may come between two headers, but don't begin or make a block:
    - a `>` quote, an indented line, or a line that's only a mail address;

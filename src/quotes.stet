@@ -12,11 +12,17 @@ type Kind =
   | sender       // From: Ann Lee
   | header       // Sent: Monday
   | attribution  // On 4 Jan 2027, Ann Lee wrote:
+  | unclosed     // On 4 Jan 2027, Ann Lee <ann@example.com
   | dateline     // On 4 Jan 2027 at 09:30, Ann
   | dated        // On 4 Jan 2027, Ann Lee
+  | undated      // On Monday, Ann Lee
   | byline       // Lee <ann@example.com> wrote:
   | address      // <ann@example.com>
   | ending       // <ann@example.com> wrote:, or just wrote:
+  | link         // <mailto:ann@example.com>>
+  | link_ending  // <mailto:ann@example.com>> wrote:
+  | link_tail    // <mailto:ann@example.com>> on behalf of Bo wrote:
+  | tail         // WROTE:
   | prose
 
 const decoration = ascii_set("-* ")
@@ -59,17 +65,30 @@ fn kind_of(line: Str) -> Kind {
   is_dated = bare.starts_with("on ") and text.bytes.any(byte => byte.is_digit())
   is_opening = is_dated or (bare.starts_with("on ") and undecorated.starts_with("O"))
   if is_opening and bare.ends_with("wrote:") { return :attribution }
+
+  is_link = bare.starts_with("<mailto:")
   if undecorated.strip_suffix("wrote:") is some(author) {
+    if is_link and is_name_or_address(author) { return :link_ending }
     if author.is_empty() or is_address(author.trim()) { return :ending }
     if is_name_or_address(author) { return :byline }
   }
 
+  // These two are the author's unless they complete an attribution. Between headers they can't,
+  // since a heading is known there by its last line alone.
+  if bare.ends_with("wrote:") and not fits_between_headers(line) {
+    if is_link { return :link_tail }
+    if bare == "wrote:" { return :tail }
+  }
+
+  if is_link { return :link }
   if is_address(text) { return :address }
-  if not is_dated { return :prose }
+  if not is_dated {
+    return if is_opening { :undated } else { :prose }
+  }
 
   // If it's wrapped just before the address's ">", its second line passes for a marked one.
   last_word = text.cut_last(' ').1 else text
-  if last_word.has('<') and last_word.has('@') and not last_word.has('>') { return :attribution }
+  if last_word.has('<') and last_word.has('@') and not last_word.has('>') { return :unclosed }
 
   if has_time_of_day(text) and not ends_sentence(last_word) { :dateline } else { :dated }
 }
@@ -138,18 +157,24 @@ fn is_name_or_address(text: Str) -> Bool {
 // the first. A byline can stand alone, so only a line with a time of day is taken to run on into
 // it. Past the ticket's end, lines are :blank.
 table attribution_lines(first: Kind, second: Kind, third: Kind) -> Size {
-  :attribution or :byline or :ending | _        | _       => 1
-  :dateline                          | :byline  | _       => 2
-  :dateline or :dated                | :ending  | _       => 2
-  :dateline or :dated                | :address | :ending => 3
-  _                                  | _        | _       => 0
+  :unclosed or :dateline or :dated or :undated | :link_ending or :link_tail | _                                => 2
+  :unclosed or :dateline or :dated or :undated | :link                      | :ending or :link_ending or :tail => 3
+
+  :attribution or :unclosed          | _                                    | _                                => 1
+  :byline or :ending or :link_ending | _                                    | _                                => 1
+  :dateline                          | :byline                              | _                                => 2
+  :dateline or :dated                | :ending                              | _                                => 2
+  :dateline or :dated                | :address                             | :ending or :link_ending          => 3
+  _                                  | _                                    | _                                => 0
 }
 
 // Below an attribution, such a line begins an earlier message that runs to the ticket's end.
 fn begins_message(kind: Kind) -> Bool { kind is not :blank | :marked | :divider }
 
-// It's a divider, or the last line of an attribution.
-fn ends_heading(kind: Kind) -> Bool { kind is :divider | :attribution | :byline | :ending }
+// It's a divider, or the last line of an attribution that's known without those above it.
+fn ends_heading(kind: Kind) -> Bool {
+  kind is :divider | :attribution | :unclosed | :byline | :ending | :link_ending
+}
 
 // The kind of the first line that isn't blank, or :blank if there's none.
 fn next_kind(below: [Line]) -> Kind {

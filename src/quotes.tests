@@ -305,7 +305,7 @@ test "a \"<mailto:\" makes no attribution of an author's own lines" {
     "On Monday I told help@example.com\n<mailto:help@example.com> of the outage",
     "On 4 Jan I told help@example.com\n<mailto:help@example.com>\nof the outage",
     "I told help@example.com\n<mailto:help@example.com> of the outage, and Ann wrote:",
-    "My notes\nWrote:",
+    "On floor 3 we had an outage\nWrote:",
   )
 
   expect own("{ticket}\nb") == "{ticket}\nb".replace("\n", "|")
