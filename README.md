@@ -134,7 +134,7 @@ Three jobs are only tested, and all the rules depend on them:
   and text. That the Python gives the table's priority for those points is checked on every call.
 - More points never give a lower priority.
 - A phrase straight after "not" in its clause is denied, unless it's negative already, as "can't work"
-  is, or that "not" belongs to a phrase.
+  is, or that "not" belongs to a phrase, or it's a desk's phrase that begins with a word such as "since".
 - A phrase with no negating word before it in its clause is affirmed, unless a longer one overlaps it.
 - A phrase that follows "due to", "owing to", "caused by" or "during" in its clause isn't denied,
   unless a negating word comes straight before those words, or between them and the phrase.
@@ -144,7 +144,7 @@ Three jobs are only tested, and all the rules depend on them:
 **Spans**
 - The new score is the sum of the points for each phrase that scores, and each of those has spans.
 - The spans hold all the phrase's words, as the subject or the text spells them. No letter or digit
-  touches those words, so "download" is never "down".
+  touches those words, other than in an emoji, so "download" is never "down".
 - Each span begins and ends with one of the words, and lies within one line that isn't a quote.
 
 It's only tested that the words stand together, and that the spans pick the right place when a phrase is
@@ -164,7 +164,8 @@ priority exactly as it was:
 - `>` lines above, inside or below it, with or without an "On … wrote:" over them. A blank line that
   comes with them counts as the ticket's own, and so ends a clause.
 - A divider below it, followed by anything at all.
-- "On … wrote:" below it, followed by a message with no `>` marks.
+- "On … wrote:" below it, followed by a message with no `>` marks. A first line that completes a wrapped
+  "On … wrote:" isn't a part of the message.
 - A header block below it, followed by anything at all. The headers may be in any order, with indented
   lines, addresses and other headers between them.
 
@@ -231,6 +232,7 @@ The tests use examples, generated tickets and a separate plain model. Besides th
 proved" names, these are only tested:
 - How case is ignored, which words end a negation, which phrases are negative already, and the built-in
   phrases and their points.
+- That an emoji ends a clause, and hides no word beside it.
 - That a subject's phrase wins a tie, and that a subject on its own scores as a text would.
 - That a "From:" with a time after it starts no quote.
 - That a repeat of an affirmed phrase between any two words adds nothing, outside the cases above.

@@ -3,7 +3,7 @@ import ./clauses { Clause, Word, keys_of }
 import ./lines
 import ./matching { Longest }
 import ./negation
-import ./phrases { Phrase }
+import ./phrases { Phrase, built_in }
 
 pub type Standing =
   | affirmed
@@ -103,18 +103,22 @@ pub fn in_clause(clause: Clause, source: Source, known: [Phrase]) -> List<Mentio
     matching.phrase_words_follow_rule(longest, matches, keys, known, at)
   }
 
-  leads = longest.leading_words(matches)
-  effects =
-    List.filled_by(words.size, at => negation.effect_at(words, at, is_in_phrase[at], leads[at]))
-  prove every at in 0..words.size { effects[at] == negation.effect_by_rule(keys, known, at) }
-  is_in_scope = negation.scopes(effects)
-  prove every at in 0..words.size { is_in_scope[at] == negation.is_denied(keys, known, at) }
-
   prove every found in matches {
     longest.has(found) == not matching.is_overlapped(keys, known, found.phrase, found.first)
   } by {
     matching.longest_follows_rule(longest, matches, keys, known, found)
   }
+
+  leads = longest.leading_words(matches)
+  prove every at in 0..words.size { leads[at] == matching.leads_phrase(keys, known, at) } by {
+    matching.leading_words_follow_rule(longest, matches, keys, known, at)
+  }
+
+  effects =
+    List.filled_by(words.size, at => negation.effect_at(words, at, is_in_phrase[at], leads[at]))
+  prove every at in 0..words.size { effects[at] == negation.effect_by_rule(keys, known, at) }
+  is_in_scope = negation.scopes(effects)
+  prove every at in 0..words.size { is_in_scope[at] == negation.is_denied(keys, known, at) }
 
   all = matches.map(found => Mention {
     phrase: found.phrase,
@@ -156,12 +160,15 @@ pub spec fn affirms_at(keys: [Text], known: [Phrase], phrase: Phrase, first: Int
     and (phrase.is_negative or not negation.is_denied(keys, known, first))
 }
 
-// "Not urgent" isn't "urgent", unless that "not" belongs to a phrase, as in "not so urgent".
+// "Not urgent" isn't "urgent", unless that "not" belongs to a phrase, as in "not so urgent". A
+// desk's phrase may also end the negation with its own first word, as "since the update" does.
 pub proof fn not_denies_next_phrase(keys: [Text], known: [Phrase], phrase: Phrase, first: Int) {
   require keys.get(first - 1) == "not" and not matching.is_in_phrase(keys, known, first - 1)
   require not phrase.is_negative
+  require known == built_in or not negation.is_turning(keys, first)
   claim not affirms_at(keys, known, phrase, first)
 
+  prove every listed in built_in { not negation.is_turning(listed.keys, 0) }
   prove negation.effect_by_rule(keys, known, first - 1) == :opens_scope
 }
 

@@ -1,4 +1,4 @@
-import ./phrases { BuiltIn, built_in }
+import ./phrases { BuiltIn }
 import ./quotes
 
 fn affirmed(ticket: Str) -> Text {

@@ -208,7 +208,7 @@ pub proof fn attributed_message_changes_nothing(
 ) {
   spec own = lines.split(ticket.text)
 
-  require quotes.is_attribution(heading) and quotes.is_unmarked_message(body)
+  require quotes.is_attribution(heading) and quotes.is_unmarked_message(heading, body)
   require lines.split(reply) == own + heading + body
   require not quotes.meets_attribution(own, heading + body)
 

@@ -1,5 +1,5 @@
 // A ticket's points depend only on which of the phrases that it says are in the list.
-import ../matching { is_in_phrase, is_match, is_overlapped }
+import ../matching { is_in_phrase, is_match, is_overlapped, leads_phrase }
 import ../mentions
 import ../negation { effect_by_rule, is_denied }
 import ../phrases { Phrase }
@@ -49,5 +49,6 @@ proof fn clause_affirms_the_same(keys: [Text], one: [Phrase], other: [Phrase], p
   }
 
   prove every at in 0..keys.size { is_in_phrase(keys, one, at) == is_in_phrase(keys, other, at) }
+  prove every at in 0..keys.size { leads_phrase(keys, one, at) == leads_phrase(keys, other, at) }
   prove every at in 0..keys.size { is_denied(keys, one, at) == is_denied(keys, other, at) }
 }

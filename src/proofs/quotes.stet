@@ -53,9 +53,10 @@ spec fn after_first(all: [Line]) -> [Line] { all[min(max(attribution_size(all), 
 proof fn size_with_more(ticket: [Line], more: [Line]) {
   require ticket.size > 0
   claim attribution_size(ticket + more) == attribution_size(ticket)
-    or (attribution_size(ticket) == 0
+    or ((attribution_size(ticket) == 0 or kind_at(ticket, 0) == :unclosed)
       and attribution_size(ticket + more) > ticket.size
-      and kind_at(more, 0) is :byline | :address | :ending)
+      and kind_at(more, 0) is :byline | :address | :ending | :link | :link_ending | :link_tail
+        | :tail)
 }
 
 pub spec fn is_header_block(block: [Line]) -> Bool {
@@ -261,16 +262,23 @@ pub proof fn marked_quote_is_skipped(
   marks_are_skipped(marked, below)
   blanks_are_passed(gap, marked + below)
   blanks_are_passed(gap, below)
-  if heading.size > 0 { attribution_is_removed(heading, rest) }
+  if heading.size > 0 {
+    size_with_more(heading, rest)
+    attribution_is_removed(heading, rest)
+  }
+
   same_below(above, heading + rest, gap + below)
 }
 
-// The message isn't empty, and doesn't begin with a quote of its own.
-pub spec fn is_unmarked_message(body: [Line]) -> Bool { begins_message(first_kind(body)) }
+// The message isn't empty, and doesn't begin with a quote of its own, or with the rest of a heading
+// that's wrapped before its "<mailto:".
+pub spec fn is_unmarked_message(heading: [Line], body: [Line]) -> Bool {
+  begins_message(first_kind(body)) and attribution_size(heading + body) <= heading.size
+}
 
 pub proof fn attributed_message_is_skipped(ticket: [Line], heading: [Line], body: [Line]) {
   require is_attribution(heading)
-    and is_unmarked_message(body)
+    and is_unmarked_message(heading, body)
     and not meets_attribution(ticket, heading + body)
   claim is_cut_at_header(own_part(ticket + heading + body), own_part(ticket))
   claim joins_headers(ticket, heading) or own_part(ticket + heading + body) == own_part(ticket)
@@ -296,7 +304,7 @@ proof fn blanks_are_passed(gap: [Line], below: [Line]) {
 }
 
 proof fn attribution_is_removed(heading: [Line], rest: [Line]) {
-  require is_attribution(heading)
+  require is_attribution(heading) and attribution_size(heading + rest) <= heading.size
   claim unmarked_part(heading + rest)
     == if not begins_message(first_kind(rest)) {
       unmarked_part(rest)
@@ -306,6 +314,7 @@ proof fn attribution_is_removed(heading: [Line], rest: [Line]) {
       []
     }
 
+  size_with_more(heading, rest)
   prove attribution_size(heading + rest) == heading.size
 }
 

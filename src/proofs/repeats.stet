@@ -1,7 +1,7 @@
 // Saying a phrase twice running affirms nothing new in its clause.
-import ../matching { is_in_phrase, is_match, is_overlapped }
+import ../matching { is_in_phrase, is_match, is_overlapped, leads_phrase }
 import ../mentions { affirms, affirms_at }
-import ../negation { effect_by_rule, gives_cause, is_denied }
+import ../negation { Effect, effect_by_rule, gives_cause, is_denied }
 import ../phrases { Phrase, built_in, length_of }
 
 // The phrase is said at `first`, and no longer one overlaps it. It may be denied.
@@ -148,10 +148,29 @@ proof fn denial_stays(
   claim if is_denied(once, known, was) { is_denied(twice, known, at) }
 
   prove every word in 0..=at {
-    effect_by_rule(twice, known, word)
-      == effect_by_rule(once, known, if word < first + size { word } else { word - size })
+    negates_as_far(
+      effect_by_rule(twice, known, word),
+      effect_by_rule(once, known, if word < first + size { word } else { word - size }),
+    )
   } by {
     effect_stays(once, twice, known, phrase, first, word)
+  }
+
+  // A word inside the phrase leads no other, and so closes no scope.
+  prove every word in first + 1..first + size {
+    effect_by_rule(twice, known, word) != :closes_scope
+  } by {
+    prove not leads_phrase(twice, known, word) by {
+      prove every other in known { not stands_at(twice, known, other, word) } by {
+        match_in_twice(once, twice, known, phrase, first, phrase, first)
+        match_in_twice(once, twice, known, phrase, first, other, word)
+        if is_match(twice, known, other, word) {
+          overlap_stays(once, twice, known, phrase, first, other, word)
+        }
+      }
+    }
+
+    match_in_twice(once, twice, known, phrase, first, phrase, first)
   }
 
   prove every cue in 0..=was {
@@ -163,6 +182,12 @@ proof fn denial_stays(
     spec moved = if cue < first { cue } else { cue + size }
     prove effect_by_rule(twice, known, moved) == :opens_scope
   }
+}
+
+// The word opens a scope just if it did before, and closes none that it didn't.
+spec fn negates_as_far(now: Effect, before: Effect) -> Bool {
+  (now == :opens_scope) == (before == :opens_scope)
+    and if now == :closes_scope { before == :closes_scope }
 }
 
 proof fn effect_stays(
@@ -177,7 +202,16 @@ proof fn effect_stays(
 
   spec size = phrase.keys.size
   spec was = if at < first + size { at } else { at - size }
-  claim effect_by_rule(twice, known, at) == effect_by_rule(once, known, was)
+  claim negates_as_far(effect_by_rule(twice, known, at), effect_by_rule(once, known, was))
+
+  prove every other in known {
+    if stands_at(twice, known, other, at) { stands_at(once, known, other, was) }
+  } by {
+    match_in_twice(once, twice, known, phrase, first, other, at)
+    overlap_stays(once, twice, known, phrase, first, other, at)
+  }
+
+  prove if leads_phrase(twice, known, at) { leads_phrase(once, known, was) }
 
   if first <= was < first + size {
     match_in_twice(once, twice, known, phrase, first, phrase, first + at - was)
