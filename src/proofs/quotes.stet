@@ -262,10 +262,7 @@ pub proof fn marked_quote_is_skipped(
   marks_are_skipped(marked, below)
   blanks_are_passed(gap, marked + below)
   blanks_are_passed(gap, below)
-  if heading.size > 0 {
-    size_with_more(heading, rest)
-    attribution_is_removed(heading, rest)
-  }
+  if heading.size > 0 { size_with_more(heading, rest) }
 
   same_below(above, heading + rest, gap + below)
 }
@@ -313,9 +310,6 @@ proof fn attribution_is_removed(heading: [Line], rest: [Line]) {
     } else {
       []
     }
-
-  size_with_more(heading, rest)
-  prove attribution_size(heading + rest) == heading.size
 }
 
 proof fn same_below(above: [Line], one: [Line], other: [Line]) {

@@ -160,17 +160,7 @@ proof fn denial_stays(
   prove every word in first + 1..first + size {
     effect_by_rule(twice, known, word) != :closes_scope
   } by {
-    prove not leads_phrase(twice, known, word) by {
-      prove every other in known { not stands_at(twice, known, other, word) } by {
-        match_in_twice(once, twice, known, phrase, first, phrase, first)
-        match_in_twice(once, twice, known, phrase, first, other, word)
-        if is_match(twice, known, other, word) {
-          overlap_stays(once, twice, known, phrase, first, other, word)
-        }
-      }
-    }
-
-    match_in_twice(once, twice, known, phrase, first, phrase, first)
+    prove not leads_phrase(twice, known, word)
   }
 
   prove every cue in 0..=was {
@@ -207,11 +197,8 @@ proof fn effect_stays(
   prove every other in known {
     if stands_at(twice, known, other, at) { stands_at(once, known, other, was) }
   } by {
-    match_in_twice(once, twice, known, phrase, first, other, at)
     overlap_stays(once, twice, known, phrase, first, other, at)
   }
-
-  prove if leads_phrase(twice, known, at) { leads_phrase(once, known, was) }
 
   if first <= was < first + size {
     match_in_twice(once, twice, known, phrase, first, phrase, first + at - was)
