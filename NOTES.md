@@ -80,7 +80,7 @@ README.md gives the limits of these rules.
 - "ℹ️" and a keycap such as "1️⃣" are emoji, and not a letter and a digit. An emoji's invisible mark that
   has strayed from it belongs to a word only in its middle.
 - Case is ignored in any script, a letter at a time, so "ÉCRAN" is "écran". "İ" and the Kelvin sign stay
-  as they are, and accents count.
+  as they are, as does Greek's final "ς", and accents count.
 - A phrase's length is counted in characters, and on a tie the earlier phrase wins.
 - "Shouldn't" negates as "isn't" does, with or without its apostrophe. "Can't" and "won't" don't.
 - A second negation doesn't cancel the first. One inside a phrase, as in "not working", "not only" or

@@ -126,7 +126,7 @@ Three jobs are only tested, and all the rules depend on them:
 - **Telling quotes from the author's words,** including the marks in a subject. No proof says
   that every quote is recognized, or that the author's own words are never taken for one.
 - **Telling where words and clauses end,** and which words negate. No proof says that the program sees
-  the same words as a reader does. REVIEWS.md has cases where it doesn't.
+  the same words as a reader does. "Where the rules stop" has cases where it doesn't.
 
 **Points and priorities**
 - A priority set by hand is the ticket's new priority, whatever its text or the Python says.
@@ -221,6 +221,14 @@ These are the known limits, which tests pin. Here " / " is a new line.
   one with any other mark, such as "AW:". An author's own "Re:", for "regarding", hides what follows it.
 - U+2028 ends no line, so the quote in `Thanks<U+2028>> outage` scores.
 - A zero-width character splits a word, so `down<U+200B>load` scores as "down".
+- Words in Hindi, Bengali or Tamil are cut in the middle, at some of their vowel signs. So a desk's "खराब"
+  is refused for its punctuation, and its "बंद" scores inside "बंदी".
+- Greek's final "ς" doesn't match "Σ", so a desk's "φως" misses "ΦΩΣ".
+- "Can not" and "could not" deny what follows, so "I can not fix the outage" scores 0. With "cannot" or
+  "couldn't", it scores.
+- Footers, links and forms score as the author's words do, as in "checked for viruses",
+  "example.com/outage" and "Outage: No".
+- A column headed "Subject" is ignored, with no warning. Its name has to be `subject`.
 
 ## What's checked at run time
 Each priority from the Python has to match the copy of its table in src/old_scorer.stet, which is what

@@ -49,11 +49,21 @@ test "nor does it add to one that ends the negation itself" {
   expect points("{phrase},own,5", "not{repeated}") == 5
 }
 
-// This pins the limits that README.md gives.
+// This test and the next two pin the limits that README.md gives.
 test "a word ends no negation later in a phrase, or if a longer one overlaps its phrase" {
   expect points("backup and restore,storage,3", "No backup and restore outage") == 0
   expect points("so urgent,tone,5", "It's not so urgent") == 0
   expect points("since the,tone,1\nthe big update,fault,3", "No mail since the big update") == 0
+}
+
+test "a word in Hindi, Bengali or Tamil is cut in the middle" {
+  word = each("खराब", "সমস্যা", "வேலை")
+  expect points("{word},fault,3", word) fails phrases_file.BadRow { problem: :punctuation, .. }
+  expect points("बंद,outage,6", "बंदी") == 6
+}
+
+test "Greek's final sigma doesn't match a capital one" {
+  expect points("φως,fault,3", "Φως") == 3 and points("φως,fault,3", "ΦΩΣ") == 0
 }
 
 // See rule 1 in NOTES.md.

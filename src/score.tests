@@ -286,7 +286,7 @@ test "nor to any ticket of three such lines and a problem" {
   expect_marked_quotes_to_add_nothing(lines_of(rows + [:phrase(:locked_out)]))
 }
 
-// This test and the next seven pin the limits that README.md gives.
+// This test and the next nine pin the limits that README.md gives.
 test "a marked line inside an attribution, or straight below it, changes how it's read" {
   expect points("On 4 Jan, Ann wrote:\nThe server is down") == 0
   expect points("On 4 Jan, Ann wrote:\n> Any news?\nThe server is down") == 6
@@ -317,6 +317,16 @@ test "a negation goes by its word and its clause, and not by the sense" {
   expect points("We can do nothing due to the outage") == 0
   expect points("No wifi\nserver down") == 0
   expect points("IT IS NOT\nURGENT") == 3
+}
+
+test "\"can not\" and \"could not\" deny what follows" {
+  expect points("I {each("can not", "could not")} fix the outage") == 0
+  expect points("I {each("cannot", "couldn't")} fix the outage") == 6
+}
+
+test "footers, links and forms score" {
+  expect points("Thanks\n\nThis email has been checked for viruses") == 4
+  expect points(each("https://example.com/outage", "Outage: No")) == 6
 }
 
 test "an author's words are lost below lines that read as a header block" {
