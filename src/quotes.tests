@@ -356,6 +356,10 @@ test "a mark may begin a new line of a subject, unless that looks wrapped" {
   expect own_subject("Question\r\n re: the outage") == "Question\r\n re: the outage"
 }
 
+test "any text may come before a mark, or after it" (before: Text, after: Text) {
+  expect own_subject("{before} - Re:{after}").size <= "{before} - ".size
+}
+
 test "any other subject is the author's" {
   subject = each(
     "",

@@ -76,6 +76,9 @@ awk -v header="$header" 'BEGIN {
   printf "\ntagged,1,,low,Hello,"
   for (n = 0; n < 300000; n++) printf "[desk] "
   print "Re: outage"
+  printf "marks,1,,low,Hello,"
+  for (n = 0; n < 100000; n++) printf "a re: re[2] "
+  print "(was: outage)"
 }' > subjects.csv
 
 "$PROGRAM" triage subjects.csv > out
@@ -83,8 +86,27 @@ diff - out <<'END'
 ticket    old  new     why
 repeated  low  normal  subject (low to normal)
 tagged    low  low     unchanged
+marks     low  low     unchanged
 END
 
 test "$("$PROGRAM" explain subjects.csv repeated | grep -c '^subject .*scores once$')" = 299999
 "$PROGRAM" compare subjects.csv > out
-grep -q '^new  *2  *0  *0  *0$' out
+grep -q '^new  *3  *0  *0  *0$' out
+
+# One clause turns at each of a desk's phrases, and one thread has a wrapped heading over each quote.
+printf 'phrase,topic,points\nsince the update,fault,3\n' > since.csv
+awk -v header="$header" 'BEGIN {
+  print header
+  printf "turns,1,,normal,"
+  for (n = 0; n < 75000; n++) printf "no outage since the update "
+  printf "\nthread,1,,normal,\""
+  for (n = 0; n < 75000; n++) print "On 4 Jan, Ann <a@example.com\n<mailto:a@example.com>> wrote:\n> outage"
+  print "Urgent\""
+}' > turns.csv
+
+"$PROGRAM" triage turns.csv --phrases since.csv > out
+diff - out <<'END'
+ticket  old   new     why
+turns   high  normal  negation (high to low), desk phrases (low to normal)
+thread  high  normal  quoted mail (high to normal)
+END
