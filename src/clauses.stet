@@ -76,7 +76,7 @@ pub fn split(own: [Line]) -> List<Clause> {
         words.push(Word { start: line.start + at, end: line.start + end, key })
         at = end + joining_hyphen_size(line.text, end)
       } else {
-        prove not is_word_char('\u{20e3}')
+        prove not is_word_char('\u{20e3}')  // So no word begins straight after a keycap's digit.
         if not is_spacing(char) { end_clause(edit clauses, edit words) }
         at += size
       }
