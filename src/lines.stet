@@ -1,4 +1,5 @@
-// Splits a ticket into lines that remember where they were.
+// Splits a ticket into lines that remember where they were, and shows them as a reader sees them.
+import unicode
 
 // `start` is the line's offset in the ticket, in bytes.
 pub data Line { start: Size, text: Str }
@@ -40,6 +41,28 @@ pub fn split(ticket: Str) -> List<Line> {
 
   lines.push(Line { start, text: ticket[start..] })
   lines
+}
+
+// The line as a reader sees it, with no invisible marks, and one plain space between its words.
+pub fn as_shown(line: Str) -> Text {
+  claim never panics
+
+  var shown = "", follows_space = false, at = 0
+  while line.bytes.decode_char(at) is some((char, size)) {
+    invariant 0 <= at <= line.size and shown.size + (if follows_space { 1 } else { 0 }) <= at
+    decreases line.size - at
+
+    at += size
+    if unicode.is_default_ignorable(char) { continue }
+    if not char.is_space() {
+      if follows_space and not shown.is_empty() { shown.push(' ') }
+      shown.push_char(char)
+    }
+
+    follows_space = char.is_space()
+  }
+
+  shown
 }
 
 expect split("é\r\n\nb\rc").map(line => "{line.start}:{line.text}") == ["0:é\r", "4:", "5:b", "7:c"]

@@ -1,7 +1,7 @@
 // Tells the lines that a ticket's author wrote from the earlier mail that they quoted.
 import unicode
 import ./clauses
-import ./lines { Line }
+import ./lines { Line, as_shown }
 
 part proofs/moved_lines, proofs/quotes
 
@@ -35,7 +35,6 @@ const not_in_domain =
 
 const dividers: List<Text> = ["original message", "forwarded message", "begin forwarded message:"]
 const headers: List<Text> = ["sent:", "date:", "to:", "reply-to:", "cc:", "subject:"]
-const mark_names: List<Text> = ["re", "fw", "fwd", "was", "automatic reply", "undeliverable"]
 
 const other_headers: List<Text> = [
   "bcc", "importance", "attachments", "received", "references", "sender",
@@ -99,28 +98,6 @@ fn is_address(text: Str) -> Bool { text.has('@') and text.ends_with(">") and not
 // A full stop after a capital is more likely to be a name's, as in "Ann B." or "Acme Inc.".
 fn ends_sentence(word: Str) -> Bool {
   word.ends_with("!") or word.ends_with("?") or (word.ends_with(".") and word[0] is not 'A'..='Z')
-}
-
-// The line as a reader sees it, with no invisible marks, and one plain space between its words.
-fn as_shown(line: Str) -> Text {
-  claim never panics
-
-  var shown = "", follows_space = false, at = 0
-  while line.bytes.decode_char(at) is some((char, size)) {
-    invariant 0 <= at <= line.size and shown.size + (if follows_space { 1 } else { 0 }) <= at
-    decreases line.size - at
-
-    at += size
-    if unicode.is_default_ignorable(char) { continue }
-    if not char.is_space() {
-      if follows_space and not shown.is_empty() { shown.push(' ') }
-      shown.push_char(char)
-    }
-
-    follows_space = char.is_space()
-  }
-
-  shown
 }
 
 fn is_between_hyphens(text: Str) -> Bool { text.starts_with("--") and text.ends_with("--") }
@@ -254,58 +231,6 @@ fn starts_with_header_block(all: [Line]) -> Bool {
   }
 
   has_sender and has_other
-}
-
-// A mark such as "Re:" begins the earlier message's subject, which a mail program copied. Straight
-// after a word, as in "Question re: the outage", it's a part of the author's sentence.
-pub fn own_subject(subject: Str) -> Str {
-  // Offsets into it are offsets into the subject, and it doesn't stop inside a word.
-  claim subject.starts_with(result)
-  claim result.size == subject.size or starts_word(subject, result.size)
-
-  starts = run_starts(subject)
-  for at, start in starts {
-    // A mark is at most two runs, its name and its count, so a long subject is read just twice.
-    end = starts.get(at + 2) else subject.size
-    if starts_with_mark(subject[start..end]) { return subject[..start] }
-  }
-
-  subject
-}
-
-spec fn starts_word(text: Str, at: Int) -> Bool {
-  any clause in clauses.split(lines.split(text)) {
-    any word in clause.words { word.start == at }
-  }
-}
-
-// Where each run of words begins that has only spaces between them.
-fn run_starts(text: Str) -> List<Size> {
-  claim every start in result { starts_word(text, start) }
-
-  var starts = List<Size>()
-  for clause in clauses.split(lines.split(text)) {
-    for at, word in clause.words {
-      if at > 0 and as_shown(text[clause.words[at - 1].end..word.start]).is_empty() { continue }
-      starts.push(word.start)
-    }
-  }
-
-  starts
-}
-
-fn starts_with_mark(text: Str) -> Bool {
-  shown = as_shown(text).lower_ascii()
-  (label, some(_)) = shown.cut(':') else return false
-  mark_names.any(
-    name => label.trim_end().strip_prefix(name) is some(rest) and (rest == "" or is_count(rest))
-  )
-}
-
-// It's a number in brackets, such as "[2]" or "(2)".
-fn is_count(text: Str) -> Bool {
-  number = text.strip_prefix("[")?.strip_suffix("]") else text.strip_prefix("(")?.strip_suffix(")")
-  number is some(written) and written != "" and written.bytes.all(byte => byte.is_digit())
 }
 
 pub fn own_lines(all: [Line]) -> List<Line> {

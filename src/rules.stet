@@ -11,6 +11,7 @@ import ./quotes
 import ./score { affirms, all_clauses, own_clauses, own_texts, points_of }
 import ./tickets { Ticket }
 import ./triage { new_priority, phrases_of, text_priority }
+import ./subjects
 
 // With this text in place of its own, the ticket's new priority would be no higher.
 spec fn is_no_higher(ticket: Ticket, text: Str, desk: Desk?) -> Bool {
@@ -67,7 +68,7 @@ pub proof fn same_phrases_never_raise(ticket: Ticket, text: Str, desk: Desk?) {
 // earlier message's, leaves the priority as it was.
 pub proof fn subject_adds_only_new_phrases(ticket: Ticket, subject: Str, desk: Desk?) {
   spec known = phrases_of(desk)
-  spec own = quotes.own_subject(subject)
+  spec own = subjects.own_subject(subject)
   spec (alone, both) = (text_priority(ticket, desk), new_priority(ticket, ticket.text, desk))
 
   require ticket.subject == subject

@@ -5,6 +5,7 @@ import ./matching
 import ./mentions { Mention, Source, has_affirmed }
 import ./phrases { Phrase, Topic, built_in }
 import ./quotes
+import ./subjects
 
 part proofs/score
 
@@ -42,7 +43,7 @@ pub fn Score.of(text: Str, known: [Phrase] = built_in, subject: Str? = none) -> 
 
   var found = mentions_in(text, :text, known)
   if subject is some(heading) {
-    found = mentions_in(quotes.own_subject(heading), :subject, known) + found
+    found = mentions_in(subjects.own_subject(heading), :subject, known) + found
   }
 
   proof worth_follows_rules(found, all_clauses(text, subject), known)
@@ -59,13 +60,13 @@ pub fn source_of(mention: Mention, text: Str, subject: Str?) -> Str? {
 
 // A subject is read only as far as an earlier message's.
 pub spec fn read_part(mention: Mention, source: Str) -> Str {
-  if mention.source == :subject { quotes.own_subject(source) } else { source }
+  if mention.source == :subject { subjects.own_subject(source) } else { source }
 }
 
 // Each of the two is split on its own, so no phrase or negation runs from one into the other.
 pub spec fn all_clauses(text: Str, subject: Str?) -> [[Text]] {
   if subject is some(heading) {
-    own_clauses(quotes.own_subject(heading)) + own_clauses(text)
+    own_clauses(subjects.own_subject(heading)) + own_clauses(text)
   } else {
     own_clauses(text)
   }

@@ -1,6 +1,8 @@
 // Lemmas about points, and the spans that earn them.
 part of score
 
+import ../subjects
+
 proof fn worth_follows_rules(found: [Mention], said: [[Text]], known: [Phrase]) {
   require every phrase: Phrase { has_affirmed(found, phrase) == affirms(said, known, phrase) }
   claim worth(found) == points_of(said, known)
@@ -53,7 +55,7 @@ pub proof fn either_affirms(text: Str, subject: Str?, known: [Phrase]) {
     affirms(all_clauses(text, subject), known, phrase)
       == (affirms(own_clauses(text), known, phrase)
         or (subject is some(heading)
-          and affirms(own_clauses(quotes.own_subject(heading)), known, phrase)))
+          and affirms(own_clauses(subjects.own_subject(heading)), known, phrase)))
   }
 }
 
