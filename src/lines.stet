@@ -65,5 +65,10 @@ pub fn as_shown(line: Str) -> Text {
   shown
 }
 
+const decoration = ascii_set("-* ")
+
+// Mail programs put hyphens or asterisks around their headings.
+pub fn undecorated(shown: Str) -> Str { shown.trim_chars(decoration) }
+
 expect split("é\r\n\nb\rc").map(line => "{line.start}:{line.text}") == ["0:é\r", "4:", "5:b", "7:c"]
 expect split("") == [Line { start: 0, text: "" }]

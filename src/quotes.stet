@@ -1,6 +1,6 @@
 // Tells the lines that a ticket's author wrote from the earlier mail that they quoted.
 import unicode
-import ./clauses
+import ./headers { fits_between_headers }
 import ./lines { Line, as_shown }
 
 part proofs/moved_lines, proofs/quotes
@@ -25,24 +25,13 @@ type Kind =
   | tail         // WROTE:
   | prose
 
-const decoration = ascii_set("-* ")
-const bold_or_space = ascii_set("* ")
 const punctuation = ascii_set(".,:;!?")
-const not_in_user = ascii_set(" <>()[],:;")
-
-const not_in_domain =
-  ascii_set_where(byte => not (byte.is_letter() or byte.is_digit() or byte == '-'))
-
 const dividers: List<Text> = ["original message", "forwarded message", "begin forwarded message:"]
-const headers: List<Text> = ["sent:", "date:", "to:", "reply-to:", "cc:", "subject:"]
-
-const other_headers: List<Text> = [
-  "bcc", "importance", "attachments", "received", "references", "sender",
-]
 
 fn kind_of(line: Str) -> Kind {
   claim (result is :marked)
     == (unicode.trim(line).starts_with(">") or as_shown(line).starts_with(">"))
+  claim if fits_between_headers(line) { result != :blank }
 
   // Most of a long thread is plainly marked, and needn't be copied.
   if unicode.trim(line).starts_with(">") { return :marked }
@@ -51,14 +40,14 @@ fn kind_of(line: Str) -> Kind {
   if text.starts_with(">") { return :marked }
   if text.is_empty() { return :blank }
 
-  undecorated = text.trim_chars(decoration)
+  undecorated = lines.undecorated(text)
   bare = undecorated.lower_ascii()
   if dividers.has(bare) or (is_between_hyphens(text) and says_who_wrote(bare)) { return :divider }
   if bare.strip_prefix("from:") is some(value) {
-    return if starts_with_time(value.trim_chars(bold_or_space)) { :prose } else { :sender }
+    return if headers.is_sender(value) { :sender } else { :prose }
   }
 
-  if headers.any(header => bare.starts_with(header)) { return :header }
+  if headers.makes_block_with_sender(bare) { return :header }
 
   // With no date, a small "on" is more likely to be the middle of a wrapped sentence.
   is_dated = bare.starts_with("on ") and text.bytes.any(byte => byte.is_digit())
@@ -68,7 +57,7 @@ fn kind_of(line: Str) -> Kind {
   is_link = bare.starts_with("<mailto:")
   if undecorated.strip_suffix("wrote:") is some(author) {
     if is_link and is_name_or_address(author) { return :link_ending }
-    if author.is_empty() or is_address(author.trim()) { return :ending }
+    if author.is_empty() or is_address_end(author.trim()) { return :ending }
     if is_name_or_address(author) { return :byline }
   }
 
@@ -80,7 +69,7 @@ fn kind_of(line: Str) -> Kind {
   }
 
   if is_link { return :link }
-  if is_address(text) { return :address }
+  if is_address_end(text) { return :address }
   if not is_dated {
     return if is_opening { :undated } else { :prose }
   }
@@ -93,7 +82,7 @@ fn kind_of(line: Str) -> Kind {
 }
 
 // Its "<" may be on the line above.
-fn is_address(text: Str) -> Bool { text.has('@') and text.ends_with(">") and not text.has(' ') }
+fn is_address_end(text: Str) -> Bool { text.has('@') and text.ends_with(">") and not text.has(' ') }
 
 // A full stop after a capital is more likely to be a name's, as in "Ann B." or "Acme Inc.".
 fn ends_sentence(word: Str) -> Bool {
@@ -113,12 +102,6 @@ fn has_time_of_day(text: [u8]) -> Bool {
   }
 
   false
-}
-
-fn starts_with_time(text: [u8]) -> Bool {
-  (hour, some(rest)) = text.cut(':') else return false
-  minute = rest.slice(0, 2) else return false
-  1 <= hour.size <= 2 and hour.all(byte => byte.is_digit()) and minute.all(byte => byte.is_digit())
 }
 
 // This keeps a sentence such as "The server is down, as Ann wrote:" for its author.
@@ -163,54 +146,6 @@ fn next_kind(below: [Line]) -> Kind {
   }
 
   :blank
-}
-
-// Such a line doesn't split a header block, though it isn't one of the headers that make one.
-fn fits_between_headers(line: Str) -> Bool {
-  claim if result { kind_of(line) != :blank }
-
-  text = as_shown(line)
-  not text.is_empty() and (is_indented(line) or is_lone_address(text) or is_other_header(text))
-}
-
-fn is_indented(line: Str) -> Bool {
-  for char in line.chars {
-    if unicode.is_default_ignorable(char) { continue }
-    return char == '\t' or unicode.category(char) == :space_separator
-  }
-
-  false
-}
-
-// Either of its brackets may have been wrapped onto another line.
-fn is_lone_address(text: Str) -> Bool {
-  (user, some(domain)) = text.trim_prefix("<").trim_suffix(">").cut('@') else return false
-  not user.is_empty()
-    and user.find_in(not_in_user) is none
-    and domain.split('.')
-      .all(label => not label.is_empty() and label.find_in(not_in_domain) is none)
-}
-
-fn is_other_header(text: Str) -> Bool {
-  (name, some(_)) = text.trim_chars(decoration).cut(':') else return false
-  other_headers.has(name.lower_ascii()) or is_hyphenated(name)
-}
-
-// Two or more runs of letters and digits, with one hyphen between each and the next.
-fn is_hyphenated(name: Str) -> Bool {
-  var has_hyphen = false, is_in_run = false
-  for char in name.chars {
-    if is_in_run and clauses.is_hyphen(char) {
-      has_hyphen = true
-      is_in_run = false
-    } else if unicode.is_letter(char) or unicode.is_digit(char) {
-      is_in_run = true
-    } else {
-      return false
-    }
-  }
-
-  has_hyphen and is_in_run
 }
 
 // A header block is a run of header lines, in any order, that has a "From:" and one other. The
