@@ -1,33 +1,21 @@
 // Tells the lines that a ticket's author wrote from the earlier mail that they quoted.
 import unicode
+import ./attributions { Part }
 import ./headers { fits_between_headers }
-import ./lines { Line, as_shown }
+import ./lines { Line, as_shown, undecorated }
 
 part proofs/moved_lines, proofs/quotes
 
 type Kind =
   | blank
-  | marked       // > The printer is down
-  | divider      // -----Original Message-----, or ---- On Monday, Ann Lee wrote ----
-  | sender       // From: Ann Lee
-  | header       // Sent: Monday
-  | attribution  // On 4 Jan 2027, Ann Lee wrote:
-  | unclosed     // On 4 Jan 2027, Ann Lee <ann@example.com
-  | dateline     // On 4 Jan 2027 at 09:30, Ann
-  | dated        // On 4 Jan 2027, Ann Lee
-  | undated      // On Monday, Ann Lee
-  | byline       // Lee <ann@example.com> wrote:
-  | address      // <ann@example.com>
-  | ending       // <ann@example.com> wrote:, or just wrote:
-  | link         // <mailto:ann@example.com>>
-  | link_ending  // <mailto:ann@example.com>> wrote:
-  | link_tail    // <mailto:ann@example.com>> on behalf of Bo wrote:
-  | tail         // WROTE:
+  | marked             // > The printer is down
+  | divider            // -----Original Message-----, or ---- On Monday, Ann Lee wrote ----
+  | sender             // From: Ann Lee
+  | header             // Sent: Monday
+  | attribution(Part)  // On 4 Jan 2027, Ann Lee wrote:, or what could be a line of a wrapped one
   | prose
 
-const punctuation = ascii_set(".,:;!?")
-const dividers: List<Text> = ["original message", "forwarded message", "begin forwarded message:"]
-
+// A line that fits two kinds, as "Subject: Ann wrote:" does, has the earlier.
 fn kind_of(line: Str) -> Kind {
   claim (result is :marked)
     == (unicode.trim(line).starts_with(">") or as_shown(line).starts_with(">"))
@@ -36,96 +24,33 @@ fn kind_of(line: Str) -> Kind {
   // Most of a long thread is plainly marked, and needn't be copied.
   if unicode.trim(line).starts_with(">") { return :marked }
 
-  text = as_shown(line)
-  if text.starts_with(">") { return :marked }
-  if text.is_empty() { return :blank }
+  shown = as_shown(line)
+  if shown.is_empty() { return :blank }
+  if shown.starts_with(">") { return :marked }
 
-  undecorated = lines.undecorated(text)
-  bare = undecorated.lower_ascii()
-  if dividers.has(bare) or (is_between_hyphens(text) and says_who_wrote(bare)) { return :divider }
+  bare = undecorated(shown).lower_ascii()
+  if is_divider(shown, bare) { return :divider }
   if bare.strip_prefix("from:") is some(value) {
     return if headers.is_sender(value) { :sender } else { :prose }
   }
 
   if headers.makes_block_with_sender(bare) { return :header }
-
-  // With no date, a small "on" is more likely to be the middle of a wrapped sentence.
-  is_dated = bare.starts_with("on ") and text.bytes.any(byte => byte.is_digit())
-  is_opening = is_dated or (bare.starts_with("on ") and undecorated.starts_with("O"))
-  if is_opening and bare.ends_with("wrote:") { return :attribution }
-
-  is_link = bare.starts_with("<mailto:")
-  if undecorated.strip_suffix("wrote:") is some(author) {
-    if is_link and is_name_or_address(author) { return :link_ending }
-    if author.is_empty() or is_address_end(author.trim()) { return :ending }
-    if is_name_or_address(author) { return :byline }
-  }
-
-  // These two are the author's unless they complete an attribution. Between headers they can't,
-  // since a heading is known there by its last line alone.
-  if bare.ends_with("wrote:") and not fits_between_headers(line) {
-    if is_link { return :link_tail }
-    if bare == "wrote:" { return :tail }
-  }
-
-  if is_link { return :link }
-  if is_address_end(text) { return :address }
-  if not is_dated {
-    return if is_opening { :undated } else { :prose }
-  }
-
-  // If it's wrapped just before the address's ">", its second line passes for a marked one.
-  last_word = text.cut_last(' ').1 else text
-  if last_word.has('<') and last_word.has('@') and not last_word.has('>') { return :unclosed }
-
-  if has_time_of_day(text) and not ends_sentence(last_word) { :dateline } else { :dated }
+  if attributions.part_of(line, shown) is some(part) { :attribution(part) } else { :prose }
 }
 
-// Its "<" may be on the line above.
-fn is_address_end(text: Str) -> Bool { text.has('@') and text.ends_with(">") and not text.has(' ') }
+const dividers: List<Text> = ["original message", "forwarded message", "begin forwarded message:"]
 
-// A full stop after a capital is more likely to be a name's, as in "Ann B." or "Acme Inc.".
-fn ends_sentence(word: Str) -> Bool {
-  word.ends_with("!") or word.ends_with("?") or (word.ends_with(".") and word[0] is not 'A'..='Z')
+fn is_divider(shown: Str, bare: Str) -> Bool {
+  dividers.has(bare) or (shown.starts_with("--") and shown.ends_with("--") and says_who_wrote(bare))
 }
-
-fn is_between_hyphens(text: Str) -> Bool { text.starts_with("--") and text.ends_with("--") }
 
 fn says_who_wrote(bare: Str) -> Bool {
   words = bare.words().list()
   words.first() is some("on") and words.last() is some("wrote" | "wrote:")
 }
 
-fn has_time_of_day(text: [u8]) -> Bool {
-  for at in 1..text.size - 1 {
-    if text[at - 1].is_digit() and text[at] == ':' and text[at + 1].is_digit() { return true }
-  }
-
-  false
-}
-
-// This keeps a sentence such as "The server is down, as Ann wrote:" for its author.
-fn is_name_or_address(text: Str) -> Bool {
-  if text.words().all(word => word.has('@') or word[0] is not 'a'..='z') { return true }
-
-  // An address in brackets shows that words in small letters are a name too.
-  (name, some(address)) = text.trim().cut_last('<') else return false
-  address.has('@') and address.ends_with(">") and name.find_in(punctuation) is none
-}
-
-// How many lines of these kinds, one straight below another, are an "On … wrote:" that begins at
-// the first. A byline can stand alone, so only a line with a time of day is taken to run on into
-// it. Past the ticket's end, lines are :blank.
-table attribution_lines(first: Kind, second: Kind, third: Kind) -> Size {
-  :unclosed or :dateline or :dated or :undated | :link_ending or :link_tail | _                                => 2
-  :unclosed or :dateline or :dated or :undated | :link                      | :ending or :link_ending or :tail => 3
-
-  :attribution or :unclosed          | _                                    | _                                => 1
-  :byline or :ending or :link_ending | _                                    | _                                => 1
-  :dateline                          | :byline                              | _                                => 2
-  :dateline or :dated                | :ending                              | _                                => 2
-  :dateline or :dated                | :address                             | :ending or :link_ending          => 3
-  _                                  | _                                    | _                                => 0
+fn Kind.part(self) -> Part? {
+  if self is :attribution(part) { part } else { none }
 }
 
 // Below an attribution, such a line begins an earlier message that runs to the ticket's end.
@@ -133,7 +58,7 @@ fn begins_message(kind: Kind) -> Bool { kind is not :blank | :marked | :divider 
 
 // It's a divider, or the last line of an attribution that's known without those above it.
 fn ends_heading(kind: Kind) -> Bool {
-  kind is :divider | :attribution | :unclosed | :byline | :ending | :link_ending
+  kind == :divider or (kind is :attribution(part) and attributions.stands_alone(part))
 }
 
 // The kind of the first line that isn't blank, or :blank if there's none.
@@ -192,8 +117,11 @@ fn unmarked_lines(all: [Line]) -> List<Line> {
   while at < all.size {
     invariant at <= all.size and kept + unmarked_part(all[at..]) == unmarked_part(all)
 
-    size =
-      attribution_lines(kinds[at], kinds.get(at + 1) else :blank, kinds.get(at + 2) else :blank)
+    size = attributions.line_count(
+      kinds[at].part(),
+      kinds.get(at + 1)?.part(),
+      kinds.get(at + 2)?.part(),
+    )
     end = at + max(size, 1)
     if kinds[at] == :divider or (size > 0 and begins_message(next_kind(all[end..]))) {
       if not all[at..end].all(line => fits_between_headers(line.text)) { break }
@@ -243,7 +171,7 @@ spec fn kind_at(all: [Line], at: Size) -> Kind {
 spec fn attribution_size(all: [Line]) -> Size {
   claim result <= all.size
 
-  attribution_lines(kind_at(all, 0), kind_at(all, 1), kind_at(all, 2))
+  attributions.line_count(kind_at(all, 0).part(), kind_at(all, 1).part(), kind_at(all, 2).part())
 }
 
 // The lines begin with a run of headers and what fits between them, and one is of this kind.

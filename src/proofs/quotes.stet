@@ -53,10 +53,9 @@ spec fn after_first(all: [Line]) -> [Line] { all[min(max(attribution_size(all), 
 proof fn size_with_more(ticket: [Line], more: [Line]) {
   require ticket.size > 0
   claim attribution_size(ticket + more) == attribution_size(ticket)
-    or ((attribution_size(ticket) == 0 or kind_at(ticket, 0) == :unclosed)
+    or ((attribution_size(ticket) == 0 or kind_at(ticket, 0) == :attribution(:opening(:unclosed)))
       and attribution_size(ticket + more) > ticket.size
-      and kind_at(more, 0) is :byline | :address | :ending | :link | :link_ending | :link_tail
-        | :tail)
+      and kind_at(more, 0) is :attribution(:middle(_) | :closing(_)))
 }
 
 pub spec fn is_header_block(block: [Line]) -> Bool {
