@@ -53,13 +53,59 @@ fn Kind.part(self) -> Part? {
   if self is :attribution(part) { part } else { none }
 }
 
+pub fn own_lines(all: [Line]) -> List<Line> {
+  claim result == own_part(all)
+  claim every line in result {
+    all.has(line) and not unicode.trim(line.text).starts_with(">")
+  }
+
+  // Headers are looked for last, so that a marked quote between two of them can't hide their block.
+  var unmarked = Unmarked.of(all)
+  unmarked.lines.truncate(count_above_headers(unmarked.lines, unmarked.above_heading))
+  unmarked.lines
+}
+
+// A ticket's lines without its ">" quotes and their attributions. A divider, or an attribution over
+// an unmarked message, is a heading, and only the first `above_heading` lines come before any. The
+// rest are never the author's, but may complete a header block that begins above them.
+data Unmarked { lines: List<Line>, above_heading: Size }
+
+fn Unmarked.of(all: [Line]) -> Unmarked {
+  claim result.lines == unmarked_part(all) and is_first_heading(result.lines, result.above_heading)
+  claim every line in result.lines { all.has(line) and kind_of(line.text) != :marked }
+
+  kinds = all.map(line => kind_of(line.text))
+  var kept = List<Line>(), heading: Size? = none, at = 0
+  while at < all.size {
+    invariant at <= all.size and kept + unmarked_part(all[at..]) == unmarked_part(all)
+    invariant is_first_heading(kept, heading else kept.size)
+    invariant if heading is some(first) { first < kept.size }
+
+    size = attributions.line_count(
+      kinds[at].part(),
+      kinds.get(at + 1)?.part(),
+      kinds.get(at + 2)?.part(),
+    )
+
+    end = at + max(size, 1)
+    if kinds[at] == :divider or (size > 0 and begins_message(next_kind(all[end..]))) {
+      // A block can carry on only through a heading that could be a wrapped header.
+      if not all[at..end].all(line => fits_between_headers(line.text)) { break }
+      heading = heading else kept.size
+      kept.push(all[end - 1])
+    } else if size == 0 and kinds[at] != :marked {
+      kept.push(all[at])
+    }
+
+    at = end
+  }
+
+  above_heading = heading else kept.size
+  Unmarked { lines: kept, above_heading }
+}
+
 // Below an attribution, such a line begins an earlier message that runs to the ticket's end.
 fn begins_message(kind: Kind) -> Bool { kind is not :blank | :marked | :divider }
-
-// It's a divider, or the last line of an attribution that's known without those above it.
-fn ends_heading(kind: Kind) -> Bool {
-  kind == :divider or (kind is :attribution(part) and attributions.stands_alone(part))
-}
 
 // The kind of the first line that isn't blank, or :blank if there's none.
 fn next_kind(below: [Line]) -> Kind {
@@ -71,6 +117,30 @@ fn next_kind(below: [Line]) -> Kind {
   }
 
   :blank
+}
+
+// How many of the first `limit` lines come before any headers that start a quote.
+fn count_above_headers(all: [Line], limit: Size) -> Size {
+  proved require is_first_heading(all, limit)
+  claim result <= all.size and all[..result] == above_message(all)
+
+  var follows_header = false
+  for at, line in all[..limit] {
+    invariant all[..at] + above_message(all[at..]) == above_message(all)
+    invariant if follows_header {
+      not (run_has(all[at..], :sender) and run_has(all[at..], :header))
+    }
+
+    kind = kind_of(line.text)
+    if kind == :sender and next_kind(all[at + 1..]) == :header { return at }
+
+    // Each run of headers is tried just once, from its first line.
+    is_header = kind is :sender | :header
+    if is_header and not follows_header and starts_with_header_block(all[at..]) { return at }
+    follows_header = is_header or (follows_header and fits_between_headers(line.text))
+  }
+
+  limit
 }
 
 // A header block is a run of header lines, in any order, that has a "From:" and one other. The
@@ -91,72 +161,6 @@ fn starts_with_header_block(all: [Line]) -> Bool {
   }
 
   has_sender and has_other
-}
-
-pub fn own_lines(all: [Line]) -> List<Line> {
-  claim result == own_part(all)
-  claim every line in result {
-    all.has(line) and not unicode.trim(line.text).starts_with(">")
-  }
-
-  // Headers are looked for last, so that a marked quote between two of them can't hide their block.
-  var own = unmarked_lines(all)
-  own.truncate(count_above_headers(own))
-  own
-}
-
-// The lines that no ">", divider or "On … wrote:" marks as a quote. A message's heading may be just
-// a wrapped header, though, and the rest of its block would then be below it. So such a heading's
-// last line is kept, with what follows, for `count_above_headers` to cut.
-fn unmarked_lines(all: [Line]) -> List<Line> {
-  claim result == unmarked_part(all)
-  claim every line in result { all.has(line) and kind_of(line.text) != :marked }
-
-  kinds = all.map(line => kind_of(line.text))
-  var kept = List<Line>(), at = 0
-  while at < all.size {
-    invariant at <= all.size and kept + unmarked_part(all[at..]) == unmarked_part(all)
-
-    size = attributions.line_count(
-      kinds[at].part(),
-      kinds.get(at + 1)?.part(),
-      kinds.get(at + 2)?.part(),
-    )
-    end = at + max(size, 1)
-    if kinds[at] == :divider or (size > 0 and begins_message(next_kind(all[end..]))) {
-      if not all[at..end].all(line => fits_between_headers(line.text)) { break }
-      kept.push(all[end - 1])
-    } else if size == 0 and kinds[at] != :marked {
-      kept.push(all[at])
-    }
-
-    at = end
-  }
-
-  kept
-}
-
-fn count_above_headers(all: [Line]) -> Size {
-  claim result <= all.size and all[..result] == above_headers(all)
-
-  var follows_header = false
-  for at, line in all {
-    invariant all[..at] + above_headers(all[at..]) == above_headers(all)
-    invariant if follows_header {
-      not (run_has(all[at..], :sender) and run_has(all[at..], :header))
-    }
-
-    kind = kind_of(line.text)
-    if ends_heading(kind) { return at }
-    if kind == :sender and next_kind(all[at + 1..]) == :header { return at }
-
-    // Each run of headers is tried just once, from its first line.
-    is_header = kind is :sender | :header
-    if is_header and not follows_header and starts_with_header_block(all[at..]) { return at }
-    follows_header = is_header or (follows_header and fits_between_headers(line.text))
-  }
-
-  all.size
 }
 
 spec fn first_kind(all: [Line]) -> Kind {
@@ -182,7 +186,7 @@ spec fn run_has(all: [Line], wanted: Kind) -> Bool {
     and (kind == wanted or run_has(all[1..], wanted))
 }
 
-pub spec fn own_part(all: [Line]) -> [Line] { above_headers(unmarked_part(all)) }
+pub spec fn own_part(all: [Line]) -> [Line] { above_message(unmarked_part(all)) }
 
 spec fn unmarked_part(all: [Line]) -> [Line] {
   claim every line in result { all.has(line) }
@@ -202,7 +206,8 @@ spec fn all_fit(all: [Line]) -> Bool {
   every line in all { fits_between_headers(line.text) }
 }
 
-spec fn above_headers(all: [Line]) -> [Line] {
+// The lines above the first heading or header block, where an earlier message begins.
+spec fn above_message(all: [Line]) -> [Line] {
   claim result.is_prefix_of(all)
 
   line = all.first() else return []
@@ -210,5 +215,17 @@ spec fn above_headers(all: [Line]) -> [Line] {
   if ends_heading(kind) { return [] }
   if kind is :sender | :header and run_has(all, :sender) and run_has(all, :header) { return [] }
   if kind == :sender and first_kind(all[1..]) == :header { return [] }
-  [line] + above_headers(all[1..])
+  [line] + above_message(all[1..])
+}
+
+// It's a divider, or the last line of an attribution that's known without those above it.
+spec fn ends_heading(kind: Kind) -> Bool {
+  kind == :divider or (kind is :attribution(part) and attributions.stands_alone(part))
+}
+
+// `at` is the first line that ends a heading, or the number of lines if none does.
+spec fn is_first_heading(all: [Line], at: Size) -> Bool {
+  at <= all.size
+    and (at == all.size or ends_heading(kind_of(all[at].text)))
+    and every line in all[..at] { not ends_heading(kind_of(line.text)) }
 }

@@ -6,7 +6,7 @@ pub proof fn offsets_are_ignored(one: [Line], other: [Line]) {
   claim lines.texts(own_part(one)) == lines.texts(own_part(other))
 
   same_unmarked_part(one, other)
-  same_above_headers(unmarked_part(one), unmarked_part(other))
+  same_above_message(unmarked_part(one), unmarked_part(other))
 }
 
 spec fn say_the_same(one: [Line], other: [Line]) -> Bool {
@@ -23,12 +23,12 @@ proof fn same_unmarked_part(one: [Line], other: [Line]) {
   }
 }
 
-proof fn same_above_headers(one: [Line], other: [Line]) {
+proof fn same_above_message(one: [Line], other: [Line]) {
   require say_the_same(one, other)
-  claim say_the_same(above_headers(one), above_headers(other))
+  claim say_the_same(above_message(one), above_message(other))
 
   if one.size > 0 {
-    same_above_headers(one[1..], other[1..])
+    same_above_message(one[1..], other[1..])
     same_kinds(one[1..], other[1..])
   }
 }

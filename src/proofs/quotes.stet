@@ -129,7 +129,7 @@ spec fn are_blank(all: [Line]) -> Bool {
 
 proof fn block_starts_quote(block: [Line], body: [Line]) {
   require is_header_block(block)
-  claim above_headers(unmarked_part(block + body)).size == 0
+  claim above_message(unmarked_part(block + body)).size == 0
 
   run_of_headers(block, body, :sender)  // Whatever the body is, the run has a "From:".
   run_of_headers(block, body, :header)  // It has another header too, so the quote starts here.
@@ -138,7 +138,7 @@ proof fn block_starts_quote(block: [Line], body: [Line]) {
 // The two have the same lines up to where `both` has only a quote left, and `alone` only blank
 // lines.
 spec fn branches_into_quote(both: [Line], alone: [Line]) -> Bool {
-  (above_headers(both).size == 0 and are_blank(alone))
+  (above_message(both).size == 0 and are_blank(alone))
     or (both.size > 0
       and alone.size > 0
       and both[0] == alone[0]
@@ -147,7 +147,7 @@ spec fn branches_into_quote(both: [Line], alone: [Line]) -> Bool {
 
 // Either the lines below are reached, or the ticket's last quote takes them, and some blank lines.
 proof fn unmarked_with_header(ticket: [Line], below: [Line]) {
-  require kind_at(below, 0) is :sender | :header and above_headers(unmarked_part(below)).size == 0
+  require kind_at(below, 0) is :sender | :header and above_message(unmarked_part(below)).size == 0
   claim branches_into_quote(unmarked_part(ticket + below), unmarked_part(ticket))
 
   if ticket.size > 0 {
@@ -166,21 +166,21 @@ proof fn blanks_are_kept(all: [Line]) {
 
 proof fn branch_adds_nothing(both: [Line], alone: [Line]) {
   require branches_into_quote(both, alone)
-  claim is_start_of(above_headers(both), above_headers(alone))
+  claim is_start_of(above_message(both), above_message(alone))
   claim if run_has(alone, :sender) { run_has(both, :sender) }
   claim if run_has(alone, :header) { run_has(both, :header) }
   claim if first_kind(alone) == :header { first_kind(both) == :header }
 
-  if above_headers(both).size > 0 or not are_blank(alone) {
+  if above_message(both).size > 0 or not are_blank(alone) {
     branch_adds_nothing(both[1..], alone[1..])
   }
 }
 
 proof fn quote_cuts(ticket: [Line], quote: [Line]) {
-  require above_headers(quote).size == 0
-  claim is_cut_at_header(above_headers(ticket + quote), above_headers(ticket))
+  require above_message(quote).size == 0
+  claim is_cut_at_header(above_message(ticket + quote), above_message(ticket))
   claim if first_kind(quote) != :header and not ends_among_headers(ticket) {
-    above_headers(ticket + quote) == above_headers(ticket)
+    above_message(ticket + quote) == above_message(ticket)
   }
 
   if ticket.size > 0 {
