@@ -2,21 +2,65 @@
 import server/scenarios { CommandResult, run_command, write_file }
 import ./priority { Priority }
 
-const header = "id,people_affected,manual_priority,staff_priority,text\n"
+fn with_tool(scene: fn()) { scenarios.run(main, autostart: false, scene) }
 
-const export = header + """
-  a,1,,low,The download is not urgent
-  b,60,,critical,"Server
-  down!"
-  c,1,high,low,Hello
-  d,1,,normal,"Broken, broken"
-  e,1,,normal,It crashed
+data Row { id: Text, text: Text, people: Int, manual: Priority?, staff: Priority?, subject: Text? }
 
-  """
-
-fn with_tool(scene: fn()) {
-  scenarios.run(main, autostart: false, files: [("in", export)], scene)
+fn ticket(
+  id: Str,
+  text: Str,
+  people: Int = 1,
+  manual: Priority? = none,
+  staff: Priority? = none,
+  subject: Str? = none,
+) -> Row {
+  Row { id, text, people, manual, staff, subject }
 }
+
+// It has the column of subjects only if some ticket has one, even an empty one.
+fn csv_of(tickets: [Row]) -> Text {
+  has_subjects = tickets.any(row => row.subject is not none)
+  var file = "id,text,people_affected,manual_priority,staff_priority"
+  file.add(if has_subjects { ",subject\n" } else { "\n" })
+  for row in tickets {
+    (manual, staff) = (row.manual?.name else "", row.staff?.name else "")
+    file.add("{row.id},{cell(row.text)},{row.people},{manual},{staff}")
+    file.add(if has_subjects { ",{cell(row.subject else "")}\n" } else { "\n" })
+  }
+
+  file
+}
+
+fn cell(text: Str) -> Text {
+  is_plain = text.bytes.all(byte => byte is not ',' | '"' | '\n' | '\r')
+  if is_plain { text } else { "\"{text.replace("\"", "\"\"")}\"" }
+}
+
+// Runs a command with the tickets as its standard input, and any rows of a phrases file.
+fn run_on(command: Str, tickets: [Row], desk: Str? = none) -> CommandResult {
+  rows = desk else return run_command(command, input: csv_of(tickets))
+  write_file("desk.csv", "phrase,topic,points\n{rows}")
+  run_command("{command} --phrases desk.csv", input: csv_of(tickets))
+}
+
+// What triage prints for one ticket, after its id.
+fn triaged(text: Str, people: Int = 1, manual: Priority? = none) -> Text {
+  outcome = run_on("triage -", [ticket("a", text, people, manual)])
+  expect outcome.exit_code == 0
+  outcome.stdout.lines()[1].words().list()[1..].join(" ")
+}
+
+fn refusal(message: Str) -> CommandResult {
+  CommandResult { exit_code: 2, stderr: "ticket-priority: {message}\n" }
+}
+
+const five_tickets: List<Row> = [
+  ticket("a", "The download is not urgent", staff: :low),
+  ticket("b", "Server\ndown!", people: 60, staff: :critical),
+  ticket("c", "Hello", manual: :high, staff: :low),
+  ticket("d", "Broken, broken", staff: :normal),
+  ticket("e", "It crashed", staff: :normal),
+]
 
 test "triage names the corrections that changed each priority" with scenarios {
   stdout = """
@@ -30,17 +74,11 @@ test "triage names the corrections that changed each priority" with scenarios {
     """
 
   with_tool(() => {
+    write_file("in", csv_of(five_tickets))
     expect run_command("triage in") == CommandResult { stdout }
-    expect run_command("triage -", input: export) == CommandResult { stdout }
-    expect run_command("triage -", input: header).stdout == "ticket  old  new  why\n"
+    expect run_on("triage -", five_tickets) == CommandResult { stdout }
+    expect run_on("triage -", []).stdout == "ticket  old  new  why\n"
   })
-}
-
-// What triage prints for one ticket, after its id.
-fn triaged(text: Str, people_affected: Int = 1) -> Text {
-  run = run_command("triage -", input: "{header}a,{people_affected},,,\"{text}\"")
-  expect run.exit_code == 0
-  run.stdout.lines()[1].words().list()[1..].join(" ")
 }
 
 test "a problem that's given as the cause keeps its priority" with scenarios {
@@ -113,14 +151,14 @@ test "a marked line among the headers doesn't make their message score" with sce
 test "nor does a wrapped header, or one of another name" with scenarios {
   body = "\n\nThe server is down."
   with_tool(() => {
-    for ticket in [
+    for text in [
       "Thanks, all fixed.\n\nFrom: Ann Lee\nMessage-ID: <1@example.com>\nDate: Monday{body}",
       "Thanks.\n\nFrom: Ann Lee\nIMPORTANCE: High\nBcc: Bo\nX-Mailer: Post 2\nSubject: Hello{body}",
       "Thanks.\n\nFrom: Ann Lee\n<ann@example.com>\nSent: Monday{body}",
       "Thanks.\n\nSubject: Outage in the\n\tEast wing\nFrom: Ann Lee\nTo: Help desk\n\nHello",
       "Thanks.\n\nFrom: Ann Lee\nReceived: from mail\n by post\n> Hello\nTo: Help desk{body}",
     ] {
-      expect (ticket, triaged(ticket)) == (ticket, "high low quoted mail (high to low)")
+      expect (text, triaged(text)) == (text, "high low quoted mail (high to low)")
     }
   })
 }
@@ -210,13 +248,13 @@ test "nor does it hide a quote" with scenarios {
 }
 
 test "an author's account of when a problem began isn't taken for a quote" with scenarios {
-  ticket = each(
+  text = each(
     "On 4 Jan at 9:30 we had an outage\n\nAnn Lee wrote:\n> Any problems?",
     "On 4 Jan at 9:30 we had an outage.\nAnn Lee wrote:\n> Any problems?",
     "On 4 Jan at 9:30 mail stopped, and <10% reaches help@example.com\nIt's an outage",
   )
 
-  with_tool(() => { expect triaged(ticket) == "high high unchanged" })
+  with_tool(() => { expect triaged(text) == "high high unchanged" })
 }
 
 test "the sender's name in a wrapped attribution doesn't score" with scenarios {
@@ -248,10 +286,9 @@ test "triage prints a priority set by hand, or else each change from the old to 
   manual: Priority?,
 ) with scenarios {
   text = sentences.map(sentence => sentence.text).join("\n")
-  input = "{header}a,{people},{manual?.name else ""},,\"{text}\""
   with_tool(() => {
-    row = run_command("triage -", input).stdout.lines()[1].words().list()
-    (was, now, why) = (row[1], row[2], row[3..].join(" "))
+    row = triaged(text, Int(people), manual).words().list()
+    (was, now, why) = (row[0], row[1], row[2..].join(" "))
     if manual is some(priority) {
       expect was == priority.name and now == priority.name and why == "set by hand"
       return
@@ -294,7 +331,9 @@ test "explain shows each step, and the span of each point" with scenarios {
     """
 
   with_tool(() => {
-    expect run_command("explain - a", input: "{header}a,2,,,\"{text}\"") == CommandResult { stdout }
+    expect run_on("explain - a", [ticket("a", text, people: 2)]) == CommandResult { stdout }
+
+    write_file("in", csv_of(five_tickets))
     expect run_command("explain in c").stdout.starts_with("high for 1 person: set by hand\n")
     expect run_command("explain in c").stdout
       .ends_with("No phrase was found outside quoted mail.\n")
@@ -321,13 +360,17 @@ test "explain shows a tab inside a phrase as a space" with scenarios {
     """
 
   with_tool(() => {
-    expect run_command("explain - a", input: "{header}a,1,,,server\tdown")
-      == CommandResult { stdout }
+    expect run_on("explain - a", [ticket("a", "server\tdown")]) == CommandResult { stdout }
   })
 }
 
 test "compare reports which corrections and phrases help or harm" with scenarios {
-  more = "f,1,,low,Critical path\ng,1,,,Hello\nh,1,,high,No end to the outage\n"
+  tickets = five_tickets + [
+    ticket("f", "Critical path", staff: :low),
+    ticket("g", "Hello"),
+    ticket("h", "No end to the outage", staff: :high),
+  ]
+
   stdout = """
     Compared 6 tickets with staff judgments. Left out: 1 set by hand, 1 not judged.
 
@@ -355,8 +398,8 @@ test "compare reports which corrections and phrases help or harm" with scenarios
     """
 
   with_tool(() => {
-    expect run_command("compare -", input: export + more) == CommandResult { stdout }
-    expect run_command("compare -", input: "{header}a,1,,,Hello") == refusal(
+    expect run_on("compare -", tickets) == CommandResult { stdout }
+    expect run_on("compare -", [ticket("a", "Hello")]) == refusal(
       "no ticket has a staff_priority and no manual_priority, so there's nothing to compare"
     )
   })
@@ -374,15 +417,12 @@ test "the samples give the figures that README.md quotes" with scenarios {
   })
 }
 
-fn refusal(message: Str) -> CommandResult {
-  CommandResult { exit_code: 2, stderr: "ticket-priority: {message}\n" }
-}
-
 test "bad input is refused before anything is printed" with scenarios {
   with_tool(() => {
     expect run_command("triage x") == refusal("\"x\": no such file or folder")
-    expect run_command("triage -", input: "{export}a,1,,,") == refusal("two tickets have the id a")
-    expect run_command("triage -", input: "{export}f,-1,,,")
+    expect run_on("triage -", five_tickets + [ticket("a", "")])
+      == refusal("two tickets have the id a")
+    expect run_on("triage -", five_tickets + [ticket("f", "", people: -1)])
       == refusal("people_affected: must be at least 0, on line 8")
     expect run_command("triage -", input: "")
       == refusal("id: there's no column with this name, on line 1")
@@ -392,15 +432,8 @@ test "bad input is refused before anything is printed" with scenarios {
   })
 }
 
-// Runs a command with these rows of a phrases file, and these of a file of tickets.
-fn run_with(rows: Str, command: Str, ticket_rows: Str) -> CommandResult {
-  write_file("desk.csv", "phrase,topic,points\n{rows}")
-  input = "id,text,people_affected,manual_priority,staff_priority\n{ticket_rows}"
-  run_command("{command} --phrases desk.csv", input)
-}
-
 test "a desk adds, replaces and removes phrases" with scenarios {
-  rows = """
+  desk = """
     hacked,security,6
     downtime,outage,3
     critical,urgency,1
@@ -409,18 +442,17 @@ test "a desk adds, replaces and removes phrases" with scenarios {
     calm down,harmless,0
     """
 
-  ticket_rows = """
-    T1,My account was HACKED,1,,
-    T2,Two hours of downtime,1,,
-    T3,A critical update is ready,1,,
-    T4,I deleted my draft,1,,
-    T5,The plant shut down,1,,
-    T6,Please calm down,1,,
-    T7,"Thanks
-    > I was hacked",1,,
-    T8,I was hacked,1,low,
-    T9,The server is down,1,,
-    """
+  tickets = [
+    ticket("T1", "My account was HACKED"),
+    ticket("T2", "Two hours of downtime"),
+    ticket("T3", "A critical update is ready"),
+    ticket("T4", "I deleted my draft"),
+    ticket("T5", "The plant shut down"),
+    ticket("T6", "Please calm down"),
+    ticket("T7", "Thanks\n> I was hacked"),
+    ticket("T8", "I was hacked", manual: :low),
+    ticket("T9", "The server is down"),
+  ]
 
   stdout = """
     ticket  old     new     why
@@ -437,12 +469,12 @@ test "a desk adds, replaces and removes phrases" with scenarios {
     """
 
   with_tool(() => {
-    expect run_with(rows, "triage -", ticket_rows) == CommandResult { stdout }
+    expect run_on("triage -", tickets, desk) == CommandResult { stdout }
   })
 }
 
 test "a desk's phrase is denied unless it's negative already" with scenarios {
-  rows = """
+  desk = """
     doesn't work,fault,3
     won’t start,fault,3
     no internet,outage,6
@@ -450,14 +482,14 @@ test "a desk's phrase is denied unless it's negative already" with scenarios {
     printer not printing,fault,3
     """
 
-  ticket_rows = """
-    T1,Email doesn’t work,1,,
-    T2,Without the cable it won't start,1,,
-    T3,No internet is an emergency,1,,
-    T4,I was not hacked,1,,
-    T5,No mail during the hacked session,1,,
-    T6,No toner printer not printing,1,,
-    """
+  tickets = [
+    ticket("T1", "Email doesn’t work"),
+    ticket("T2", "Without the cable it won't start"),
+    ticket("T3", "No internet is an emergency"),
+    ticket("T4", "I was not hacked"),
+    ticket("T5", "No mail during the hacked session"),
+    ticket("T6", "No toner printer not printing"),
+  ]
 
   stdout = """
     ticket  old     new     why
@@ -471,12 +503,12 @@ test "a desk's phrase is denied unless it's negative already" with scenarios {
     """
 
   with_tool(() => {
-    expect run_with(rows, "triage -", ticket_rows) == CommandResult { stdout }
+    expect run_on("triage -", tickets, desk) == CommandResult { stdout }
   })
 }
 
 test "explain lists the phrases that the desk's list finds" with scenarios {
-  rows = """
+  desk = """
     Smoke,Fire Safety,8
     sparks,fire safety,5
     smoke-test,harmless,0
@@ -484,7 +516,7 @@ test "explain lists the phrases that the desk's list finds" with scenarios {
     urgent,,off
     """
 
-  ticket_rows = "T1,\"Urgent: sparks, smoke, more smoke. UPS down after the smoke test.\",1,,"
+  tickets = [ticket("T1", "Urgent: sparks, smoke, more smoke. UPS down after the smoke test.")]
   stdout = """
     high for 1 person: unchanged
 
@@ -509,13 +541,13 @@ test "explain lists the phrases that the desk's list finds" with scenarios {
     """
 
   with_tool(() => {
-    expect run_with(rows, "explain - T1", ticket_rows) == CommandResult { stdout }
+    expect run_on("explain - T1", tickets, desk) == CommandResult { stdout }
   })
 }
 
 test "a file with no rows still has its step" with scenarios {
-  rows = ""
-  ticket_rows = "T1,Not urgent,1,,"
+  desk = ""
+  tickets = [ticket("T1", "Not urgent")]
   stdout = """
     low for 1 person: negation (normal to low)
 
@@ -534,21 +566,21 @@ test "a file with no rows still has its step" with scenarios {
     """
 
   with_tool(() => {
-    expect run_with(rows, "explain - T1", ticket_rows) == CommandResult { stdout }
+    expect run_on("explain - T1", tickets, desk) == CommandResult { stdout }
   })
 }
 
 test "explain lists the shorter of two phrases that start together first" with scenarios {
-  rows = "server is down again,outage,9\nserver,kit,1"
+  desk = "server is down again,outage,9\nserver,kit,1"
   with_tool(() => {
-    printed = run_with(rows, "explain - T1", "T1,Server is down again,1,,").stdout
+    printed = run_on("explain - T1", [ticket("T1", "Server is down again")], desk).stdout
     expect printed.lines().last_items(4).map(line => line.cut(' ').0)
       == ["0..6", "0..14", "0..20", "10..14"]
   })
 }
 
 test "compare measures the built-in list, and each of the desk's rows" with scenarios {
-  rows = """
+  desk = """
     hacked,security,6
     deleted,,off
     Pay-Day,payroll,3
@@ -556,15 +588,15 @@ test "compare measures the built-in list, and each of the desk's rows" with scen
     flood,safety,10
     """
 
-  ticket_rows = """
-    T1,I was hacked,1,,high
-    T2,I deleted my draft,1,,low
-    T3,All my files were deleted,1,,high
-    T4,When is pay day?,1,,low
-    T5,A critical update is ready,1,,low
-    T6,Not urgent,1,,low
-    T7,Flood,1,low,high
-    """
+  tickets = [
+    ticket("T1", "I was hacked", staff: :high),
+    ticket("T2", "I deleted my draft", staff: :low),
+    ticket("T3", "All my files were deleted", staff: :high),
+    ticket("T4", "When is pay day?", staff: :low),
+    ticket("T5", "A critical update is ready", staff: :low),
+    ticket("T6", "Not urgent", staff: :low),
+    ticket("T7", "Flood", manual: :low, staff: :high),
+  ]
 
   stdout = """
     Compared 6 tickets with staff judgments. Left out: 1 set by hand, 0 not judged.
@@ -600,13 +632,13 @@ test "compare measures the built-in list, and each of the desk's rows" with scen
     """
 
   with_tool(() => {
-    expect run_with(rows, "compare -", ticket_rows) == CommandResult { stdout }
+    expect run_on("compare -", tickets, desk) == CommandResult { stdout }
   })
 }
 
 test "with no rows, compare has their step and scorer, but no table of them" with scenarios {
   with_tool(() => {
-    printed = run_with("", "compare -", "T1,Urgent,1,,low").stdout
+    printed = run_on("compare -", [ticket("T1", "Urgent", staff: :low)], desk: "").stdout
     expect printed.contains("\nbuilt in ") and printed.contains("\ndesk phrases ")
     expect not printed.contains("desk row")
   })
@@ -615,7 +647,7 @@ test "with no rows, compare has their step and scorer, but no table of them" wit
 test "a bad phrases file is refused before anything is printed" with scenarios {
   command = each("triage -", "explain - T1", "compare -")
   with_tool(() => {
-    for (rows, message) in [
+    for (desk, message) in [
       (
         "log-in page,access,2\nLog In Page,fault,3",
         "a phrase is given for the second time, on line 3",
@@ -627,13 +659,15 @@ test "a bad phrases file is refused before anything is printed" with scenarios {
       ),
       ("hacked,security", "a row has a different number of cells than the header, on line 2"),
     ] {
-      expect run_with(rows, command, "T1,Hello,1,,low") == refusal("the phrases file: {message}")
+      expect run_on(command, [ticket("T1", "Hello", staff: :low)], desk)
+        == refusal("the phrases file: {message}")
     }
   })
 }
 
 test "so is one that can't be read, or lacks a column" with scenarios {
   with_tool(() => {
+    write_file("in", csv_of(five_tickets))
     write_file("latin", concat(["phrase,topic,points\ncaf", [0xe9], ",food,1\n"]))
     for (name, message) in [
       ("x", "\"x\": no such file or folder"),
@@ -645,20 +679,18 @@ test "so is one that can't be read, or lacks a column" with scenarios {
   })
 }
 
-const subject_header = "id,text,people_affected,manual_priority,staff_priority,subject\n"
-
 test "a subject's phrases score, in a step of their own" with scenarios {
-  input = subject_header + """
-    T1,Please see to it.,1,,,Server down
-    T2,"A new mouse, please.",1,,,Not urgent
-    T3,Where is it?,1,,,Download link
-    T4,It is urgent,1,,,
-    T5,It is urgent,1,,,Urgent
-    T6,It is slow too,1,,,Printer broken
-    T7,,1,,,Ransomware
-    T8,Please call,1,low,,Outage
-    T9,The download page won't open,1,,,Locked out
-    """
+  tickets = [
+    ticket("T1", "Please see to it.", subject: "Server down"),
+    ticket("T2", "A new mouse, please.", subject: "Not urgent"),
+    ticket("T3", "Where is it?", subject: "Download link"),
+    ticket("T4", "It is urgent"),
+    ticket("T5", "It is urgent", subject: "Urgent"),
+    ticket("T6", "It is slow too", subject: "Printer broken"),
+    ticket("T7", "", subject: "Ransomware"),
+    ticket("T8", "Please call", manual: :low, subject: "Outage"),
+    ticket("T9", "The download page won't open", subject: "Locked out"),
+  ]
 
   stdout = """
     ticket  old     new     why
@@ -675,18 +707,18 @@ test "a subject's phrases score, in a step of their own" with scenarios {
     """
 
   with_tool(() => {
-    expect run_command("triage -", input) == CommandResult { stdout }
+    expect run_on("triage -", tickets) == CommandResult { stdout }
   })
 }
 
 test "a subject and a text are each read on their own" with scenarios {
-  input = subject_header + """
-    T1,server down since noon,1,,,No wifi
-    T2,down since noon,1,,,Mail server
-    T3,down again,1,,,Cannot scroll
-    T4,It is urgent now,1,,,Not urgent
-    T5,It is not urgent,1,,,Urgent
-    """
+  tickets = [
+    ticket("T1", "server down since noon", subject: "No wifi"),
+    ticket("T2", "down since noon", subject: "Mail server"),
+    ticket("T3", "down again", subject: "Cannot scroll"),
+    ticket("T4", "It is urgent now", subject: "Not urgent"),
+    ticket("T5", "It is not urgent", subject: "Urgent"),
+  ]
 
   stdout = """
     ticket  old     new     why
@@ -699,12 +731,14 @@ test "a subject and a text are each read on their own" with scenarios {
     """
 
   with_tool(() => {
-    expect run_command("triage -", input) == CommandResult { stdout }
+    expect run_on("triage -", tickets) == CommandResult { stdout }
   })
 }
 
 test "explain lists a subject's phrases first, and they win a tie" with scenarios {
-  input = subject_header + "T1,It is urgent. The server is down.,1,,,\"Café till offline, URGENT\""
+  tickets = [
+    ticket("T1", "It is urgent. The server is down.", subject: "Café till offline, URGENT"),
+  ]
   stdout = """
     high for 1 person: unchanged
 
@@ -727,12 +761,12 @@ test "explain lists a subject's phrases first, and they win a tie" with scenario
     """
 
   with_tool(() => {
-    expect run_command("explain - T1", input) == CommandResult { stdout }
+    expect run_on("explain - T1", tickets) == CommandResult { stdout }
   })
 }
 
 test "a subject is scored with the desk's list, after its step" with scenarios {
-  input = subject_header + "T1,Please call me.,1,,,\"Hacked, mail deleted\""
+  tickets = [ticket("T1", "Please call me.", subject: "Hacked, mail deleted")]
   stdout = """
     high for 1 person: subject (low to high)
 
@@ -752,13 +786,13 @@ test "a subject is scored with the desk's list, after its step" with scenarios {
     """
 
   with_tool(() => {
-    write_file("desk.csv", "phrase,topic,points\nhacked,security,6\ndeleted,,off\n")
-    expect run_command("explain - T1 --phrases desk.csv", input) == CommandResult { stdout }
+    desk = "hacked,security,6\ndeleted,,off\n"
+    expect run_on("explain - T1", tickets, desk) == CommandResult { stdout }
   })
 }
 
 test "a ticket with an empty subject has no step for it" with scenarios {
-  input = subject_header + "T1,Not urgent,1,,,"
+  tickets = [ticket("T1", "Not urgent", subject: "")]
   stdout = """
     low for 1 person: negation (normal to low)
 
@@ -776,15 +810,15 @@ test "a ticket with an empty subject has no step for it" with scenarios {
     """
 
   with_tool(() => {
-    expect run_command("explain - T1", input) == CommandResult { stdout }
+    expect run_on("explain - T1", tickets) == CommandResult { stdout }
   })
 }
 
 test "a phrase at the same bytes of the subject and the text is shown to score once"
     with scenarios {
-  input = "{subject_header}T1,\"Data\nloss\",1,,,\"Data\nloss\""
+  tickets = [ticket("T1", "Data\nloss", subject: "Data\nloss")]
   with_tool(() => {
-    expect run_command("explain - T1", input).stdout.lines().last_items(2) == [
+    expect run_on("explain - T1", tickets).stdout.lines().last_items(2) == [
       "subject 0..4 5..9  Data loss       6  lost data",
       "0..4 5..9          Data loss       0  its topic scores once",
     ]
@@ -793,11 +827,10 @@ test "a phrase at the same bytes of the subject and the text is shown to score o
 
 // See rule 2 in NOTES.md.
 test "a reply isn't raised by the subject of the message that it quotes" with scenarios {
-  input = subject_header + """
-    T1,"Thanks, all fixed.
-    > The server is down",1,,,Re: Server down
-    T2,Please see below.,1,,,[Urgent] Fwd: Server down
-    """
+  tickets = [
+    ticket("T1", "Thanks, all fixed.\n> The server is down", subject: "Re: Server down"),
+    ticket("T2", "Please see below.", subject: "[Urgent] Fwd: Server down"),
+  ]
 
   stdout = """
     ticket  old   new     why
@@ -807,19 +840,19 @@ test "a reply isn't raised by the subject of the message that it quotes" with sc
     """
 
   with_tool(() => {
-    expect run_command("triage -", input) == CommandResult { stdout }
+    expect run_on("triage -", tickets) == CommandResult { stdout }
   })
 }
 
 test "compare counts subjects everywhere but in the old and built-in scorers" with scenarios {
-  input = subject_header + """
-    T1,Please call me.,1,,high,Hacked
-    T2,Since noon.,1,,high,Outage
-    T3,"A new mouse, please.",1,,low,Urgent
-    T4,When is it due?,1,,low,Critical update
-    T5,I was hacked,1,,high,
-    T6,There is an outage.,1,,high,Outage
-    """
+  tickets = [
+    ticket("T1", "Please call me.", staff: :high, subject: "Hacked"),
+    ticket("T2", "Since noon.", staff: :high, subject: "Outage"),
+    ticket("T3", "A new mouse, please.", staff: :low, subject: "Urgent"),
+    ticket("T4", "When is it due?", staff: :low, subject: "Critical update"),
+    ticket("T5", "I was hacked", staff: :high),
+    ticket("T6", "There is an outage.", staff: :high, subject: "Outage"),
+  ]
 
   stdout = """
     Compared 6 tickets with staff judgments. Left out: 0 set by hand, 0 not judged.
@@ -853,29 +886,34 @@ test "compare counts subjects everywhere but in the old and built-in scorers" wi
     """
 
   with_tool(() => {
-    write_file("desk.csv", "phrase,topic,points\nhacked,security,6\ncritical,urgency,1\n")
-    expect run_command("compare - --phrases desk.csv", input) == CommandResult { stdout }
+    desk = "hacked,security,6\ncritical,urgency,1\n"
+    expect run_on("compare -", tickets, desk) == CommandResult { stdout }
   })
 }
 
 test "compare has a row for the subject only if a compared ticket has one" with scenarios {
-  rows = "T1,Hello,1,,low,\nT2,Hello,1,low,low,Outage\nT3,Hello,1,,,Outage\n"
+  tickets = [
+    ticket("T1", "Hello", staff: :low),
+    ticket("T2", "Hello", manual: :low, staff: :low, subject: "Outage"),
+    ticket("T3", "Hello", subject: "Outage"),
+  ]
+
   with_tool(() => {
-    expect not run_command("compare -", subject_header + rows).stdout.contains("subject")
-    expect run_command("compare -", "{subject_header}{rows}T4,Hello,1,,low,Hi").stdout
+    expect not run_on("compare -", tickets).stdout.contains("subject")
+    expect run_on("compare -", tickets + [ticket("T4", "Hello", staff: :low, subject: "Hi")]).stdout
       .ends_with("\nsubject               0       0           0  no effect\n")
   })
 }
 
 test "a keyword with a common ending keeps its priority" with scenarios {
   with_tool(() => {
-    for ticket in [
+    for text in [
       "We found two data breaches",
       "Someone is breaching the firewall",
       "We had two data losses",
       "One breach, then more breaches",
     ] {
-      expect triaged(ticket, 50) == "critical critical unchanged"
+      expect triaged(text, 50) == "critical critical unchanged"
     }
 
     expect triaged("The disk is critically low", 50) == "high high unchanged"
@@ -884,7 +922,7 @@ test "a keyword with a common ending keeps its priority" with scenarios {
 }
 
 test "explain lists each ending as a phrase of its keyword's topic" with scenarios {
-  input = header + "T1,1,,,\"It errored, keeps erroring, and is slower. The slowness is new.\""
+  tickets = [ticket("T1", "It errored, keeps erroring, and is slower. The slowness is new.")]
   stdout = """
     low for 1 person: repeats (normal to low)
 
@@ -905,19 +943,19 @@ test "explain lists each ending as a phrase of its keyword's topic" with scenari
     """
 
   with_tool(() => {
-    expect run_command("explain - T1", input) == CommandResult { stdout }
+    expect run_on("explain - T1", tickets) == CommandResult { stdout }
   })
 }
 
 test "an emoji hides no word beside it, and ends a clause" with scenarios {
-  input = subject_header + """
-    T1,⚠️Ransomware on the shared drive,5,,,
-    T2,Please see to it.,5,,,⚠️Outage⚠️
-    T3,✔️No outage here,5,,,
-    T4,"A new mouse, please.",5,,,‼️URGENT‼️
-    T5,No wifi⚠️server down,5,,,
-    T6,➡️Download link,5,,,
-    """
+  tickets = [
+    ticket("T1", "⚠️Ransomware on the shared drive", people: 5),
+    ticket("T2", "Please see to it.", people: 5, subject: "⚠️Outage⚠️"),
+    ticket("T3", "✔️No outage here", people: 5),
+    ticket("T4", "A new mouse, please.", people: 5, subject: "‼️URGENT‼️"),
+    ticket("T5", "No wifi⚠️server down", people: 5),
+    ticket("T6", "➡️Download link", people: 5),
+  ]
 
   stdout = """
     ticket  old       new       why
@@ -931,12 +969,12 @@ test "an emoji hides no word beside it, and ends a clause" with scenarios {
     """
 
   with_tool(() => {
-    expect run_command("triage -", input) == CommandResult { stdout }
+    expect run_on("triage -", tickets) == CommandResult { stdout }
   })
 }
 
 test "no part of an emoji is in a span" with scenarios {
-  input = subject_header + "T1,➡️Server down,1,,,‼️URGENT"
+  tickets = [ticket("T1", "➡️Server down", subject: "‼️URGENT")]
   stdout = """
     high for 1 person: unchanged
 
@@ -957,25 +995,25 @@ test "no part of an emoji is in a span" with scenarios {
     """
 
   with_tool(() => {
-    expect run_command("explain - T1", input) == CommandResult { stdout }
+    expect run_on("explain - T1", tickets) == CommandResult { stdout }
   })
 }
 
 test "a subject that's quoted after any mark raises no priority" with scenarios {
-  input = subject_header + """
-    T1,"Thanks, all fine",1,,,Re[2]: Server down
-    T2,"Thanks, all fine",1,,,RE(3) : outage
-    T3,"Thanks, all fine",1,,,[EXTERNAL]: Re: Server down
-    T4,"Thanks, all fine",1,,,*** SPAM *** Fwd: outage
-    T5,"Thanks, all fine",1,,,Automatic reply: Server down
-    T6,"Thanks, all fine",1,,,Undeliverable: Server down
-    T7,"Thanks, all fine",1,,,New mouse (was: outage)
-    T8,"Thanks, all fine",1,,,URGENT - Re: outage
-    T9,"Thanks, all fine",1,,,Question re: the outage
-    T10,"Thanks, all fine",1,,,Hardware: server down
-    T11,"Thanks, all fine",1,,,Reset: server down
-    T12,"Thanks, all fine",1,,,The error was: server down
-    """
+  tickets = [
+    ticket("T1", "Thanks, all fine", subject: "Re[2]: Server down"),
+    ticket("T2", "Thanks, all fine", subject: "RE(3) : outage"),
+    ticket("T3", "Thanks, all fine", subject: "[EXTERNAL]: Re: Server down"),
+    ticket("T4", "Thanks, all fine", subject: "*** SPAM *** Fwd: outage"),
+    ticket("T5", "Thanks, all fine", subject: "Automatic reply: Server down"),
+    ticket("T6", "Thanks, all fine", subject: "Undeliverable: Server down"),
+    ticket("T7", "Thanks, all fine", subject: "New mouse (was: outage)"),
+    ticket("T8", "Thanks, all fine", subject: "URGENT - Re: outage"),
+    ticket("T9", "Thanks, all fine", subject: "Question re: the outage"),
+    ticket("T10", "Thanks, all fine", subject: "Hardware: server down"),
+    ticket("T11", "Thanks, all fine", subject: "Reset: server down"),
+    ticket("T12", "Thanks, all fine", subject: "The error was: server down"),
+  ]
 
   stdout = """
     ticket  old  new     why
@@ -995,21 +1033,21 @@ test "a subject that's quoted after any mark raises no priority" with scenarios 
     """
 
   with_tool(() => {
-    expect run_command("triage -", input) == CommandResult { stdout }
+    expect run_on("triage -", tickets) == CommandResult { stdout }
   })
 }
 
 test "a word that ends a negation still does as a desk's phrase's first word" with scenarios {
-  rows = "since the update,fault,3\nand now,urgency,1\nbackup and restore,storage,3"
-  ticket_rows = """
-    T1,We have had no files since the update installed ransomware,1,,
-    T2,No email since the update,1,,
-    T3,Nothing works and now the server is down,1,,
-    T4,No backup and restore outage,1,,
-    T5,Not backup and restore backup and restore,1,,
-    T6,No email since the update but no outage,1,,
-    T7,We have had no files since the update installed ransomware,5,,
-    """
+  desk = "since the update,fault,3\nand now,urgency,1\nbackup and restore,storage,3"
+  tickets = [
+    ticket("T1", "We have had no files since the update installed ransomware"),
+    ticket("T2", "No email since the update"),
+    ticket("T3", "Nothing works and now the server is down"),
+    ticket("T4", "No backup and restore outage"),
+    ticket("T5", "Not backup and restore backup and restore"),
+    ticket("T6", "No email since the update but no outage"),
+    ticket("T7", "We have had no files since the update installed ransomware", people: 5),
+  ]
 
   stdout = """
     ticket  old       new       why
@@ -1024,7 +1062,7 @@ test "a word that ends a negation still does as a desk's phrase's first word" wi
     """
 
   with_tool(() => {
-    expect run_with(rows, "triage -", ticket_rows) == CommandResult { stdout }
+    expect run_on("triage -", tickets, desk) == CommandResult { stdout }
   })
 }
 
