@@ -76,7 +76,7 @@ table Emoji | text: Str {
   tagged    | "🏴\u{e0067}\u{e0062}\u{e0073}\u{e0063}\u{e0074}\u{e007f}"
 }
 
-test "so does any run of them" (first: Emoji, rest: List<Emoji>) {
+test "any run of emoji stands apart from the words beside it" (first: Emoji, rest: List<Emoji>) {
   expect_to_stand_apart(first.text + rest.map(emoji => emoji.text).join(""))
 }
 

@@ -55,9 +55,9 @@ table Sentence | text: Str {
 test "the corrections account for the whole difference between the scorers" (
   cases: List<(Sentence?, List<Sentence>, u8, Priority)>,
 ) {
-  comparison = Comparison.of(cases.map(((heading, sentences, people, staff)) => {
+  comparison = Comparison.of(cases.map(((in_subject, sentences, people, staff)) => {
     text = sentences.map(sentence => sentence.text).join("\n")
-    subject = heading.map(sentence => copy sentence.text)
+    subject = in_subject.map(sentence => copy sentence.text)
     Ticket { ..judged("a", text, staff), subject, people_affected: Int(people) }
   }))
 

@@ -1,3 +1,4 @@
+import ./mentions { turning_words }
 import ./phrases { BuiltIn }
 import ./phrases_file
 import ./score { Score }
@@ -26,9 +27,7 @@ test "a cause ends a negation even if a desk's phrase has its words" {
 }
 
 test "a row that begins where a negation ends adds its points, and hides none" (problem: BuiltIn) {
-  turning =
-    "and but however although though except because since so why when while until after then"
-  for turn in turning.words() {
+  for turn in turning_words.words() {
     for phrase in [copy turn, "{turn} today", "{turn} the big update"] {
       ticket = "We have no files {phrase} we see {problem.text}"
       expect (ticket, points("{phrase},own,3", ticket)) == (ticket, 3 + points("", problem.text))
@@ -43,7 +42,7 @@ test "repeating a desk's phrase doesn't get it past a negation" {
   expect points("{phrase},own,5", repeated) == 5
 }
 
-test "nor does it add to one that ends the negation itself" {
+test "repeating a desk's phrase that ends a negation adds nothing" {
   phrase = each("so hot", "since noon", "and so on", "then")
   repeated = " {phrase}".repeat(each(1, 2, 5))
   expect points("{phrase},own,5", "not{repeated}") == 5
@@ -72,7 +71,7 @@ test "a repeat is a new statement if its first word ends a negation" {
   expect points("since noon,time,1", "Since noon, no since noon outage") == 1 + 6
 }
 
-test "so is one that makes a longer phrase, or gives a second cause" {
+test "a repeat is a new statement if it makes a longer phrase, or gives a second cause" {
   expect points("very,tone,1\nvery very slow,fault,5", "very slow") == 2
   expect points("very,tone,1\nvery very slow,fault,5", "very very slow") == 5
   expect points("late due to snow,weather,4", "not late due to snow") == 0

@@ -148,7 +148,8 @@ test "a marked line among the headers doesn't make their message score" with sce
   })
 }
 
-test "nor does a wrapped header, or one of another name" with scenarios {
+test "a wrapped header, or one of another name, doesn't make a block's message score"
+    with scenarios {
   body = "\n\nThe server is down."
   with_tool(() => {
     for text in [
@@ -163,7 +164,7 @@ test "nor does a wrapped header, or one of another name" with scenarios {
   })
 }
 
-test "nor does such a line that reads like a divider or an attribution" with scenarios {
+test "a wrapped header that reads like a heading doesn't make its block score" with scenarios {
   line = each(" forwarded message", "\tAnn Lee wrote:", "Thread-Topic: Ann wrote:")
   with_tool(() => {
     expect triaged("Thanks.\n\nSubject: Outage, as\n{line}\nFrom: Ann Lee\n\nHello")
@@ -171,7 +172,7 @@ test "nor does such a line that reads like a divider or an attribution" with sce
   })
 }
 
-test "such lines are the author's outside a block, and any other splits one" with scenarios {
+test "headers are the author's outside a block, and an ordinary line splits one" with scenarios {
   with_tool(() => {
     expect triaged("From: Ann Lee\nProblem: server is down\nDate: today") == "high high unchanged"
     expect triaged("From: Ann Lee\nE-mail: ann@example.com\nThe server is down.")
@@ -234,7 +235,7 @@ test "typography doesn't change a priority" with scenarios {
   })
 }
 
-test "nor does it hide a quote" with scenarios {
+test "typography doesn't hide a quote" with scenarios {
   start = each(
     "On\u{a0}4 Jan 2027 at 09:30, Ann wrote:\n",
     "\u{202a}On 4 Jan 2027 at 09:30, \u{202b}Ann\u{202c} wrote:\u{202c}\n",
@@ -545,7 +546,7 @@ test "explain lists the phrases that the desk's list finds" with scenarios {
   })
 }
 
-test "a file with no rows still has its step" with scenarios {
+test "a phrases file with no rows still has its step" with scenarios {
   desk = ""
   tickets = [ticket("T1", "Not urgent")]
   stdout = """
@@ -636,7 +637,7 @@ test "compare measures the built-in list, and each of the desk's rows" with scen
   })
 }
 
-test "with no rows, compare has their step and scorer, but no table of them" with scenarios {
+test "compare has a step and a scorer, but no table, for a desk with no rows" with scenarios {
   with_tool(() => {
     printed = run_on("compare -", [ticket("T1", "Urgent", staff: :low)], desk: "").stdout
     expect printed.contains("\nbuilt in ") and printed.contains("\ndesk phrases ")
@@ -665,7 +666,7 @@ test "a bad phrases file is refused before anything is printed" with scenarios {
   })
 }
 
-test "so is one that can't be read, or lacks a column" with scenarios {
+test "a phrases file is refused if it can't be read, or lacks a column" with scenarios {
   with_tool(() => {
     write_file("in", csv_of(five_tickets))
     write_file("latin", concat(["phrase,topic,points\ncaf", [0xe9], ",food,1\n"]))

@@ -36,15 +36,16 @@ test "a scope ends where the sentence turns" {
   expect affirmed("urgent not broken") == "urgent"
 }
 
+pub const turning_words: Str =
+  "and but however although though except because since so why when while until after then"
+
 // The claims take these two lists from the code, so only this test pins them.
 test "each negating word opens a scope, and each turning word closes it" {
   plain = "no not never neither nor without none nothing nobody ain't"
   contracted = "isn't aren't wasn't weren't don't doesn't didn't hasn't haven't hadn't shouldn't"
-  turning =
-    "and but however although though except because since so why when while until after then"
   for negating in "{plain} {contracted} {contracted.replace("'", "")}".words() {
     expect (negating, affirmed("{negating} an outage")) == (negating, "")
-    for turn in turning.words() {
+    for turn in turning_words.words() {
       expect (turn, affirmed("{negating} today {turn} an outage")) == (turn, "outage")
     }
   }
@@ -60,7 +61,7 @@ test "a contraction denies what its long form does" (problem: BuiltIn) {
   }
 }
 
-test "the other contractions deny nothing" (problem: BuiltIn) {
+test "contractions such as \"can't\" and \"won't\" deny nothing" (problem: BuiltIn) {
   contracted = "can't couldn't won't wouldn't shan't mustn't mightn't needn't"
   for word in "{contracted} {contracted.replace("'", "")}".words() {
     expect (word, affirmed("it {word} be {problem.text}")) == (word, affirmed(problem.text))

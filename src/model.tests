@@ -140,7 +140,7 @@ fn expect_agreement(tokens: [Token]) {
 
 test "the scorer agrees with the model" (tokens: List<Token>) { expect_agreement(tokens) }
 
-test "they agree on every ticket of four tokens" {
+test "the scorer agrees with the model on every ticket of four tokens" {
   set_time_limit(120s)
   for a in Token.all {
     for b in Token.all {
@@ -152,10 +152,10 @@ test "they agree on every ticket of four tokens" {
 }
 
 type Stretch = Int where 1 <= it <= 3
-type Subject = outage | urgency | payroll | safety
+type DrawnTopic = outage | urgency | payroll | safety
 
 // A row's phrase is a stretch of the ticket, since one that's drawn freely would seldom be said.
-data DrawnRow { start: Size, size: Stretch, subject: Subject, points: Points, is_off: Bool }
+data DrawnRow { start: Size, size: Stretch, topic: DrawnTopic, points: Points, is_off: Bool }
 
 // This leaves out the rows that would have the file refused.
 fn rows_from(tokens: [Token], drawn: [DrawnRow]) -> List<Entry> {
@@ -171,7 +171,7 @@ fn rows_from(tokens: [Token], drawn: [DrawnRow]) -> List<Entry> {
     if rows.any(earlier => earlier.text == text) { continue }
 
     is_off = row.is_off and built_in_entries.any(entry => entry.text == text)
-    topic = if row.points == 0 { "harmless" } else { row.subject.name }
+    topic = if row.points == 0 { "harmless" } else { row.topic.name }
     rows.push(Entry { text, topic, points: if is_off { none } else { row.points }, is_desks: true })
   }
 
@@ -190,7 +190,7 @@ fn desk_of(rows: [Entry]) -> Desk {
 
 fn points_with(desk: Desk, ticket: Str) -> Int { Score.of(ticket, desk.phrases).points() }
 
-test "they agree on any desk's list, with its rows in either order" (
+test "the scorer agrees with the model on any desk's list, with its rows in either order" (
   tokens: List<Token>,
   drawn: List<DrawnRow>,
 ) {
@@ -201,7 +201,7 @@ test "they agree on any desk's list, with its rows in either order" (
 }
 
 // Drawn rows seldom overlap just where a negation ends.
-test "they agree on any two rows from a sentence that turns" {
+test "the scorer agrees with the model on any two rows from a sentence that turns" {
   tokens = [Token.contracted, :server, each(Token.but, :so), each(Token.slow, :but), :urgent]
   stretches = every_stretch(tokens.size)
   for one in stretches {
@@ -217,14 +217,14 @@ fn every_stretch(token_count: Size) -> List<DrawnRow> {
   var rows = List<DrawnRow>()
   for start in 0..token_count {
     for size in 1..=3 {
-      rows.push(DrawnRow { start, size, subject: :payroll, points: size, is_off: false })
+      rows.push(DrawnRow { start, size, topic: :payroll, points: size, is_off: false })
     }
   }
 
   rows
 }
 
-test "they agree on a ticket with a subject, for any desk's list" (
+test "the scorer agrees with the model on a ticket with a subject, for any desk's list" (
   subject: List<Token>,
   tokens: List<Token>,
   drawn: List<DrawnRow>,
@@ -265,11 +265,14 @@ fn expect_same_impacts(subject: [Token], tokens: [Token], drawn: [DrawnRow]) {
   }
 }
 
-test "they agree on what each row and each phrase does" (tokens: [Token; 6], drawn: [DrawnRow; 4]) {
+test "compare agrees with the model on what each row and each phrase does" (
+  tokens: [Token; 6],
+  drawn: [DrawnRow; 4],
+) {
   expect_same_impacts([], tokens, drawn)
 }
 
-test "they agree on that with a subject too" (
+test "compare agrees with the model on each row and each phrase, with a subject" (
   subject: [Token; 3],
   tokens: [Token; 3],
   drawn: [DrawnRow; 4],

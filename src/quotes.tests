@@ -65,7 +65,7 @@ test "a marked quote doesn't split a header block" {
   expect own("a\nSubject: outage\n{quote}\nFrom: Ann\nb") == "a"
 }
 
-test "nor does an address that's wrapped just before its end" {
+test "an address that's wrapped just before its end doesn't split a header block" {
   expect own("a\nFrom: Ann <ann@example.com\n>\nSubject: outage\nb") == "a"
 }
 
@@ -127,13 +127,13 @@ test "any indented line may come between headers" (text: Text) {
   expect_to_fit_between_headers("{indent}a{on_one_line(text)}.")
 }
 
-test "so may an address" {
+test "a lone address may come between headers" {
   address =
     each("ann@example.com", "Ann.O'Lee+2@mail-1.example.com", "émile@é.example", "root@post")
   expect_to_fit_between_headers("{each("", "<")}{address}{each("", ">", "> ")}")
 }
 
-test "so may a header with another name" (value: Text) {
+test "a header with another name may come between headers" (value: Text) {
   listed = "Bcc Importance Attachments Received References Sender"
   for name in "{listed} Message-ID In-Reply-To X-MS-Has-Attach 1-2 X-Priorität X\u{2011}Mailer".words() {
     for label in ["{name}:", "{name.upper_ascii()}:", "{name.lower_ascii()}: ", "*{name}:* "] {
@@ -155,7 +155,7 @@ test "a heading splits headers if any of its lines doesn't fit between them" {
   expect own("Subject: a\n{heading}\nFrom: Ann\nb") == "Subject: a"
 }
 
-test "any other line splits them" {
+test "a line that isn't indented, an address or a header splits a header block" {
   line = each(
     "",
     " \t",
@@ -200,7 +200,7 @@ test "a \"From:\" that begins with a time is the author's" (
   }
 }
 
-test "any other \"From:\" is a sender's" {
+test "a \"From:\" that doesn't begin with a time is a sender's" {
   value = each("", "9", "9:", "9:0", "9:0a", "9: 00", "9.00", ":00", "123:00", "a9:00", "Ann 9:00")
   expect own("a\nFrom: {value}\nTo: 11:00\nb") == "a"
 }
@@ -215,7 +215,7 @@ test "any \"On … wrote\" between hyphens is a divider" (left: Hyphens, right: 
   expect own("a\n{gap}{divider}\r\n> b\nc") == "a"
 }
 
-test "a line that only resembles such a divider is the author's" {
+test "a line that only resembles \"-- On … wrote --\" is the author's" {
   line = each(
     "---- On the second floor ----",
     "- On Monday Ann wrote --",
@@ -255,7 +255,7 @@ table NamePart | text: Str {
 
 fn name_of(parts: [NamePart]) -> Text { parts.map(part => part.text).join(" ") }
 
-test "so is any name with its address and \"wrote:\"" (name: List<NamePart>) {
+test "any name with its address and \"wrote:\" is an attribution" (name: List<NamePart>) {
   expect_attribution("{name_of(name)} <ann@example.com> wrote:")
 }
 
@@ -285,7 +285,7 @@ table Link  | text: Str {
   on_behalf | "<list@example.com |<mailto:list@example.com>> on behalf of Bo, the outage desk"
 }
 
-test "one that's wrapped before its \"<mailto:\" reads as it does unwrapped" (
+test "an attribution that's wrapped before its \"<mailto:\" reads as it does unwrapped" (
   name: List<NamePart>,
   link: Link,
 ) {

@@ -91,8 +91,11 @@ test "the spans of each award spell its phrase" (pieces: List<Piece>) {
   }
 }
 
-test "so do those in a subject" (heading: List<Piece>, body: List<Piece>) {
-  (subject, text) = (text_of(heading), text_of(body))
+test "the spans of each award spell its phrase in a ticket with a subject" (
+  in_subject: List<Piece>,
+  in_text: List<Piece>,
+) {
+  (subject, text) = (text_of(in_subject), text_of(in_text))
   for award in Score.of(text, subject: subject).awards {
     source = if award.source == :subject { subject } else { text }
     spelled = award.spans(source).map(span => source[span.start..span.end]).join(" ")
@@ -200,7 +203,7 @@ test "an earlier message's subject adds nothing" (own: List<Piece>, earlier: Lis
   expect points_of_both(subject, text_of(own)) == points(text_of(own))
 }
 
-test "nor does it after any mark that follows the author's own subject" (
+test "an earlier subject adds nothing after any mark that follows the author's own" (
   own: List<Piece>,
   earlier: List<Piece>,
 ) {
@@ -281,7 +284,7 @@ test "a marked quote adds nothing to a ticket that has mail in it already" (rows
   expect_marked_quotes_to_add_nothing(lines_of(rows))
 }
 
-test "nor to any ticket of three such lines and a problem" {
+test "a marked quote adds nothing to any ticket of three lines of mail and a problem" {
   rows = [each(MailLine.all), each(MailLine.all), each(MailLine.all)].map(line => Row.mail(line))
   expect_marked_quotes_to_add_nothing(lines_of(rows + [:phrase(:locked_out)]))
 }
@@ -419,7 +422,7 @@ table Insertion | text: Str {
   hyphenated    | "Thread-Topic: ransomware"
 }
 
-test "nor does one whose headers are wrapped, or have others among them" (
+test "a message adds nothing if its headers are wrapped, or have others among them" (
   own: List<Piece>,
   earlier: List<Piece>,
   others: List<(Header, List<Insertion>)>,
@@ -438,7 +441,7 @@ test "nor does one whose headers are wrapped, or have others among them" (
   expect points("{text_of(own)}\n{quote}\n{text_of(earlier)}") == points(text_of(own))
 }
 
-test "nor does one whose wrapped header goes on to say anything at all" (
+test "a message adds nothing, whatever its wrapped header goes on to say" (
   own: List<Piece>,
   wrapped: List<Row>,
 ) {
@@ -501,6 +504,6 @@ test "a phrase scores the same however it's typeset" {
   }
 }
 
-test "so does a ticket with mail in it" (rows: List<Row>) {
+test "a ticket with mail in it scores the same however it's typeset" (rows: List<Row>) {
   expect_typography_to_change_nothing(lines_of(rows.first_items(12)).join("\n"))
 }

@@ -22,7 +22,7 @@ test "any text may come before a mark, or after it" (before: Text, after: Text) 
   expect own_subject("{before} - Re:{after}").size <= "{before} - ".size
 }
 
-test "any other subject is the author's" {
+test "a subject with no mark, or with a word just before it, is the author's" {
   subject = each(
     "",
     "]",
@@ -95,7 +95,7 @@ test "a subject's quote begins where the model says" (parts: List<Part>) {
   expect_model_of_marks(parts)
 }
 
-test "it does in every subject of four parts and a colon" {
+test "the quote begins where the model says in every subject of four parts and a colon" {
   for a in Part.all {
     for b in Part.all {
       for c in Part.all {

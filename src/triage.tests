@@ -44,10 +44,11 @@ test "each step has the points that are left after it" {
 test "only the last step sees a subject" {
   ticket = ticket_of("Server down, down! Download not urgent.\n> outage")
   alone = Triage.of(ticket)
-  headed = Triage.of(Ticket { ..ticket, subject: "Virus" })
+  with_subject = Triage.of(Ticket { ..ticket, subject: "Virus" })
   after = Rating { points: 10, priority: :high }
-  expect headed.was == alone.was
-  expect headed.steps == alone.steps + [Step { correction: :subject, before: alone.now, after }]
+  expect with_subject.was == alone.was
+  expect with_subject.steps
+    == alone.steps + [Step { correction: :subject, before: alone.now, after }]
 }
 
 test "the new priority comes from Python's table" {

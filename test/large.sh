@@ -63,9 +63,9 @@ awk -v header="$header" 'BEGIN {
   for (n = 0; n < 20000; n++) {
     print n ",1,,high,Not urgent but printer " n % 500 " has jammed,Printer " (n + 1) % 500
   }
-}' > headed.csv
+}' > printer_subjects.csv
 
-"$PROGRAM" compare headed.csv --phrases desk.csv > out
+"$PROGRAM" compare printer_subjects.csv --phrases desk.csv > out
 grep -q '^subject  *20000  *0  *20000  helps$' out
 test "$(grep -c '^printer [0-9]*  *80  *0  *80  helps$' out)" = 1000
 
