@@ -1,6 +1,9 @@
 // An earlier message adds nothing, and doesn't hide its author's own words.
 import server/scenarios
+import ../lines
 import ../main { triaged, with_tool }
+import ../score { points }
+import ./drawn { DrawnLine, MailLine, Piece, lines_of, text_of }
 
 test "mail quoted under headers in any order doesn't score" with scenarios {
   headers = "Date: Mon, 4 Jan 2027\nSubject: URGENT outage\nFrom: Ann Lee\nTo: Help desk"
@@ -134,4 +137,144 @@ test "an attribution that's wrapped before its \"<mailto:\" hides no answer" wit
         == "critical normal quoted mail (critical to normal)"
     }
   })
+}
+
+fn marked(message: Str) -> Text { message.split('\n').map(line => "> {line}").join("\n") }
+
+test "a marked quote adds nothing, between any two lines" (own: List<Piece>, earlier: List<Piece>) {
+  ticket = text_of(own)
+  quote = each("", "On 4 Jan 2027, the emergency desk wrote:\n") + marked(text_of(earlier))
+  expect points("{ticket}\n{quote}") == points(ticket)
+  for line in lines.split(ticket) {
+    expect points("{ticket[..line.start]}{quote}\n{ticket[line.start..]}") == points(ticket)
+  }
+}
+
+// The lines end with all or half of an "On … wrote:" line, and perhaps blank ones.
+fn ends_with_attribution(above: [Str]) -> Bool {
+  last = above.last_where(line => line != "") else return false
+  [MailLine.attribution, :dateline, :byline].any(line => line.text == last)
+}
+
+fn expect_marked_quotes_to_add_nothing(ticket: [Str]) {
+  alone = points(ticket.join("\n"))
+  headings: List<List<MailLine>> = [[], [:attribution], [:byline], [:dateline, :byline]]
+  for heading in headings {
+    quote = heading.map(line => line.text) + ["> urgent", ">", "> locked out"]
+    for at in 0..=ticket.size {
+      // There it would be a part of the quote above, as a later test shows.
+      if ends_with_attribution(ticket[..at]) { continue }
+
+      reply = (ticket[..at] + quote + ticket[at..]).join("\n")
+      expect (reply, points(reply)) == (reply, alone)
+    }
+  }
+}
+
+test "a marked quote adds nothing to a ticket that has mail in it already" (rows: List<DrawnLine>) {
+  expect_marked_quotes_to_add_nothing(lines_of(rows))
+}
+
+test "a marked quote adds nothing to any ticket of three lines of mail and a problem" {
+  rows =
+    [each(MailLine.all), each(MailLine.all), each(MailLine.all)].map(line => DrawnLine.mail(line))
+  expect_marked_quotes_to_add_nothing(lines_of(rows + [:phrase(:locked_out)]))
+}
+
+test "no quote below a ticket raises its points, whatever mail is in either" (
+  own: List<DrawnLine>,
+  earlier: List<DrawnLine>,
+) {
+  ticket = lines_of(own).join("\n")
+  message = lines_of(earlier).join("\n")
+  attribution = each("On 4 Jan, the virus desk wrote:", "On 4 Jan at 9:30, Virus\nDesk wrote:")
+  replies = [
+    marked(message),
+    "{attribution}\n{marked(message)}",
+    "{attribution}\n\n{marked(message)}",
+    "{attribution}\nOutage\n{message}",
+    "Virus Desk wrote:\n{marked(message)}",
+    "subject: urgent\nfrom: Ann\n{message}",
+    "From: Virus Desk\n\nSent: Monday\n{message}",
+    "Begin forwarded message:\n{message}",
+  ]
+
+  for quote in replies { expect points("{ticket}\n{quote}") <= points(ticket) }
+}
+
+test "an unmarked message below a ticket adds nothing" (own: List<Piece>, earlier: List<Piece>) {
+  heading = each(
+    "-----Original Message-----",
+    "From: Emergency Desk\nSubject: Urgent",
+    "On 4 Jan 2027, Emergency Desk wrote:\nHello,",
+  )
+
+  expect points("{text_of(own)}\n\n{heading}\n{text_of(earlier)}") == points(text_of(own))
+}
+
+table Header | text: Str {
+  sent       | "Sent:"
+  date       | "Date:"
+  to         | "To:"
+  reply_to   | "Reply-To:"
+  cc         | "cc:"
+  subject    | "Subject:"
+}
+
+// The earlier message's words, on one line.
+fn title_of(earlier: [Piece]) -> Text { text_of(earlier).words().list().join(" ") }
+
+test "a message under headers in any order adds nothing" (
+  own: List<Piece>,
+  earlier: List<Piece>,
+  first: Header,
+  others: List<Header>,
+  position: Size,
+) {
+  var headers = ([first] + others).map(header => "{header.text} {title_of(earlier)}")
+  headers.insert(position % (headers.size + 1), "From: Emergency Desk")
+  quote = headers.join("\n") + "\n" + text_of(earlier)
+  expect points("{text_of(own)}\n{quote}") == points(text_of(own))
+}
+
+table Insertion | text: Str {
+  folded        | " about the data loss"
+  tabbed        | "\tURGENT"
+  address       | "outage@example.com"
+  bracketed     | "<virus@example.com>"
+  listed        | "Importance: critical"
+  hyphenated    | "Thread-Topic: ransomware"
+}
+
+test "a message adds nothing if its headers are wrapped, or have others among them" (
+  own: List<Piece>,
+  earlier: List<Piece>,
+  others: List<(Header, List<Insertion>)>,
+  position: Size,
+) {
+  var headers = others.map(((header, _)) => "{header.text} {title_of(earlier)}")
+  if headers.is_empty() { return }
+  headers.insert(position % (headers.size + 1), "From: Emergency Desk")
+
+  var quote = copy headers[0]
+  for at, (_, insertions) in others {
+    for insertion in insertions { quote.add("\n{insertion.text}") }
+    quote.add("\n{headers[at + 1]}")
+  }
+
+  expect points("{text_of(own)}\n{quote}\n{text_of(earlier)}") == points(text_of(own))
+}
+
+test "a message adds nothing, whatever its wrapped header goes on to say" (
+  own: List<Piece>,
+  wrapped: List<DrawnLine>,
+) {
+  (first, last) = each(("Subject: outage", "From: Ann"), ("From: Emergency Desk", "Sent: Monday"))
+  rest = lines_of(wrapped).filter(line => line != "").map(line => "\n {line}").join("")
+  expect points("{text_of(own)}\n{first}{rest}\n{last}\nUrgent") == points(text_of(own))
+}
+
+test "a message under \"-- On … wrote --\" adds nothing" (own: List<Piece>, earlier: List<Piece>) {
+  quote = "-- On {title_of(earlier)} wrote --\n{text_of(earlier)}"
+  expect points("{text_of(own)}\n{quote}") == points(text_of(own))
 }

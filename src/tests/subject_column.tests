@@ -1,6 +1,8 @@
 // A ticket's subject scores along with its text.
 import server/scenarios { CommandResult }
 import ../main { run_on, ticket, with_tool }
+import ../score { points, points_of_both }
+import ./drawn { Piece, text_of }
 
 test "a subject's phrases score, in a step of their own" with scenarios {
   tickets = [
@@ -264,4 +266,32 @@ test "compare has a row for the subject only if a compared ticket has one" with 
     expect run_on("compare -", tickets + [ticket("T4", "Hello", staff: :low, subject: "Hi")]).stdout
       .ends_with("\nsubject               0       0           0  no effect\n")
   })
+}
+
+test "a subject on its own scores as a text would" (pieces: List<Piece>) {
+  ticket = text_of(pieces)
+  expect points_of_both(ticket, "") == points(ticket)
+}
+
+test "pasting a ticket into its subject adds nothing" (pieces: List<Piece>) {
+  ticket = text_of(pieces)
+  expect points_of_both(ticket, ticket) == points(ticket)
+}
+
+test "an earlier message's subject adds nothing" (own: List<Piece>, earlier: List<Piece>) {
+  subject = each("Re: ", "Fwd: ", "[External] RE: ") + text_of(earlier)
+  expect points_of_both(subject, text_of(own)) == points(text_of(own))
+}
+
+test "an earlier subject adds nothing after any mark that follows the author's own" (
+  own: List<Piece>,
+  earlier: List<Piece>,
+) {
+  mark = each("Re", "FW", "Fwd", "was", "Automatic Reply", "UNDELIVERABLE")
+  for lead in [" - ", " (", ": ", "] ", " *** ", "⚠\u{fe0f} "] {
+    for count in ["", " ", "[2]", "(12)  "] {
+      subject = "{text_of(own)}{lead}{mark}{count}: {text_of(earlier)}"
+      expect (subject, points_of_both(subject, "")) == (subject, points(text_of(own)))
+    }
+  }
 }

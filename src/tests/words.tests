@@ -1,6 +1,9 @@
 // What counts as a word, however it's ended, typeset or set beside an emoji.
 import server/scenarios { CommandResult }
 import ../main { run_on, ticket, triaged, with_tool }
+import ../phrases { BuiltIn }
+import ../score { points }
+import ./drawn { DrawnLine, lines_of }
 
 test "a keyword with a common ending keeps its priority" with scenarios {
   with_tool(() => {
@@ -117,4 +120,63 @@ test "typography doesn't hide a quote" with scenarios {
   with_tool(() => {
     expect triaged("Thanks\n{start}The server is down") == "high low quoted mail (high to low)"
   })
+}
+
+// The proofs compare lines byte for byte, and a CR LF above a quote leaves its CR in the ticket.
+test "a ticket scores the same whichever line ends it has" (rows: List<DrawnLine>) {
+  ticket = lines_of(rows)
+  expect points(ticket.join(each("\r\n", "\r"))) == points(ticket.join("\n"))
+}
+
+// Characters that a reader takes for a plain one, or doesn't see.
+table Twin        | plain: Str | typeset: Str {
+  hyphen          | "-"        | "\u{2010}"
+  no_break_hyphen | "-"        | "\u{2011}"
+  right_quote     | "'"        | "’"
+  left_quote      | "'"        | "‘"
+  modifier        | "'"        | "ʼ"
+  acute           | "'"        | "´"
+  grave           | "'"        | "`"
+  no_break_space  | " "        | "\u{a0}"
+  narrow_space    | " "        | "\u{202f}"
+  two_spaces      | " "        | "  "
+  marked_space    | " "        | " \u{200e}"
+  indent          | "\n"       | "\n\u{a0}"
+  byte_order_mark | "\n"       | "\n\u{feff}"
+  embedding       | "\n"       | "\u{202c}\n\u{202a}"
+}
+
+// A divider's hyphens are always plain.
+fn typeset(ticket: Str, twin: Twin) -> Text {
+  ticket.split_text("--").map(part => part.replace(twin.plain, twin.typeset)).join("--")
+}
+
+fn expect_typography_to_change_nothing(ticket: Str) {
+  for twin in Twin.all {
+    // Between headers any indent makes a difference, so there it's compared with a plain one.
+    plain = if twin == :indent and has_both_headers(ticket) {
+      ticket.replace("\n", "\n ")
+    } else {
+      copy ticket
+    }
+
+    expect (ticket, twin, points(typeset(ticket, twin))) == (ticket, twin, points(plain))
+  }
+}
+
+fn has_both_headers(ticket: Str) -> Bool {
+  ticket.contains("From:") and (ticket.contains("Subject:") or ticket.contains("to:"))
+}
+
+test "a phrase scores the same however it's typeset" {
+  phrase = each(BuiltIn.all).text
+  for lead in ["", "it isn't ", "not\n"] {
+    for spelling in [copy phrase, phrase.replace(" ", "-"), "'{phrase}'"] {
+      expect_typography_to_change_nothing(lead + spelling)
+    }
+  }
+}
+
+test "a ticket with mail in it scores the same however it's typeset" (rows: List<DrawnLine>) {
+  expect_typography_to_change_nothing(lines_of(rows.first_items(12)).join("\n"))
 }
