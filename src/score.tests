@@ -67,72 +67,3 @@ test "the spans of each award spell its phrase in a ticket with a subject" (
     expect spelled.lower_ascii() == award.phrase.text()
   }
 }
-
-// This test and the next nine pin the limits that README.md gives.
-test "a marked line inside an attribution, or straight below it, changes how it's read" {
-  expect points("On 4 Jan, Ann wrote:\nThe server is down") == 0
-  expect points("On 4 Jan, Ann wrote:\n> Any news?\nThe server is down") == 6
-  expect points("On 4 Jan at 9:30, an outage\nAnn wrote:\n> Hello") == 0
-  expect points("On 4 Jan at 9:30, an outage\n> Any news?\nAnn wrote:\n> Hello") == 6
-}
-
-test "an author's words are lost if they read as an attribution" {
-  expect points("On Monday the server went down, as Ann wrote:\n> Hello") == 0
-  expect points("SERVER DOWN! Ann wrote:\n> Hello") == 0
-  expect points("Outlook wrote:\nPlease wait\nNow the server is down") == 0
-}
-
-test "a quote scores if its heading reads as the author's words" {
-  heading = each(
-    "On 4 Jan, Ann wrote: ",
-    "Ann van Dyke wrote:\n",
-    "On 4 Jan at 9:30, Ann\nvan Dyke wrote:\n",
-    "On 4 Jan at 9:30, Ann <ann@example.com\n> wrote:\n",
-    "From: Ann on behalf\nof Bo\nSent: Monday\n\n",
-  )
-
-  expect points("Thanks\n{heading}The server is down") == 6
-  expect points("Thanks\nOn 4 Jan, Emergency\nDesk wrote:\n> Hello") == 4
-}
-
-test "a negation goes by its word and its clause, and not by the sense" {
-  expect points("We can do nothing due to the outage") == 0
-  expect points("No wifi\nserver down") == 0
-  expect points("IT IS NOT\nURGENT") == 3
-}
-
-test "\"can not\" and \"could not\" deny what follows" {
-  expect points("I {each("can not", "could not")} fix the outage") == 0
-  expect points("I {each("cannot", "couldn't")} fix the outage") == 6
-}
-
-test "footers, links and forms score" {
-  expect points("Thanks\n\nThis email has been checked for viruses") == 4
-  expect points(each("https://example.com/outage", "Outage: No")) == 6
-}
-
-test "an author's words are lost below lines that read as a header block" {
-  expect points("From: room 2\nTo: room 5\nThe server is down") == 0
-}
-
-test "a line separator ends no line, and a zero-width character splits a word" {
-  expect points("Thanks\u{2028}> outage") == 6
-  expect points("down\u{200b}load") == 3 and points("out\u{200b}age") == 0
-}
-
-test "an author's \"To:\" joins a quoted \"From:\" straight below it, even with a time" {
-  times = "From: 9:00\nTo: 11:00, an outage\n"
-  expect points("{times}From: Ann Lee\nSent: Monday") == 0
-  expect points("{times}\nFrom: Ann Lee\nSent: Monday") == 6
-}
-
-test "a message scores if its sender's name begins with a time" {
-  expect points("Thanks\nFrom: 9:00 News\nSent: Monday\n\nThe server is down") == 6
-}
-
-// This pins the limits that README.md gives.
-test "a subject's quote goes by its mark, and not by the sense" {
-  expect points_of_both("[Urgent] Re: outage", "") == 3
-  expect points_of_both(each("Thanks Re: outage", "AW: outage"), "") == 6
-  expect points_of_both("Help [desk] re: the outage", "") == 0
-}

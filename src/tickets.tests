@@ -26,11 +26,6 @@ test "a subject is kept byte for byte, and an empty cell is none" {
   expect parse(export).map(ticket => ticket.subject) == [" Hi ", none, none, " "]
 }
 
-// This pins a limit that README.md gives.
-test "a column headed \"Subject\" is ignored" {
-  expect parse("Subject,{header}Outage,a,1,,,\n")[0].subject is none
-}
-
 test "a cell that makes no sense is refused" {
   expect parse("{header} ,1,,,hi") fails csv.RecordError { column: "id", line: 2, .. }
   expect parse("{header}a,{each("-1", "", "many")},,,hi") fails csv.RecordError {

@@ -162,7 +162,7 @@ fn expect_marked_quotes_to_add_nothing(ticket: [Str]) {
   for heading in headings {
     quote = heading.map(line => line.text) + ["> urgent", ">", "> locked out"]
     for at in 0..=ticket.size {
-      // There it would be a part of the quote above, as a later test shows.
+      // There it would be a part of the quote above, as limits.tests shows.
       if ends_with_attribution(ticket[..at]) { continue }
 
       reply = (ticket[..at] + quote + ticket[at..]).join("\n")

@@ -1,0 +1,96 @@
+// Pins each of the known limits in README.md, in its order. If one of these answers changes, so
+// must that list.
+import ../desks { points_with }
+import ../main { csv_of, ticket }
+import ../phrases_file
+import ../score { points, points_of_both }
+import ../tickets
+
+test "a marked line inside an attribution, or straight below it, changes how it's read" {
+  expect points("On 4 Jan, Ann wrote:\nThe server is down") == 0
+  expect points("On 4 Jan, Ann wrote:\n> Any news?\nThe server is down") == 6
+  expect points("On 4 Jan at 9:30, an outage\nAnn wrote:\n> Hello") == 0
+  expect points("On 4 Jan at 9:30, an outage\n> Any news?\nAnn wrote:\n> Hello") == 6
+}
+
+test "an author's words are lost if they read as an attribution" {
+  expect points("On Monday the server went down, as Ann wrote:\n> Hello") == 0
+  expect points("SERVER DOWN! Ann wrote:\n> Hello") == 0
+  expect points("Outlook wrote:\nPlease wait\nNow the server is down") == 0
+}
+
+test "a quote scores if its heading reads as the author's words" {
+  heading = each(
+    "On 4 Jan, Ann wrote: ",
+    "Ann van Dyke wrote:\n",
+    "On 4 Jan at 9:30, Ann\nvan Dyke wrote:\n",
+    "On 4 Jan at 9:30, Ann <ann@example.com\n> wrote:\n",
+    "From: Ann on behalf\nof Bo\nSent: Monday\n\n",
+  )
+
+  expect points("Thanks\n{heading}The server is down") == 6
+  expect points("Thanks\nOn 4 Jan, Emergency\nDesk wrote:\n> Hello") == 4
+}
+
+test "an author's words are lost below lines that read as a header block" {
+  expect points("From: room 2\nTo: room 5\nThe server is down") == 0
+}
+
+test "an author's \"To:\" joins a quoted \"From:\" straight below it, even with a time" {
+  times = "From: 9:00\nTo: 11:00, an outage\n"
+  expect points("{times}From: Ann Lee\nSent: Monday") == 0
+  expect points("{times}\nFrom: Ann Lee\nSent: Monday") == 6
+}
+
+test "a message scores if its sender's name begins with a time" {
+  expect points("Thanks\nFrom: 9:00 News\nSent: Monday\n\nThe server is down") == 6
+}
+
+test "a subject's quote goes by its mark, and not by the sense" {
+  expect points_of_both("[Urgent] Re: outage", "") == 3
+  expect points_of_both(each("Thanks Re: outage", "AW: outage"), "") == 6
+  expect points_of_both("Help [desk] re: the outage", "") == 0
+}
+
+test "a negation goes by its word and its clause, and not by the sense" {
+  expect points("We can do nothing due to the outage") == 0
+  expect points("No wifi\nserver down") == 0
+  expect points("IT IS NOT\nURGENT") == 3
+}
+
+test "\"can not\" and \"could not\" deny what follows" {
+  expect points("I {each("can not", "could not")} fix the outage") == 0
+  expect points("I {each("cannot", "couldn't")} fix the outage") == 6
+}
+
+test "a word ends no negation later in a phrase, or if a longer one overlaps its phrase" {
+  expect points_with("backup and restore,storage,3", "No backup and restore outage") == 0
+  expect points_with("so urgent,tone,5", "It's not so urgent") == 0
+  expect points_with("since the,tone,1\nthe big update,fault,3", "No mail since the big update")
+    == 0
+}
+
+test "footers, links and forms score" {
+  expect points("Thanks\n\nThis email has been checked for viruses") == 4
+  expect points(each("https://example.com/outage", "Outage: No")) == 6
+}
+
+test "a line separator ends no line, and a zero-width character splits a word" {
+  expect points("Thanks\u{2028}> outage") == 6
+  expect points("down\u{200b}load") == 3 and points("out\u{200b}age") == 0
+}
+
+test "a word in Hindi, Bengali or Tamil is cut in the middle" {
+  word = each("खराब", "সমস্যা", "வேலை")
+  expect points_with("{word},fault,3", word) fails phrases_file.BadRow { problem: :punctuation, .. }
+  expect points_with("बंद,outage,6", "बंदी") == 6
+}
+
+test "Greek's final sigma doesn't match a capital one" {
+  expect points_with("φως,fault,3", "Φως") == 3 and points_with("φως,fault,3", "ΦΩΣ") == 0
+}
+
+test "a column headed \"Subject\" is ignored" {
+  file = csv_of([ticket("a", "", subject: "Outage")])
+  expect tickets.parse(file.replace("subject", "Subject"))[0].subject is none
+}
