@@ -89,6 +89,42 @@ test "triage names the corrections that changed each priority" with scenarios {
   })
 }
 
+test "triage goes by the table, on each side of its edges" with scenarios {
+  tickets = [
+    ticket("T1", "It is broken", people: 0),
+    ticket("T2", "It is broken", people: 9),
+    ticket("T3", "It is broken", people: 10),
+    ticket("T4", "It is urgent", people: 9),
+    ticket("T5", "It is urgent", people: 10),
+    ticket("T6", "Broken and urgent", people: 50),
+    ticket("T7", "An outage", people: 49),
+    ticket("T8", "An outage", people: 50),
+    ticket("T9", "An urgent outage", people: 2),
+    ticket("T10", "Ransomware"),
+    ticket("T11", "Ransomware", people: 2),
+  ]
+
+  stdout = """
+    ticket  old       new       why
+    T1      low       low       unchanged
+    T2      low       low       unchanged
+    T3      normal    normal    unchanged
+    T4      normal    normal    unchanged
+    T5      high      high      unchanged
+    T6      high      high      unchanged
+    T7      high      high      unchanged
+    T8      critical  critical  unchanged
+    T9      high      high      unchanged
+    T10     high      high      unchanged
+    T11     critical  critical  unchanged
+
+    """
+
+  with_tool(() => {
+    expect run_on("triage -", tickets) == CommandResult { stdout }
+  })
+}
+
 table Sentence | text: Str {
   quoted       | "> outage"
   partial      | "Download"
@@ -160,6 +196,63 @@ test "explain shows each step, and the span of each point" with scenarios {
   })
 }
 
+test "explain shows even a harmless phrase as negated" with scenarios {
+  tickets = [
+    ticket(
+      "T1",
+      "Café server\n> outage\ndown. Not urgent: scroll down. No virus, not no idea",
+      people: 2,
+    ),
+  ]
+  stdout = """
+    high for 2 people: negation (critical to high)
+
+    step             points  priority
+    old scorer           19  critical
+    quoted mail          13  critical
+    word boundaries      19  critical
+    longest phrase       13  critical
+    negation              6  high
+    repeats               6  high
+
+    bytes         text         points  why
+    6..12 22..26  server down       6  outage
+    22..26        down              0  a longer phrase wins
+    32..38        urgent            0  negated
+    40..51        scroll down       0  harmless
+    47..51        down              0  a longer phrase wins
+    56..61        virus             0  negated
+    67..74        no idea           0  negated
+
+    """
+
+  with_tool(() => {
+    expect run_on("explain - T1", tickets) == CommandResult { stdout }
+  })
+}
+
+test "explain shows the points of a ticket that was set by hand" with scenarios {
+  tickets = [ticket("T1", "Thanks.\n> The server is down", people: 60, manual: :low)]
+  stdout = """
+    low for 60 people: set by hand
+
+    step             points  priority
+    old scorer            9  low
+    quoted mail           0  low
+    word boundaries       0  low
+    longest phrase        0  low
+    negation              0  low
+    repeats               0  low
+
+    No phrase was found outside quoted mail.
+
+    """
+
+  with_tool(() => {
+    expect run_on("explain - T1", tickets) == CommandResult { stdout }
+  })
+}
+
 test "explain shows a tab inside a phrase as a space" with scenarios {
   stdout = """
     high for 1 person: word boundaries (normal to high)
@@ -224,6 +317,48 @@ test "compare reports which corrections and phrases help or harm" with scenarios
   })
 }
 
+test "compare credits each correction, and a harmless phrase" with scenarios {
+  tickets = [
+    ticket("T1", "The download is not urgent", staff: :low),
+    ticket("T2", "No end to the outage", staff: :high),
+    ticket("T3", "Critical path", staff: :low),
+    ticket("T4", "Please scroll down", staff: :low),
+    ticket("T5", "Broken, broken", staff: :normal),
+    ticket("T6", "Thanks\n> outage", staff: :low),
+    ticket("T7", "Outage", manual: :low, staff: :high),
+    ticket("T8", "Hello"),
+  ]
+
+  stdout = """
+    Compared 6 tickets with staff judgments. Left out: 1 set by hand, 1 not judged.
+
+    scorer  agrees  too high  too low  levels off
+    old          2         4        0           6
+    new          3         1        2           4
+
+    correction       helped  harmed  net levels  verdict
+    quoted mail           1       0           2  helps
+    word boundaries       1       0           1  helps
+    longest phrase        1       0           1  helps
+    negation              1       1          -1  mixed: harms T2
+    repeats               0       1          -1  harms T5
+
+    phrase       helped  harmed  net levels  verdict
+    critical          0       1          -1  harms T3
+    scroll down       1       0           1  helps
+
+    still differs  new     staff
+    T2             low     high
+    T3             normal  low
+    T5             low     normal
+
+    """
+
+  with_tool(() => {
+    expect run_on("compare -", tickets) == CommandResult { stdout }
+  })
+}
+
 const samples: [u8] = embed "../samples/tickets.csv"
 
 test "the samples give the figures that README.md quotes" with scenarios {
@@ -243,6 +378,8 @@ test "bad input is refused before anything is printed" with scenarios {
       == refusal("two tickets have the id a")
     expect run_on("triage -", five_tickets + [ticket("f", "", people: -1)])
       == refusal("people_affected: must be at least 0, on line 8")
+    expect run_command("triage -", input: "id,text,people_affected\nT1,Outage,1\n")
+      == refusal("manual_priority: there's no column with this name, on line 1")
     expect run_command("triage -", input: "")
       == refusal("id: there's no column with this name, on line 1")
     write_file("latin", [0xe9])

@@ -106,6 +106,7 @@ test "an author's account of when a problem began isn't taken for a quote" with 
   text = each(
     "On 4 Jan at 9:30 we had an outage\n\nAnn Lee wrote:\n> Any problems?",
     "On 4 Jan at 9:30 we had an outage.\nAnn Lee wrote:\n> Any problems?",
+    "The server is down, as Ann wrote:\n> Any news?",
     "On 4 Jan at 9:30 mail stopped, and <10% reaches help@example.com\nIt's an outage",
   )
 
@@ -135,6 +136,22 @@ test "an attribution that's wrapped before its \"<mailto:\" hides no answer" wit
     for mark in ["", "> "] {
       expect triaged("Thanks.\n\n{heading}\n{mark}The server is down", 50)
         == "critical normal quoted mail (critical to normal)"
+    }
+  })
+}
+
+test "an attribution goes with its message, however it's wrapped" with scenarios {
+  attribution = each(
+    "On Mon, 4 Jan 2027 at 09:30, Emergency Desk <\nhelp@example.com> wrote:",
+    "On 1/4/27, Emergency Desk\n<help@example.com>\nwrote:",
+    "On Mon, 4 Jan 2027 at 09:30, Emergency\nDesk wrote:",
+    "On Monday, Emergency Desk\n<mailto:help@example.com> wrote:",
+    "Emergency Desk wrote:",
+  )
+
+  with_tool(() => {
+    for message in ["> Any outage?\n\nIt is slow", "Any outage?"] {
+      expect triaged("Thanks.\n\n{attribution}\n{message}") == "high low quoted mail (high to low)"
     }
   })
 }
