@@ -211,6 +211,7 @@ These are the known limits, which tests pin. Here " / " is a new line.
 - A new line's first letter decides whether a negation carries on. "No wifi / server down" scores 0,
   and "NOT / URGENT" scores as urgent.
 - "From: room 2 / To: room 5" is a header block, and hides what's below it.
+- "From: 9am / To: 11am" hides what's below it too, and so does a date before the time.
 - "To: 11:00" joins a quoted "From:" straight below it, so "From: 9:00 / To: 11:00, an outage / From:
   Ann Lee" scores 0. Indented lines between the two are lost too. A blank or ordinary one prevents it.
 - A sender whose name begins with a time, as in "From: 9:00 News", is read as the author, so the message
@@ -226,6 +227,10 @@ These are the known limits, which tests pin. Here " / " is a new line.
 - Greek's final "ς" doesn't match "Σ", so a desk's "φως" misses "ΦΩΣ".
 - "Can not" and "could not" deny what follows, so "I can not fix the outage" scores 0. With "cannot" or
   "couldn't", it scores.
+- "Not so critical" scores, since "so" ends a negation even straight after "not". So does "not so hot"
+  for a desk's "so hot", unless the desk adds the harmless row "not so hot".
+- A harmless phrase can hide real trouble, as "shut down" does in "The server shut down".
+- A desk's phrase isn't found inside text that has no spaces, such as Chinese.
 - Footers, links and forms score as the author's words do, as in "checked for viruses",
   "example.com/outage" and "Outage: No".
 - A column headed "Subject" is ignored, with no warning. Its name has to be `subject`.

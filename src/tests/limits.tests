@@ -1,10 +1,11 @@
 // Pins each of the known limits in README.md, in its order. If one of these answers changes, so
 // must that list.
+import server/scenarios { CommandResult }
 import ../desks { points_with }
-import ../main { csv_of, ticket }
+import ../main { csv_of, run_on, ticket, with_tool }
 import ../phrases_file
 import ../score { points, points_of_both }
-import ../tickets
+import ../tickets { parse }
 
 test "a marked line inside an attribution, or straight below it, changes how it's read" {
   expect points("On 4 Jan, Ann wrote:\nThe server is down") == 0
@@ -36,6 +37,11 @@ test "an author's words are lost below lines that read as a header block" {
   expect points("From: room 2\nTo: room 5\nThe server is down") == 0
 }
 
+test "a \"From:\" is a sender's if its time has no colon, or comes after a date" {
+  times = each("From: 9am\nTo: 11am", "From: 2027-01-04 09:00\nTo: 2027-01-04 11:00")
+  expect points("{times}\nThe server is down") == 0
+}
+
 test "an author's \"To:\" joins a quoted \"From:\" straight below it, even with a time" {
   times = "From: 9:00\nTo: 11:00, an outage\n"
   expect points("{times}From: Ann Lee\nSent: Monday") == 0
@@ -63,11 +69,40 @@ test "\"can not\" and \"could not\" deny what follows" {
   expect points("I {each("cannot", "couldn't")} fix the outage") == 6
 }
 
+test "\"so\" ends a negation even straight after \"not\"" with scenarios {
+  desk = "so hot,heat,3\ntoo cold,cold,3\nso noisy,noise,3\nnot so noisy,harmless,0"
+  tickets = [
+    ticket("T1", "It is not so hot"),
+    ticket("T2", "It is not too cold"),
+    ticket("T3", "It is not so noisy"),
+    ticket("T4", "It is not so critical"),
+    ticket("T5", "It is not so urgent"),
+  ]
+
+  stdout = """
+    ticket  old     new     why
+    T1      low     normal  desk phrases (low to normal)
+    T2      low     low     unchanged
+    T3      low     low     unchanged
+    T4      normal  normal  unchanged
+    T5      normal  low     longest phrase (normal to low)
+
+    """
+
+  with_tool(() => {
+    expect run_on("triage -", tickets, desk) == CommandResult { stdout }
+  })
+}
+
 test "a word ends no negation later in a phrase, or if a longer one overlaps its phrase" {
   expect points_with("backup and restore,storage,3", "No backup and restore outage") == 0
   expect points_with("so urgent,tone,5", "It's not so urgent") == 0
   expect points_with("since the,tone,1\nthe big update,fault,3", "No mail since the big update")
     == 0
+}
+
+test "a harmless phrase can hide real trouble" {
+  expect points(each("The server shut down", "I deleted items from the shared drive")) == 0
 }
 
 test "footers, links and forms score" {
@@ -86,11 +121,16 @@ test "a word in Hindi, Bengali or Tamil is cut in the middle" {
   expect points_with("बंद,outage,6", "बंदी") == 6
 }
 
+test "a desk's phrase isn't found inside text that has no spaces" {
+  expect points_with("宕机,outage,6", "宕机") == 6
+  expect points_with("宕机,outage,6", "服务器宕机了") == 0
+}
+
 test "Greek's final sigma doesn't match a capital one" {
   expect points_with("φως,fault,3", "Φως") == 3 and points_with("φως,fault,3", "ΦΩΣ") == 0
 }
 
 test "a column headed \"Subject\" is ignored" {
   file = csv_of([ticket("a", "", subject: "Outage")])
-  expect tickets.parse(file.replace("subject", "Subject"))[0].subject is none
+  expect parse(file.replace("subject", "Subject"))[0].subject is none
 }
