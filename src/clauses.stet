@@ -5,7 +5,8 @@ import ./lines { Line }
 
 part proofs/clauses
 
-// The word is at start..end in the ticket, in bytes. `key` is its spelling for comparisons.
+// The word is at start..end in its text or subject, in bytes. `key` is its spelling for
+// comparisons.
 pub data Word { start: Size, end: Size, key: Text }
 
 pub data Clause { words: List<Word> }

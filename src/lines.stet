@@ -1,11 +1,11 @@
-// Splits a ticket into lines that remember where they were, and shows them as a reader sees them.
+// Splits a ticket's text or subject into lines that remember where they were.
 import unicode
 
-// `start` is the line's offset in the ticket, in bytes.
+// `start` is the line's offset in what was split, in bytes.
 pub data Line { start: Size, text: Str }
 
-pub spec fn Line.is_in(self, ticket: Str) -> Bool {
-  @start + @text.size <= ticket.size and ticket.bytes[@start..@start + @text.size] == @text.bytes
+pub spec fn Line.is_in(self, text: Str) -> Bool {
+  @start + @text.size <= text.size and text.bytes[@start..@start + @text.size] == @text.bytes
 }
 
 pub spec fn Line.end(self) -> Int { @start + @text.size }
@@ -13,33 +13,33 @@ pub spec fn Line.end(self) -> Int { @start + @text.size }
 pub spec fn texts(lines: [Line]) -> [Str] { lines.map(line => line.text) }
 
 // A line ends at LF or at a lone CR. The CR of a CR LF stays in its line, where it's only a space.
-pub spec fn ends_line(ticket: [u8], at: Int) -> Bool {
-  ticket.get(at) == '\n' or (ticket.get(at) == '\r' and ticket.get(at + 1) != '\n')
+pub spec fn ends_line(text: [u8], at: Int) -> Bool {
+  text.get(at) == '\n' or (text.get(at) == '\r' and text.get(at + 1) != '\n')
 }
 
-pub fn split(ticket: Str) -> List<Line> {
-  claim every line in result { line.is_in(ticket) }
+pub fn split(text: Str) -> List<Line> {
+  claim every line in result { line.is_in(text) }
 
   // Nothing is lost: the lines run from the ticket's start to its end, with one line end between
   // each and the next, and none inside them.
-  claim result.size > 0 and result[0].start == 0 and result[result.size - 1].end() == ticket.size
+  claim result.size > 0 and result[0].start == 0 and result[result.size - 1].end() == text.size
   claim every next in 1..result.size {
-    ends_line(ticket, result[next - 1].end()) and result[next].start == result[next - 1].end() + 1
+    ends_line(text, result[next - 1].end()) and result[next].start == result[next - 1].end() + 1
   }
 
   claim every line in result {
-    every at in line.start..line.end() { not ends_line(ticket, at) }
+    every at in line.start..line.end() { not ends_line(text, at) }
   }
 
   var lines = List<Line>(), start = 0
-  for at, byte in ticket.bytes {
-    if byte == '\n' or (byte == '\r' and ticket.get(at + 1) != '\n') {
-      lines.push(Line { start, text: ticket[start..at] })
+  for at, byte in text.bytes {
+    if byte == '\n' or (byte == '\r' and text.get(at + 1) != '\n') {
+      lines.push(Line { start, text: text[start..at] })
       start = at + 1
     }
   }
 
-  lines.push(Line { start, text: ticket[start..] })
+  lines.push(Line { start, text: text[start..] })
   lines
 }
 

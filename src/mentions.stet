@@ -18,7 +18,7 @@ pub data Mention { phrase: read Phrase, source: Source, words: List<Word>, stand
 pub data Span { start: Size, end: Size }
 
 // A phrase that's wrapped has a span on each of its lines, since a quote may lie between them.
-pub fn Mention.spans(self, ticket: Str) -> List<Span> {
+pub fn Mention.spans(self, text: Str) -> List<Span> {
   // Each span begins and ends with one of the words, and every word is in a span.
   claim every span in result { is_bounded_by(span, @words) }
   claim if are_forward(@words) {
@@ -26,7 +26,7 @@ pub fn Mention.spans(self, ticket: Str) -> List<Span> {
   }
 
   // No span crosses a line end between the words, so none takes in a quote.
-  claim every span in result { stays_on_line(span, @words, ticket) }
+  claim every span in result { stays_on_line(span, @words, text) }
 
   var spans = List<Span>()
   for done, word in @words {
@@ -35,7 +35,7 @@ pub fn Mention.spans(self, ticket: Str) -> List<Span> {
         and every earlier in @words[..done] { is_covered(earlier, spans) }
     }
 
-    if edit spans.last() is some(span) and not has_line_end(ticket[span.end..word.start]) {
+    if edit spans.last() is some(span) and not has_line_end(text[span.end..word.start]) {
       span.end = word.end
     } else {
       spans.push(Span { start: word.start, end: word.end })
@@ -57,9 +57,9 @@ pub spec fn is_covered(word: Word, spans: [Span]) -> Bool {
   any span in spans { span.start <= word.start and word.end <= span.end }
 }
 
-pub spec fn stays_on_line(span: Span, words: [Word], ticket: [u8]) -> Bool {
+pub spec fn stays_on_line(span: Span, words: [Word], text: [u8]) -> Bool {
   every at in span.start..span.end {
-    if lines.ends_line(ticket, at) {
+    if lines.ends_line(text, at) {
       any word in words { word.start <= at < word.end }
     }
   }

@@ -42,8 +42,8 @@ pub fn Score.of(text: Str, known: [Phrase] = built_in, subject: Str? = none) -> 
   claim result.points() == points_of(all_clauses(text, subject), known)
 
   var found = mentions_in(text, :text, known)
-  if subject is some(heading) {
-    found = mentions_in(subjects.own_subject(heading), :subject, known) + found
+  if subject is some(written) {
+    found = mentions_in(subjects.own_subject(written), :subject, known) + found
   }
 
   proof worth_follows_rules(found, all_clauses(text, subject), known)
@@ -65,17 +65,17 @@ pub spec fn read_part(mention: Mention, source: Str) -> Str {
 
 // Each of the two is split on its own, so no phrase or negation runs from one into the other.
 pub spec fn all_clauses(text: Str, subject: Str?) -> [[Text]] {
-  if subject is some(heading) {
-    own_clauses(subjects.own_subject(heading)) + own_clauses(text)
+  if subject is some(written) {
+    own_clauses(subjects.own_subject(written)) + own_clauses(text)
   } else {
     own_clauses(text)
   }
 }
 
 // The clauses outside any quote, each as the keys of its words.
-pub spec fn own_clauses(ticket: Str) -> [[Text]] { clauses.clauses_of(own_texts(ticket)) }
+pub spec fn own_clauses(text: Str) -> [[Text]] { clauses.clauses_of(own_texts(text)) }
 
-pub spec fn own_texts(ticket: Str) -> [Str] { lines.texts(quotes.own_part(lines.split(ticket))) }
+pub spec fn own_texts(text: Str) -> [Str] { lines.texts(quotes.own_part(lines.split(text))) }
 
 pub spec fn affirms(said: [[Text]], known: [Phrase], phrase: Phrase) -> Bool {
   any keys in said { mentions.affirms(keys, known, phrase) }
@@ -116,8 +116,8 @@ spec fn earns(said: [[Text]], known: [Phrase], topic: Topic, phrase: Phrase) -> 
   if phrase.topic == topic and affirms(said, known, phrase) { phrase.points } else { 0 }
 }
 
-pub spec fn is_authors_word(ticket: Str, word: Word) -> Bool {
-  any line in quotes.own_part(lines.split(ticket)) { line.is_in(ticket) and word.is_on(line) }
+pub spec fn is_authors_word(text: Str, word: Word) -> Bool {
+  any line in quotes.own_part(lines.split(text)) { line.is_in(text) and word.is_on(line) }
 }
 
 fn mentions_in(text: Str, source: Source, known: [Phrase]) -> List<Mention> {

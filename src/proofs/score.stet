@@ -54,8 +54,8 @@ pub proof fn either_affirms(text: Str, subject: Str?, known: [Phrase]) {
   claim every phrase: Phrase {
     affirms(all_clauses(text, subject), known, phrase)
       == (affirms(own_clauses(text), known, phrase)
-        or (subject is some(heading)
-          and affirms(own_clauses(subjects.own_subject(heading)), known, phrase)))
+        or (subject is some(written)
+          and affirms(own_clauses(subjects.own_subject(written)), known, phrase)))
   }
 }
 
@@ -163,20 +163,20 @@ pub proof fn spans_are_exact(
   }
 }
 
-spec fn is_on_authors_line(ticket: Str, span: mentions.Span) -> Bool {
-  any line in quotes.own_part(lines.split(ticket)) {
+spec fn is_on_authors_line(text: Str, span: mentions.Span) -> Bool {
+  any line in quotes.own_part(lines.split(text)) {
     line.start <= span.start and span.end <= line.end()
   }
 }
 
-proof fn span_is_on_a_line(ticket: Str, words: [Word], span: mentions.Span) {
-  require every word in words { is_authors_word(ticket, word) }
-  require mentions.is_bounded_by(span, words) and mentions.stays_on_line(span, words, ticket)
-  claim is_on_authors_line(ticket, span)
+proof fn span_is_on_a_line(text: Str, words: [Word], span: mentions.Span) {
+  require every word in words { is_authors_word(text, word) }
+  require mentions.is_bounded_by(span, words) and mentions.stays_on_line(span, words, text)
+  claim is_on_authors_line(text, span)
 
-  spec all = lines.split(ticket)
+  spec all = lines.split(text)
   prove every line in quotes.own_part(all) { all.has(line) }
   prove every word in words {
-    word.end <= ticket.size and every at in word.start..word.end { not lines.ends_line(ticket, at) }
+    word.end <= text.size and every at in word.start..word.end { not lines.ends_line(text, at) }
   }
 }
