@@ -1,6 +1,6 @@
 // Measures each scorer, correction, phrase and row of a desk's file against staff judgments.
 import ./desks { Desk }
-import ./phrases { Keys, Phrase }
+import ./phrases { Keys, Phrase, built_in }
 import ./priority { Priority }
 import ./score { Score }
 import ./tickets { Id, Ticket }
@@ -74,7 +74,7 @@ fn Comparison.add(edit self, ticket: Ticket, staff: Priority, desk: Desk?) {
   given = triaged.now.priority
   @compared += 1
   @old_scorer.add(triaged.was.priority, staff)
-  if edit @built_in_scorer is some(agreement) { agreement.add(triaged.built_in_priority(), staff) }
+  if edit @built_in_scorer is some(agreement) { agreement.add(triaged.built_in_priority, staff) }
   @new_scorer.add(given, staff)
   if given != staff { @misses.push(Miss { id: ticket.id, given, staff }) }
 
@@ -83,11 +83,11 @@ fn Comparison.add(edit self, ticket: Ticket, staff: Priority, desk: Desk?) {
     impact.add(ticket.id, step.before.priority, step.after.priority, staff)
   }
 
-  said = triaged.score().phrases_said()
+  said = triaged.score.phrases_said()
   for phrase in said {
     others = said.filter(other => other != phrase)
     edit impact = @phrases.get_or_insert(phrase.keys, Impact {})
-    impact.add(ticket.id, priority_with(others, ticket), given, staff)
+    impact.add(ticket.id, priority_with(others, triaged), given, staff)
   }
 
   if desk is not none { @add_desk_rows(triaged, staff) }
@@ -96,23 +96,18 @@ fn Comparison.add(edit self, ticket: Ticket, staff: Priority, desk: Desk?) {
 // A row matters only to a ticket that says its words. Without it, any built-in phrase that has
 // those words comes back.
 fn Comparison.add_desk_rows(edit self, triaged: Triage, staff: Priority) {
-  said = triaged.score().phrases_said()
-  built_in_said = if triaged.ticket.subject is some(subject) {
-    Score.of(triaged.ticket.text, subject: subject).phrases_said()
-  } else {
-    triaged.built_in_score.phrases_said()
-  }
-
+  said = triaged.score.phrases_said()
+  built_in_said = Score.of(triaged.reading, built_in).phrases_said()
   for keys in Set.of((said + built_in_said).map(phrase => phrase.keys)) {
     edit impact = @desk_rows.get(keys) else continue
     known = said.filter(phrase => phrase.keys != keys)
       + built_in_said.filter(phrase => phrase.keys == keys)
-    impact.add(triaged.ticket.id, priority_with(known, triaged.ticket), triaged.now.priority, staff)
+    impact.add(triaged.ticket.id, priority_with(known, triaged), triaged.now.priority, staff)
   }
 }
 
-// The ticket is read again, since leaving out "scroll down" lets "down" score. A phrase that it
+// The ticket is scored again, since leaving out "scroll down" lets "down" score. A phrase that it
 // doesn't say makes no difference, so `known` needn't have those.
-fn priority_with(known: [Phrase], ticket: Ticket) -> Priority {
-  triage.rate(ticket, Score.of(ticket.text, known, ticket.subject).points()).priority
+fn priority_with(known: [Phrase], triaged: Triage) -> Priority {
+  triage.rate(triaged.ticket, Score.of(triaged.reading, known).points()).priority
 }

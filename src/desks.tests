@@ -1,11 +1,11 @@
 import ./mentions { turning_words }
 import ./phrases { BuiltIn }
 import ./phrases_file
-import ./score { Score }
+import ./score { score_of }
 
 pub fn points_with(rows: Str, ticket: Str) -> Int {
   desk = phrases_file.parse("phrase,topic,points\n{rows}")
-  Score.of(ticket, desk.phrases).points()
+  score_of(ticket, desk.phrases).points()
 }
 
 test "the longer phrase wins, in characters, and then the earlier, whoever gave it" {

@@ -4,7 +4,7 @@ import ./comparison { Comparison }
 import ./old_scorer { expected_priority }
 import ./phrases { BuiltIn, Points, Topic, plain_form }
 import ./phrases_file
-import ./score { Score }
+import ./score { score_of }
 import ./tickets { Ticket }
 import ./desks { Desk }
 
@@ -135,7 +135,7 @@ fn text_of(tokens: [Token]) -> Text { tokens.map(token => token.text).join(" ") 
 
 fn expect_agreement(tokens: [Token]) {
   ticket = text_of(tokens)
-  expect (ticket, Score.of(ticket).points()) == (ticket, model_points(tokens))
+  expect (ticket, score_of(ticket).points()) == (ticket, model_points(tokens))
 }
 
 test "the scorer agrees with the model" (tokens: List<Token>) { expect_agreement(tokens) }
@@ -188,7 +188,7 @@ fn desk_of(rows: [Entry]) -> Desk {
   phrases_file.parse(file)
 }
 
-fn points_with(desk: Desk, ticket: Str) -> Int { Score.of(ticket, desk.phrases).points() }
+fn points_with(desk: Desk, ticket: Str) -> Int { score_of(ticket, desk.phrases).points() }
 
 test "the scorer agrees with the model on any desk's list, with its rows in either order" (
   tokens: List<Token>,
@@ -231,7 +231,7 @@ test "the scorer agrees with the model on a ticket with a subject, for any desk'
 ) {
   // Some of these rows run from the subject into the text.
   rows = rows_from(subject + tokens, drawn)
-  expect Score.of(text_of(tokens), desk_of(rows).phrases, text_of(subject)).points()
+  expect score_of(text_of(tokens), desk_of(rows).phrases, text_of(subject)).points()
     == model_points(tokens, model_list(rows), subject)
 }
 

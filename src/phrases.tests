@@ -1,5 +1,5 @@
 import ./old_scorer { OldScorer }
-import ./score { Score }
+import ./score { score_of }
 
 test "every old keyword keeps its points" {
   for keyword, points in OldScorer.keywords() {
@@ -28,7 +28,7 @@ table endings_of(keyword: Str) -> Str {
 }
 
 fn awarded(ticket: Str) -> List<(Topic, Points)> {
-  Score.of(ticket).awards.map(award => (award.phrase.topic, award.phrase.points))
+  score_of(ticket).awards.map(award => (award.phrase.topic, award.phrase.points))
 }
 
 test "a keyword has its topic and points with each of its endings, and none with any other" {

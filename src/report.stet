@@ -35,7 +35,7 @@ pub fn explanation(ticket: Ticket, desk: Desk?) -> Text {
   triaged = Triage.of(ticket, desk)
   people = ticket.people_affected.with_noun("person", "people")
   heading = "{triaged.now.priority} for {people}: {why(triaged)}\n"
-  [heading, step_table(triaged), mention_table(ticket, triaged.score())].join("\n")
+  [heading, step_table(triaged), mention_table(ticket, triaged.score)].join("\n")
 }
 
 fn step_table(triaged: Triage) -> Text {

@@ -1,3 +1,5 @@
+import ./score { score_of }
+
 // Every character that's a space, is invisible or can't be printed, apart from the line ends.
 fn odd_chars() -> List<Char> {
   var odd = List<Char>()
@@ -13,7 +15,7 @@ fn odd_chars() -> List<Char> {
 test "whatever spaces a phrase's words is shown legibly, at the ticket's own offsets" {
   for char in odd_chars() {
     ticket = "data {char}{char}loss"
-    score = Score.of(ticket)
+    score = score_of(ticket)
     if score.mentions.is_empty() {
       expect not char.is_space()
       continue

@@ -8,7 +8,8 @@ import ./phrases { Phrase, built_in }
 import ./proofs/lists { is_said }
 import ./proofs/repeats
 import ./quotes
-import ./score { affirms, all_clauses, own_clauses, own_texts, points_of }
+import ./readings { all_clauses, own_clauses, own_texts }
+import ./score { affirms, points_of }
 import ./tickets { Ticket }
 import ./triage { new_priority, phrases_of, text_priority }
 import ./subjects

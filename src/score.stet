@@ -1,10 +1,11 @@
 // The new text score. Each topic is awarded once, for the strongest phrase that the author affirms.
-import ./clauses { Word }
+import ./clauses { Clause, Word, keys_of }
 import ./lines { Line }
 import ./matching
 import ./mentions { Mention, Source, has_affirmed }
-import ./phrases { Phrase, Topic, built_in }
+import ./phrases { Phrase, Topic }
 import ./quotes
+import ./readings { Reading, all_clauses, is_authors_word, own_clauses }
 import ./subjects
 
 part proofs/score
@@ -25,8 +26,11 @@ pub fn Score.phrases_said(self) -> List<Phrase> {
   said
 }
 
-pub fn Score.of(text: Str, known: [Phrase] = built_in, subject: Str? = none) -> Score {
+pub fn Score.of(reading: Reading, known: [Phrase]) -> Score {
   from known
+
+  spec text = reading.text
+  spec subject = reading.subject
 
   // Every point is for a phrase that the ticket spells out, at the spans given, outside any quote.
   claim every award in result.awards {
@@ -41,9 +45,9 @@ pub fn Score.of(text: Str, known: [Phrase] = built_in, subject: Str? = none) -> 
   // The points are exactly those that the rules give the subject and the text.
   claim result.points() == points_of(all_clauses(text, subject), known)
 
-  var found = mentions_in(text, :text, known)
-  if subject is some(written) {
-    found = mentions_in(subjects.own_subject(written), :subject, known) + found
+  var found = mentions_in(reading.text_clauses, :text, known)
+  if reading.subject is not none {
+    found = mentions_in(reading.subject_clauses, :subject, known) + found
   }
 
   proof worth_follows_rules(found, all_clauses(text, subject), known)
@@ -62,20 +66,6 @@ pub fn source_of(mention: Mention, text: Str, subject: Str?) -> Str? {
 pub spec fn read_part(mention: Mention, source: Str) -> Str {
   if mention.source == :subject { subjects.own_subject(source) } else { source }
 }
-
-// Each of the two is split on its own, so no phrase or negation runs from one into the other.
-pub spec fn all_clauses(text: Str, subject: Str?) -> [[Text]] {
-  if subject is some(written) {
-    own_clauses(subjects.own_subject(written)) + own_clauses(text)
-  } else {
-    own_clauses(text)
-  }
-}
-
-// The clauses outside any quote, each as the keys of its words.
-pub spec fn own_clauses(text: Str) -> [[Text]] { clauses.clauses_of(own_texts(text)) }
-
-pub spec fn own_texts(text: Str) -> [Str] { lines.texts(quotes.own_part(lines.split(text))) }
 
 pub spec fn affirms(said: [[Text]], known: [Phrase], phrase: Phrase) -> Bool {
   any keys in said { mentions.affirms(keys, known, phrase) }
@@ -116,27 +106,21 @@ spec fn earns(said: [[Text]], known: [Phrase], topic: Topic, phrase: Phrase) -> 
   if phrase.topic == topic and affirms(said, known, phrase) { phrase.points } else { 0 }
 }
 
-pub spec fn is_authors_word(text: Str, word: Word) -> Bool {
-  any line in quotes.own_part(lines.split(text)) { line.is_in(text) and word.is_on(line) }
-}
-
-fn mentions_in(text: Str, source: Source, known: [Phrase]) -> List<Mention> {
+fn mentions_in(all: [Clause], source: Source, known: [Phrase]) -> List<Mention> {
   from known
+
+  spec said = all.map(clause => keys_of(clause.words))
 
   claim every mention in result {
     mention.source == source
       and matching.says(mention.words, mention.phrase)
-      and every word in mention.words { is_authors_word(text, word) }
+      and every word in mention.words {
+        any clause in all { clause.words.has(word) }
+      }
   }
 
-  claim every phrase: Phrase {
-    has_affirmed(result, phrase) == affirms(own_clauses(text), known, phrase)
-  }
+  claim every phrase: Phrase { has_affirmed(result, phrase) == affirms(said, known, phrase) }
 
-  own = quotes.own_lines(lines.split(text))
-  prove every line in own { line.is_in(text) }
-  all = clauses.split(own)
-  spec said = clauses.clauses_of(lines.texts(own))
   var found = List<Mention>()
   for at, clause in all {
     invariant every phrase: Phrase {

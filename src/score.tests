@@ -1,6 +1,14 @@
+import ./phrases { built_in }
 import ./tests/drawn { Piece, text_of }
 
-pub fn points(ticket: Str) -> Int { Score.of(ticket).points() }
+pub fn score_of(text: Str, known: [Phrase] = built_in, subject: Str? = none) -> Score {
+  from known
+
+  reading = Reading.of(text)
+  Score.of(if subject is some(written) { reading.with_subject(written) } else { reading }, known)
+}
+
+pub fn points(ticket: Str) -> Int { score_of(ticket).points() }
 
 test "the spec's examples" {
   expect points("The download failed") == 0 and points("The VPN is down") == 3
@@ -16,11 +24,11 @@ test "a topic scores once, for its strongest phrase" {
 }
 
 test "an award has the spans of the first mention that earns it" {
-  [award] = Score.of("> down\nÉ, not down. It's Down, down").awards else panic("one award")
+  [award] = score_of("> down\nÉ, not down. It's Down, down").awards else panic("one award")
   expect award.words == [Word { start: 26, end: 30, key: "down" }]
 }
 
-pub fn points_of_both(subject: Str, text: Str) -> Int { Score.of(text, subject: subject).points() }
+pub fn points_of_both(subject: Str, text: Str) -> Int { score_of(text, subject: subject).points() }
 
 test "a topic scores once, for its strongest phrase in the subject or the text" {
   expect points_of_both("Server down", "Please see to it") == 6
@@ -29,7 +37,7 @@ test "a topic scores once, for its strongest phrase in the subject or the text" 
 }
 
 test "on a tie, the subject's phrase gets the points" {
-  score = Score.of(each("Urgent", "Critical"), subject: "Urgent")
+  score = score_of(each("Urgent", "Critical"), subject: "Urgent")
   expect score.mentions.map(mention => mention.source) == [:subject, :text]
   expect score.mentions.map(mention => score.awards.has(mention)) == [true, false]
 }
@@ -50,7 +58,7 @@ test "no phrase, negation or quote runs from the subject into the text, or back"
 
 test "the spans of each award spell its phrase" (pieces: List<Piece>) {
   ticket = text_of(pieces)
-  for award in Score.of(ticket).awards {
+  for award in score_of(ticket).awards {
     spelled = award.spans(ticket).map(span => ticket[span.start..span.end]).join(" ")
     expect spelled.lower_ascii() == award.phrase.text()
   }
@@ -61,7 +69,7 @@ test "the spans of each award spell its phrase in a ticket with a subject" (
   in_text: List<Piece>,
 ) {
   (subject, text) = (text_of(in_subject), text_of(in_text))
-  for award in Score.of(text, subject: subject).awards {
+  for award in score_of(text, subject: subject).awards {
     source = if award.source == :subject { subject } else { text }
     spelled = award.spans(source).map(span => source[span.start..span.end]).join(" ")
     expect spelled.lower_ascii() == award.phrase.text()

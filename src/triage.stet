@@ -1,11 +1,13 @@
 // Takes a ticket from its old priority to its new one, a correction at a time.
 import ./desks { Desk }
 import ./lines
+import ./mentions { Standing }
 import ./old_scorer { Count, OldScorer, expected_priority }
 import ./phrases { Phrase, built_in }
 import ./priority { Priority }
 import ./quotes
-import ./score { Score }
+import ./readings { Reading, all_clauses, own_clauses }
+import ./score { Score, points_of }
 import ./tickets { Ticket }
 
 // In the order in which they're applied. Each keeps all of those before it.
@@ -19,15 +21,16 @@ pub table Correction | label: Str {
   subject            | "subject"
 }
 
-fn corrections(ticket: Ticket, desk: Desk?) -> List<Correction> {
-  var applied = copy Correction.all[..Int(Correction.desk_phrases)]
-  if desk is not none { applied.push(:desk_phrases) }
-  if ticket.subject is not none { applied.push(:subject) }
-  applied
+spec fn applies(correction: Correction, ticket: Ticket, desk: Desk?) -> Bool {
+  match correction {
+    :quotes | :boundaries | :longest | :negation | :repeats => true
+    :desk_phrases => desk is not none
+    :subject => ticket.subject is not none
+  }
 }
 
 // The list that decides the new priority.
-pub spec fn phrases_of(desk: Desk?) -> [Phrase] {
+pub fn phrases_of(desk: Desk?) -> [Phrase] {
   if desk is some(own) { own.phrases } else { built_in }
 }
 
@@ -36,20 +39,20 @@ pub data Step { correction: Correction, before: Rating, after: Rating }
 
 pub fn Step.is_change(self) -> Bool { @before.priority != @after.priority }
 
-pub data Triage {
-  ticket: read Ticket,
-  built_in_score: Score,
-  desk_score: Score?,
-  subject_score: Score?,  // This is of the subject and the text. The other two see only the text.
-  was: Rating,
-  steps: List<Step>,
-  now: Rating,
+// Moves the rating on, and returns the step that it took.
+fn Rating.step_to(edit self, correction: Correction, after: Rating) -> Step {
+  Step { correction, before: replace(edit self, after), after }
 }
 
-// The score that decides the new priority.
-pub fn Triage.score(self) -> read Score { @subject_score else @desk_score else @built_in_score }
-
-pub fn Triage.built_in_priority(self) -> Priority { @steps[Int(Correction.repeats)].after.priority }
+pub data Triage {
+  ticket: read Ticket,
+  reading: Reading,
+  score: Score,  // This decides the new priority.
+  was: Rating,
+  steps: List<Step>,
+  built_in_priority: Priority,  // This is before any step for a desk or a subject.
+  now: Rating,
+}
 
 pub fn Triage.of(ticket: Ticket, desk: Desk? = none) -> Triage {
   // A priority that was set by hand is preserved, whatever the text or the Python says.
@@ -65,21 +68,24 @@ pub fn Triage.of(ticket: Ticket, desk: Desk? = none) -> Triage {
   }
 
   // The steps lead from the old rating to the new, one for each correction, with no gap.
-  claim result.steps.size == corrections(ticket, desk).size
-    and result.steps.last()?.after == result.now
+  claim result.steps.map(step => step.correction)
+    == Correction.all.filter(correction => applies(correction, ticket, desk))
+  claim result.steps.last()?.after == result.now
   claim every at, step in result.steps {
-    (step.correction == Correction.all[at]
-        or (step.correction == :subject and at == result.steps.size - 1))
-      and step.before == if at == 0 { result.was } else { result.steps[at - 1].after }
+    step.before == if at == 0 { result.was } else { result.steps[at - 1].after }
   }
 
   // The new priority is rated on the awarded points, and no others.
-  claim result.score() == Score.of(ticket.text, phrases_of(desk), ticket.subject)
-  claim result.now.points == result.score().points()
+  claim result.reading.text == ticket.text and result.reading.subject == ticket.subject
+  claim result.score == Score.of(result.reading, phrases_of(desk))
+  claim result.now.points == result.score.points()
   claim result.now.priority == new_priority(ticket, ticket.text, desk)
 
   // After five steps, it's the one that the ticket would have without a file or a subject.
-  claim result.built_in_priority() == text_priority(ticket, none)
+  claim result.built_in_priority == text_priority(ticket, none)
+  claim every step in result.steps {
+    if step.correction == :repeats { step.after.priority == result.built_in_priority }
+  }
 
   // A subject has the last step. Up to there, or with no subject, the text alone decides.
   claim if ticket.subject is none {
@@ -91,37 +97,44 @@ pub fn Triage.of(ticket: Ticket, desk: Desk? = none) -> Triage {
       and step.before.priority == text_priority(ticket, desk)
   }
 
-  built_in_score = Score.of(ticket.text)
-  desk_score = if desk is some(own) { some(Score.of(ticket.text, own.phrases)) } else { none }
-  known = if desk is some(own) { own.phrases[..] } else { built_in[..] }
-  subject_score = if ticket.subject is none {
-    none
-  } else {
-    some(Score.of(ticket.text, known, ticket.subject))
-  }
-
   was = rate(ticket, OldScorer.score_text(ticket.text))
-
   var steps = List<Step>(), now = was
-  for correction in corrections(ticket, desk) {
-    points = points_after(correction, ticket.text, built_in_score, desk_score, subject_score)
-    after = rate(ticket, points)
-    steps.push(Step { correction, before: now, after })
-    now = after
+  steps.push(now.step_to(:quotes, rate(ticket, OldScorer.score_text(without_quotes(ticket.text)))))
+
+  var reading = Reading.of(ticket.text), score = Score.of(reading, built_in)
+  steps.push(now.step_to(:boundaries, rate(ticket, points_for(score, [
+    :affirmed,
+    :negated,
+    :overlapped,
+  ]))))
+  steps.push(now.step_to(:longest, rate(ticket, points_for(score, [:affirmed, :negated]))))
+  steps.push(now.step_to(:negation, rate(ticket, points_for(score, [:affirmed]))))
+  steps.push(now.step_to(:repeats, rate(ticket, score.points())))
+  built_in_priority = now.priority
+
+  if desk is some(own) {
+    score = Score.of(reading, own.phrases)
+    steps.push(now.step_to(:desk_phrases, rate(ticket, score.points())))
   }
 
-  Triage { ticket, built_in_score, desk_score, subject_score, was, steps, now }
+  if ticket.subject is some(subject) {
+    reading = reading.with_subject(subject)
+    score = Score.of(reading, phrases_of(desk))
+    steps.push(now.step_to(:subject, rate(ticket, score.points())))
+  }
+
+  Triage { ticket, reading, score, was, steps, built_in_priority, now }
 }
 
 // The new priority that the ticket would have with this text.
 pub spec fn new_priority(ticket: Ticket, text: Str, desk: Desk?) -> Priority {
-  points = score.points_of(score.all_clauses(text, ticket.subject), phrases_of(desk))
+  points = points_of(all_clauses(text, ticket.subject), phrases_of(desk))
   ticket.manual_priority else expected_priority(points, ticket.people_affected)
 }
 
 // The priority that the ticket's text alone gives it.
 pub spec fn text_priority(ticket: Ticket, desk: Desk?) -> Priority {
-  points = score.points_of(score.own_clauses(ticket.text), phrases_of(desk))
+  points = points_of(own_clauses(ticket.text), phrases_of(desk))
   ticket.manual_priority else expected_priority(points, ticket.people_affected)
 }
 
@@ -137,25 +150,13 @@ pub fn rate(ticket: Ticket, points: Count) -> Rating {
   Rating { points, priority }
 }
 
-fn points_after(
-  correction: Correction,
-  text: Str,
-  score: Score,
-  desk_score: Score?,
-  subject_score: Score?,
-) -> Count {
-  found = score.mentions
-  match correction {
-    :quotes => OldScorer.score_text(without_quotes(text))
-    :boundaries => found.sum(mention => mention.phrase.points)
-    :longest =>
-      found.sum(mention => if mention.standing == :overlapped { 0 } else { mention.phrase.points })
-    :negation =>
-      found.sum(mention => if mention.standing == :affirmed { mention.phrase.points } else { 0 })
-    :repeats => score.points()
-    :desk_phrases => desk_score?.points() else panic("only a desk has this step")
-    :subject => subject_score?.points() else panic("only a subject has this step")
-  }
+// The points of every mention that has one of these standings, however often its topic comes.
+fn points_for(score: Score, counted: [Standing]) -> Count {
+  score.mentions.sum(mention => if counted.has(mention.standing) {
+    mention.phrase.points
+  } else {
+    0
+  })
 }
 
 fn without_quotes(text: Str) -> Text {

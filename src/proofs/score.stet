@@ -129,7 +129,8 @@ pub proof fn repeating_adds_nothing(once: [Mention], repeated: [Mention]) {
 pub proof fn quoting_adds_nothing(ticket: Str, reply: Str, quote: [Line], known: [Phrase]) {
   require quotes.is_quote(quote) and lines.split(reply) == lines.split(ticket) + quote
   require not quotes.divider_joins_headers(lines.split(ticket), quote)
-  claim if Score.of(ticket, known) returns alone and Score.of(reply, known) returns with_quote {
+  claim if Score.of(Reading.of(ticket), known) returns alone
+      and Score.of(Reading.of(reply), known) returns with_quote {
     with_quote.points() == alone.points()
   }
 
@@ -138,17 +139,11 @@ pub proof fn quoting_adds_nothing(ticket: Str, reply: Str, quote: [Line], known:
 
 // The spans of an award hold all of its words. Each begins and ends with one of them, and lies
 // within one line of the author's, in the subject or the text that the award came from.
-pub proof fn spans_are_exact(
-  text: Str,
-  known: [Phrase],
-  subject: Str?,
-  award: Mention,
-  source: Str,
-) {
+pub proof fn spans_are_exact(reading: Reading, known: [Phrase], award: Mention, source: Str) {
   spec own = read_part(award, source)
 
-  require Score.of(text, known, subject).awards.has(award)
-  require source_of(award, text, subject) == source
+  require Score.of(reading, known).awards.has(award)
+  require source_of(award, reading.text, reading.subject) == source
 
   claim if award.spans(source) returns spans {
     (every word in award.words { mentions.is_covered(word, spans) }) and every span in spans {

@@ -2,7 +2,7 @@
 import server/scenarios
 import ../main { triaged, with_tool }
 import ../phrases { BuiltIn }
-import ../score { Score, points }
+import ../score { Score, points, score_of }
 import ./drawn { Piece, text_of }
 
 test "a repeat raises the priority only by making a new phrase" with scenarios {
@@ -15,7 +15,7 @@ test "a repeat raises the priority only by making a new phrase" with scenarios {
 
 test "saying a phrase again on the spot adds nothing" (pieces: List<Piece>, times: u8) {
   ticket = text_of(pieces)
-  for mention in Score.of(ticket).mentions.filter(mention => mention.standing != :overlapped) {
+  for mention in score_of(ticket).mentions.filter(mention => mention.standing != :overlapped) {
     end = mention.words[mention.words.size - 1].end
     again = " {mention.phrase.text()}".repeat(Int(times))
     expect points("{ticket[..end]}{again}{ticket[end..]}") <= points(ticket)
@@ -24,7 +24,7 @@ test "saying a phrase again on the spot adds nothing" (pieces: List<Piece>, time
 
 test "saying an affirmed phrase again in a sentence of its own adds nothing" (pieces: List<Piece>) {
   ticket = text_of(pieces)
-  for mention in Score.of(ticket).mentions.filter(mention => mention.standing == :affirmed) {
+  for mention in score_of(ticket).mentions.filter(mention => mention.standing == :affirmed) {
     expect points("{ticket}\n\n{mention.phrase.text()}!") == points(ticket)
     expect points("{mention.phrase.text()}!\n{ticket}") == points(ticket)
   }
@@ -33,13 +33,13 @@ test "saying an affirmed phrase again in a sentence of its own adds nothing" (pi
 // Tries each phrase that a line affirms at each of its spaces and ends.
 fn expect_repeats_to_add_nothing(words: [Str]) {
   ticket = words.join(" ")
-  once = Score.of(ticket)
+  once = score_of(ticket)
   affirmed = once.mentions.filter(mention => mention.standing == :affirmed)
   for phrase in Set.of(affirmed.map(mention => mention.phrase.text())) {
     for gap in 0..=words.size {
       start = words[..gap].sum(word => word.size + 1)
       repeated = (words[..gap] + [phrase[..]] + words[gap..]).join(" ")
-      again = Score.of(repeated)
+      again = score_of(repeated)
 
       // The next test shows what these do.
       joins_neighbor = crosses(again, start) or crosses(again, start + phrase.size)
