@@ -76,14 +76,14 @@ spec fn is_run(all: [Line]) -> Bool {
 // take the last of them away, as when the ticket itself ends with a header.
 pub proof fn headed_message_adds_nothing(ticket: [Line], block: [Line], body: [Line]) {
   require is_header_block(block)
-  claim is_start_of(own_part(ticket + block + body), own_part(ticket))
+  claim own_part(ticket + block + body).is_prefix_of(own_part(ticket))
 
   block_starts_quote(block, body)
   unmarked_with_header(ticket, block + body)
   branch_adds_nothing(unmarked_part(ticket + block + body), unmarked_part(ticket))
 }
 
-spec fn is_header(line: Line) -> Bool { first_kind([line]) is :sender | :header }
+spec fn is_header(line: Line) -> Bool { kind_of(line.text) is :sender | :header }
 
 pub spec fn headers_of(all: [Line]) -> [Line] {
   line = all.first() else return []
@@ -108,7 +108,7 @@ pub proof fn headed_message_cuts_at_header(ticket: [Line], block: [Line], body: 
 }
 
 pub spec fn is_cut_at_header(start: [Line], all: [Line]) -> Bool {
-  is_start_of(start, all) and (start.size == all.size or is_header(all[start.size]))
+  start.is_prefix_of(all) and (start.size == all.size or is_header(all[start.size]))
 }
 
 proof fn lines_above_stay(ticket: [Line], below: [Line]) {
@@ -166,7 +166,7 @@ proof fn blanks_are_kept(all: [Line]) {
 
 proof fn branch_adds_nothing(both: [Line], alone: [Line]) {
   require branches_into_quote(both, alone)
-  claim is_start_of(above_message(both), above_message(alone))
+  claim above_message(both).is_prefix_of(above_message(alone))
   claim if run_has(alone, :sender) { run_has(both, :sender) }
   claim if run_has(alone, :header) { run_has(both, :header) }
   claim if first_kind(alone) == :header { first_kind(both) == :header }
@@ -189,10 +189,6 @@ proof fn quote_cuts(ticket: [Line], quote: [Line]) {
     run_with_more(ticket, quote, :sender)
     run_with_more(ticket, quote, :header)
   }
-}
-
-spec fn is_start_of(start: [Line], all: [Line]) -> Bool {
-  start.size <= all.size and start == all[..start.size]
 }
 
 proof fn next_kind_with_more(ticket: [Line], more: [Line]) {

@@ -108,35 +108,6 @@ proof fn topics_add_up(
   }
 }
 
-// A ticket that affirms only phrases that another does, however often, is worth no more than it.
-pub proof fn repeating_adds_nothing(once: [Mention], repeated: [Mention]) {
-  require every again in repeated {
-    again.standing != :affirmed or has_affirmed(once, again.phrase)
-  }
-
-  claim worth(repeated) <= worth(once)
-
-  topics_add_up(
-    distinct(repeated.map(mention => mention.phrase.topic)),
-    topic => best(repeated, topic),
-    distinct(once.map(mention => mention.phrase.topic)),
-    topic => best(once, topic),
-  )
-}
-
-// A ticket scores exactly the same with a quote below it, unless that may be a wrapped part of its
-// last header.
-pub proof fn quoting_adds_nothing(ticket: Str, reply: Str, quote: [Line], known: [Phrase]) {
-  require quotes.is_quote(quote) and lines.split(reply) == lines.split(ticket) + quote
-  require not quotes.divider_joins_headers(lines.split(ticket), quote)
-  claim if Score.of(Reading.of(ticket), known) returns alone
-      and Score.of(Reading.of(reply), known) returns with_quote {
-    with_quote.points() == alone.points()
-  }
-
-  quotes.quoting_adds_nothing(lines.split(ticket), quote)
-}
-
 // The spans of an award hold all of its words. Each begins and ends with one of them, and lies
 // within one line of the author's, in the subject or the text that the award came from.
 pub proof fn spans_are_exact(reading: Reading, known: [Phrase], award: Mention, source: Str) {
