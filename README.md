@@ -118,7 +118,7 @@ The old scorer and the other steps see only the text. A ticket with a subject ha
 
 ## What's proved
 These rules are proved for the built-in list and for any desk's, with or without a subject, except where
-it says so. Most are stated in src/rules.stet. A phrase is *affirmed* if it's said outside a quote, and
+it says so. Most are stated in src/promises.stet. A phrase is *affirmed* if it's said outside a quote, and
 is neither denied nor overlapped by a longer one.
 
 Three jobs are only tested, and all the rules depend on them:

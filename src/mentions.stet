@@ -3,7 +3,7 @@ import ./clauses { Clause, Word, keys_of }
 import ./lines
 import ./matching { Longest }
 import ./negation
-import ./phrases { Phrase, built_in }
+import ./phrases { Phrase }
 
 pub type Standing =
   | affirmed
@@ -158,26 +158,6 @@ pub spec fn affirms_at(keys: [Text], known: [Phrase], phrase: Phrase, first: Int
   matching.is_match(keys, known, phrase, first)
     and not matching.is_overlapped(keys, known, phrase, first)
     and (phrase.is_negative or not negation.is_denied(keys, known, first))
-}
-
-// "Not urgent" isn't "urgent", unless that "not" belongs to a phrase, as in "not so urgent". A
-// desk's phrase may also end the negation with its own first word, as "since the update" does.
-pub proof fn not_denies_next_phrase(keys: [Text], known: [Phrase], phrase: Phrase, first: Int) {
-  require keys.get(first - 1) == "not" and not matching.is_in_phrase(keys, known, first - 1)
-  require not phrase.is_negative
-  require known == built_in or not negation.is_turning(keys, first)
-  claim not affirms_at(keys, known, phrase, first)
-
-  prove every listed in built_in { not negation.is_turning(listed.keys, 0) }
-  prove negation.effect_by_rule(keys, known, first - 1) == :opens_scope
-}
-
-// A problem isn't denied unless a negating word comes before it in its clause.
-pub proof fn only_a_negation_denies(keys: [Text], known: [Phrase], phrase: Phrase, first: Int) {
-  require matching.is_match(keys, known, phrase, first)
-  require not matching.is_overlapped(keys, known, phrase, first)
-  require every at in 0..first { not negation.is_negating(keys, at) }
-  claim affirms(keys, known, phrase)
 }
 
 table standing(is_longest: Bool, is_denied: Bool) -> Standing {

@@ -1,4 +1,4 @@
-import ./phrases { BuiltIn }
+import ./phrases { BuiltIn, built_in }
 import ./quotes
 
 fn affirmed(ticket: Str) -> Text {

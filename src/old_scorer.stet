@@ -24,9 +24,3 @@ pub table expected_priority(score: Count, people_affected: Count) -> Priority {
   _     | 0..=1  => :high
   _     | _      => :critical
 }
-
-pub proof fn table_never_falls(fewer: Count, more: Count, people_affected: Count) {
-  require fewer <= more
-  claim Int(expected_priority(fewer, people_affected))
-    <= Int(expected_priority(more, people_affected))
-}

@@ -188,7 +188,7 @@ spec fn run_has(all: [Line], wanted: Kind) -> Bool {
 
 pub spec fn own_part(all: [Line]) -> [Line] { above_message(unmarked_part(all)) }
 
-spec fn unmarked_part(all: [Line]) -> [Line] {
+pub spec fn unmarked_part(all: [Line]) -> [Line] {
   claim every line in result { all.has(line) }
 
   line = all.first() else return []

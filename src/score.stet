@@ -1,6 +1,6 @@
 // The new text score. Each topic is awarded once, for the strongest phrase that the author affirms.
 import ./clauses { Clause, Word, keys_of }
-import ./lines { Line }
+import ./lines
 import ./matching
 import ./mentions { Mention, Source, has_affirmed }
 import ./phrases { Phrase, Topic }

@@ -1,9 +1,9 @@
 // A ticket's points depend only on which of the phrases that it says are in the list.
-import ../matching { is_in_phrase, is_match, is_overlapped, leads_phrase }
+import ../matching { is_in_phrase, is_match, leads_phrase }
 import ../mentions
-import ../negation { effect_by_rule, is_denied }
+import ../negation { is_denied }
 import ../phrases { Phrase }
-import ../score { affirms, points_of }
+import ../score { points_of }
 
 // One of the clauses has these words in a row.
 pub spec fn is_said(said: [[Text]], words: [Text]) -> Bool {

@@ -72,17 +72,6 @@ spec fn is_run(all: [Line]) -> Bool {
   }
 }
 
-// A message quoted under headers, in any order, adds nothing to the lines that are scored. It may
-// take the last of them away, as when the ticket itself ends with a header.
-pub proof fn headed_message_adds_nothing(ticket: [Line], block: [Line], body: [Line]) {
-  require is_header_block(block)
-  claim own_part(ticket + block + body).is_prefix_of(own_part(ticket))
-
-  block_starts_quote(block, body)
-  unmarked_with_header(ticket, block + body)
-  branch_adds_nothing(unmarked_part(ticket + block + body), unmarked_part(ticket))
-}
-
 spec fn is_header(line: Line) -> Bool { kind_of(line.text) is :sender | :header }
 
 pub spec fn headers_of(all: [Line]) -> [Line] {
@@ -127,7 +116,7 @@ spec fn are_blank(all: [Line]) -> Bool {
   every line in all { kind_of(line.text) == :blank }
 }
 
-proof fn block_starts_quote(block: [Line], body: [Line]) {
+pub proof fn block_starts_quote(block: [Line], body: [Line]) {
   require is_header_block(block)
   claim above_message(unmarked_part(block + body)).size == 0
 
@@ -146,7 +135,7 @@ spec fn branches_into_quote(both: [Line], alone: [Line]) -> Bool {
 }
 
 // Either the lines below are reached, or the ticket's last quote takes them, and some blank lines.
-proof fn unmarked_with_header(ticket: [Line], below: [Line]) {
+pub proof fn unmarked_with_header(ticket: [Line], below: [Line]) {
   require kind_at(below, 0) is :sender | :header and above_message(unmarked_part(below)).size == 0
   claim branches_into_quote(unmarked_part(ticket + below), unmarked_part(ticket))
 
@@ -164,7 +153,7 @@ proof fn blanks_are_kept(all: [Line]) {
   if all.size > 0 { blanks_are_kept(all[1..]) }
 }
 
-proof fn branch_adds_nothing(both: [Line], alone: [Line]) {
+pub proof fn branch_adds_nothing(both: [Line], alone: [Line]) {
   require branches_into_quote(both, alone)
   claim above_message(both).is_prefix_of(above_message(alone))
   claim if run_has(alone, :sender) { run_has(both, :sender) }

@@ -2,7 +2,7 @@
 import ../matching { is_in_phrase, is_match, is_overlapped, leads_phrase }
 import ../mentions { affirms, affirms_at }
 import ../negation { Effect, effect_by_rule, gives_cause, is_denied }
-import ../phrases { Phrase, built_in, length_of }
+import ../phrases { Phrase, built_in }
 
 // The phrase is said at `first`, and no longer one overlaps it. It may be denied.
 pub spec fn stands_at(keys: [Text], known: [Phrase], phrase: Phrase, first: Int) -> Bool {

@@ -49,16 +49,6 @@ pub proof fn affirms_with_more(said: [[Text]], more: [[Text]], known: [Phrase]) 
   }
 }
 
-// A ticket affirms just what its subject does on its own, and what its text does.
-pub proof fn either_affirms(text: Str, subject: Str?, known: [Phrase]) {
-  claim every phrase: Phrase {
-    affirms(all_clauses(text, subject), known, phrase)
-      == (affirms(own_clauses(text), known, phrase)
-        or (subject is some(written)
-          and affirms(own_clauses(subjects.own_subject(written)), known, phrase)))
-  }
-}
-
 pub proof fn same_phrases_add_nothing(
   once: [[Text]],
   known: [Phrase],
@@ -108,34 +98,13 @@ proof fn topics_add_up(
   }
 }
 
-// The spans of an award hold all of its words. Each begins and ends with one of them, and lies
-// within one line of the author's, in the subject or the text that the award came from.
-pub proof fn spans_are_exact(reading: Reading, known: [Phrase], award: Mention, source: Str) {
-  spec own = read_part(award, source)
-
-  require Score.of(reading, known).awards.has(award)
-  require source_of(award, reading.text, reading.subject) == source
-
-  claim if award.spans(source) returns spans {
-    (every word in award.words { mentions.is_covered(word, spans) }) and every span in spans {
-      mentions.is_bounded_by(span, award.words) and is_on_authors_line(own, span)
-    }
-  }
-
-  if award.spans(source) returns spans {
-    prove every span in spans { is_on_authors_line(own, span) } by {
-      span_is_on_a_line(own, award.words, span)
-    }
-  }
-}
-
-spec fn is_on_authors_line(text: Str, span: mentions.Span) -> Bool {
+pub spec fn is_on_authors_line(text: Str, span: mentions.Span) -> Bool {
   any line in quotes.own_part(lines.split(text)) {
     line.start <= span.start and span.end <= line.end()
   }
 }
 
-proof fn span_is_on_a_line(text: Str, words: [Word], span: mentions.Span) {
+pub proof fn span_is_on_a_line(text: Str, words: [Word], span: mentions.Span) {
   require every word in words { is_authors_word(text, word) }
   require mentions.is_bounded_by(span, words) and mentions.stays_on_line(span, words, text)
   claim is_on_authors_line(text, span)

@@ -1,18 +1,25 @@
-// The rules on repeats, quotes, subjects and a desk's file, stated of a ticket and its new
-// priority. `Triage.of` is proved to give `new_priority`. Nothing here is run.
+// Each proof here is a promise that README.md makes, so it stays even though nothing calls it. The
+// other promises are claims on the code that keeps them, chiefly `Triage.of`, which is proved to
+// give `new_priority`, and `Score.of`. A proof in proofs/ is only a lemma, and may go once nothing
+// uses it. Nothing here is run.
 import ./clauses { clauses_of, starts_clause }
 import ./desks { Desk }
 import ./lines { Line, texts }
-import ./old_scorer
+import ./matching
+import ./mentions { Mention }
+import ./negation
+import ./old_scorer { Count, expected_priority }
 import ./phrases { Phrase, built_in }
 import ./proofs/lists { is_said }
 import ./proofs/repeats
 import ./quotes
-import ./readings { all_clauses, own_clauses, own_texts }
-import ./score { affirms, points_of }
+import ./readings { Reading, all_clauses, own_clauses, own_texts }
+import ./score { Score, affirms, points_of }
+import ./subjects
 import ./tickets { Ticket }
 import ./triage { new_priority, phrases_of, text_priority }
-import ./subjects
+
+part proofs/promises
 
 // With this text in place of its own, the ticket's new priority would be no higher.
 spec fn is_no_higher(ticket: Ticket, text: Str, desk: Desk?) -> Bool {
@@ -23,6 +30,60 @@ spec fn is_no_higher(ticket: Ticket, text: Str, desk: Desk?) -> Bool {
 spec fn is_unchanged(ticket: Ticket, text: Str, desk: Desk?) -> Bool {
   new_priority(ticket, text, desk) == new_priority(ticket, ticket.text, desk)
 }
+
+// ---- Points and priorities
+
+// More points never give a lower priority.
+pub proof fn table_never_falls(fewer: Count, more: Count, people_affected: Count) {
+  require fewer <= more
+  claim Int(expected_priority(fewer, people_affected))
+    <= Int(expected_priority(more, people_affected))
+}
+
+// "Not urgent" isn't "urgent", unless that "not" belongs to a phrase, as in "not so urgent". A
+// desk's phrase may also end the negation with its own first word, as "since the update" does.
+pub proof fn not_denies_next_phrase(keys: [Text], known: [Phrase], phrase: Phrase, first: Int) {
+  require keys.get(first - 1) == "not" and not matching.is_in_phrase(keys, known, first - 1)
+  require not phrase.is_negative
+  require known == built_in or not negation.is_turning(keys, first)
+  claim not mentions.affirms_at(keys, known, phrase, first)
+
+  prove every listed in built_in { not negation.is_turning(listed.keys, 0) }
+  prove negation.effect_by_rule(keys, known, first - 1) == :opens_scope
+}
+
+// A problem isn't denied unless a negating word comes before it in its clause.
+pub proof fn only_a_negation_denies(keys: [Text], known: [Phrase], phrase: Phrase, first: Int) {
+  require matching.is_match(keys, known, phrase, first)
+  require not matching.is_overlapped(keys, known, phrase, first)
+  require every at in 0..first { not negation.is_negating(keys, at) }
+  claim mentions.affirms(keys, known, phrase)
+}
+
+// ---- Spans
+
+// The spans of an award hold all of its words. Each begins and ends with one of them, and lies
+// within one line of the author's, in the subject or the text that the award came from.
+pub proof fn spans_are_exact(reading: Reading, known: [Phrase], award: Mention, source: Str) {
+  spec own = score.read_part(award, source)
+
+  require Score.of(reading, known).awards.has(award)
+  require score.source_of(award, reading.text, reading.subject) == source
+
+  claim if award.spans(source) returns spans {
+    (every word in award.words { mentions.is_covered(word, spans) }) and every span in spans {
+      mentions.is_bounded_by(span, award.words) and score.is_on_authors_line(own, span)
+    }
+  }
+
+  if award.spans(source) returns spans {
+    prove every span in spans { score.is_on_authors_line(own, span) } by {
+      score.span_is_on_a_line(own, award.words, span)
+    }
+  }
+}
+
+// ---- Repeats
 
 // A ticket that affirms only phrases that another does has no higher priority, however often each
 // has them, and whether in its subject or its text.
@@ -42,11 +103,7 @@ pub proof fn moving_phrases_never_raises(ticket: Ticket, other: Ticket, desk: De
   score.same_phrases_add_nothing(once, known, again, known)
 
   // This carries the rule from points to priorities.
-  old_scorer.table_never_falls(
-    points_of(again, known),
-    points_of(once, known),
-    ticket.people_affected,
-  )
+  table_never_falls(points_of(again, known), points_of(once, known), ticket.people_affected)
 }
 
 // A text that affirms only phrases that the ticket does, however often, has no higher priority.
@@ -63,33 +120,6 @@ pub proof fn same_phrases_never_raise(ticket: Ticket, text: Str, desk: Desk?) {
   claim is_no_higher(ticket, text, desk)
 
   score.same_phrases_add_nothing(once, known, again, known)
-}
-
-// No subject lowers a priority, whatever it denies. One that only repeats the text, or is all an
-// earlier message's, leaves the priority as it was.
-pub proof fn subject_adds_only_new_phrases(ticket: Ticket, subject: Str, desk: Desk?) {
-  spec known = phrases_of(desk)
-  spec own = subjects.own_subject(subject)
-  spec (alone, both) = (text_priority(ticket, desk), new_priority(ticket, ticket.text, desk))
-
-  require ticket.subject == subject
-
-  claim Int(alone) <= Int(both)
-  claim if own == "" { both == alone }
-  claim if (every phrase: Phrase {
-    if affirms(own_clauses(own), known, phrase) { affirms(own_clauses(ticket.text), known, phrase) }
-  }) {
-    both == alone
-  }
-
-  spec bare = Ticket { ..ticket, subject: none }
-  moving_phrases_never_raises(ticket, bare, desk)
-  if own == "" { prove own_clauses(own) == [] }
-  if (every phrase: Phrase {
-    if affirms(own_clauses(own), known, phrase) { affirms(own_clauses(ticket.text), known, phrase) }
-  }) {
-    moving_phrases_never_raises(bare, ticket, desk)
-  }
 }
 
 // Saying a phrase twice running never raises the priority, whether it's affirmed or denied. This
@@ -160,6 +190,8 @@ pub proof fn saying_again_never_raises(
 
   same_phrases_never_raise(ticket, text, desk)
 }
+
+// ---- Quotes
 
 // A ">" quote anywhere in a ticket, with or without its "On … wrote:", changes nothing. Its blank
 // lines count as the ticket's own. This leaves out a quote inside or straight below another
@@ -249,27 +281,60 @@ spec fn headers_start_clauses(own: [Line]) -> Bool {
   every header in quotes.headers_of(own) { starts_clause([header.text]) }
 }
 
-proof fn cut_at_header_never_raises(ticket: Ticket, reply: Str, desk: Desk?) {
-  spec own = lines.split(ticket.text)
-  spec all = quotes.own_part(own)
-  spec kept = quotes.own_part(lines.split(reply))
+// A message quoted under headers, in any order, adds nothing to the lines that are scored. It may
+// take the last of them away, as when the ticket itself ends with a header.
+pub proof fn headed_message_adds_nothing(ticket: [Line], block: [Line], body: [Line]) {
+  require quotes.is_header_block(block)
+  claim quotes.own_part(ticket + block + body).is_prefix_of(quotes.own_part(ticket))
 
-  require quotes.is_cut_at_header(kept, all) and headers_start_clauses(own)
+  quotes.block_starts_quote(block, body)
+  quotes.unmarked_with_header(ticket, block + body)
+  quotes.branch_adds_nothing(
+    quotes.unmarked_part(ticket + block + body),
+    quotes.unmarked_part(ticket),
+  )
+}
 
-  claim is_no_higher(ticket, reply, desk)
-  claim if quotes.headers_of(own).size == 0 { is_unchanged(ticket, reply, desk) }
+// ---- Subjects
 
-  spec lost = all[kept.size..]
-  prove all == kept + lost and own_texts(reply) == texts(kept)
-  prove own_texts(ticket.text) == texts(kept) + texts(lost)
-  if lost.size > 0 {
-    prove own.has(lost[0])
-    quotes.header_is_listed(own, lost[0])
+// A ticket affirms just what its subject does on its own, and what its text does.
+pub proof fn either_affirms(text: Str, subject: Str?, known: [Phrase]) {
+  claim every phrase: Phrase {
+    affirms(all_clauses(text, subject), known, phrase)
+      == (affirms(own_clauses(text), known, phrase)
+        or (subject is some(written)
+          and affirms(own_clauses(subjects.own_subject(written)), known, phrase)))
+  }
+}
+
+// No subject lowers a priority, whatever it denies. One that only repeats the text, or is all an
+// earlier message's, leaves the priority as it was.
+pub proof fn subject_adds_only_new_phrases(ticket: Ticket, subject: Str, desk: Desk?) {
+  spec known = phrases_of(desk)
+  spec own = subjects.own_subject(subject)
+  spec (alone, both) = (text_priority(ticket, desk), new_priority(ticket, ticket.text, desk))
+
+  require ticket.subject == subject
+
+  claim Int(alone) <= Int(both)
+  claim if own == "" { both == alone }
+  claim if (every phrase: Phrase {
+    if affirms(own_clauses(own), known, phrase) { affirms(own_clauses(ticket.text), known, phrase) }
+  }) {
+    both == alone
   }
 
-  clauses.clauses_join(texts(kept), texts(lost))
-  same_phrases_never_raise(ticket, reply, desk)
+  spec bare = Ticket { ..ticket, subject: none }
+  moving_phrases_never_raises(ticket, bare, desk)
+  if own == "" { prove own_clauses(own) == [] }
+  if (every phrase: Phrase {
+    if affirms(own_clauses(own), known, phrase) { affirms(own_clauses(ticket.text), known, phrase) }
+  }) {
+    moving_phrases_never_raises(bare, ticket, desk)
+  }
 }
+
+// ---- A desk's list
 
 // A ticket that says none of a file's phrases has the priority that it has without the file.
 pub proof fn unsaid_rows_change_nothing(ticket: Ticket, desk: Desk) {
