@@ -61,3 +61,10 @@ test "a repeat is a new statement if it makes a longer phrase, or gives a second
   expect points_with("late due to snow,weather,4", "not late due to snow") == 0
   expect points_with("late due to snow,weather,4", "not late due to snow late due to snow") == 4
 }
+
+test "the built-in \"no reply\" can be denied, but a desk's can't" {
+  desk = phrases_file.parse("phrase,topic,points\nno reply,harmless,0")
+  expect score_of("never no reply").mentions.map(mention => mention.standing) == [:negated]
+  expect score_of("never no reply", desk.phrases).mentions.map(mention => mention.standing)
+    == [:affirmed]
+}

@@ -126,7 +126,7 @@ pub fn in_clause(clause: Clause, source: Source, known: [Phrase]) -> List<Mentio
     words: copy words[found.first..found.end],
     standing: standing(
       longest.has(found),
-      is_in_scope[found.first] and not found.phrase.is_negative,
+      is_in_scope[found.first] and not found.phrase.is_never_denied,
     ),
   })
 
@@ -157,7 +157,7 @@ pub spec fn affirms(keys: [Text], known: [Phrase], phrase: Phrase) -> Bool {
 pub spec fn affirms_at(keys: [Text], known: [Phrase], phrase: Phrase, first: Int) -> Bool {
   matching.is_match(keys, known, phrase, first)
     and not matching.is_overlapped(keys, known, phrase, first)
-    and (phrase.is_negative or not negation.is_denied(keys, known, first))
+    and (phrase.is_never_denied or not negation.is_denied(keys, known, first))
 }
 
 table standing(is_longest: Bool, is_denied: Bool) -> Standing {

@@ -5,29 +5,8 @@
 // it out of scope.
 import ./clauses { Word, keys_of }
 import ./matching
+import ./negation_words { Effect, effect_of, is_negating_word }
 import ./phrases { Phrase }
-
-pub type Effect = opens_scope | closes_scope | neither
-
-// "Can't" and "won't" aren't here, since "I can't fix the outage" doesn't deny the outage.
-table effect_of(key: Str) -> Effect {
-  "no" or "not" or "never" or "neither" or "nor" or "without" => :opens_scope
-  "none" or "nothing" or "nobody"          => :opens_scope
-  "isn't" or "aren't" or "wasn't" or "weren't" or "ain't" => :opens_scope
-  "isnt" or "arent" or "wasnt" or "werent" => :opens_scope
-  "don't" or "doesn't" or "didn't" or "hasn't" or "haven't" or "hadn't" => :opens_scope
-  "dont" or "doesnt" or "didnt" or "hasnt" or "havent" or "hadnt" => :opens_scope
-  "shouldn't" or "shouldnt"                => :opens_scope
-  "and" or "but" or "however" or "although" or "though" or "except" => :closes_scope
-  "because" or "since" or "so" or "why" or "when" or "while" => :closes_scope
-  "until" or "after" or "then"             => :closes_scope
-  else                                     => :neither
-}
-
-pub fn negates(key: Str) -> Bool { effect_of(key) == :opens_scope }
-
-// A desk's phrase that has such a word is negative already.
-pub fn is_negative(key: Str) -> Bool { negates(key) or key is "can't" | "cannot" | "won't" }
 
 const causes: List<List<Text>> = [["due", "to"], ["owing", "to"], ["caused", "by"], ["during"]]
 
@@ -38,7 +17,7 @@ pub fn effect_at(words: [Word], at: Size, is_in_phrase: Bool, leads_phrase: Bool
 
   if causes.any(cause => matching.starts_with(words[at..], cause)) {
     // In "not due to an outage", it's the cause that is denied.
-    is_denied = at > 0 and effect_of(words[at - 1].key) == :opens_scope
+    is_denied = at > 0 and is_negating_word(words[at - 1].key)
     return if is_denied { :neither } else { :closes_scope }
   }
 
@@ -96,10 +75,10 @@ pub spec fn effect_by_rule(keys: [Text], known: [Phrase], at: Int) -> Effect {
 spec fn effect_in(keys: [Text], at: Int, is_in_phrase: Bool, leads_phrase: Bool) -> Effect {
   key = keys.get(at) else return :neither
   if gives_cause(keys, at) {
-    return if is_negating(keys, at - 1) { :neither } else { :closes_scope }
+    return if has_negating_word(keys, at - 1) { :neither } else { :closes_scope }
   }
 
-  if leads_phrase and is_turning(keys, at) { return :closes_scope }
+  if leads_phrase and has_turning_word(keys, at) { return :closes_scope }
   if is_in_phrase { :neither } else { effect_of_any(key) }
 }
 
@@ -108,11 +87,11 @@ spec fn effect_of_any(key: Text) -> Effect {
   if key.size <= Size.max_items() { effect_of(key) } else { :neither }
 }
 
-pub spec fn is_negating(keys: [Text], at: Int) -> Bool {
+pub spec fn has_negating_word(keys: [Text], at: Int) -> Bool {
   keys.get(at) is some(key) and effect_of_any(key) == :opens_scope
 }
 
-pub spec fn is_turning(keys: [Text], at: Int) -> Bool {
+pub spec fn has_turning_word(keys: [Text], at: Int) -> Bool {
   keys.get(at) is some(key) and effect_of_any(key) == :closes_scope
 }
 
@@ -120,7 +99,7 @@ pub spec fn is_turning(keys: [Text], at: Int) -> Bool {
 // them or straight before.
 pub spec fn is_given_as_cause(keys: [Text], problem: Int) -> Bool {
   any cause in 0..=problem {
-    gives_cause(keys, cause) and every at in cause - 1..=problem { not is_negating(keys, at) }
+    gives_cause(keys, cause) and every at in cause - 1..=problem { not has_negating_word(keys, at) }
   }
 }
 

@@ -1,4 +1,5 @@
 // What a phrase is, and the ones that are built in.
+import ./negation_words { built_in_is_never_denied }
 
 // The keys of the words that say a phrase, in order.
 pub type Keys = List<Text> where it.size > 0
@@ -15,13 +16,13 @@ pub type Phrase {
   pub readonly length: Int,  // The number of characters in its plain form.
   pub readonly topic: Topic,
   pub readonly points: Points,
-  pub readonly is_negative: Bool,  // If so it's never denied, as in "without the VPN I can't work".
+  pub readonly is_never_denied: Bool,  // It's negative already, as "can't work" is.
 }
   claim @length == length_of(@keys)
 
-pub fn Phrase.new(take keys: Keys, topic: Str, points: Points, is_negative: Bool) -> Phrase {
+pub fn Phrase.new(take keys: Keys, topic: Str, points: Points, is_never_denied: Bool) -> Phrase {
   length = keys.sum(key => key.char_count() + 1) - 1
-  Phrase { keys, length, topic, points, is_negative }
+  Phrase { keys, length, topic, points, is_never_denied }
 }
 
 pub fn plain_form(keys: [Text]) -> Text { keys.join(" ") }
@@ -104,11 +105,7 @@ pub table BuiltIn      | text: Str              | topic: Str  | points: Points {
   not_so_urgent        | "not so urgent"        | "harmless"  | 0
 }
 
-pub const built_in: List<Phrase> = BuiltIn.all.map(
-  row => Phrase(
-    keys: row.text.words().map(word => copy word),
-    topic: row.topic,
-    points: row.points,
-    is_negative: ["not ", "can't ", "cannot "].any(negative => row.text.starts_with(negative)),
-  )
-)
+pub const built_in: List<Phrase> = BuiltIn.all.map(row => {
+  keys = row.text.words().map(word => copy word)
+  Phrase(keys, row.topic, row.points, is_never_denied: built_in_is_never_denied(keys))
+})

@@ -3,7 +3,7 @@ import csv
 import ./clauses
 import ./desks { Desk, Row }
 import ./lines
-import ./negation
+import ./negation_words { desk_phrase_is_never_denied, is_negating_word }
 import ./phrases { Keys, Phrase, Points, Topic, built_in, harmless }
 
 pub table Problem    | message: LogLine {
@@ -69,7 +69,7 @@ fn parse_row(cells: Cells) -> Row {
 
   topic = parse_topic(cells.topic)
   points = parse_points(cells.points, topic)
-  :add(Phrase(keys, topic, points, is_negative: keys.any(key => negation.is_negative(key))))
+  :add(Phrase(keys, topic, points, is_never_denied: desk_phrase_is_never_denied(keys)))
 }
 
 fn parse_keys(phrase: Str) -> Keys {
@@ -81,7 +81,7 @@ fn parse_keys(phrase: Str) -> Keys {
   keys = Keys.of(words.map(word => word.key)) else fail Problem.no_words
 
   // "Is not" would make "it is not urgent" score, and "urgent urgent" would make a repeat score.
-  if negation.negates(keys[keys.size - 1]) { fail Problem.ends_with_negation }
+  if is_negating_word(keys[keys.size - 1]) { fail Problem.ends_with_negation }
   if repeats_itself(keys) { fail Problem.repeats_itself }
   keys
 }

@@ -17,7 +17,7 @@ fn problem_of(row: Str) -> Problem? {
 
 test "a phrase is read as a ticket's words are, and a topic in any case" {
   expect phrase_of("Pay-Day,Fire SAFETY,10")
-    == Phrase(keys: ["pay", "day"], topic: "fire safety", points: 10, is_negative: false)
+    == Phrase(keys: ["pay", "day"], topic: "fire safety", points: 10, is_never_denied: false)
   expect phrase_of(" *WON’T*\t\u{a0}“start” ,fault,1").text() == "won't start"
   expect phrase_of("ÉCRAN  noir,Harmless,0").text() == "écran noir"
   expect phrase_of("ÉCRAN  noir,Harmless,0").length == 10
@@ -34,12 +34,12 @@ test "a row adds, replaces or removes just its own phrase" {
 
 test "a phrase is negative if any of its words is" {
   for word in ["no", "not", "without", "doesnt", "isn’t", "can't", "cannot", "won't"] {
-    expect phrase_of("{word} print,fault,1").is_negative
-    expect phrase_of("it {word} print,fault,1").is_negative
+    expect phrase_of("{word} print,fault,1").is_never_denied
+    expect phrase_of("it {word} print,fault,1").is_never_denied
   }
 
-  expect phrase_of("it won't,fault,1").is_negative
-  expect not phrase_of("{each("non", "notable", "wont", "couldn't")} print,fault,1").is_negative
+  expect phrase_of("it won't,fault,1").is_never_denied
+  expect not phrase_of("{each("non", "notable", "wont", "couldn't")} print,fault,1").is_never_denied
 }
 
 test "the three columns may be in any order, among others, and have no rows" {

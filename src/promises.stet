@@ -44,11 +44,11 @@ pub proof fn table_never_falls(fewer: Count, more: Count, people_affected: Count
 // desk's phrase may also end the negation with its own first word, as "since the update" does.
 pub proof fn not_denies_next_phrase(keys: [Text], known: [Phrase], phrase: Phrase, first: Int) {
   require keys.get(first - 1) == "not" and not matching.is_in_phrase(keys, known, first - 1)
-  require not phrase.is_negative
-  require known == built_in or not negation.is_turning(keys, first)
+  require not phrase.is_never_denied
+  require known == built_in or not negation.has_turning_word(keys, first)
   claim not mentions.affirms_at(keys, known, phrase, first)
 
-  prove every listed in built_in { not negation.is_turning(listed.keys, 0) }
+  prove every listed in built_in { not negation.has_turning_word(listed.keys, 0) }
   prove negation.effect_by_rule(keys, known, first - 1) == :opens_scope
 }
 
@@ -56,7 +56,7 @@ pub proof fn not_denies_next_phrase(keys: [Text], known: [Phrase], phrase: Phras
 pub proof fn only_a_negation_denies(keys: [Text], known: [Phrase], phrase: Phrase, first: Int) {
   require matching.is_match(keys, known, phrase, first)
   require not matching.is_overlapped(keys, known, phrase, first)
-  require every at in 0..first { not negation.is_negating(keys, at) }
+  require every at in 0..first { not negation.has_negating_word(keys, at) }
   claim mentions.affirms(keys, known, phrase)
 }
 

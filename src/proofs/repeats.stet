@@ -1,7 +1,8 @@
 // Saying a phrase twice running affirms nothing new in its clause.
 import ../matching { is_in_phrase, is_match, is_overlapped, leads_phrase }
 import ../mentions { affirms, affirms_at }
-import ../negation { Effect, effect_by_rule, gives_cause, is_denied }
+import ../negation { effect_by_rule, gives_cause, is_denied }
+import ../negation_words { Effect }
 import ../phrases { Phrase, built_in }
 
 // The phrase is said at `first`, and no longer one overlaps it. It may be denied.
