@@ -87,21 +87,33 @@ pub fn Longest.has(self, found: Match) -> Bool {
   @by_word[found.first..found.end].all(longest => longest is some(best) and not best.beats(found))
 }
 
-pub fn Longest.words_in_phrases(self) -> List<Bool> { @by_word.map(longest => longest is not none) }
+// Where a word stands among its clause's phrases.
+pub type Place =
+  | outside
+  | leading  // It's the first word of a phrase that no longer one overlaps.
+  | inside   // It's any other word of a phrase.
 
-// Says of each word whether it's the first of a match that no longer one overlaps.
-pub fn Longest.leading_words(self, matches: [Match]) -> List<Bool> {
-  claim result.size == @by_word.size
-  claim every at, leads in result {
-    leads == any found in matches { found.first == at and @has(found) }
-  }
+pub fn Longest.places(self, matches: [Match]) -> List<Place> {
+  claim @has_places(matches, result)
 
-  var leading = List.filled(@by_word.size, false)
+  var places = @by_word.map(longest => if longest is none { Place.outside } else { Place.inside })
   for found in matches {
-    if @has(found) { leading[found.first] = true }
+    if @has(found) { places[found.first] = :leading }
   }
 
-  leading
+  places
+}
+
+pub spec fn Longest.has_places(self, matches: [Match], places: [Place]) -> Bool {
+  places.size == @by_word.size and every at, place in places {
+    (place == :leading) == (any found in matches { found.first == at and @has(found) })
+      and (place == :leading or (place == :outside) == (@by_word[at] is none))
+  }
+}
+
+pub spec fn place_by_rule(keys: [Text], known: [Phrase], at: Int) -> Place {
+  if leads_phrase(keys, known, at) { return :leading }
+  if is_in_phrase(keys, known, at) { :inside } else { :outside }
 }
 
 // The word at `at` is the first of a phrase that no longer one overlaps.

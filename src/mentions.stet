@@ -1,9 +1,11 @@
 // Finds each place where a ticket's author says a phrase, and whether they mean it.
 import ./clauses { Clause, Word, keys_of }
 import ./lines
-import ./matching { Longest }
+import ./matching { Longest, Match, Place }
 import ./negation
 import ./phrases { Phrase }
+
+part proofs/mentions
 
 pub type Standing =
   | affirmed
@@ -91,58 +93,23 @@ pub fn in_clause(clause: Clause, source: Source, known: [Phrase]) -> List<Mentio
   words = clause.words
   matches = matching.find(words, known)
   longest = Longest.of(matches, words.size)
-
-  // The steps below tie each stage of the code to its rule.
-  spec keys = keys_of(words)
-  is_in_phrase = longest.words_in_phrases()
-
-  // The words that are marked are just those that belong to a phrase.
-  prove every at in 0..words.size {
-    is_in_phrase[at] == matching.is_in_phrase(keys, known, at)
-  } by {
-    matching.phrase_words_follow_rule(longest, matches, keys, known, at)
-  }
-
-  prove every found in matches {
-    longest.has(found) == not matching.is_overlapped(keys, known, found.phrase, found.first)
-  } by {
-    matching.longest_follows_rule(longest, matches, keys, known, found)
-  }
-
-  leads = longest.leading_words(matches)
-  prove every at in 0..words.size { leads[at] == matching.leads_phrase(keys, known, at) } by {
-    matching.leading_words_follow_rule(longest, matches, keys, known, at)
-  }
-
-  effects =
-    List.filled_by(words.size, at => negation.effect_at(words, at, is_in_phrase[at], leads[at]))
-  prove every at in 0..words.size { effects[at] == negation.effect_by_rule(keys, known, at) }
-  is_in_scope = negation.scopes(effects)
-  prove every at in 0..words.size { is_in_scope[at] == negation.is_denied(keys, known, at) }
-
+  places = longest.places(matches)
+  is_in_scope = negation.denied_words(words, places)
   all = matches.map(found => Mention {
     phrase: found.phrase,
     source,
     words: copy words[found.first..found.end],
-    standing: standing(
-      longest.has(found),
-      is_in_scope[found.first] and not found.phrase.is_never_denied,
-    ),
+    standing: standing(longest.has(found), is_in_scope[found.first], found.phrase.is_never_denied),
   })
 
-  prove every at, found in matches {
-    all[at].phrase == found.phrase
-      and (all[at].standing == :affirmed) == affirms_at(keys, known, found.phrase, found.first)
-  }
-
-  // The words that give a cause have closed any scope.
-  prove every at, found in matches {
-    if negation.is_given_as_cause(keys, found.first) { all[at].standing != :negated }
-  } by {
-    negation.cause_is_not_denied(keys, known, found.first)
-  }
-
+  proof standings_follow_rules(all, keys_of(words), known, matches, longest, places, is_in_scope)
   all
+}
+
+table standing(is_longest: Bool, is_in_scope: Bool, is_never_denied: Bool) -> Standing {
+  false | _    | _     => :overlapped
+  true  | true | false => :negated
+  true  | _    | _     => :affirmed
 }
 
 pub spec fn has_affirmed(found: [Mention], phrase: Phrase) -> Bool {
@@ -158,10 +125,4 @@ pub spec fn affirms_at(keys: [Text], known: [Phrase], phrase: Phrase, first: Int
   matching.is_match(keys, known, phrase, first)
     and not matching.is_overlapped(keys, known, phrase, first)
     and (phrase.is_never_denied or not negation.is_denied(keys, known, first))
-}
-
-table standing(is_longest: Bool, is_denied: Bool) -> Standing {
-  false | _     => :overlapped
-  true  | true  => :negated
-  true  | false => :affirmed
 }

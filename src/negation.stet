@@ -4,16 +4,24 @@
 // the first. If it were a fixed number of words, or could be canceled, repeating a phrase would get
 // it out of scope.
 import ./clauses { Word, keys_of }
-import ./matching
+import ./matching { Place }
 import ./negation_words { Effect, effect_of, is_negating_word }
 import ./phrases { Phrase }
 
+part proofs/negation
+
 const causes: List<List<Text>> = [["due", "to"], ["owing", "to"], ["caused", "by"], ["during"]]
 
-pub fn effect_at(words: [Word], at: Size, is_in_phrase: Bool, leads_phrase: Bool) -> Effect {
-  claim if at < words.size {
-    result == effect_in(keys_of(words), at, is_in_phrase, leads_phrase)
-  }
+// Says of each word whether it's in a negation's scope.
+pub fn denied_words(words: [Word], places: [Place]) -> List<Bool> {
+  require places.size == words.size
+  claim are_scopes(result, keys_of(words), places)
+
+  scopes(List.filled_by(words.size, at => effect_at(words, at, places[at])))
+}
+
+fn effect_at(words: [Word], at: Size, place: Place) -> Effect {
+  claim if at < words.size { result == effect_in(keys_of(words), at, place) }
 
   if causes.any(cause => matching.starts_with(words[at..], cause)) {
     // In "not due to an outage", it's the cause that is denied.
@@ -21,16 +29,17 @@ pub fn effect_at(words: [Word], at: Size, is_in_phrase: Bool, leads_phrase: Bool
     return if is_denied { :neither } else { :closes_scope }
   }
 
-  // The sentence turns at "since the update", even if that's a phrase.
   effect = effect_of(words[at].key)
-  if leads_phrase and effect == :closes_scope { return effect }
-
-  // The "not" of "not working" and the "and" of "trial and error" belong to their phrases.
-  if is_in_phrase { :neither } else { effect }
+  match place {
+    :outside => effect
+    // The sentence turns at "since the update", even if that's a phrase.
+    :leading if effect == :closes_scope => effect
+    // The "not" of "not working" and the "and" of "trial and error" belong to their phrases.
+    :leading | :inside => :neither
+  }
 }
 
-// Says of each word whether it's in a negation's scope.
-pub fn scopes(effects: [Effect]) -> List<Bool> {
+fn scopes(effects: [Effect]) -> List<Bool> {
   claim result.size == effects.size
   claim every at, is_in_scope in result { is_in_scope == is_open_after(effects, at + 1) }
 
@@ -46,6 +55,16 @@ pub fn scopes(effects: [Effect]) -> List<Bool> {
   }
 
   in_scope
+}
+
+pub spec fn are_scopes(in_scope: [Bool], keys: [Text], places: [Place]) -> Bool {
+  in_scope.size == keys.size and every at, is_in_scope in in_scope {
+    is_in_scope == is_open_after(effects_in(keys, places), at + 1)
+  }
+}
+
+spec fn effects_in(keys: [Text], places: [Place]) -> [Effect] {
+  range_list(0, places.size).map(at => effect_in(keys, at, places[at]))
 }
 
 // One of the first `count` words opens a scope, and none after it closes that.
@@ -64,22 +83,17 @@ pub spec fn is_denied(keys: [Text], known: [Phrase], at: Int) -> Bool {
 }
 
 pub spec fn effect_by_rule(keys: [Text], known: [Phrase], at: Int) -> Effect {
-  effect_in(
-    keys,
-    at,
-    matching.is_in_phrase(keys, known, at),
-    matching.leads_phrase(keys, known, at),
-  )
+  effect_in(keys, at, matching.place_by_rule(keys, known, at))
 }
 
-spec fn effect_in(keys: [Text], at: Int, is_in_phrase: Bool, leads_phrase: Bool) -> Effect {
+spec fn effect_in(keys: [Text], at: Int, place: Place) -> Effect {
   key = keys.get(at) else return :neither
   if gives_cause(keys, at) {
     return if has_negating_word(keys, at - 1) { :neither } else { :closes_scope }
   }
 
-  if leads_phrase and has_turning_word(keys, at) { return :closes_scope }
-  if is_in_phrase { :neither } else { effect_of_any(key) }
+  if place == :leading and has_turning_word(keys, at) { return :closes_scope }
+  if place == :outside { effect_of_any(key) } else { :neither }
 }
 
 // In a proof, a word may be longer than any that code could hold.
@@ -101,11 +115,6 @@ pub spec fn is_given_as_cause(keys: [Text], problem: Int) -> Bool {
   any cause in 0..=problem {
     gives_cause(keys, cause) and every at in cause - 1..=problem { not has_negating_word(keys, at) }
   }
-}
-
-pub proof fn cause_is_not_denied(keys: [Text], known: [Phrase], problem: Int) {
-  require is_given_as_cause(keys, problem)
-  claim not is_denied(keys, known, problem)
 }
 
 pub spec fn gives_cause(keys: [Text], at: Int) -> Bool {

@@ -19,33 +19,26 @@ pub proof fn longest_follows_rule(
   }
 }
 
-pub proof fn phrase_words_follow_rule(
+pub proof fn place_follows_rule(
   longest: Longest,
   matches: [Match],
+  places: [Place],
   keys: [Text],
   known: [Phrase],
   at: Int,
 ) {
   require are_all_matches(matches, keys, known) and 0 <= at < keys.size
-  require longest.by_word.size == keys.size and longest.is_of(matches)
-  claim (longest.by_word[at] is not none) == is_in_phrase(keys, known, at)
-}
-
-pub proof fn leading_words_follow_rule(
-  longest: Longest,
-  matches: [Match],
-  keys: [Text],
-  known: [Phrase],
-  at: Int,
-) {
-  require are_all_matches(matches, keys, known) and 0 <= at < keys.size
-  require longest.by_word.size == keys.size and longest.is_of(matches)
-  claim (any found in matches { found.first == at and longest.has(found) })
-    == leads_phrase(keys, known, at)
+  require longest.is_of(matches)
+    and longest.has_places(matches, places)
+    and places.size == keys.size
+  claim places[at] == place_by_rule(keys, known, at)
 
   prove every found in matches {
     longest.has(found) == not is_overlapped(keys, known, found.phrase, found.first)
   } by {
     longest_follows_rule(longest, matches, keys, known, found)
   }
+
+  prove (longest.by_word[at] is not none) == is_in_phrase(keys, known, at)
+  prove (places[at] == :leading) == leads_phrase(keys, known, at)
 }
