@@ -39,9 +39,13 @@ pub data Step { correction: Correction, before: Rating, after: Rating }
 
 pub fn Step.is_change(self) -> Bool { @before.priority != @after.priority }
 
-// Moves the rating on, and returns the step that it took.
-fn Rating.step_to(edit self, correction: Correction, after: Rating) -> Step {
-  Step { correction, before: replace(edit self, after), after }
+// The steps that a ticket has taken so far, and the rating that they've led to.
+data Progress { ticket: read Ticket, steps: List<Step> = [], now: Rating }
+
+fn Progress.step(edit self, correction: Correction, points: Count) {
+  after = rate(@ticket, points)
+  @steps.push(Step { correction, before: @now, after })
+  @now = after
 }
 
 pub data Triage {
@@ -98,31 +102,28 @@ pub fn Triage.of(ticket: Ticket, desk: Desk? = none) -> Triage {
   }
 
   was = rate(ticket, OldScorer.score_text(ticket.text))
-  var steps = List<Step>(), now = was
-  steps.push(now.step_to(:quotes, rate(ticket, OldScorer.score_text(without_quotes(ticket.text)))))
+  var progress = Progress { ticket, now: was }
+  progress.step(:quotes, OldScorer.score_text(without_quotes(ticket.text)))
 
   var reading = Reading.of(ticket.text), score = Score.of(reading, built_in)
-  steps.push(now.step_to(:boundaries, rate(ticket, points_for(score, [
-    :affirmed,
-    :negated,
-    :overlapped,
-  ]))))
-  steps.push(now.step_to(:longest, rate(ticket, points_for(score, [:affirmed, :negated]))))
-  steps.push(now.step_to(:negation, rate(ticket, points_for(score, [:affirmed]))))
-  steps.push(now.step_to(:repeats, rate(ticket, score.points())))
-  built_in_priority = now.priority
+  progress.step(:boundaries, points_for(score, [:affirmed, :negated, :overlapped]))
+  progress.step(:longest, points_for(score, [:affirmed, :negated]))
+  progress.step(:negation, points_for(score, [:affirmed]))
+  progress.step(:repeats, score.points())
+  built_in_priority = progress.now.priority
 
   if desk is some(own) {
     score = Score.of(reading, own.phrases)
-    steps.push(now.step_to(:desk_phrases, rate(ticket, score.points())))
+    progress.step(:desk_phrases, score.points())
   }
 
   if ticket.subject is some(subject) {
     reading = reading.with_subject(subject)
     score = Score.of(reading, phrases_of(desk))
-    steps.push(now.step_to(:subject, rate(ticket, score.points())))
+    progress.step(:subject, score.points())
   }
 
+  Progress { steps, now, .. } = take progress
   Triage { ticket, reading, score, was, steps, built_in_priority, now }
 }
 
