@@ -1,31 +1,71 @@
 # Ticket priority from words
 
-A help desk's Python scorer reads "download" as "down" and "not urgent" as "urgent". This command
-scores tickets again with five corrections, and says which of them changed each priority. It calls
-the old module, legacy/ticket_scorer.py, for the old score and for the table that combines a score
-with the number of people affected. A ticket's subject scores too, and a desk can give its own phrases.
+This command works out a help desk ticket's priority from its words and the number of people affected.
+The desk's old Python scorer counts keywords wherever they appear, so it reads "download" as "down" and
+"not urgent" as "urgent", and it scores quoted mail too. This command scores each ticket again with five
+corrections, and says which of them changed its priority. It can also compare both scorers with the
+staff's own judgments. It still calls the old module, legacy/ticket_scorer.py, for the old score and for
+the table that turns points and people into a priority.
 
 ## Running it
-Build it with `stet build`, which needs Python 3.11 and a C compiler. Keep tmp/main.foreign beside
-the program.
+Build it with `stet build`, which needs Python 3.11 and a C compiler. That writes the program, tmp/main,
+and tmp/main.foreign, which has to stay beside it.
 
-    tmp/main triage samples/tickets.csv       # old and new priorities, and the corrections between
-    tmp/main explain samples/tickets.csv T18  # one ticket's steps, and the span of each point
-    tmp/main compare samples/tickets.csv      # what helps or harms, going by staff judgments
+Its main job is `triage`, which lists each ticket's old and new priority, and the corrections between
+them. These are some of the rows that it prints for the sample tickets:
 
-Part of what `triage` prints:
-
+    $ tmp/main triage samples/tickets.csv
     ticket  old       new       why
     T01     normal    low       word boundaries (normal to low)
     T04     high      low       quoted mail (high to low)
     T12     high      low       word boundaries (high to normal), negation (normal to low)
     T35     critical  critical  set by hand
 
-The file, or `-` for standard input, is CSV in UTF-8 with the columns `id`, `text`,
-`people_affected`, `manual_priority` and, for `compare`, `staff_priority`. It may also have `subject`.
-A priority is `low`, `normal`, `high` or `critical`, or empty if there's none. Spans are byte offsets
-into `text` or `subject`, from 0, and leave out their end. Bad input exits with 2, and output that
-couldn't be written with 3.
+The file, or `-` for standard input, is CSV in UTF-8 with the columns `id`, `text`, `people_affected`
+and `manual_priority`. It may also have `subject`. A priority is `low`, `normal`, `high` or `critical`,
+or is empty if there's none. Bad input exits with 2, and output that couldn't be written exits with 3.
+
+`explain` shows one ticket's points after each correction, and then the bytes of each phrase that was
+found. For "Mail is not down but the phones are down", it ends like this:
+
+    $ tmp/main explain samples/tickets.csv T18
+    bytes   text  points  why
+    12..16  down       0  negated
+    36..40  down       3  outage
+
+`compare` needs the column `staff_priority` too. It shows how well each scorer agrees with the staff, and
+then which corrections and phrases help or harm.
+
+    $ tmp/main compare samples/tickets.csv
+    Compared 34 tickets with staff judgments. Left out: 2 set by hand, 1 not judged.
+    scorer  agrees  too high  too low  levels off
+    old         13        18        3          28
+    new         24         3        7          12
+
+The samples and their judgments are made up, mostly to show the old scorer's faults, so they don't
+predict a real desk's results. All three commands also take a desk's own phrases, with `--phrases FILE`.
+
+## What's proved, and what's only tested
+These are proved, with the built-in phrases or a desk's own, and with or without a subject:
+- A priority that was set by hand is always kept.
+- Every point is for a phrase that the ticket spells out in whole words, outside any quote, and the spans
+  for that point hold those words.
+- Repeating a phrase doesn't raise the priority if it's said again straight after itself, or on lines of
+  its own. Nor does quoting an earlier message with `>` marks, or below a divider, an "On … wrote:" or a
+  block of headers. Both proofs leave out some cases, which "The proofs in detail" lists.
+- If a priority changes, some step is named as changing it.
+
+Three jobs are only tested, and all those rules depend on them:
+- Reading the files and printing the reports is only tested.
+- Telling quotes from the author's words is only tested, and so is finding a mark such as "Re:" in a
+  subject. No proof says that every quote is recognized, or that an author's words are never taken for one.
+- Telling where words and clauses end, and which words negate, is only tested. No proof says that the
+  program sees the same words as a reader does, and "Known limits" has cases where it doesn't.
+
+The old scorer and the comparison with staff are only tested too. Each priority that the Python gives is
+checked on every call, against a copy of its table.
+
+The rest of this page has the fine points, and NOTES.md has the smallest of them.
 
 ## The corrections
 They're applied in this order, and each is named if the priority moves at its step.
@@ -49,28 +89,31 @@ They're applied in this order, and each is named if the priority moves at its st
    straight after the negating word, as in "not due to an outage".
 5. **Repeats.** Each topic, such as urgency or an outage, scores once, for its strongest phrase.
 
-No rule reads every sentence rightly. A negation can still reach too far, as in "no end in sight to
-the outage", which scores nothing, or stop too soon, as in "I don't think it's due to an outage",
-which scores for the outage.
-
-The built-in phrases, with their topics and points, are in src/phrases.stet.
+The built-in phrases, with their topics and points, are in src/phrases.stet. A span is a pair of byte
+offsets into `text` or `subject`, which count from 0 and leave out the end.
 
 In `compare`, a correction helps a ticket if its step brings the priority closer to the staff's. A
-phrase helps if the new priority is closer with it in the list than without it. On the samples, the
-old scorer agrees with staff on 13 of 34 tickets, and the new one on 24. Those tickets and judgments
-are made up, mostly to show the old scorer's faults, so they don't predict a real desk's results.
+phrase helps if the new priority is closer with it in the list than without it.
 
 ## A desk's own phrases
-All three commands take `--phrases FILE`, as in `tmp/main compare tickets.csv --phrases desk.csv`. The
-file is CSV in UTF-8 with the columns `phrase`, `topic` and `points`. Others are ignored.
+A file of phrases is CSV in UTF-8 with the columns `phrase`, `topic` and `points`. Others are ignored.
+This one is samples/phrases.csv:
 
     phrase,topic,points,note
     hacked,security,6,a new phrase
+    downtime,outage,6,another new phrase
     doesn't work,fault,3,never denied
     Pay-Day,payroll,3,a topic of our own
     calm down,harmless,0,keeps its down from scoring
     critical,urgency,1,replaces the built-in phrase
     deleted,,off,removes the built-in phrase
+
+It changes the priority of three of the sample tickets:
+
+    $ tmp/main triage samples/tickets.csv --phrases samples/phrases.csv
+    T23     high      high      word boundaries (high to normal), desk phrases (normal to high)
+    T26     normal    low       desk phrases (normal to low)
+    T32     normal    low       desk phrases (normal to low)
 
 - **A phrase** is read as a ticket's words are, so "Pay-Day" is "pay day". It's never denied if any of
   its words negates, or is "can't", "cannot" or "won't". A word that ends a negation, such as "since" or
@@ -93,10 +136,21 @@ a table of every "desk row". That measures the file against the file without the
 removed phrase comes back.
 
 ## A ticket's subject
-The column `subject` is optional, and an empty cell means that the ticket has none.
+The column `subject` is optional, and an empty cell means that the ticket has none. These tickets are in
+samples/subjects.csv:
 
     id,subject,text,people_affected,manual_priority
-    T1,Server down,Please see to it.,1,
+    S1,Server down,Please see to it.,1,
+    S2,Re: Server down,"Thanks, all fixed.",1,
+    S3,,The printer is not working.,1,
+
+Only the first is raised by its subject:
+
+    $ tmp/main triage samples/subjects.csv
+    ticket  old     new     why
+    S1      low     high    subject (low to high)
+    S2      low     low     unchanged
+    S3      normal  normal  unchanged
 
 The subject's phrases score along with the text's, using the desk's list if there is one. Each of the
 two is read on its own, with all five corrections, so no phrase or negation runs from one into the
@@ -111,22 +165,68 @@ An earlier message's subject is a quote, so "Re: Server down" scores nothing.
 So "URGENT - Re: outage" scores only as urgent, and "Question re: the outage" scores for the outage.
 
 The old scorer and the other steps see only the text. A ticket with a subject has a last step,
-"subject", which gives the points for both and decides the new priority, so T1 is `high`.
+"subject", which gives the points for both and decides the new priority.
 - `explain` lists the subject's phrases first, with spans such as "subject 0..11".
 - `compare` has a row for the step if any compared ticket has a subject. "Built in" is still the priority
   after five steps. "New", "phrase", "desk row" and "still differs" all count subjects.
 
-## What's proved
-These rules are proved for the built-in list and for any desk's, with or without a subject, except where
-it says so. Most are stated in src/promises.stet. A phrase is *affirmed* if it's said outside a quote, and
-is neither denied nor overlapped by a longer one.
+## Known limits
+No rule reads every sentence rightly. These are the known limits, which tests pin. In their examples,
+" / " stands for a new line.
 
-Three jobs are only tested, and all the rules depend on them:
-- **Reading the files and printing the reports.**
-- **Telling quotes from the author's words,** including the marks in a subject. No proof says
-  that every quote is recognized, or that the author's own words are never taken for one.
-- **Telling where words and clauses end,** and which words negate. No proof says that the program sees
-  the same words as a reader does. "Where the rules stop" has cases where it doesn't.
+**Quotes**
+- A `>` line inside or straight below an attribution changes how it's read. The last line of
+  "Ann wrote: / > Hi / The server is down" scores, as an answer to the quote.
+- Some lines could be an attribution or the author's. "Outlook wrote:" hides what's below it, and a
+  message below "Ann van Dyke wrote:" scores.
+- A wrapped header that isn't indented splits its block, so the message below "From: Ann on behalf /
+  of Bo / Sent: Monday" scores.
+- "From: room 2 / To: room 5" is a header block, and hides what's below it.
+- "From: 9am / To: 11am" hides what's below it too, and so does a date before the time.
+- "To: 11:00" joins a quoted "From:" straight below it, so "From: 9:00 / To: 11:00, an outage / From:
+  Ann Lee" scores 0. Indented lines between the two are lost too. A blank or ordinary one prevents it.
+- A sender whose name begins with a time, as in "From: 9:00 News", is read as the author, so the message
+  below it scores.
+- A subject with a word just before its mark, as in "Thanks Re: outage", scores as the author's. So does
+  one with any other mark, such as "AW:". An author's own "Re:", for "regarding", hides what follows it.
+
+**Negation**
+- A negation can reach too far, as in "no end in sight to the outage", which scores nothing. It can also
+  stop too soon, as in "I don't think it's due to an outage", which scores for the outage.
+- "We can do nothing due to the outage" scores 0, since "due to" is straight after a negating word.
+- A new line's first letter decides whether a negation carries on. "No wifi / server down" scores 0,
+  and "NOT / URGENT" scores as urgent.
+- "Can not" and "could not" deny what follows, so "I can not fix the outage" scores 0. With "cannot" or
+  "couldn't", it scores.
+- "Not so critical" scores, since "so" ends a negation even straight after "not". So does "not so hot"
+  for a desk's "so hot", unless the desk adds the harmless row "not so hot".
+- A word such as "and" ends no negation later in a phrase. If a desk lists "backup and restore", "No backup
+  and restore outage" scores 0. Nor does it as the first word of a phrase that a longer one overlaps.
+
+**Words and phrases**
+- A harmless phrase can hide real trouble, as "shut down" does in "The server shut down".
+- Footers, links and forms score as the author's words do, as in "checked for viruses",
+  "example.com/outage" and "Outage: No".
+- U+2028 ends no line, so the quote in `Thanks<U+2028>> outage` scores.
+- A zero-width character splits a word, so `down<U+200B>load` scores as "down".
+- Words in Hindi, Bengali or Tamil are cut in the middle, at some of their vowel signs. So a desk's "खराब"
+  is refused for its punctuation, and its "बंद" scores inside "बंदी".
+- A desk's phrase isn't found inside text that has no spaces, such as Chinese.
+- Greek's final "ς" doesn't match "Σ", so a desk's "φως" misses "ΦΩΣ".
+- A column headed "Subject" is ignored, with no warning. Its name has to be `subject`.
+
+**Repeats**
+- A repeat that changes what the words beside it say, as in "down server down", is a new statement, and
+  can raise the priority. So is a second "due to", as in "not due to a virus or due to an outage".
+- A desk's phrases can make more of both. If it lists "very" and "very very slow", a second "very" makes a
+  new phrase. If it lists "late due to snow", "not late due to snow late due to snow" scores.
+- A repeat is also a new statement if it puts a phrase's first word, such as "since", between a negation
+  and what that denied.
+
+## The proofs in detail
+These rules are proved for the built-in list and for any desk's, with or without a subject, except where
+it says so. They all depend on the three jobs above that are only tested. A phrase is *affirmed* if it's
+said outside a quote, and is neither denied nor overlapped by a longer one.
 
 **Points and priorities**
 - A priority set by hand is the ticket's new priority, whatever its text or the Python says.
@@ -192,57 +292,14 @@ The proofs on quotes say less in three cases:
 - The order of the rows changes no priority.
 - The priority after five steps is the one that the ticket has without the file or a subject.
 
-## Where the rules stop
-A repeat that changes what the words beside it say, as in "down server down", is a new statement, and
-can raise the priority. So is a second "due to", as in "not due to a virus or due to an outage".
-A desk's phrases can make more of both. If it lists "very" and "very very slow", a second "very" makes a
-new phrase. If it lists "late due to snow", "not late due to snow late due to snow" scores. A repeat is
-also a new statement if it puts a phrase's first word, such as "since", between a negation and what that
-denied.
-
-These are the known limits, which tests pin. Here " / " is a new line.
-- A `>` line inside or straight below an attribution changes how it's read. The last line of
-  "Ann wrote: / > Hi / The server is down" scores, as an answer to the quote.
-- Some lines could be an attribution or the author's. "Outlook wrote:" hides what's below it, and a
-  message below "Ann van Dyke wrote:" scores.
-- "We can do nothing due to the outage" scores 0, since "due to" is straight after a negating word.
-- A word such as "and" ends no negation later in a phrase. If a desk lists "backup and restore", "No backup
-  and restore outage" scores 0. Nor does it as the first word of a phrase that a longer one overlaps.
-- A new line's first letter decides whether a negation carries on. "No wifi / server down" scores 0,
-  and "NOT / URGENT" scores as urgent.
-- "From: room 2 / To: room 5" is a header block, and hides what's below it.
-- "From: 9am / To: 11am" hides what's below it too, and so does a date before the time.
-- "To: 11:00" joins a quoted "From:" straight below it, so "From: 9:00 / To: 11:00, an outage / From:
-  Ann Lee" scores 0. Indented lines between the two are lost too. A blank or ordinary one prevents it.
-- A sender whose name begins with a time, as in "From: 9:00 News", is read as the author, so the message
-  below it scores.
-- Any other line splits headers, so the message below "From: Ann on behalf / of Bo / Sent: Monday"
-  scores.
-- A subject with a word just before its mark, as in "Thanks Re: outage", scores as the author's. So does
-  one with any other mark, such as "AW:". An author's own "Re:", for "regarding", hides what follows it.
-- U+2028 ends no line, so the quote in `Thanks<U+2028>> outage` scores.
-- A zero-width character splits a word, so `down<U+200B>load` scores as "down".
-- Words in Hindi, Bengali or Tamil are cut in the middle, at some of their vowel signs. So a desk's "खराब"
-  is refused for its punctuation, and its "बंद" scores inside "बंदी".
-- Greek's final "ς" doesn't match "Σ", so a desk's "φως" misses "ΦΩΣ".
-- "Can not" and "could not" deny what follows, so "I can not fix the outage" scores 0. With "cannot" or
-  "couldn't", it scores.
-- "Not so critical" scores, since "so" ends a negation even straight after "not". So does "not so hot"
-  for a desk's "so hot", unless the desk adds the harmless row "not so hot".
-- A harmless phrase can hide real trouble, as "shut down" does in "The server shut down".
-- A desk's phrase isn't found inside text that has no spaces, such as Chinese.
-- Footers, links and forms score as the author's words do, as in "checked for viruses",
-  "example.com/outage" and "Outage: No".
-- A column headed "Subject" is ignored, with no warning. Its name has to be `subject`.
-
-## What's checked at run time
+### What's checked at run time
 Each priority from the Python has to match the copy of its table in src/old_scorer.stet, which is what
 the proofs are about. Each old score mustn't be negative. Otherwise the program stops with 101 and
 prints no report, so to change the table, change both.
 
-## What's only tested
-The tests use examples, generated tickets and a separate plain model. Besides the gaps that "What's
-proved" names, these are only tested:
+### What else is only tested
+The tests use examples, generated tickets and a separate plain model. Besides the gaps that are named
+above, these are only tested:
 - How case is ignored, which words end a negation, which phrases are negative already, and the built-in
   phrases and their points.
 - That an emoji ends a clause, and hides no word beside it.
@@ -256,3 +313,13 @@ proved" names, these are only tested:
 - The spans of phrases that don't score.
 - The old scorer, and that the Python always matches the copy of its table.
 - The comparison with staff, including each desk row's effect.
+
+## Finding your way in the code
+- src/triage.stet takes a ticket through its steps, and is the place to start. It has readings.stet find
+  the author's own words, and score.stet award their points.
+- src/promises.stet has the proofs that this page promises, other than those that are claims on the code
+  itself. The proofs in src/proofs/ are only lemmas.
+- A module's tests are beside it. Those that span modules are in src/tests/, where limits.tests pins the
+  known limits. The scripts in test/ run the built program.
+
+Check a change with `stet prove --thorough`, and then `stet test --thorough --scripts`.

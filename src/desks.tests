@@ -49,19 +49,6 @@ test "repeating a desk's phrase that ends a negation adds nothing" {
   expect points_with("{phrase},own,5", "not{repeated}") == 5
 }
 
-// See rule 1 in NOTES.md.
-test "a repeat is a new statement if its first word ends a negation" {
-  expect points_with("since noon,time,1", "Since noon, no outage") == 1
-  expect points_with("since noon,time,1", "Since noon, no since noon outage") == 1 + 6
-}
-
-test "a repeat is a new statement if it makes a longer phrase, or gives a second cause" {
-  expect points_with("very,tone,1\nvery very slow,fault,5", "very slow") == 2
-  expect points_with("very,tone,1\nvery very slow,fault,5", "very very slow") == 5
-  expect points_with("late due to snow,weather,4", "not late due to snow") == 0
-  expect points_with("late due to snow,weather,4", "not late due to snow late due to snow") == 4
-}
-
 test "the built-in \"no reply\" can be denied, but a desk's can't" {
   desk = phrases_file.parse("phrase,topic,points\nno reply,harmless,0")
   expect score_of("never no reply").mentions.map(mention => mention.standing) == [:negated]

@@ -359,18 +359,6 @@ test "compare credits each correction, and a harmless phrase" with scenarios {
   })
 }
 
-const samples: [u8] = embed "../samples/tickets.csv"
-
-test "the samples give the figures that README.md quotes" with scenarios {
-  with_tool(() => {
-    write_file("samples", samples)
-    printed =
-      run_command("compare samples").stdout.lines().map(line => line.words().list().join(" "))
-    expect printed[0].starts_with("Compared 34 tickets")
-    expect printed[3] == "old 13 18 3 28" and printed[4] == "new 24 3 7 12"
-  })
-}
-
 test "bad input is refused before anything is printed" with scenarios {
   with_tool(() => {
     expect run_command("triage x") == refusal("\"x\": no such file or folder")

@@ -58,6 +58,11 @@ test "a subject's quote goes by its mark, and not by the sense" {
   expect points_of_both("Help [desk] re: the outage", "") == 0
 }
 
+test "a negation can reach too far, or stop too soon" {
+  expect points("no end in sight to the outage") == 0
+  expect points("I don't think it's due to an outage") == 6
+}
+
 test "a negation goes by its word and its clause, and not by the sense" {
   expect points("We can do nothing due to the outage") == 0
   expect points("No wifi\nserver down") == 0
@@ -133,4 +138,31 @@ test "Greek's final sigma doesn't match a capital one" {
 test "a column headed \"Subject\" is ignored" {
   file = csv_of([ticket("a", "", subject: "Outage")])
   expect parse(file.replace("subject", "Subject"))[0].subject is none
+}
+
+// See rule 1 in NOTES.md.
+test "a repeat that changes what the words beside it say is a new statement" {
+  expect points("down server") == 3 and points("down server down") == 6
+  expect points("Printer down. Server") == 3 and points("Printer down. Server down") == 6
+  expect points("urgent: scroll down") == 3 and points("urgent: scroll urgent down") == 6
+  expect points("urgent, not due to an outage") == 3
+  expect points("urgent, not urgent due to an outage") == 9
+}
+
+test "only a cause that's given again gets past its denial" {
+  expect points("not due to an outage") == 0
+  expect points("not due to an outage due to an outage") == 6
+}
+
+test "a repeat is a new statement if it makes a longer phrase, or gives a second cause" {
+  expect points_with("very,tone,1\nvery very slow,fault,5", "very slow") == 2
+  expect points_with("very,tone,1\nvery very slow,fault,5", "very very slow") == 5
+  expect points_with("late due to snow,weather,4", "not late due to snow") == 0
+  expect points_with("late due to snow,weather,4", "not late due to snow late due to snow") == 4
+}
+
+// See rule 1 in NOTES.md.
+test "a repeat is a new statement if its first word ends a negation" {
+  expect points_with("since noon,time,1", "Since noon, no outage") == 1
+  expect points_with("since noon,time,1", "Since noon, no since noon outage") == 1 + 6
 }

@@ -41,7 +41,7 @@ fn expect_repeats_to_add_nothing(words: [Str]) {
       repeated = (words[..gap] + [phrase[..]] + words[gap..]).join(" ")
       again = score_of(repeated)
 
-      // The next test shows what these do.
+      // limits.tests shows what these do.
       joins_neighbor = crosses(again, start) or crosses(again, start + phrase.size)
       splits_phrase = crosses(once, start)
       splits_denied_cause =
@@ -69,15 +69,6 @@ test "saying an affirmed phrase again between any two words adds nothing" (piece
   expect_repeats_to_add_nothing(text.words().list())
 }
 
-// See rule 1 in NOTES.md.
-test "a repeat that changes what the words beside it say is a new statement" {
-  expect points("down server") == 3 and points("down server down") == 6
-  expect points("Printer down. Server") == 3 and points("Printer down. Server down") == 6
-  expect points("urgent: scroll down") == 3 and points("urgent: scroll urgent down") == 6
-  expect points("urgent, not due to an outage") == 3
-  expect points("urgent, not urgent due to an outage") == 9
-}
-
 test "repeating a problem after its cause adds nothing" (problem: BuiltIn, times: u8) {
   cause = each("due to", "owing to", "caused by", "during")
   again = " {problem.text}".repeat(Int(times))
@@ -86,11 +77,6 @@ test "repeating a problem after its cause adds nothing" (problem: BuiltIn, times
     expect points("{statement}{again}") == points(statement)
     expect points("{statement} {statement}") == points(statement)
   }
-}
-
-test "only a cause that's given again gets past its denial" {
-  expect points("not due to an outage") == 0
-  expect points("not due to an outage due to an outage") == 6
 }
 
 test "pasting a whole ticket twice adds nothing" (pieces: List<Piece>) {
