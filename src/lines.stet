@@ -20,7 +20,7 @@ pub spec fn ends_line(text: [u8], at: Int) -> Bool {
 pub fn split(text: Str) -> List<Line> {
   claim every line in result { line.is_in(text) }
 
-  // Nothing is lost: the lines run from the ticket's start to its end, with one line end between
+  // Nothing is lost: the lines run from the text's start to its end, with one line end between
   // each and the next, and none inside them.
   claim result.size > 0 and result[0].start == 0 and result[result.size - 1].end() == text.size
   claim every next in 1..result.size {

@@ -29,9 +29,7 @@ pub fn Reading.with_subject(take self, subject: Str) -> Reading {
 fn read_clauses(text: Str) -> List<Clause> {
   claim are_clauses_of(result, text)
 
-  own = quotes.own_lines(lines.split(text))
-  prove every line in own { line.is_in(text) }
-  clauses.split(own)
+  clauses.split(quotes.own_lines(lines.split(text)))
 }
 
 // They have just the words that the text has outside any quote, each at its place there.

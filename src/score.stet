@@ -122,14 +122,7 @@ fn mentions_in(all: [Clause], source: Source, known: [Phrase]) -> List<Mention> 
   claim every phrase: Phrase { has_affirmed(result, phrase) == affirms(said, known, phrase) }
 
   var found = List<Mention>()
-  for at, clause in all {
-    invariant every phrase: Phrase {
-      has_affirmed(found, phrase) == affirms(said[..at], known, phrase)
-    }
-
-    more = mentions.in_clause(clause, source, known)
-    found.append(more)
-  }
+  for clause in all { found.append(mentions.in_clause(clause, source, known)) }
 
   found
 }

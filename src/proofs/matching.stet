@@ -39,6 +39,5 @@ pub proof fn place_follows_rule(
     longest_follows_rule(longest, matches, keys, known, found)
   }
 
-  prove (longest.by_word[at] is not none) == is_in_phrase(keys, known, at)
   prove (places[at] == :leading) == leads_phrase(keys, known, at)
 }

@@ -23,6 +23,7 @@ proof fn standings_follow_rules(
   claim every at, found in matches {
     if negation.is_given_as_cause(keys, found.first) { all[at].standing != :negated }
   } by {
+    // The words that give a cause have closed any scope.
     negation.cause_is_not_denied(keys, known, found.first)
   }
 
@@ -32,6 +33,7 @@ proof fn standings_follow_rules(
     matching.longest_follows_rule(longest, matches, keys, known, found)
   }
 
+  // The scopes go by the places, so those have to be right first.
   prove every at, place in places { place == matching.place_by_rule(keys, known, at) } by {
     matching.place_follows_rule(longest, matches, places, keys, known, at)
   }
