@@ -1,6 +1,6 @@
 // Measures each scorer, correction, phrase and row of a desk's file against staff judgments.
 import ./desks { Desk }
-import ./phrases { Keys, Phrase, built_in }
+import ./phrases { Keys, Phrase }
 import ./priority { Priority }
 import ./score { Score }
 import ./tickets { Id, Ticket }
@@ -90,18 +90,18 @@ fn Comparison.add(edit self, ticket: Ticket, staff: Priority, desk: Desk?) {
     impact.add(ticket.id, priority_with(others, triaged), given, staff)
   }
 
-  if desk is not none { @add_desk_rows(triaged, staff) }
+  if desk is some(own) { @add_desk_rows(triaged, staff, own) }
 }
 
 // A row matters only to a ticket that says its words. Without it, any built-in phrase that has
 // those words comes back.
-fn Comparison.add_desk_rows(edit self, triaged: Triage, staff: Priority) {
+fn Comparison.add_desk_rows(edit self, triaged: Triage, staff: Priority, desk: Desk) {
   said = triaged.score.phrases_said()
-  built_in_said = Score.of(triaged.reading, built_in).phrases_said()
-  for keys in Set.of((said + built_in_said).map(phrase => phrase.keys)) {
+  displaced = Score.of(triaged.reading, desk.displaced).phrases_said()
+  for keys in Set.of((said + displaced).map(phrase => phrase.keys)) {
     edit impact = @desk_rows.get(keys) else continue
-    known = said.filter(phrase => phrase.keys != keys)
-      + built_in_said.filter(phrase => phrase.keys == keys)
+    known =
+      said.filter(phrase => phrase.keys != keys) + displaced.filter(phrase => phrase.keys == keys)
     impact.add(triaged.ticket.id, priority_with(known, triaged), triaged.now.priority, staff)
   }
 }

@@ -14,7 +14,12 @@ pub fn Row.keys(self) -> read Keys {
 
 // `rows` is in the file's order. `phrases` has the shortest first, which is the order in which
 // those that start together are then found.
-pub type Desk { pub readonly rows: List<Row>, pub readonly phrases: List<Phrase> }
+pub type Desk {
+  pub readonly rows: List<Row>,
+  pub readonly phrases: List<Phrase>,
+  // These are the built-in ones that a row replaces or removes.
+  pub readonly displaced: List<Phrase>,
+}
   claim every phrase: Phrase { @phrases.has(phrase) == is_listed(built_in, @rows, phrase) }
 
 // A row adds the phrase, or else it's in `base` and no row has its words.
@@ -25,7 +30,8 @@ pub spec fn is_listed(base: [Phrase], rows: [Row], phrase: Phrase) -> Bool {
 pub fn Desk.of(rows: [Row]) -> Desk {
   claim result.rows == rows
 
-  Desk { rows, phrases: apply(built_in, rows) }
+  displaced = built_in.filter(phrase => rows.any(row => row.keys() == phrase.keys))
+  Desk { rows, phrases: apply(built_in, rows), displaced }
 }
 
 fn apply(base: [Phrase], rows: [Row]) -> List<Phrase> {
