@@ -1,12 +1,13 @@
 // The words that a ticket's author wrote, outside any quote. They're read once, and can then be
 // scored with any list of phrases.
 import ./clauses { Clause, Word, keys_of }
-import ./lines
+import ./lines { Line }
 import ./quotes
 import ./subjects { own_subject }
 
 pub type Reading {
   pub readonly text: Str,
+  pub readonly text_lines: List<Line>,
   pub readonly text_clauses: List<Clause>,
   pub readonly subject: Str? = none,
   pub readonly subject_clauses: List<Clause> = [],
@@ -17,20 +18,20 @@ pub type Reading {
 pub fn Reading.of(text: Str) -> Reading {
   claim result.text == text and result.subject is none
 
-  Reading { text, text_clauses: read_clauses(text) }
+  text_lines = own_lines(text)
+  text_clauses = clauses.split(text_lines)
+  Reading { text, text_lines, text_clauses }
 }
 
 pub fn Reading.with_subject(take self, subject: Str) -> Reading {
   claim result.text == old @text and result.subject == subject
 
-  Reading { ..self, subject, subject_clauses: read_clauses(own_subject(subject)) }
+  Reading { ..self, subject, subject_clauses: clauses.split(own_lines(own_subject(subject))) }
 }
 
-fn read_clauses(text: Str) -> List<Clause> {
-  claim are_clauses_of(result, text)
+pub fn Reading.text_without_quotes(self) -> Text { @text_lines.map(line => line.text).join("\n") }
 
-  clauses.split(quotes.own_lines(lines.split(text)))
-}
+fn own_lines(text: Str) -> List<Line> { quotes.own_lines(lines.split(text)) }
 
 // They have just the words that the text has outside any quote, each at its place there.
 pub spec fn are_clauses_of(all: [Clause], text: Str) -> Bool {

@@ -1,11 +1,9 @@
 // Takes a ticket from its old priority to its new one, a correction at a time.
 import ./desks { Desk }
-import ./lines
 import ./mentions { Standing }
 import ./old_scorer { Count, OldScorer, expected_priority }
 import ./phrases { Phrase, built_in }
 import ./priority { Priority }
-import ./quotes
 import ./readings { Reading, all_clauses, own_clauses }
 import ./score { Score, points_of }
 import ./tickets { Ticket }
@@ -101,11 +99,10 @@ pub fn Triage.of(ticket: Ticket, desk: Desk? = none) -> Triage {
       and step.before.priority == text_priority(ticket, desk)
   }
 
+  var reading = Reading.of(ticket.text), score = Score.of(reading, built_in)
   was = rate(ticket, OldScorer.score_text(ticket.text))
   var progress = Progress { ticket, now: was }
-  progress.step(:quotes, OldScorer.score_text(without_quotes(ticket.text)))
-
-  var reading = Reading.of(ticket.text), score = Score.of(reading, built_in)
+  progress.step(:quotes, OldScorer.score_text(reading.text_without_quotes()))
   progress.step(:boundaries, points_for(score, [:affirmed, :negated, :overlapped]))
   progress.step(:longest, points_for(score, [:affirmed, :negated]))
   progress.step(:negation, points_for(score, [:affirmed]))
@@ -158,8 +155,4 @@ fn points_for(score: Score, counted: [Standing]) -> Count {
   } else {
     0
   })
-}
-
-fn without_quotes(text: Str) -> Text {
-  quotes.own_lines(lines.split(text)).map(line => line.text).join("\n")
 }
